@@ -1,0 +1,27 @@
+// A question and its tags.
+import ./subject { Subject }
+
+// A year has four digits, so that "55" isn't taken for a year in the first century.
+pub type Year = Int where 1000 <= it <= 9999
+
+// Both ends are included.
+pub data Years { first: Year, last: Year } where first <= last
+
+pub type Weight = light | medium | difficult
+pub type Minutes = Int where it >= 1
+
+pub data Question {
+  text: Text,
+  years: Years? = none,
+  // Its topics, and then its people.
+  subjects: List<Subject> = [],
+  weight: Weight,
+  // How long the answer is likely to take.
+  minutes: Minutes,
+}
+
+pub fn Question.length(self) -> Duration { 1m * @minutes }
+
+pub fn Years.label(self) -> Text {
+  if @first == @last { "{@first}" } else { "{@first}–{@last}" }
+}

@@ -1,0 +1,27 @@
+// Something that she can be asked about, and may decline: a topic or a person.
+import printf
+import unicode
+
+// Two subjects are the same one if their keys are equal. The name is only for showing.
+pub type Subject { pub readonly name: Text, pub readonly key: Text }
+
+pub fn Subject.new(typed: Str) -> Subject {
+  name = one_line(typed)
+
+  // A spreadsheet curls some apostrophes and not others.
+  Subject { name, key: unicode.name_key(name.replace("’", "'")) }
+}
+
+// Makes typed text safe to show on one line, with single spaces between its words.
+pub fn one_line(typed: Str) -> Text { printf.replace_control_chars(unicode.words(typed).join(" ")) }
+
+pub fn names(subjects: [Subject]) -> Text { subjects.map(subject => subject.name).join(", ") }
+
+test "a subject is the same however it was typed" {
+  expect Subject(" Father’s \u{a0}SHOP\n").key == Subject("father's shop").key
+  expect Subject("Toma\u{301}s").key == Subject("TOMÁS").key
+  expect Subject("Anna").key != Subject("Ann").key
+}
+
+expect one_line("a\n b\x1b") == "a b\u{fffd}"
+expect names([Subject("the war"), Subject("Josef")]) == "the war, Josef"
