@@ -1,0 +1,105 @@
+// Everything that he has marked, over all the sittings, and where each mark falls on its sitting's
+// recording. There are no ports here, so the caller says what time it is.
+import ./question { Minutes, Question }
+
+// How long a sitting should last, and how much of its end is kept gentle.
+pub data Plan { minutes: Minutes, closing_minutes: Minutes } where closing_minutes <= minutes
+
+pub fn Plan.length(self) -> Duration { 1m * @minutes }
+pub fn Plan.closing_start(self) -> Duration { 1m * (@minutes - @closing_minutes) }
+
+pub type Event = started(Plan) | asked(Question) | good_moment | paused | resumed | ended
+
+// `at` is the time of day, and `position` is the time on the recording.
+pub data Entry { at: Moment, position: Duration, event: Event }
+
+// What the recorder is doing, as far as he has told us.
+pub type Recorder = off | running | paused
+
+pub type Journal { pub readonly entries: List<Entry> = [], pub readonly recorder: Recorder = :off }
+  claim @recorder == recorder_after(@entries)
+
+  // **Index times.** Each is the time since its sitting started, less exactly the pauses.
+  claim every i in 0..@entries.size {
+    @entries[i].position.micros() == recorded_micros(@entries[..i + 1], @entries[i].at)
+  }
+
+  // No recording began before the earliest Moment, so a sum of times is never clamped.
+  claim every entry in @entries {
+    0 <= entry.position.micros() <= entry.at.micros() + (1 << 59)
+  }
+
+pub fn Journal.new() -> Journal { Journal {} }
+
+// Returns the time on the recording. After a sitting has ended, that's the recording's length.
+pub fn Journal.position(self, now: Moment) -> Duration {
+  require @is_in_order(now)
+
+  claim result.micros() == recorded_micros(@entries, now)
+
+  last = @entries.last() else return 0s
+  if @recorder is :running { last.position + (now - last.at) } else { last.position }
+}
+
+pub fn Journal.is_in_order(self, now: Moment) -> Bool {
+  if @entries.last() is some(last) { last.at <= now } else { true }
+}
+
+// Gives the recorder's next state, or none if the event can't happen in this one.
+table transition(recorder: Recorder, event: Event) -> Recorder? {
+  :off                | :started(_)               => :running
+  :running            | :asked(_) or :good_moment => :running
+  :running            | :paused                   => :paused
+  :paused             | :resumed                  => :running
+  :running or :paused | :ended                    => :off
+  _                   | _                         => none
+}
+
+// Returns false, and changes nothing, if the event can't happen now.
+pub fn Journal.add(edit self, event: Event, now: Moment) -> Bool {
+  claim result == ((old self).is_in_order(now) and transition(old @recorder, event) is not none)
+  claim if not result { identical(self, old self) }
+  claim if result {
+    @entries.last() is some(last)
+      and last.at == now
+      and last.event == event
+      and @entries == old @entries + [last]
+  }
+
+  if not @is_in_order(now) { return false }
+  recorder = transition(@recorder, event) else return false
+  position = if event is :started(_) { 0s } else { @position(now) }
+  @entries.push(Entry { at: now, position, event })
+  @recorder = recorder
+  true
+}
+
+// The terms that the claims use. They read only each entry's event and its time of day.
+
+pub spec fn recorded_micros(entries: [Entry], now: Moment) -> Int {
+  now.micros() - sitting_start(entries, now).micros() - paused_micros(entries, now)
+}
+
+// Before the first sitting, this is the time of the first entry, and all the time since is paused.
+spec fn sitting_start(entries: [Entry], now: Moment) -> Moment {
+  last = entries.last() else return now
+  if last.event is :started(_) { return last.at }
+  sitting_start(entries[..entries.size - 1], last.at)
+}
+
+spec fn paused_micros(entries: [Entry], now: Moment) -> Int {
+  last = entries.last() else return 0
+  if last.event is :started(_) { return 0 }
+  latest = if recorder_after(entries) is :running { 0 } else { now.micros() - last.at.micros() }
+  paused_micros(entries[..entries.size - 1], last.at) + latest
+}
+
+spec fn recorder_after(entries: [Entry]) -> Recorder {
+  last = entries.last() else return :off
+  match last.event {
+    :started(_) | :resumed => :running
+    :paused => :paused
+    :ended => :off
+    else => recorder_after(entries[..entries.size - 1])
+  }
+}
