@@ -1,6 +1,7 @@
 // Everything that he has marked, over all the sittings, and where each mark falls on its sitting's
 // recording. There are no ports here, so the caller says what time it is.
 import ./question { Minutes, Question }
+import ./subject { Subject }
 
 // How long a sitting should last, and how much of its end is kept gentle.
 pub data Plan { minutes: Minutes, closing_minutes: Minutes } where closing_minutes <= minutes
@@ -8,7 +9,16 @@ pub data Plan { minutes: Minutes, closing_minutes: Minutes } where closing_minut
 pub fn Plan.length(self) -> Duration { 1m * @minutes }
 pub fn Plan.closing_start(self) -> Duration { 1m * (@minutes - @closing_minutes) }
 
-pub type Event = started(Plan) | asked(Question) | good_moment | paused | resumed | ended
+pub type Event =
+  | started(Plan)
+  | asked(Question)
+  | good_moment
+  | refused(List<Subject>)   // She declined the question that he had just asked.
+  | declined(List<Subject>)  // She declined other subjects, and any story goes on.
+  | reopened(Subject)
+  | paused
+  | resumed
+  | ended
 
 // `at` is the time of day, and `position` is the time on the recording.
 pub data Entry { at: Moment, position: Duration, event: Event }
@@ -16,8 +26,13 @@ pub data Entry { at: Moment, position: Duration, event: Event }
 // What the recorder is doing, as far as he has told us.
 pub type Recorder = off | running | paused
 
-pub type Journal { pub readonly entries: List<Entry> = [], pub readonly recorder: Recorder = :off }
+pub type Journal {
+  pub readonly entries: List<Entry> = [],
+  pub readonly recorder: Recorder = :off,
+  declined_keys: Set<Text> = Set(),
+}
   claim @recorder == recorder_after(@entries)
+  claim every key: Text { @declined_keys.has(key) == stands_declined(@entries, key) }
 
   // **Index times.** Each is the time since its sitting started, less exactly the pauses.
   claim every i in 0..@entries.size {
@@ -41,18 +56,26 @@ pub fn Journal.position(self, now: Moment) -> Duration {
   if @recorder is :running { last.position + (now - last.at) } else { last.position }
 }
 
+pub fn Journal.is_declined(self, topic: Subject) -> Bool {
+  claim result == stands_declined(@entries, topic.key)
+
+  @declined_keys.has(topic.key)
+}
+
 pub fn Journal.is_in_order(self, now: Moment) -> Bool {
   if @entries.last() is some(last) { last.at <= now } else { true }
 }
 
 // Gives the recorder's next state, or none if the event can't happen in this one.
 table transition(recorder: Recorder, event: Event) -> Recorder? {
-  :off                | :started(_)               => :running
-  :running            | :asked(_) or :good_moment => :running
-  :running            | :paused                   => :paused
-  :paused             | :resumed                  => :running
-  :running or :paused | :ended                    => :off
-  _                   | _                         => none
+  :off                | :started(_)                  => :running
+  :running            | :asked(_) or :good_moment    => :running
+  :running            | :paused                      => :paused
+  :paused             | :resumed                     => :running
+  :running or :paused | :ended                       => :off
+  :running or :paused | :refused(_)                  => recorder
+  _                   | :declined(_) or :reopened(_) => recorder
+  _                   | _                            => none
 }
 
 // Returns false, and changes nothing, if the event can't happen now.
@@ -71,10 +94,27 @@ pub fn Journal.add(edit self, event: Event, now: Moment) -> Bool {
   position = if event is :started(_) { 0s } else { @position(now) }
   @entries.push(Entry { at: now, position, event })
   @recorder = recorder
+  match event {
+    :refused(subjects) | :declined(subjects) =>
+      @declined_keys.extend(subjects.map(each => each.key))
+    :reopened(topic) => _ = @declined_keys.swap_remove(topic.key)
+    else => {}
+  }
+
   true
 }
 
 // The terms that the claims use. They read only each entry's event and its time of day.
+
+// True if she has declined the subject, and he hasn't reopened it since.
+pub spec fn stands_declined(entries: [Entry], key: Text) -> Bool {
+  last = entries.last() else return false
+  match last.event {
+    :refused(subjects) | :declined(subjects) if subjects.any(each => each.key == key) => true
+    :reopened(topic) if topic.key == key => false
+    else => stands_declined(entries[..entries.size - 1], key)
+  }
+}
 
 pub spec fn recorded_micros(entries: [Entry], now: Moment) -> Int {
   now.micros() - sitting_start(entries, now).micros() - paused_micros(entries, now)

@@ -28,6 +28,30 @@ test "an event can share its time with the last one, but can't come before it" {
   expect not log.add(:good_moment, at(59s))
 }
 
+test "a subject stays declined in later sittings, until that very subject is reopened" {
+  var log = journal_of([
+    (0s, :started(hour)),
+    (1m, :refused([Subject("the war"), Subject("Josef")])),
+    (2m, :ended),
+    (24h, :started(hour)),
+  ])
+  expect log.is_declined(Subject("The War")) and log.is_declined(Subject("josef"))
+  expect not log.is_declined(Subject("Anna"))
+  expect log.add(:reopened(Subject("JOSEF")), at(25h))
+  expect log.is_declined(Subject("the war")) and not log.is_declined(Subject("Josef"))
+}
+
+test "a subject can be declined off the record" {
+  log = journal_of([
+    (0s, :declined([Subject("money")])),
+    (1m, :started(hour)),
+    (2m, :paused),
+    (3m, :declined([Subject("Anna")])),
+  ])
+  expect log.is_declined(Subject("money")) and log.is_declined(Subject("Anna"))
+  expect log.recorder is :paused and log.position(at(9m)) == 1m
+}
+
 type Button = start | pause | resume | mark | stop
 
 test "times agree with a tape that moves on each second that it's rolling" (
