@@ -1,5 +1,7 @@
 // Short ways to build values in tests.
 import ./journal { Event, Journal, Plan }
+import ./question { Minutes, Question, Weight, Year, Years }
+import ./subject { Subject }
 
 pub const hour = Plan { minutes: 60, closing_minutes: 10 }
 
@@ -12,4 +14,12 @@ pub fn journal_of(events: [(Duration, Event)]) -> Journal {
   }
 
   log
+}
+
+pub fn about(topic: Str, weight: Weight = :medium, minutes: Minutes = 5) -> Question {
+  Question { text: "{topic}?", subjects: [Subject(topic)], weight, minutes }
+}
+
+pub fn dated(first: Year, last: Year, weight: Weight = :medium) -> Question {
+  Question { ..about("{first}", weight), years: Years { first, last } }
 }

@@ -22,6 +22,10 @@ pub data Question {
 
 pub fn Question.length(self) -> Duration { 1m * @minutes }
 
+pub fn Years.count(self) -> Int { @last - @first + 1 }
+pub fn Years.has(self, year: Int) -> Bool { @first <= year <= @last }
+pub fn Years.overlaps(self, other: Years) -> Bool { @first <= other.last and other.first <= @last }
+
 pub fn Years.label(self) -> Text {
   if @first == @last { "{@first}" } else { "{@first}–{@last}" }
 }

@@ -1,0 +1,42 @@
+// Where the conversation has got to, as read from the journal.
+import ./journal { Journal, Plan }
+import ./question { Question, Weight }
+
+// `start` is a time on the recording.
+pub data Story { question: Question, start: Duration, good_moments: Int = 0 }
+
+pub data Progress {
+  // How many sittings have started.
+  sittings: Int = 0,
+  // The plan of the sitting that's under way.
+  plan: Plan? = none,
+  // The questions that she has answered in any sitting, including the one she's answering now.
+  told: List<Question> = [],
+  current: Story? = none,
+  // The weight of this sitting's latest question, even if she declined it.
+  last_weight: Weight? = none,
+}
+
+pub fn Progress.of(log: Journal) -> Progress {
+  var progress = Progress {}
+  for entry in log.entries { progress.follow(entry) }
+  progress
+}
+
+fn Progress.follow(edit self, entry: journal.Entry) {
+  match entry.event {
+    :started(plan) => {
+      @sittings += 1
+      @plan = plan
+    }
+    :asked(asked) => {
+      @told.push(asked)
+      @current = Story { question: asked, start: entry.position }
+      @last_weight = asked.weight
+    }
+    :good_moment => if edit @current is some(story) { story.good_moments += 1 }
+    :refused(_) => if @current.take() is not none { _ = @told.pop() }
+    :ended => (@plan, @current, @last_weight) = (none, none, none)
+    :declined(_) | :reopened(_) | :paused | :resumed => {}
+  }
+}

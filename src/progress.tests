@@ -1,0 +1,32 @@
+import ./helpers { about, hour, journal_of }
+
+test "a story runs from its question, and counts its good moments" {
+  log = journal_of([
+    (1m, :started(hour)),
+    (2m, :asked(about("school"))),
+    (3m, :good_moment),
+    (4m, :asked(about("work"))),
+    (5m, :good_moment),
+    (6m, :declined(about("money").subjects)),
+  ])
+  progress = Progress.of(log)
+  expect progress.current == Story { question: about("work"), start: 3m, good_moments: 1 }
+  expect progress.told == [about("school"), about("work")]
+}
+
+test "a question that she declined hasn't been told" {
+  war = about("war", :difficult)
+  log = journal_of([
+    (0s, :started(hour)),
+    (1m, :asked(about("school"))),
+    (2m, :asked(war)),
+    (3m, :refused(war.subjects)),
+  ])
+  expect Progress.of(log)
+    == Progress { sittings: 1, plan: hour, told: [about("school")], last_weight: :difficult }
+}
+
+test "only what was told outlasts a sitting" {
+  log = journal_of([(0s, :started(hour)), (1m, :asked(about("school"))), (2m, :ended)])
+  expect Progress.of(log) == Progress { sittings: 1, told: [about("school")] }
+}
