@@ -23,6 +23,16 @@ pub fn Progress.of(log: Journal) -> Progress {
   progress
 }
 
+// Counts the stories that have been told on each subject, by the subject's key.
+pub fn Progress.stories_by_subject(self) -> Map<Text, Int> {
+  var counts = Map<Text, Int>()
+  for story in @told {
+    for key in Set.of(story.subjects.map(each => each.key)) { counts.increment(key) }
+  }
+
+  counts
+}
+
 fn Progress.follow(edit self, entry: journal.Entry) {
   match entry.event {
     :started(plan) => {

@@ -20,6 +20,9 @@ pub data Question {
   minutes: Minutes,
 }
 
+// A question is known by its words, so that the file can be reordered between sittings.
+pub fn Question.key(self) -> Text { Subject(@text).key }
+
 pub fn Question.length(self) -> Duration { 1m * @minutes }
 
 pub fn Years.count(self) -> Int { @last - @first + 1 }

@@ -27,7 +27,7 @@ fn read_rows(text: Str) -> List<Question> {
     next = read_row(reader)
 
     // A copy with other tags would bring back a question that she had declined.
-    if not seen.add(Subject(next.text).key) { fail mistake(reader, "this question is repeated") }
+    if not seen.add(next.key()) { fail mistake(reader, "this question is repeated") }
     questions.push(next)
   }
 

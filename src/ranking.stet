@@ -1,0 +1,90 @@
+// Chooses the best of the questions that may be offered.
+import ./eligibility { is_safe, may_offer }
+import ./journal { Journal, Plan }
+import ./progress { Progress }
+import ./question { Question, Weight }
+import ./timeline { Stretch, Timeline }
+
+// `index` is the question's place in the file, and `stretch` is the thinnest one that it touches.
+pub data Offer { index: Size, stretch: Stretch? }
+
+// The fields are compared in this order, and the lowest rank wins. A tie goes by the file's order.
+data Rank {
+  times_passed: Int,
+  is_saved_for_end: Bool,
+  spoils_mood: Bool,
+  overruns: Bool,
+  coverage: Coverage,
+  has_no_new_subject: Bool,
+}
+
+// The number of stories on the question's thinnest stretch, minus that stretch's length, and
+// whether most of the question's years are outside it.
+type Coverage = (Int, Int, Bool)
+
+Rank is Ordered
+
+// `passed` has the index of each suggestion that he has passed over.
+pub fn suggest(
+  questions: [Question],
+  log: Journal,
+  plan: Plan,
+  position: Duration,
+  passed: [Size] = [],
+) -> Offer? {
+  require position >= 0s
+
+  claim if result is some(offer) {
+    offer.index < questions.size and is_safe(questions[offer.index], log, plan, position)
+  }
+
+  so_far = Progress.of(log)
+  life = Timeline(questions, so_far.told)
+  told = Set.of(so_far.told.map(story => story.key()))
+  offers = List
+    .filled_by(questions.size, index => Offer {
+      index,
+      stretch: questions[index].years.map(years => life.thinnest(years)),
+    })
+    .filter(offer => {
+      next = questions[offer.index]
+      not told.has(next.key()) and may_offer(next, log, plan, position)
+    })
+
+  is_closing = plan.is_closing(position)
+  covered = so_far.stories_by_subject()
+  var light_time = 0s
+  for offer in offers {
+    if questions[offer.index].weight is :light { light_time += questions[offer.index].length() }
+  }
+
+  offers.min_by(offer => {
+    next = questions[offer.index]
+    is_needed_to_close =
+      next.weight is :light and light_time - next.length() < plan.closing_length()
+    Rank {
+      times_passed: passed.count(index => index == offer.index),
+      is_saved_for_end: is_needed_to_close and not is_closing,
+      spoils_mood: not suits_mood(next.weight, is_closing, so_far.last_weight),
+      overruns: next.length() > plan.length() - position,
+      coverage: coverage(next, offer.stretch),
+      has_no_new_subject: next.subjects.all(each => covered.has(each.key)),
+    }
+  })
+}
+
+// A sitting should end on something light. It shouldn't open with a difficult question, or have two
+// in a row.
+table suits_mood(weight: Weight, is_closing: Bool, last_weight: Weight?) -> Bool {
+  :light     | _    | _                        => true
+  _          | true | _                        => false
+  :difficult | _    | none or some(:difficult) => false
+  _          | _    | _                        => true
+}
+
+// A question with no years comes after those whose years have one story, and before those with two.
+fn coverage(next: Question, thinnest: Stretch?) -> Coverage {
+  (some(years), some(stretch)) = (next.years, thinnest) else return (1, 0, false)
+  inside = min(years.last, stretch.years.last) - max(years.first, stretch.years.first) + 1
+  (stretch.stories, -stretch.years.count(), inside * 2 < years.count())
+}
