@@ -23,3 +23,18 @@ pub fn about(topic: Str, weight: Weight = :medium, minutes: Minutes = 5) -> Ques
 pub fn dated(first: Year, last: Year, weight: Weight = :medium) -> Question {
   Question { ..about("{first}", weight), years: Years { first, last } }
 }
+
+// Josef comes up in two of these.
+pub fn family_questions() -> List<Question> {
+  [
+    Question { ..about("school"), years: Years { first: 1930, last: 1935 } },
+    Question {
+      ..about("war", :difficult),
+      years: Years { first: 1944, last: 1945 },
+      subjects: [Subject("war"), Subject("Josef")],
+    },
+    Question { ..about("work"), years: Years { first: 1950, last: 1959 } },
+    Question { ..about("play", :light), subjects: [Subject("play"), Subject("Josef")] },
+    about("songs", :light),
+  ]
+}

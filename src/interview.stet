@@ -1,0 +1,123 @@
+// An interview in progress, and what he can do to it. It knows nothing about the screen.
+import ./eligibility { is_safe }
+import ./journal { Event, Journal, Plan, stands_declined }
+import ./progress { Progress }
+import ./question { Question }
+import ./ranking { Offer, suggest }
+import ./subject { Subject }
+
+pub type Action =
+  | start
+  | ask
+  | pass
+  | mark_good_moment
+  | decline_current
+  | decline_next
+  | decline(Subject)
+  | reopen(Subject)
+  | pause
+  | resume
+  | end
+
+pub table Refusal | message: Str {
+  not_started     | "The sitting hasn't started yet."
+  is_paused       | "The recording is paused."
+  is_running      | "The recording is already running."
+  no_story        | "No story is under way."
+  no_question     | "There's no question to offer."
+}
+
+// The offer is stored, so that a key acts on the very question that the screen was showing.
+pub type Interview {
+  pub readonly questions: Frozen<List<Question>>,
+  pub readonly plan: Plan,
+  pub readonly log: Journal,
+  pub readonly now: Moment,
+  pub readonly offer: Offer?,
+  passed: List<Size> = [],
+}
+  claim @log.is_in_order(@now)
+
+  // **The offer** is never on a declined subject, and is never difficult in the closing minutes.
+  claim if @offer is some(offer) {
+    offer.index < @questions.size
+      and is_safe(@questions[offer.index], @log, @plan, @log.position(@now))
+  }
+
+// A sitting that the journal leaves open carries on, with the plan that it began with.
+pub fn Interview.new(
+  take questions: List<Question>,
+  take log: Journal,
+  new_plan: Plan,
+  now: Moment,
+) -> Interview {
+  require log.is_in_order(now)
+
+  claim identical(result.log, old log)
+
+  plan = Progress.of(log).plan else new_plan
+  offer = suggest(questions, log, plan, log.position(now))
+  Interview { questions: Frozen.of(questions), plan, log, now, offer }
+}
+
+pub fn Interview.position(self) -> Duration { @log.position(@now) }
+
+pub fn Interview.next_question(self) -> Question? { @questions[(try @offer).index] }
+
+pub fn Interview.advance(edit self, now: Moment) {
+  require now >= @now
+
+  claim @now == now and identical(@log, old @log)
+
+  @now = now
+  @offer = suggest(@questions, @log, @plan, @log.position(now), @passed)
+}
+
+pub fn Interview.act(edit self, action: Action, now: Moment) {
+  require now >= @now
+
+  claim if fails { identical(self, old self) }
+
+  // **Only he can reopen a subject.** No other action has that as a side effect.
+  claim every key: Text {
+    if stands_declined((old @log).entries, key) and not stands_declined(@log.entries, key) {
+      action is :reopen(topic) and topic.key == key
+    }
+  }
+
+  claim if succeeds and action is :decline(topic) { stands_declined(@log.entries, topic.key) }
+  claim if succeeds and action is :decline_next and (old self).next_question() is some(shown) {
+    every each in shown.subjects { stands_declined(@log.entries, each.key) }
+  }
+
+  event: Event = match action {
+    :start => :started(@plan)
+    :ask => :asked(@next_question() else fail Refusal.no_question)
+    :mark_good_moment => :good_moment
+    :decline_current =>
+      :refused(Progress.of(@log).current?.question.subjects else fail Refusal.no_story)
+    :decline_next => :declined(@next_question()?.subjects else fail Refusal.no_question)
+    :decline(topic) => :declined([topic])
+    :reopen(topic) => :reopened(topic)
+    :pause => :paused
+    :resume => :resumed
+    :end => :ended
+    :pass => {
+      @passed.push(@offer?.index else fail Refusal.no_question)
+      return @advance(now)
+    }
+  }
+
+  if not @log.add(event, now) { fail refusal_while(@log.recorder) }
+
+  // The event may have ruled out the old offer.
+  @now = now
+  @offer = none
+  @advance(now)
+}
+
+table refusal_while(recorder: journal.Recorder) -> Refusal {
+  :off     => :not_started
+  :paused  => :is_paused
+  :running => :is_running
+}

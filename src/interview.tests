@@ -1,0 +1,62 @@
+import ./helpers { about, at, family_questions, hour, journal_of }
+
+fn after(actions: [Action]) -> Interview {
+  var talk = Interview(family_questions(), Journal.new(), hour, at(0s))
+  for action in actions { talk.act(action, at(0s)) }
+  talk
+}
+
+fn Interview.next_text(self) -> Text { @next_question()?.text else "nothing" }
+
+test "declining a story closes its topic and its people, until he reopens them" {
+  var talk = after([:start, :ask, :ask, :decline_current])
+  talk.advance(at(50m))
+  expect talk.next_text() == "songs?"
+  talk.act(:reopen(Subject("Josef")), at(50m))
+  expect talk.next_text() == "play?" and talk.log.is_declined(Subject("war"))
+}
+
+test "declining the suggestion leaves the story running" {
+  talk = after([:start, :ask, :decline_next])
+  expect talk.next_text() == "work?" and talk.log.is_declined(Subject("war"))
+  expect Progress.of(talk.log).current?.question.text == "school?"
+}
+
+test "the suggestion changes with time alone, but not in a pause" {
+  var talk = after([:start, :ask, :pause])
+  talk.act(:resume, at(2h))
+  talk.advance(at(2h + 45m))
+  expect talk.next_text() == "war?"
+  talk.advance(at(2h + 46m))
+  expect talk.next_text() == "work?"
+}
+
+test "he asks the question that he saw, even if it was about to change" {
+  var talk = after([:start, :ask])
+  talk.advance(at(45m))
+  talk.act(:ask, at(45m + 50ms))
+  expect Progress.of(talk.log).current?.question.text == "war?"
+}
+
+test "an action that can't be done says why" {
+  expect after([:ask]) fails :not_started
+  expect after([:start, :start]) fails :is_running
+  expect after([:start, :pause, :mark_good_moment]) fails :is_paused
+  expect after([:start, :ask, :decline_current, :decline_current]) fails :no_story
+  expect after([
+    :start,
+    :ask,
+    :ask,
+    :ask,
+    :ask,
+    :ask,
+    each(:ask, :pass, :decline_next),
+  ]) fails :no_question
+}
+
+test "an open sitting keeps its plan, and its clock has kept running" {
+  short = Plan { minutes: 20, closing_minutes: 5 }
+  log = journal_of([(0s, :started(short))])
+  talk = Interview([about("war", :difficult)], log, hour, at(16m))
+  expect talk.plan == short and talk.position() == 16m and talk.offer is none
+}
