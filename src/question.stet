@@ -25,6 +25,13 @@ pub fn Question.key(self) -> Text { Subject(@text).key }
 
 pub fn Question.length(self) -> Duration { 1m * @minutes }
 
+// Returns its years and subjects, to show beside its text.
+pub fn Question.tags(self) -> List<Text> {
+  var tags = @subjects.map(each => each.name).filter(name => name != @text)
+  if @years is some(years) { tags.insert(0, years.label()) }
+  tags
+}
+
 pub fn Years.count(self) -> Int { @last - @first + 1 }
 pub fn Years.has(self, year: Int) -> Bool { @first <= year <= @last }
 pub fn Years.overlaps(self, other: Years) -> Bool { @first <= other.last and other.first <= @last }

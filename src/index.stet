@@ -1,0 +1,51 @@
+// The timed index: a text to keep beside the recordings, with a section for each sitting.
+import zone { Zone }
+import ./journal { Entry, Journal }
+import ./question { Question }
+import ./subject
+
+pub fn render(log: Journal, local: Zone) -> Text {
+  var text = "Interview index. Times are on the recording, with pauses left out.\n"
+  var sittings = 0, is_in_sitting = false
+  for entry in log.entries {
+    if entry.event is :started(_) {
+      sittings += 1
+      is_in_sitting = true
+      text.add("\nSitting {sittings}, {local.format("%Y-%m-%d %H:%M %Z", entry.at)}\n")
+    }
+
+    // What was declined or reopened between sittings isn't on any recording.
+    if is_in_sitting and describe(entry) is some(line) {
+      text.add("{timestamp(entry.position)}  {line}\n")
+    }
+
+    if entry.event is :ended { is_in_sitting = false }
+  }
+
+  text
+}
+
+fn describe(entry: Entry) -> Text? {
+  match entry.event {
+    :started(_) => "Start"
+    :asked(asked) => "Question  {asked.text}{bracketed_tags(asked)}"
+    :good_moment => "* Good moment"
+    :refused(subjects) | :declined(subjects) => "Declined  {subject.names(subjects)}"
+    :reopened(topic) => "Reopened  {topic.name}"
+    :paused => "Pause"
+    :resumed => none  // It's at the same place on the recording as its pause.
+    :ended => "End"
+  }
+}
+
+fn bracketed_tags(asked: Question) -> Text {
+  if asked.tags().is_empty() { "" } else { " [{asked.tags().join(", ")}]" }
+}
+
+// Rounds down, as a player's counter does, so that seeking there never skips the mark.
+pub fn timestamp(position: Duration) -> Text {
+  require position >= 0s
+
+  seconds = position.seconds()
+  "{seconds / 3600}:{(seconds / 60 % 60).zero_pad(2)}:{(seconds % 60).zero_pad(2)}"
+}

@@ -1,0 +1,45 @@
+import ./helpers { about, family_questions, hour, journal_of }
+import ./subject { Subject }
+
+test "each sitting has its own section, timed by its own recording" {
+  war = family_questions()[1]
+  log = journal_of([
+    (0s, :declined([Subject("money")])),
+    (10m, :started(hour)),
+    (11m, :asked(war)),
+    (12m + 5s, :good_moment),
+    (13m, :paused),
+    (20m, :refused(war.subjects)),
+    (30m, :resumed),
+    (90m, :ended),
+    (24h, :reopened(Subject("money"))),
+    (25h, :started(hour)),
+    (25h + 7s, :reopened(Subject("Josef"))),
+    (25h + 9s, :asked(Question { ..about("Why"), subjects: [Subject("Why?")] })),
+  ])
+  expect render(log, Zone.new_utc()) == """
+    Interview index. Times are on the recording, with pauses left out.
+
+    Sitting 1, 1970-01-01 00:10 UTC
+    0:00:00  Start
+    0:01:00  Question  war? [1944–1945, war, Josef]
+    0:02:05  * Good moment
+    0:03:00  Pause
+    0:03:00  Declined  war, Josef
+    1:03:00  End
+
+    Sitting 2, 1970-01-02 01:00 UTC
+    0:00:00  Start
+    0:00:07  Reopened  Josef
+    0:00:09  Question  Why?
+
+    """
+}
+
+expect timestamp(1h - 1us) == "0:59:59"
+expect timestamp(100h + 1s) == "100:00:01"
+
+test "a timestamp reads back as its whole seconds" (ms: u32) {
+  parts = timestamp(1ms * Int(ms)).split(':').filter_map(part => part.to_int())
+  expect parts[0] * 3600 + parts[1] * 60 + parts[2] == ms / 1000 and parts[1] < 60 and parts[2] < 60
+}
