@@ -12,6 +12,15 @@ pub fn Subject.new(typed: Str) -> Subject {
   Subject { name, key: unicode.name_key(name.replace("’", "'")) }
 }
 
+// Only the name is saved, and its key is worked out again.
+pub Subject is Shown {
+  fn text(self) -> Text { @name }
+}
+
+pub Subject is FromText {
+  fn read(text: Str) -> Subject? { Subject(text) }
+}
+
 // Makes typed text safe to show on one line, with single spaces between its words.
 pub fn one_line(typed: Str) -> Text { printf.replace_control_chars(unicode.words(typed).join(" ")) }
 

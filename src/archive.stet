@@ -1,0 +1,54 @@
+// The folder that keeps one person's interviews. Its journal is the record, and its index is
+// written afresh from that.
+import io
+import json { Json }
+import zone { Zone }
+import ./index
+import ./journal { Event, Journal }
+
+// Only what he marked is saved. Loading adds each mark again, so a file that was edited by hand
+// can't break the journal's rules.
+data Saved { marks: List<Mark> }
+data Mark { at: Moment, event: Event }
+
+Saved is Json { is_saved = true }
+
+pub type Problem = in_use | foreign_index | impossible_mark(Int)
+
+pub Problem is Shown {
+  fn text(self) -> LogLine {
+    match self {
+      :in_use => "another prompter is using it"
+      :foreign_index => "it has an index.txt but no journal.json, and the index would be lost"
+      :impossible_mark(number) => "mark {number} in journal.json can't follow the ones before it"
+    }
+  }
+}
+
+// Creates the folder if it's missing, and keeps other prompters out until the result is dropped.
+pub fn lock(folder: Path) -> io.Lock {
+  io.make_private_folders(folder)
+  io.lock("{folder}/", 0s) catch io.Error { reason: :busy, .. } { fail Problem.in_use }
+}
+
+pub fn load(folder: Path) -> Journal {
+  bytes = io.read("{folder}/journal.json") catch io.Error { reason: :missing, .. } {
+    if io.exists("{folder}/index.txt") { fail Problem.foreign_index }
+    return Journal.new()
+  }
+
+  var log = Journal.new()
+  for place, mark in json.decode_saved<Saved>(bytes).marks {
+    if not log.add(mark.event, mark.at) { fail Problem.impossible_mark(place + 1) }
+  }
+
+  log
+}
+
+pub fn save(folder: Path, log: Journal, local: Zone) {
+  marks = log.entries.map(entry => Mark { at: entry.at, event: entry.event })
+
+  // The journal goes first, since the next run can mend the index from it.
+  io.save("{folder}/journal.json", json.encode(Saved { marks }))
+  io.save("{folder}/index.txt", index.render(log, local))
+}
