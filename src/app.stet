@@ -9,7 +9,12 @@ pub type Page = prompts | confirm_end
 // The answer to his last key. It stays until the next, since he may not look down for a while.
 pub data Notice { text: Text, is_warning: Bool = false }
 
-pub data App { talk: Interview, page: Page = :prompts, notice: Notice? = none }
+pub data App {
+  talk: Interview,
+  page: Page = :prompts,
+  notice: Notice? = none,
+  save_problem: Text? = none,
+}
 
 pub fn App.act(edit self, action: Action, now: Moment) {
   entries_before = @talk.log.entries.size

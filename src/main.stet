@@ -1,13 +1,17 @@
-// prompter QUESTIONS
+// prompter QUESTIONS FOLDER
 //
-// Times a life story interview, and suggests the next question.
+// Times a life story interview, and suggests the next question. Each mark is saved in FOLDER as
+// it's made, and a later run carries on from there.
 import cli
 import io
 import screen_io { ScreenIo }
 import system
 import terminal
+import zone { Zone }
 import extra/term_ui as ui
 import ./app { App }
+import ./archive
+import ./index
 import ./interview { Interview }
 import ./journal { Journal, Plan }
 import ./question { Minutes, Question }
@@ -18,19 +22,22 @@ import ./view
 // Times a life story interview, and suggests the next question.
 data Options {
   questions: cli.File,    // a CSV file of questions
+  folder: cli.File,       // where her journal and index are kept, from one sitting to the next
   minutes: Minutes = 60,  // how long the recording should last
   closing: Minutes = 10,  // how many of its last minutes have no difficult question
 } where closing <= minutes, "--closing, which is 10 unless you set it, can't be more than --minutes"
 
-Options is cli.Cli { questions as "QUESTIONS" }
+Options is cli.Cli { questions as "QUESTIONS", folder as "FOLDER" }
 
 // How long the program has to finish after a signal such as SIGTERM.
 const time_to_stop = 5s
+const retry_interval = 1s
 
 // With Alt off, an Esc can't swallow the key that follows it.
 const screen_options = ui.Options { uses_mouse: false, uses_alt: false }
 
-type State { app: App, clock: SteadyClock }
+// `saved_entries` starts as none, so that a folder that can't be written shows up at once.
+type State { app: App, clock: SteadyClock, saved_entries: Size? = none }
 type Failure { message: LogLine }
 
 fn read_questions(path: Path) -> List<Question> {
@@ -40,11 +47,28 @@ fn read_questions(path: Path) -> List<Question> {
   }
 }
 
+fn save_changes(edit state: State, folder: Path, local: Zone) {
+  entries = state.app.talk.log.entries.size
+  if state.saved_entries == entries { return }
+  archive.save(folder, state.app.talk.log, local)
+  state.saved_entries = entries
+  state.app.save_problem = none
+}
+
+// She won't wait for a full disk, so the interview goes on after a failure, and the save is
+// retried.
+fn autosave(edit state: State, folder: Path, local: Zone) {
+  if state.app.save_problem is none or ui.every("retry", retry_interval) {
+    save_changes(edit state, folder, local) catch e { state.app.save_problem = "{e}" }
+  }
+}
+
 // Takes over the terminal, runs the view until it ends, and then puts the terminal back.
-fn run_on_screen(edit state: State) -> ui.Ending {
+fn run_on_screen(edit state: State, folder: Path, local: Zone) -> ui.Ending {
   (ending, received) = terminal.full_screen(time_to_stop, screen => with ScreenIo = screen.io() {
     ui.run(edit state, screen_options, (edit draft, edit provider) => with ui.View = edit provider {
       view.show(edit draft.app, draft.clock.read())
+      autosave(edit draft, folder, local)
     })
   }) catch e {
     fail Failure { message: "can't use the terminal: {e}" }
@@ -57,11 +81,27 @@ fn run_on_screen(edit state: State) -> ui.Ending {
 
 fn run(options: Options) -> ui.Ending {
   questions = read_questions(options.questions.path())
-  log = Journal.new()
+  folder = options.folder.path()
+  _lock = archive.lock(folder) catch e { fail Failure { message: "can't use the folder: {e}" } }
+  log = archive.load(folder) catch e { fail Failure { message: "can't load the folder: {e}" } }
+
+  // The zone only dates the index's headings, which name it.
+  local = zone.local(system.time_zone()) catch _ { Zone.new_utc() }
   clock = SteadyClock(log.entries.last()?.at)
   plan = Plan { minutes: options.minutes, closing_minutes: options.closing }
   var state = State { app: App { talk: Interview(questions, log, plan, clock.now) }, clock }
-  run_on_screen(edit state)
+  ending = run_on_screen(edit state, folder, local)
+
+  save_changes(edit state, folder, local) catch e {
+    Console.print(index.render(state.app.talk.log, local))
+    fail Failure { message: "can't save, so copy the index from above: {e}" }
+  }
+
+  if ending is :quit {
+    Console.print("The index is in {folder.display()}/index.txt")
+  }
+
+  ending
 }
 
 fn main() -> u8 {

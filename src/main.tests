@@ -1,7 +1,9 @@
 // These tests run the real main on a simulated machine, where waiting takes no time.
 import tasks
 import extra/tui
-import server/scenarios { HostProcess, becomes_true, run_command, start_command, write_file }
+import server/scenarios {
+  HostProcess, becomes_true, main_host, read_file, run_command, start_command, write_file,
+}
 
 const questions_csv = """
   question,years,topics,people,weight,minutes
@@ -27,7 +29,7 @@ fn press(process: HostProcess, keys: Str, expected: Str) {
 }
 
 fn launch() -> HostProcess {
-  process = start_command("q.csv", has_terminal: true)
+  process = start_command("q.csv gran", has_terminal: true)
   press(process, "", "Next")
   process
 }
@@ -57,14 +59,101 @@ test "it says why it can't start" with scenarios {
   on_machine(() => {
     write_file("bad.csv", questions_csv.replace("1955", "55"))
     for (arguments, code, message) in [
-      ("q.csv", 1, "can't use the terminal"),
-      ("none.csv", 1, "can't read the questions"),
-      ("bad.csv", 1, "line 4 of the questions: years must look like"),
-      ("q.csv --minutes 5", 2, "can't be more than --minutes"),
-      ("q.csv --closing 0", 2, "--closing"),
+      ("q.csv gran", 1, "can't use the terminal"),
+      ("none.csv gran", 1, "can't read the questions"),
+      ("bad.csv gran", 1, "line 4 of the questions: years must look like"),
+      ("q.csv gran --minutes 5", 2, "can't be more than --minutes"),
+      ("q.csv gran --closing 0", 2, "--closing"),
     ] {
       outcome = run_command(arguments)
       expect outcome.exit_code == code and outcome.stderr.contains(message)
     }
+  })
+}
+
+fn saved_index() -> Text { read_file("gran/index.txt") else "" }
+
+test "after a kill, the marks are kept and the clock still matches the recorder" with scenarios {
+  on_machine(() => {
+    first = launch()
+    press(first, "\r\r ", "Good moment at 0:00:00")
+    first.signal(:kill)
+    _ = tasks.sleep(3m)
+
+    second = launch()
+    press(second, "p", "PAUSED at 0:03:00")
+    second.signal(:kill)
+    _ = tasks.sleep(20m)
+
+    press(launch(), "p ", "Good moment at 0:03:00")
+    expect saved_index().lines().last_items(4) == [
+      "0:00:00  Question  First school? [1946–1950, school]",
+      "0:00:00  * Good moment",
+      "0:03:00  Pause",
+      "0:03:00  * Good moment",
+    ]
+  })
+}
+
+test "next week's sitting starts from zero, and remembers what she declined" with scenarios {
+  on_machine(() => {
+    first = launch()
+    first.type_text("\r\rdqy")
+    expect first.wait_for_exit(2s) == 0
+    _ = tasks.sleep(168h)
+
+    second = launch()
+    press(second, "", "Sitting 2")
+    press(second, "\r", "│ First job?")
+    press(second, "\r", "Nothing is left to offer")
+    expect saved_index().ends_with("0:00:00  Question  First job? [1955, work]\n")
+  })
+}
+
+test "of two prompters that start together on one folder, one is turned away" with scenarios {
+  on_machine(() => {
+    both = [0, 1].map(_ => start_command("q.csv gran", has_terminal: true))
+    _ = tasks.sleep(2s)
+    expect both.count(process => process.exit_code() is none) == 1
+    expect both.count(process => screen(process).contains("another prompter is using it")) == 1
+  })
+}
+
+test "a full disk is reported, and the marks are saved once there's room" with scenarios {
+  on_machine(() => {
+    process = launch()
+    main_host().edit_disk(disk => disk.free_bytes = 0)
+    press(process, "\r ", "Not saved")
+    main_host().edit_disk(disk => disk.free_bytes = 1 << 20)
+    expect becomes_true(3s, () => not screen(process).contains("Not saved"))
+    expect saved_index().contains("Good moment")
+  })
+}
+
+test "an index that can't be saved is printed at the end" with scenarios {
+  on_machine(() => {
+    process = launch()
+    main_host().edit_disk(disk => disk.free_bytes = 0)
+    process.type_text("\r qy")
+    expect process.wait_for_exit(2s) == 1
+    expect screen(process).contains("0:00:00  * Good moment")
+  })
+}
+
+test "a damaged journal is left alone" with scenarios {
+  on_machine(() => {
+    write_file("gran/journal.json", "oops")
+    expect start_command("q.csv gran", has_terminal: true).wait_for_exit(2s) == 1
+    expect read_file("gran/journal.json") == "oops"
+  })
+}
+
+test "setting the computer's clock back doesn't move a mark" with scenarios {
+  on_machine(() => {
+    process = launch()
+    press(process, "\r", "Recording")
+    main_host().move_clock(-1h)
+    _ = tasks.sleep(5s)
+    press(process, " ", "Good moment at 0:00:05")
   })
 }

@@ -15,6 +15,10 @@ pub fn show(edit state: App, now: Moment) {
   so_far = Progress.of(state.talk.log)
   ui.column(height: :fill, padding: (1, 0), () => {
     panels.clock(state.talk, so_far)
+    if state.save_problem is some(problem) {
+      ui.label("Not saved, still trying: {problem}", style: Style { color: :red, bold: true })
+    }
+
     match state.page {
       :prompts => prompts_page(edit state, so_far, now)
       :confirm_end => confirm_end_page(edit state, now)

@@ -27,7 +27,7 @@ fn main() {
   }
 
   io.save("q.csv", "question,years,people,weight,minutes\nFirst school?,1946,,medium,5\n")
-  :started(child) = exec.start("{program} q.csv", options) else panic("it didn't start")
+  :started(child) = exec.start("{program} q.csv gran", options) else panic("it didn't start")
   terminal = Exec.stream(child, :input) else panic("it has no terminal")
   var screen = tui.Pane.new(80, 24, 0)
   wait_for(terminal, edit screen, "First school?")
@@ -38,4 +38,5 @@ fn main() {
   // Read to the end, since it can't end while the terminal's buffer is full.
   while tasks.limit_waits(10s, () => terminal.next()) is not none {}
   if not exec.wait_for_end(child) is :exited(0) { panic("it didn't end cleanly") }
+  if not io.read_text("gran/index.txt").contains("Good moment") { panic("the mark wasn't saved") }
 }
