@@ -64,6 +64,17 @@ pub fn Interview.position(self) -> Duration { @log.position(@now) }
 
 pub fn Interview.next_question(self) -> Question? { @questions[(try @offer).index] }
 
+// Lists every subject in alphabetical order, including those that she has declined and that the
+// file no longer has.
+pub fn Interview.subjects(self) -> List<Subject> {
+  var named = @questions.flat_map(each => each.subjects)
+  for entry in @log.entries {
+    if entry.event is :refused(subjects) | :declined(subjects) { named.extend(subjects) }
+  }
+
+  subject.distinct(named).sorted_by(each => each.key)
+}
+
 pub fn Interview.advance(edit self, now: Moment) {
   require now >= @now
 

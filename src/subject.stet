@@ -24,6 +24,12 @@ pub Subject is FromText {
 // Makes typed text safe to show on one line, with single spaces between its words.
 pub fn one_line(typed: Str) -> Text { printf.replace_control_chars(unicode.words(typed).join(" ")) }
 
+// Keeps the first spelling of each subject.
+pub fn distinct(subjects: [Subject]) -> List<Subject> {
+  var seen = Set<Text>()
+  subjects.filter(subject => seen.add(subject.key))
+}
+
 pub fn names(subjects: [Subject]) -> Text { subjects.map(subject => subject.name).join(", ") }
 
 test "a subject is the same however it was typed" {

@@ -2,10 +2,14 @@
 import extra/term_ui as ui
 import extra/tui { Run, Style }
 import ./app { App }
+import ./coverage_chart
 import ./panels { accent, quiet }
 import ./progress { Progress }
 
 const tick = 250ms
+
+// With fewer rows than this, the questions need them all.
+const rows_for_chart = 17
 
 // This runs several times for each key or tick, so the state changes only inside a handler.
 pub fn show(edit state: App, now: Moment) {
@@ -36,9 +40,12 @@ fn recording_keys(edit state: App, now: Moment) {
 
 fn prompts_page(edit state: App, so_far: Progress, now: Moment) {
   is_off = state.talk.log.recorder is :off
-  ui.column(height: :fill, () => {
+  ui.with_size((_, rows) => {
     ui.column(padding: (2, 1), () => panels.current_story(state.talk, so_far))
     panels.next_question(state.talk)
+    if rows >= rows_for_chart {
+      ui.column(height: :fill, padding: (2, 0), () => coverage_chart.show(state.talk, so_far))
+    }
   })
 
   notice(state)

@@ -72,12 +72,24 @@ test "d declines the story and x the suggestion, with or without Caps Lock" {
   expect desk.press("xx").contains("Nothing is left to offer")
 }
 
+test "the screen lists the subjects that are covered and declined" {
+  var desk = first_story()
+  screen = desk.press("\rd\r")
+  expect screen.contains("Covered   work, school") and screen.contains("Declined  Josef, war")
+}
+
 test "a stray q doesn't end the sitting, or get in the way of a mark" {
   var desk = first_story()
   expect desk.press("q\r ").contains("Good moment at")
   expect offers(desk.press("\x1b"), "war?") and not desk.session.has_quit()
   _ = desk.press("qy")
   expect desk.session.has_quit() and desk.state.talk.log.recorder is :off
+}
+
+test "a short screen drops the chart, and keeps both questions" {
+  var desk = Desk((50, 16))
+  screen = desk.press("\r\r")
+  expect screen.contains("school?") and offers(screen, "war?") and not screen.contains("▄")
 }
 
 test "a screen of any size can be drawn" (columns: u8, rows: u8) {
