@@ -1,6 +1,6 @@
 // Where the conversation has got to, as read from the journal.
 import ./journal { Journal, Plan }
-import ./question { Question, Weight }
+import ./question { Question }
 
 // `start` is a time on the recording.
 pub data Story { question: Question, start: Duration, good_moments: Int = 0 }
@@ -13,8 +13,6 @@ pub data Progress {
   // The questions that she has answered in any sitting, including the one she's answering now.
   told: List<Question> = [],
   current: Story? = none,
-  // The weight of this sitting's latest question, even if she declined it.
-  last_weight: Weight? = none,
 }
 
 pub fn Progress.of(log: Journal) -> Progress {
@@ -42,11 +40,10 @@ fn Progress.follow(edit self, entry: journal.Entry) {
     :asked(asked) => {
       @told.push(asked)
       @current = Story { question: asked, start: entry.position }
-      @last_weight = asked.weight
     }
     :good_moment => if edit @current is some(story) { story.good_moments += 1 }
     :refused(_) => if @current.take() is not none { _ = @told.pop() }
-    :ended => (@plan, @current, @last_weight) = (none, none, none)
+    :ended => (@plan, @current) = (none, none)
     :declined(_) | :reopened(_) | :paused | :resumed => {}
   }
 }

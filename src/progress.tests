@@ -22,8 +22,7 @@ test "a question that she declined hasn't been told" {
     (2m, :asked(war)),
     (3m, :refused(war.subjects)),
   ])
-  expect Progress.of(log)
-    == Progress { sittings: 1, plan: hour, told: [about("school")], last_weight: :difficult }
+  expect Progress.of(log) == Progress { sittings: 1, plan: hour, told: [about("school")] }
 }
 
 test "only what was told outlasts a sitting" {

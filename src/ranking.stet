@@ -65,7 +65,7 @@ pub fn suggest(
     Rank {
       times_passed: passed.count(index => index == offer.index),
       is_saved_for_end: is_needed_to_close and not is_closing,
-      spoils_mood: not suits_mood(next.weight, is_closing, so_far.last_weight),
+      spoils_mood: not suits_mood(next.weight, is_closing, so_far.current?.question.weight),
       overruns: next.length() > plan.length() - position,
       coverage: coverage(next, offer.stretch),
       has_no_new_subject: next.subjects.all(each => covered.has(each.key)),
@@ -73,9 +73,9 @@ pub fn suggest(
   })
 }
 
-// A sitting should end on something light. It shouldn't open with a difficult question, or have two
-// in a row.
-table suits_mood(weight: Weight, is_closing: Bool, last_weight: Weight?) -> Bool {
+// A sitting should end on something light. A difficult question should follow a gentler story, so
+// it shouldn't open a sitting or come straight after a refusal.
+table suits_mood(weight: Weight, is_closing: Bool, current_weight: Weight?) -> Bool {
   :light     | _    | _                        => true
   _          | true | _                        => false
   :difficult | _    | none or some(:difficult) => false

@@ -48,6 +48,12 @@ test "a difficult question waits for a gentler one to go before it" {
   expect next_text(questions, [about("school")], 0s) == "1944?"
 }
 
+test "a refusal isn't followed by a difficult question" {
+  food = about("food", :light)
+  log = journal_of([(0s, :started(hour)), (0s, :asked(food)), (0s, :refused(food.subjects))])
+  expect suggest([dated(1944, 1945, :difficult), about("work")], log, hour, 0s)?.index == 1
+}
+
 test "a question that fits the time left comes first" {
   questions = [about("dances", :light, 6), about("songs", :light, 2)]
   expect next_text(questions, [], 54m) == "dances?"
