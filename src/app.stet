@@ -4,7 +4,7 @@ import ./interview { Action, Interview }
 import ./journal { Entry }
 import ./subject
 
-pub type Page = prompts | confirm_end
+pub type Page = prompts | subjects(selected: Size) | confirm_end
 
 // The answer to his last key. It stays until the next, since he may not look down for a while.
 pub data Notice { text: Text, is_warning: Bool = false }

@@ -54,6 +54,12 @@ test "an action that can't be done says why" {
   ]) fails :no_question
 }
 
+test "a declined subject is still listed after it has left the file" {
+  log = journal_of([(0s, :declined([Subject("War")]))])
+  talk = Interview([about("work"), about("school")], log, hour, at(0s))
+  expect subject.names(talk.subjects()) == "school, War, work"
+}
+
 test "an open sitting keeps its plan, and its clock has kept running" {
   short = Plan { minutes: 20, closing_minutes: 5 }
   log = journal_of([(0s, :started(short))])

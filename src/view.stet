@@ -11,6 +11,11 @@ const tick = 250ms
 // With fewer rows than this, the questions need them all.
 const rows_for_chart = 17
 
+const subject_columns = [
+  ui.TableColumn { title: "So far", width: :fixed(12) },
+  ui.TableColumn { title: "Subject" },
+]
+
 // This runs several times for each key or tick, so the state changes only inside a handler.
 pub fn show(edit state: App, now: Moment) {
   if ui.every("clock", tick) { state.talk.advance(now) }
@@ -25,6 +30,7 @@ pub fn show(edit state: App, now: Moment) {
 
     match state.page {
       :prompts => prompts_page(edit state, so_far, now)
+      :subjects(selected) => subjects_page(edit state, so_far, selected, now)
       :confirm_end => confirm_end_page(edit state, now)
     }
   })
@@ -55,7 +61,7 @@ fn prompts_page(edit state: App, so_far: Progress, now: Moment) {
     ("d", "she declines this"),
     ("x", "she declines next"),
   ])
-  help([("Space", "good moment"), pause_help(state), ("q", "finish")])
+  help([("Space", "good moment"), pause_help(state), ("s", "subjects"), ("q", "finish")])
 
   if ui.is_pressed(:enter) {
     state.act(if is_off { :start } else { :ask }, now)
@@ -64,9 +70,44 @@ fn prompts_page(edit state: App, so_far: Progress, now: Moment) {
   if is_typed('n') { state.act(:pass, now) }
   if is_typed('d') { state.act(:decline_current, now) }
   if is_typed('x') { state.act(:decline_next, now) }
+  if is_typed('s') { state.page = :subjects(0) }
   if is_typed('q') {
     if is_off { ui.quit() } else { state.page = :confirm_end }
   }
+}
+
+fn subjects_page(edit state: App, so_far: Progress, selected: Size, now: Moment) {
+  subjects = state.talk.subjects()
+  stories = so_far.stories_by_subject()
+  row = ui.table_list("subjects", subject_columns, subjects.size, selected, (index, column) => {
+    topic = subjects[index]
+    if column == 1 {
+      ui.label(topic.name)
+    } else if state.talk.log.is_declined(topic) {
+      ui.label("declined", style: Style { color: :magenta })
+    } else if stories.get(topic.key) is some(count) {
+      ui.label(count.with_noun("story", "stories"), style: Style { color: :green })
+    } else {
+      ui.label("not yet", style: quiet)
+    }
+  })
+
+  state.page = :subjects(row)
+
+  chosen = subjects[row]
+  is_declined = state.talk.log.is_declined(chosen)
+  notice(state)
+  help([
+    ("↑↓", "choose"),
+    if is_declined { ("r", "reopen") } else { ("d", "decline") },
+    ("Esc", "back"),
+  ])
+  help([("Space", "good moment"), pause_help(state)])
+
+  // These are two keys and not a toggle, so that a second d can't reopen the subject.
+  if not is_declined and is_typed('d') { state.act(:decline(chosen), now) }
+  if is_declined and is_typed('r') { state.act(:reopen(chosen), now) }
+  if ui.is_pressed(:escape) or is_typed('s') or is_typed('q') { state.page = :prompts }
 }
 
 fn confirm_end_page(edit state: App, now: Moment) {

@@ -3,6 +3,8 @@ import ./helpers { at, family_questions, hour }
 import ./interview { Interview }
 import ./journal { Journal }
 
+const down = "\x1b[B"
+
 type Desk { state: App, session: ui.Session, time: Duration = 0s }
 
 fn Desk.new(size: (Int, Int) = (80, 24)) -> Desk {
@@ -78,6 +80,24 @@ test "the screen lists the subjects that are covered and declined" {
   expect screen.contains("Covered   work, school") and screen.contains("Declined  Josef, war")
 }
 
+test "the list of subjects reopens the one that he chooses" {
+  var desk = first_story()
+  _ = desk.press("\rd")
+  expect offers(desk.wait(50m), "songs?")
+  listed = desk.press("s").words().list().join(" ")
+  expect listed.contains("declined Josef not yet play 1 story school not yet songs declined war")
+  expect not desk.press("d\r").contains("Reopened")
+  expect desk.press("r").contains("Reopened: Josef")
+  screen = desk.press("\x1b")
+  expect offers(screen, "play?") and screen.contains("Declined  war")
+}
+
+test "a subject can be declined before the recording starts" {
+  var desk = Desk()
+  expect desk.press("s{down}{down}d").contains("Won't suggest again: school")
+  expect offers(desk.press("s"), "work?")
+}
+
 test "a stray q doesn't end the sitting, or get in the way of a mark" {
   var desk = first_story()
   expect desk.press("q\r ").contains("Good moment at")
@@ -94,5 +114,5 @@ test "a short screen drops the chart, and keeps both questions" {
 
 test "a screen of any size can be drawn" (columns: u8, rows: u8) {
   var desk = Desk((Int(columns), Int(rows)))
-  for keys in ["", "\r\r x", "q"] { _ = desk.press(keys) }
+  for keys in ["", "\r\r x", "s", "sq"] { _ = desk.press(keys) }
 }
