@@ -1,5 +1,4 @@
 import ./helpers { about, hour, journal_of }
-import ./subject { Subject }
 
 test "a difficult question has to fit before the closing minutes, and overtime is too late" {
   war = about("war", :difficult, 8)
@@ -18,4 +17,9 @@ test "one declined subject rules out a question" {
   log = journal_of([(0s, :declined([Subject("josef")]))])
   expect not may_offer(games, log, hour, 0s)
   expect may_offer(about("play"), log, hour, 0s)
+}
+
+test "giving a declined question its first topic doesn't bring it back" {
+  log = journal_of([(0s, :declined([Subject("Any regrets?")]))])
+  expect not may_offer(Question { ..about("life"), text: "Any regrets?" }, log, hour, 0s)
 }
