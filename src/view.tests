@@ -116,3 +116,53 @@ test "a screen of any size can be drawn" (columns: u8, rows: u8) {
   var desk = Desk((Int(columns), Int(rows)))
   for keys in ["", "\r\r x", "s", "sq"] { _ = desk.press(keys) }
 }
+
+table Keystroke   | keys: Str {
+  ask             | "\r"
+  pass            | "n"
+  mark            | " "
+  decline_current | "d"
+  decline_next    | "x"
+  pause           | "p"
+  reopen_josef    | "srs"  // He's first in the list.
+}
+
+// The names in `family_questions`, each of which is a question's text and its topic.
+const topics: List<Text> = ["school", "war", "work", "play", "songs"]
+
+fn names_on(topic: Str) -> List<Text> {
+  if topic is "war" | "play" { [topic, "Josef"] } else { [topic] }
+}
+
+// The model knows only what the screen has shown and what he has typed.
+test "whatever he types, the screen keeps the spec's three promises" (
+  steps: List<(u8, Keystroke)>,
+) {
+  var desk = Desk(), tape = 0, is_paused = false, declined = Set<Text>()
+  var story: Text? = none
+  _ = desk.press("\r")
+  for (wait, stroke) in steps.first_items(30) {
+    seconds = Int(wait) * 7
+    if not is_paused { tape += seconds }
+    before = desk.wait(1s * seconds)
+    offered = topics.first_where(topic => offers(before, "{topic}?"))
+    if offered is some(topic) {
+      expect not names_on(topic).any(name => declined.has(name))
+      expect topic != "war" or tape < 50 * 60
+    }
+
+    after = desk.press(stroke.keys)
+    match stroke {
+      :ask => if not is_paused and offered is some(topic) { story = topic }
+      :pass => {}
+      :mark => {
+        time = "{tape / 3600}:{(tape % 3600 / 60).zero_pad(2)}:{(tape % 60).zero_pad(2)}"
+        expect after.contains("Good moment at {time}") == not is_paused
+      }
+      :decline_current => if story.take() is some(topic) { declined.extend(names_on(topic)) }
+      :decline_next => if offered is some(topic) { declined.extend(names_on(topic)) }
+      :pause => is_paused = not is_paused
+      :reopen_josef => _ = declined.swap_remove("Josef")
+    }
+  }
+}

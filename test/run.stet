@@ -1,6 +1,4 @@
 // Types into the built program, PROGRAM, on a terminal of its own, and checks what it draws.
-//
-// Keep this to starting, a key or two and quitting. Test whole screens with a ui.Session.
 import exec
 import io
 import net
@@ -16,6 +14,16 @@ fn wait_for(terminal: net.Conn, edit screen: tui.Pane, text: Str) {
   }
 }
 
+// This is far more than any family would write.
+fn questions_csv() -> Text {
+  var text = "question,years,people,weight,minutes\nFirst school?,1946,,medium,5\n"
+  for n in 0..10_000 {
+    text.add("Question {n}?,{1930 + n % 90},Person {n % 500},medium,5\n")
+  }
+
+  text
+}
+
 fn main() {
   program = settings.program("PROGRAM") else panic("PROGRAM isn't set")
   options = exec.Start {
@@ -26,7 +34,7 @@ fn main() {
     input_permit: exec.any_input(),
   }
 
-  io.save("q.csv", "question,years,people,weight,minutes\nFirst school?,1946,,medium,5\n")
+  io.save("q.csv", questions_csv())
   :started(child) = exec.start("{program} q.csv gran", options) else panic("it didn't start")
   terminal = Exec.stream(child, :input) else panic("it has no terminal")
   var screen = tui.Pane.new(80, 24, 0)
