@@ -16,6 +16,13 @@ pub data App {
   save_problem: Text? = none,
 }
 
+// A sitting that was left open last week would give a new recording the wrong times, so he's told.
+pub fn App.new(take talk: Interview) -> App {
+  if talk.log.recorder is :off { return App { talk } }
+  text = "Carrying on an unfinished sitting. For a new recording, end it and run again."
+  App { talk, notice: Notice { text, is_warning: true } }
+}
+
 pub fn App.act(edit self, action: Action, now: Moment) {
   entries_before = @talk.log.entries.size
   @talk.act(action, now) catch refusal {

@@ -81,6 +81,7 @@ test "after a kill, the marks are kept and the clock still matches the recorder"
     _ = tasks.sleep(3m)
 
     second = launch()
+    press(second, "", "Carrying on an unfinished sitting.")
     press(second, "p", "PAUSED at 0:03:00")
     second.signal(:kill)
     _ = tasks.sleep(20m)

@@ -9,7 +9,7 @@ type Desk { state: App, session: ui.Session, time: Duration = 0s }
 
 fn Desk.new(size: (Int, Int) = (80, 24)) -> Desk {
   talk = Interview(family_questions(), Journal.new(), hour, at(0s))
-  Desk { state: App { talk }, session: ui.Session.new(size) }
+  Desk { state: App(talk), session: ui.Session.new(size) }
 }
 
 // Types the keys, and returns the text on the screen.
