@@ -13,3 +13,21 @@
 4. Something light is saved for the end.
 5. Gaps in her life's timeline come before years that we've already covered.
 6. Nothing that I marked is lost, even if the program is killed.
+
+## Other rules
+- A difficult question is offered only if its likely length ends before the closing minutes begin.
+- Among the questions that may be offered, these preferences apply in order, and then the file's order:
+  1. One that he has passed over least often in this run.
+  2. Before the closing minutes, not a light one that's needed to fill them. So those come early only if he has passed over or used up everything else.
+  3. In the closing minutes, a light one. Before them, a difficult one only during a gentler story: not first, not twice running, and not straight after she declines a story.
+  4. One that fits the time left.
+  5. One that touches the years with the fewest stories, then the longest such run of years, and then one that's at least half inside that run. A question with no years comes after those whose years have one story.
+  6. One with a subject that hasn't come up yet.
+- A question covers all its years and subjects once it's taken, and isn't offered again in any sitting. If she declines it with d, it covers nothing, and can come back when its subjects are reopened.
+- Questions and subjects are known by their words, ignoring capitals, spacing and curly apostrophes. A reworded one is a new one, so a renamed subject has to be declined again.
+- Subjects can be declined and reopened before the start and in a pause. Questions and good moments can be marked only while recording. The index leaves out what was marked before the start.
+- Index times are rounded down to the second.
+- A sitting that's carried on keeps its own plan, whatever the options say.
+- A file with a mistake, a repeated question or an unknown column is refused, with the line.
+- A new folder is private to the user. A folder is refused if another prompter is using it, its journal is damaged, or it has an index.txt and no journal.
+- If a save fails, the interview goes on under a warning, and the save is tried each second. If it still fails at the end, the index is printed and the exit code is 1.
