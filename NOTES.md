@@ -17,7 +17,7 @@
 ## Other rules
 - A difficult question is offered only if its likely length ends before the closing minutes begin.
 - Among the questions that may be offered, these preferences apply in order, and then the file's order:
-  1. One that he has passed over least often in this run.
+  1. One that he has passed over least often in this run. The count starts again when the closing minutes begin.
   2. Before the closing minutes, not a light one that's needed to fill them. So those come early only if he has passed over or used up everything else.
   3. In the closing minutes, a light one. Before them, a difficult one only during a gentler story: not first, not twice running, and not straight after she declines a story.
   4. One that fits the time left.

@@ -3,7 +3,7 @@ import ./eligibility { is_safe }
 import ./journal { Event, Journal, Plan, stands_declined }
 import ./progress { Progress }
 import ./question { Question }
-import ./ranking { Offer, suggest }
+import ./ranking { Offer, Pass, suggest }
 import ./subject { Subject }
 
 pub type Action =
@@ -34,7 +34,7 @@ pub type Interview {
   pub readonly log: Journal,
   pub readonly now: Moment,
   pub readonly offer: Offer?,
-  passed: List<Size> = [],
+  passed: List<Pass> = [],
 }
   claim @log.is_in_order(@now)
 
@@ -114,7 +114,8 @@ pub fn Interview.act(edit self, action: Action, now: Moment) {
     :resume => :resumed
     :end => :ended
     :pass => {
-      @passed.push(@offer?.index else fail Refusal.no_question)
+      index = @offer?.index else fail Refusal.no_question
+      @passed.push(Pass { index, position: @position() })
       return @advance(now)
     }
   }

@@ -31,6 +31,19 @@ test "the suggestion changes with time alone, but not in a pause" {
   expect talk.next_text() == "work?"
 }
 
+test "light questions that he passed over earlier come back for the close" {
+  var talk = Interview(
+    [about("play", :light, 10), about("songs", :light), about("work")],
+    Journal.new(),
+    Plan { minutes: 55, closing_minutes: 5 },
+    at(0s),
+  )
+  for action in [Action.start, :pass, :ask] { talk.act(action, at(0s)) }
+  expect talk.next_text() == "work?"
+  talk.advance(at(50m))
+  expect talk.next_text() == "play?"
+}
+
 test "he asks the question that he saw, even if it was about to change" {
   var talk = after([:start, :ask])
   talk.advance(at(45m))

@@ -8,6 +8,9 @@ import ./timeline { Stretch, Timeline }
 // `index` is the question's place in the file, and `stretch` is the thinnest one that it touches.
 pub data Offer { index: Size, stretch: Stretch? }
 
+// He passed over that question at that time on the recording.
+pub data Pass { index: Size, position: Duration }
+
 // The fields are compared in this order, and the lowest rank wins. A tie goes by the file's order.
 data Rank {
   times_passed: Int,
@@ -24,13 +27,12 @@ type Coverage = (Int, Int, Bool)
 
 Rank is Ordered
 
-// `passed` has the index of each suggestion that he has passed over.
 pub fn suggest(
   questions: [Question],
   log: Journal,
   plan: Plan,
   position: Duration,
-  passed: [Size] = [],
+  passed: [Pass] = [],
 ) -> Offer? {
   require position >= 0s
 
@@ -58,12 +60,15 @@ pub fn suggest(
     if questions[offer.index].weight is :light { light_time += questions[offer.index].length() }
   }
 
+  // A light question that didn't suit earlier may be the one that's left to end on.
+  passes = passed.filter(pass => plan.is_closing(pass.position) == is_closing)
+
   offers.min_by(offer => {
     next = questions[offer.index]
     is_needed_to_close =
       next.weight is :light and light_time - next.length() < plan.closing_length()
     Rank {
-      times_passed: passed.count(index => index == offer.index),
+      times_passed: passes.count(pass => pass.index == offer.index),
       is_saved_for_end: is_needed_to_close and not is_closing,
       spoils_mood: not suits_mood(next.weight, is_closing, so_far.current?.question.weight),
       overruns: next.length() > plan.length() - position,

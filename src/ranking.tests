@@ -10,7 +10,8 @@ fn next_text(
 ) -> Text {
   var events: List<(Duration, Event)> = [(0s, :started(hour))]
   for story in asked { events.push((0s, :asked(story))) }
-  offer = suggest(questions, journal_of(events), hour, position, passed) else return "nothing"
+  passes = passed.map(index => Pass { index, position })
+  offer = suggest(questions, journal_of(events), hour, position, passes) else return "nothing"
   questions[offer.index].text
 }
 
