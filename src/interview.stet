@@ -1,6 +1,6 @@
 // An interview in progress, and what he can do to it. It knows nothing about the screen.
 import ./eligibility { is_safe }
-import ./journal { Event, Journal, Plan, stands_declined }
+import ./journal { Event, Journal, Plan, stands_declined, story_under_way }
 import ./progress { Progress }
 import ./question { Question }
 import ./ranking { Offer, Pass, suggest }
@@ -99,6 +99,11 @@ pub fn Interview.act(edit self, action: Action, now: Moment) {
   claim if succeeds and action is :decline(topic) { stands_declined(@log.entries, topic.key) }
   claim if succeeds and action is :decline_next and (old self).next_question() is some(shown) {
     every each in shown.subjects { stands_declined(@log.entries, each.key) }
+  }
+
+  // **She can always decline the story under way,** even in a pause, and that closes its subjects.
+  claim if action is :decline_current and story_under_way((old @log).entries) is some(story) {
+    succeeds and every each in story.subjects { stands_declined(@log.entries, each.key) }
   }
 
   event: Event = match action {

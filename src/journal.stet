@@ -36,6 +36,9 @@ pub type Journal {
   claim @recorder == recorder_after(@entries)
   claim every key: Text { @declined_keys.has(key) == stands_declined(@entries, key) }
 
+  // There's no story to decline between sittings.
+  claim if @recorder is :off { story_under_way(@entries) is none }
+
   // **Index times.** Each is the time since its sitting started, less exactly the pauses.
   claim every i in 0..@entries.size {
     @entries[i].position.micros() == recorded_micros(@entries[..i + 1], @entries[i].at)
@@ -115,6 +118,16 @@ pub spec fn stands_declined(entries: [Entry], key: Text) -> Bool {
     :refused(subjects) | :declined(subjects) if subjects.any(each => each.key == key) => true
     :reopened(topic) if topic.key == key => false
     else => stands_declined(entries[..entries.size - 1], key)
+  }
+}
+
+// The question that he asked last, unless she has declined it or its sitting has ended.
+pub spec fn story_under_way(entries: [Entry]) -> Question? {
+  last = entries.last() else return none
+  match last.event {
+    :asked(asked) => asked
+    :refused(_) | :ended => none
+    else => story_under_way(entries[..entries.size - 1])
   }
 }
 

@@ -1,5 +1,5 @@
 // Where the conversation has got to, as read from the journal.
-import ./journal { Journal, Plan }
+import ./journal { Journal, Plan, story_under_way }
 import ./question { Question }
 
 // `start` is a time on the recording.
@@ -16,8 +16,15 @@ pub data Progress {
 }
 
 pub fn Progress.of(log: Journal) -> Progress {
+  claim result.current?.question == story_under_way(log.entries)
+
   var progress = Progress {}
-  for entry in log.entries { progress.follow(entry) }
+  for done, entry in log.entries {
+    invariant progress.current?.question == story_under_way(log.entries[..done])
+
+    progress.follow(entry)
+  }
+
   progress
 }
 
