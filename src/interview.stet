@@ -38,6 +38,9 @@ pub type Interview {
 }
   claim @log.is_in_order(@now)
 
+  // **No mark is ever changed or removed,** by these methods or by one that's added later.
+  claim every method { @log.entries.starts_with((old @log).entries) }
+
   // **The offer** is never on a declined subject, and is never difficult in the closing minutes.
   claim if @offer is some(offer) {
     offer.index < @questions.size
@@ -87,7 +90,20 @@ pub fn Interview.advance(edit self, now: Moment) {
 pub fn Interview.act(edit self, action: Action, now: Moment) {
   require now >= @now
 
+  claim succeeds == is_possible(old self, action)
   claim if fails { identical(self, old self) }
+
+  // **Each action but a pass adds one mark:** the one that he asked for, at the moment given.
+  claim if action is :pass { identical(@log, old @log) }
+  claim if succeeds and action is not :pass {
+    @log.entries.last() is some(added)
+      and @log.entries == (old @log).entries + [added]
+      and added.at == now
+      and is_mark_for(added.event, action, old self)
+  }
+
+  // The offer and the clock on the screen are then for that moment too.
+  claim if succeeds { @now == now }
 
   // **Only he can reopen a subject.** No other action has that as a side effect.
   claim every key: Text {
@@ -137,4 +153,37 @@ table refusal_while(recorder: journal.Recorder) -> Refusal {
   :off     => :not_started
   :paused  => :is_paused
   :running => :is_running
+}
+
+// The terms that the claims use.
+
+spec fn is_possible(talk: Interview, action: Action) -> Bool {
+  recorder = talk.log.recorder
+  match action {
+    :start => recorder is :off
+    :ask => recorder is :running and talk.offer is not none
+    :mark_good_moment | :pause => recorder is :running
+    :resume => recorder is :paused
+    :end => recorder is not :off
+    :pass | :decline_next => talk.offer is not none
+    :decline_current => story_under_way(talk.log.entries) is not none
+    :decline(_) | :reopen(_) => true
+  }
+}
+
+// `talk` is the interview as he saw it, before the action.
+spec fn is_mark_for(event: Event, action: Action, talk: Interview) -> Bool {
+  shown = if talk.offer is some(offer) { talk.questions.get(offer.index) } else { none }
+  match (action, event) {
+    (:start, :started(plan)) => plan == talk.plan
+    (:ask, :asked(asked)) => shown == asked
+    (:decline_current, :refused(subjects)) =>
+      story_under_way(talk.log.entries)?.subjects == subjects
+    (:decline_next, :declined(subjects)) => shown?.subjects == subjects
+    (:decline(topic), :declined(subjects)) => subjects == [topic]
+    (:reopen(topic), :reopened(reopened)) => reopened == topic
+    (:mark_good_moment, :good_moment) | (:pause, :paused) | (:resume, :resumed) => true
+    (:end, :ended) => true
+    else => false
+  }
 }
