@@ -1,6 +1,6 @@
 // An interview in progress, and what he can do to it. It knows nothing about the screen.
 import ./eligibility { is_safe }
-import ./journal { Event, Journal, Plan, stands_declined, story_under_way }
+import ./journal { Event, Journal, Plan, plan_under_way, stands_declined, story_under_way }
 import ./progress { Progress }
 import ./question { Question }
 import ./ranking { Offer, Pass, suggest }
@@ -41,6 +41,9 @@ pub type Interview {
   // **No mark is ever changed or removed,** by these methods or by one that's added later.
   claim every method { @log.entries.starts_with((old @log).entries) }
 
+  // The closing minutes are those that the sitting started with, even after a restart.
+  claim if plan_under_way(@log.entries) is some(started_with) { @plan == started_with }
+
   // **The offer** is never on a declined subject, and is never difficult in the closing minutes.
   claim if @offer is some(offer) {
     offer.index < @questions.size
@@ -56,7 +59,8 @@ pub fn Interview.new(
 ) -> Interview {
   require log.is_in_order(now)
 
-  claim identical(result.log, old log)
+  claim identical(result.log, old log) and result.now == now
+  claim if (old log).recorder is :off { result.plan == new_plan }
 
   plan = Progress.of(log).plan else new_plan
   offer = suggest(questions, log, plan, log.position(now))

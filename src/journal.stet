@@ -36,7 +36,8 @@ pub type Journal {
   claim @recorder == recorder_after(@entries)
   claim every key: Text { @declined_keys.has(key) == stands_declined(@entries, key) }
 
-  // There's no story to decline between sittings.
+  // Between sittings there's no plan, and no story to decline.
+  claim (@recorder is :off) == (plan_under_way(@entries) is none)
   claim if @recorder is :off { story_under_way(@entries) is none }
 
   // **Index times.** Each is the time since its sitting started, less exactly the pauses.
@@ -118,6 +119,16 @@ pub spec fn stands_declined(entries: [Entry], key: Text) -> Bool {
     :refused(subjects) | :declined(subjects) if subjects.any(each => each.key == key) => true
     :reopened(topic) if topic.key == key => false
     else => stands_declined(entries[..entries.size - 1], key)
+  }
+}
+
+// The plan that the latest sitting started with, unless it has ended.
+pub spec fn plan_under_way(entries: [Entry]) -> Plan? {
+  last = entries.last() else return none
+  match last.event {
+    :started(plan) => plan
+    :ended => none
+    else => plan_under_way(entries[..entries.size - 1])
   }
 }
 
