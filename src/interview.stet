@@ -46,8 +46,8 @@ pub type Interview {
 
   // **The offer** is never on a declined subject, and is never difficult in the closing minutes.
   claim if @offer is some(offer) {
-    offer.index < @questions.size
-      and is_safe(@questions[offer.index], @log, @plan, @log.position(@now))
+    position = if @log.recorder is :off { 0s } else { @log.position(@now) }
+    offer.index < @questions.size and is_safe(@questions[offer.index], @log, @plan, position)
   }
 
 // A sitting that the journal leaves open carries on, with the plan that it began with.
@@ -63,11 +63,16 @@ pub fn Interview.new(
   claim if (old log).recorder is :off { result.plan == new_plan }
 
   plan = Progress.of(log).plan else new_plan
-  offer = suggest(questions, log, plan, log.position(now))
+  offer = suggest(questions, log, plan, position_in_sitting(log, now))
   Interview { questions: Frozen.of(questions), plan, log, now, offer }
 }
 
-pub fn Interview.position(self) -> Duration { @log.position(@now) }
+pub fn Interview.position(self) -> Duration { position_in_sitting(@log, @now) }
+
+// Between sittings the journal gives the last one's length, but he's waiting to start the next.
+fn position_in_sitting(log: Journal, now: Moment) -> Duration {
+  if log.recorder is :off { 0s } else { log.position(now) }
+}
 
 pub fn Interview.next_question(self) -> Question? { @questions[(try @offer).index] }
 
@@ -88,7 +93,7 @@ pub fn Interview.advance(edit self, now: Moment) {
   claim @now == now and identical(@log, old @log)
 
   @now = now
-  @offer = suggest(@questions, @log, @plan, @log.position(now), @passed)
+  @offer = suggest(@questions, @log, @plan, position_in_sitting(@log, now), @passed)
 }
 
 pub fn Interview.act(edit self, action: Action, now: Moment) {

@@ -79,3 +79,13 @@ test "an open sitting keeps its plan, and its clock has kept running" {
   talk = Interview([about("war", :difficult)], log, hour, at(16m))
   expect talk.plan == short and talk.position() == 16m and talk.offer is none
 }
+
+test "a sitting that hasn't started isn't in the last one's closing minutes" {
+  log = journal_of([(0s, :started(hour)), (63m, :ended)])
+  var talk = Interview(family_questions(), log, hour, at(24h))
+  expect talk.position() == 0s and talk.next_text() == "school?"
+
+  // A pass before the start belongs to this sitting's first part too.
+  for action in [Action.pass, :start] { talk.act(action, at(24h)) }
+  expect talk.next_text() == "work?"
+}

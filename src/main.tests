@@ -99,12 +99,15 @@ test "after a kill, the marks are kept and the clock still matches the recorder"
 test "next week's sitting starts from zero, and remembers what she declined" with scenarios {
   on_machine(() => {
     first = launch()
-    first.type_text("\r\rdqy")
+    press(first, "\r\rd", "Won't suggest again: school")
+    _ = tasks.sleep(2m)
+    first.type_text("qy")
     expect first.wait_for_exit(2s) == 0
     _ = tasks.sleep(168h)
 
     second = launch()
     press(second, "", "Sitting 2")
+    expect screen(second).contains("60 min left")
     press(second, "\r", "│ First job?")
     press(second, "\r", "Nothing is left to offer")
     expect saved_index().ends_with("0:00:00  Question  First job? [1955, work]\n")
