@@ -21,7 +21,7 @@
   2. Before the closing minutes, not a light one that's needed to fill them. So those come early only if he has passed over or used up everything else.
   3. In the closing minutes, a light one. Before them, a difficult one only during a gentler story: not first, not twice running, and not straight after she declines a story.
   4. One that fits the time left.
-  5. One that touches the years with the fewest stories, then the longest such run of years, and then one that's at least half inside that run. A question with no years comes after those whose years have one story.
+  5. One that touches the years with the fewest stories, then the longest such run of years, and then one that's at least half inside such a run. The timeline goes from the first year that any question or story names to the last. A question with no years comes after those whose years have one story.
   6. One with a subject that hasn't come up yet.
 - A question covers all its years and subjects once it's taken, and isn't offered again in any sitting. If she declines it with d, it covers nothing, and can come back when its subjects are reopened.
 - Questions and subjects are known by their words, ignoring capitals, spacing and curly apostrophes. A reworded one is a new one, so a renamed subject has to be declined again.

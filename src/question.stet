@@ -36,6 +36,10 @@ pub fn Years.count(self) -> Int { @last - @first + 1 }
 pub fn Years.has(self, year: Int) -> Bool { @first <= year <= @last }
 pub fn Years.overlaps(self, other: Years) -> Bool { @first <= other.last and other.first <= @last }
 
+pub fn Years.count_shared(self, other: Years) -> Int {
+  max(min(@last, other.last) - max(@first, other.first) + 1, 0)
+}
+
 pub fn Years.label(self) -> Text {
   if @first == @last { "{@first}" } else { "{@first}–{@last}" }
 }

@@ -90,6 +90,5 @@ table suits_mood(weight: Weight, is_closing: Bool, current_weight: Weight?) -> B
 // A question with no years comes after those whose years have one story, and before those with two.
 fn coverage(next: Question, thinnest: Stretch?) -> Coverage {
   (some(years), some(stretch)) = (next.years, thinnest) else return (1, 0, false)
-  inside = min(years.last, stretch.years.last) - max(years.first, stretch.years.first) + 1
-  (stretch.stories, -stretch.years.count(), inside * 2 < years.count())
+  (stretch.stories, -stretch.years.count(), stretch.years.count_shared(years) * 2 < years.count())
 }

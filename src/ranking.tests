@@ -25,6 +25,11 @@ test "a question that's inside a gap beats one that only reaches it" {
   expect next_text([dated(1950, 1961), dated(1970, 1971)], [dated(1945, 1960)], 0s) == "1970?"
 }
 
+test "a question that touches two equal gaps is judged by the one that has more of it" {
+  questions = [dated(1944, 1950), dated(1940, 1941)]
+  expect next_text(questions, [dated(1945, 1945)], 0s) == "1944?"
+}
+
 test "a new subject breaks a tie" {
   more_work = Question { ..about("work"), text: "And then?" }
   expect next_text([more_work, about("school")], [], 0s) == "And then?"

@@ -30,9 +30,11 @@ pub fn Timeline.span(self) -> Years? {
   Years { first: (try @stretches.first()).years.first, last: (try @stretches.last()).years.last }
 }
 
-// Returns the least covered stretch that these years touch, and the longest if several tie.
+// Returns the least covered stretch that these years touch. If several tie, it's the longest, and
+// then the one that has most of these years.
 pub fn Timeline.thinnest(self, years: Years) -> Stretch {
   touched = @stretches.filter(stretch => stretch.years.overlaps(years))
-  touched.min_by(stretch => (stretch.stories, -stretch.years.count()))
-    else panic("the years are on the timeline")
+  touched.min_by(
+    stretch => (stretch.stories, -stretch.years.count(), -stretch.years.count_shared(years))
+  ) else panic("the years are on the timeline")
 }
