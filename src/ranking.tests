@@ -66,6 +66,10 @@ test "a question that fits the time left comes first" {
   expect next_text(questions, [], 55m) == "songs?"
 }
 
+test "fitting the time left matters more than filling a gap" {
+  expect next_text([dated(1950, 1960, :light), about("songs", :light, 2)], [], 56m) == "songs?"
+}
+
 test "passing goes round all the questions, but never to one that's ruled out" {
   questions = [about("work"), about("school"), about("war", :difficult)]
   expect next_text(questions, [], 50m, passed: [0]) == "school?"

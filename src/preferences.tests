@@ -1,0 +1,222 @@
+// Checks each suggestion against a slow model of the rules in NOTES.md. The model knows only the
+// questions' tags and what he has done, and shares no code with the program.
+import random
+import ./helpers { at }
+import ./interview { Action, Interview }
+import ./journal { Journal, Plan }
+import ./question { Question, Weight, Years }
+import ./subject { Subject }
+
+// The world is small, so that questions often tie and a sitting soon reaches its close.
+const short = Plan { minutes: 16, closing_minutes: 5 }
+const topics: List<Text> = ["home", "work", "war", "play", "food", "school"]
+const people: List<Text> = ["Anna", "Josef"]
+
+// Questions are known by their place in the file.
+type Model {
+  questions: List<Question>,
+  minute: Int = 0,
+  told: List<Size> = [],
+  story: Size? = none,
+  passed: List<Size> = [],
+  declined: List<Text> = [],
+}
+
+fn Model.is_closing(self) -> Bool { @minute >= short.minutes - short.closing_minutes }
+
+fn Model.names(self, index: Size) -> List<Text> {
+  @questions[index].subjects.map(each => each.name)
+}
+
+fn Model.may_offer(self, index: Size) -> Bool {
+  next = @questions[index]
+  ends_in_time = @minute + next.minutes <= short.minutes - short.closing_minutes
+  not @told.has(index)
+    and not @names(index).any(name => @declined.has(name))
+    and (next.weight is not :difficult or ends_in_time)
+}
+
+// Each preference narrows down what the ones before it have left.
+fn Model.suggestion(self) -> Size? {
+  places: List<Size> = List.filled_by(@questions.size, index => index)
+  allowed = places.filter(index => @may_offer(index))
+  var left = copy allowed
+  keep_least(edit left, index => @passed.count(each => each == index))
+  prefer(edit left, index => @is_closing() or not @is_needed_to_close(index, allowed))
+  prefer(edit left, index => @suits_mood(@questions[index].weight))
+  prefer(edit left, index => @minute + @questions[index].minutes <= short.minutes)
+  keep_least(edit left, index => @thinness(index))
+  keep_least(edit left, index => -(@thinnest_runs(index).first()?.size else 0))
+  prefer(edit left, index => @is_half_inside_a_run(index))
+  prefer(edit left, index => @names(index).any(name => not @has_come_up(name)))
+  left.first()
+}
+
+fn keep_least(edit left: List<Size>, score: fn(Size) -> Int) {
+  least = left.map(score).min()
+  left.retain(index => score(index) == least)
+}
+
+fn prefer(edit left: List<Size>, is_better: fn(Size) -> Bool) {
+  if left.any(is_better) { left.retain(is_better) }
+}
+
+fn Model.is_needed_to_close(self, index: Size, allowed: [Size]) -> Bool {
+  other_lights = allowed.filter(other => other != index and @questions[other].weight is :light)
+  @questions[index].weight is :light
+    and other_lights.sum(other => @questions[other].minutes) < short.closing_minutes
+}
+
+fn Model.suits_mood(self, weight: Weight) -> Bool {
+  if @is_closing() { return weight is :light }
+  weight is not :difficult or (@story is some(story) and @questions[story].weight is not :difficult)
+}
+
+fn Model.has_come_up(self, name: Text) -> Bool { @told.any(story => @names(story).has(name)) }
+
+fn Model.years(self, index: Size) -> List<Int> {
+  years = @questions[index].years else return []
+  List.filled_by(years.last - years.first + 1, offset => years.first + offset)
+}
+
+fn Model.stories_in(self, year: Int) -> Int { @told.count(story => @years(story).has(year)) }
+
+fn Model.fewest_stories(self, index: Size) -> Int? {
+  @years(index).map(year => @stories_in(year)).min()
+}
+
+// A question with no years falls between those with one story and those with two.
+fn Model.thinness(self, index: Size) -> Int {
+  @fewest_stories(index).map(count => 2 * count) else 3
+}
+
+// Returns the longest of the runs around the question's least covered years.
+fn Model.thinnest_runs(self, index: Size) -> List<List<Int>> {
+  runs = @years(index)
+    .filter(year => @stories_in(year) == @fewest_stories(index))
+    .map(year => @run_around(year))
+  runs.filter(run => runs.all(other => other.size <= run.size))
+}
+
+fn Model.run_around(self, year: Int) -> List<Int> {
+  named = @questions.filter_map(each => each.years)
+  stories = @stories_in(year)
+  var first = year, last = year
+  while named.any(years => years.first < first) and @stories_in(first - 1) == stories { first -= 1 }
+  while named.any(years => years.last > last) and @stories_in(last + 1) == stories { last += 1 }
+  List.filled_by(last - first + 1, offset => first + offset)
+}
+
+fn Model.is_half_inside_a_run(self, index: Size) -> Bool {
+  years = @years(index)
+  @thinnest_runs(index).any(run => 2 * years.count(year => run.has(year)) >= years.size)
+}
+
+fn Model.wait(edit self, minutes: Int) {
+  was_closing = @is_closing()
+  @minute += minutes
+  if @is_closing() and not was_closing { @passed.clear() }
+}
+
+fn draw_questions(edit rng: random.Rng) -> List<Question> {
+  List.filled_by(1 + rng.below(12), number => {
+    first = 1940 + rng.below(10)
+    var subjects: List<Subject> = [Subject(topics[rng.below(topics.size)])]
+    if rng.below(3) == 0 { subjects.push(Subject(people[rng.below(people.size)])) }
+    Question {
+      text: "Question {number}?",
+      years: if rng.below(6) == 0 { none } else { Years { first, last: first + rng.below(6) } },
+      subjects,
+      weight: Weight.all[rng.below(3)],
+      minutes: 1 + rng.below(7),
+    }
+  })
+}
+
+type Step =
+  | ask
+  | pass
+  | wait
+  | take_a_break
+  | decline_story
+  | decline_next
+  | reopen
+  | restart
+  | next_sitting
+
+// The program and the model, side by side.
+type Pair { talk: Interview, model: Model }
+
+fn Pair.act(edit self, action: Action) { @talk.act(action, @talk.now) }
+
+fn Pair.restart(edit self) {
+  @talk = Interview(@model.questions, @talk.log, short, @talk.now)
+  @model.passed.clear()
+}
+
+fn Pair.take_step(edit self, step: Step, edit rng: random.Rng) {
+  shown = @model.suggestion()
+  if @talk.log.recorder is :off and step is :ask | :wait | :take_a_break { return @act(:start) }
+  match step {
+    :ask => if shown is some(index) {
+      @act(:ask)
+      @model.told.push(index)
+      @model.story = index
+    }
+    :pass => if shown is some(index) {
+      @act(:pass)
+      @model.passed.push(index)
+    }
+    :wait => {
+      minutes = 1 + rng.below(5)
+      @talk.advance(@talk.now + 1m * minutes)
+      @model.wait(minutes)
+    }
+    :take_a_break => {
+      @act(:pause)
+      @talk.act(:resume, @talk.now + 20m)
+    }
+    :decline_story => if @model.story.take() is some(story) {
+      @act(:decline_current)
+      @model.told.retain(index => index != story)
+      @model.declined.append(@model.names(story))
+    }
+    :decline_next => if shown is some(index) {
+      @act(:decline_next)
+      @model.declined.append(@model.names(index))
+    }
+    :reopen => if rng.choice(@model.declined) is some(name) {
+      @act(:reopen(Subject(name)))
+      @model.declined.retain(each => each != name)
+    }
+    :restart => @restart()
+    :next_sitting => {
+      if @talk.log.recorder is not :off { @act(:end) }
+      (@model.minute, @model.story) = (0, none)
+      @restart()
+    }
+  }
+}
+
+// Most steps move the sitting on, or few would get as far as its close.
+fn draw_step(edit rng: random.Rng) -> Step {
+  usual = [Step.ask, :pass, :wait]
+  if rng.below(3) == 0 { Step.all[rng.below(Step.all.size)] } else { usual[rng.below(3)] }
+}
+
+test "each suggestion is the one that the preferences choose, in their order" (seed: u64) {
+  var rng = random.new(seed)
+  questions = draw_questions(edit rng)
+  talk = Interview(questions, Journal.new(), short, at(0s))
+  var pair = Pair { talk, model: Model { questions } }
+  for _ in 0..30 {
+    // Passing on a copy shows the runners-up too.
+    var browsing = copy pair
+    for _ in 0..4 {
+      expect browsing.talk.offer?.index == browsing.model.suggestion()
+      browsing.take_step(:pass, edit rng)
+    }
+
+    pair.take_step(draw_step(edit rng), edit rng)
+  }
+}
