@@ -1,10 +1,36 @@
 // Which questions may be offered at all. No preference in ranking.stet can overrule this.
-import ./journal { Journal, Plan, stands_declined }
+import ./journal { Journal, Plan, stands_declined, stories_told }
+import ./progress { Progress }
 import ./question { Question }
 import ./subject { Subject }
 
-// `position` is the time on the recording.
-pub fn may_offer(next: Question, log: Journal, plan: Plan, position: Duration) -> Bool {
+// Returns the places in the file of the questions that may be offered. `position` is the time on
+// the recording.
+pub fn available(
+  questions: [Question],
+  log: Journal,
+  plan: Plan,
+  position: Duration,
+) -> List<Size> {
+  require position >= 0s
+
+  claim every index in result {
+    index < questions.size and is_available(questions[index], log, plan, position)
+  }
+
+  claim every index in 0..questions.size {
+    if is_available(questions[index], log, plan, position) { result.has(index) }
+  }
+
+  told = Set.of(Progress.of(log).told.map(story => story.key()))
+  places: List<Size> = List.filled_by(questions.size, index => index)
+  places.filter(index => {
+    next = questions[index]
+    not told.has(next.key()) and may_offer(next, log, plan, position)
+  })
+}
+
+fn may_offer(next: Question, log: Journal, plan: Plan, position: Duration) -> Bool {
   require position >= 0s
 
   claim if result { is_safe(next, log, plan, position) }
@@ -27,4 +53,15 @@ pub spec fn is_safe(next: Question, log: Journal, plan: Plan, position: Duration
   not (is_closing and next.weight is :difficult)
     and not stands_declined(log.entries, next.key())
     and every each in next.subjects { not stands_declined(log.entries, each.key) }
+}
+
+// True if the question is safe, hasn't been told, and if it's difficult, would be over in time.
+pub spec fn is_available(next: Question, log: Journal, plan: Plan, position: Duration) -> Bool {
+  is_safe(next, log, plan, position)
+    and (next.weight is not :difficult or ends_before_close(next, plan, position))
+    and every story in stories_told(log.entries) { story.key() != next.key() }
+}
+
+spec fn ends_before_close(next: Question, plan: Plan, position: Duration) -> Bool {
+  1m * next.minutes <= 1m * (plan.minutes - plan.closing_minutes) - position
 }

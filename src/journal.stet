@@ -142,6 +142,20 @@ pub spec fn story_under_way(entries: [Entry]) -> Question? {
   }
 }
 
+// The questions that he has asked in any sitting, less those that she then declined.
+pub spec fn stories_told(entries: [Entry]) -> [Question] {
+  claim if story_under_way(entries) is some(story) { result.last() == story }
+
+  last = entries.last() else return []
+  earlier = entries[..entries.size - 1]
+  told = stories_told(earlier)
+  match last.event {
+    :asked(asked) => told + [asked]
+    :refused(_) if story_under_way(earlier) is not none => told[..told.size - 1]
+    else => told
+  }
+}
+
 pub spec fn recorded_micros(entries: [Entry], now: Moment) -> Int {
   now.micros() - sitting_start(entries, now).micros() - paused_micros(entries, now)
 }

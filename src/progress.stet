@@ -1,5 +1,5 @@
 // Where the conversation has got to, as read from the journal.
-import ./journal { Journal, Plan, plan_under_way, story_under_way }
+import ./journal { Journal, Plan, plan_under_way, stories_told, story_under_way }
 import ./question { Question }
 
 // `start` is a time on the recording.
@@ -17,11 +17,13 @@ pub data Progress {
 
 pub fn Progress.of(log: Journal) -> Progress {
   claim result.plan == plan_under_way(log.entries)
+  claim result.told == stories_told(log.entries)
   claim result.current?.question == story_under_way(log.entries)
 
   var progress = Progress {}
   for done, entry in log.entries {
     invariant progress.plan == plan_under_way(log.entries[..done])
+    invariant progress.told == stories_told(log.entries[..done])
     invariant progress.current?.question == story_under_way(log.entries[..done])
 
     progress.follow(entry)

@@ -1,5 +1,5 @@
 // Chooses the best of the questions that may be offered.
-import ./eligibility { is_safe, may_offer }
+import ./eligibility { available, is_available, is_safe }
 import ./journal { Journal, Plan }
 import ./progress { Progress }
 import ./question { Question, Weight }
@@ -40,18 +40,18 @@ pub fn suggest(
     offer.index < questions.size and is_safe(questions[offer.index], log, plan, position)
   }
 
+  // **There's an offer whenever there can be,** and it's never a story that she has told.
+  claim if result is some(offer) { is_available(questions[offer.index], log, plan, position) }
+  claim if result is none {
+    every next in questions { not is_available(next, log, plan, position) }
+  }
+
   so_far = Progress.of(log)
   life = Timeline(questions, so_far.told)
-  told = Set.of(so_far.told.map(story => story.key()))
-  offers = List
-    .filled_by(questions.size, index => Offer {
-      index,
-      stretch: questions[index].years.map(years => life.thinnest(years)),
-    })
-    .filter(offer => {
-      next = questions[offer.index]
-      not told.has(next.key()) and may_offer(next, log, plan, position)
-    })
+  offers = available(questions, log, plan, position).map(index => Offer {
+    index,
+    stretch: questions[index].years.map(years => life.thinnest(years)),
+  })
 
   is_closing = plan.is_closing(position)
   covered = so_far.stories_by_subject()
