@@ -22,6 +22,10 @@ pub fn available(
     if is_available(questions[index], log, plan, position) { result.has(index) }
   }
 
+  claim every i in 0..result.size {
+    every j in 0..i { result[j] < result[i] }
+  }
+
   told = Set.of(Progress.of(log).told.map(story => story.key()))
   places: List<Size> = List.filled_by(questions.size, index => index)
   places.filter(index => {

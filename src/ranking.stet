@@ -46,24 +46,50 @@ pub fn suggest(
     every next in questions { not is_available(next, log, plan, position) }
   }
 
+  // **Something light is saved for the end.** The last light question waits while there's a heavier
+  // one that he hasn't passed over.
+  claim if result is some(offer) and not plan.is_closing(position) {
+    every index, next in questions {
+      if is_available(next, log, plan, position)
+          and next.weight is not :light
+          and not passed.any(pass => pass.index == index)
+          and questions[offer.index].weight is :light {
+        any spare in 0..questions.size {
+          spare != offer.index
+            and questions[spare].weight is :light
+            and is_available(questions[spare], log, plan, position)
+        }
+      }
+    }
+  }
+
+  // In the closing minutes the offer is light, unless he has passed over all of those since then.
+  claim if result is some(offer) and plan.is_closing(position) {
+    every index, next in questions {
+      if is_available(next, log, plan, position)
+          and next.weight is :light
+          and not passed.any(pass => pass.index == index and plan.is_closing(pass.position)) {
+        questions[offer.index].weight is :light
+      }
+    }
+  }
+
   so_far = Progress.of(log)
   life = Timeline(questions, so_far.told)
-  offers = available(questions, log, plan, position).map(index => Offer {
+  places = available(questions, log, plan, position)
+  offers = places.map(index => Offer {
     index,
     stretch: questions[index].years.map(years => life.thinnest(years)),
   })
 
   is_closing = plan.is_closing(position)
   covered = so_far.stories_by_subject()
-  var light_time = 0s
-  for offer in offers {
-    if questions[offer.index].weight is :light { light_time += questions[offer.index].length() }
-  }
+  light_time = length_of_light(questions, places)
 
   // A light question that didn't suit earlier may be the one that's left to end on.
   passes = passed.filter(pass => plan.is_closing(pass.position) == is_closing)
 
-  offers.min_by(offer => {
+  ranks = offers.map(offer => {
     next = questions[offer.index]
     is_needed_to_close =
       next.weight is :light and light_time - next.length() < plan.closing_length()
@@ -76,6 +102,47 @@ pub fn suggest(
       has_no_new_subject: next.subjects.all(each => covered.has(each.key)),
     }
   })
+
+  best = try ranks.find_min_by(rank => rank)
+
+  // A question with no passes against it ties or wins on the rank's first field, so the next
+  // fields decide. Without these two steps, the claims about light questions are slow to prove.
+  prove every i in 0..places.size {
+    if not passed.any(pass => pass.index == places[i]) { ranks[i].times_passed == 0 }
+  }
+
+  // Only the passes since the closing minutes began count in them.
+  prove every i in 0..places.size {
+    if is_closing
+        and not passed.any(pass => pass.index == places[i] and plan.is_closing(pass.position)) {
+      ranks[i].times_passed == 0
+    }
+  }
+
+  offers[best]
+}
+
+// Adds up the likely lengths of the light questions at these places.
+fn length_of_light(questions: [Question], places: [Size]) -> Duration {
+  proved require every index in places { index < questions.size }
+  proved require every i in 0..places.size {
+    every j in 0..i { places[j] < places[i] }
+  }
+
+  claim every index in places {
+    if result > questions[index].length() {
+      any other in places { other != index and questions[other].weight is :light }
+    }
+  }
+
+  var total = 0s
+  for done, place in places {
+    invariant total == 0s or any j in 0..done { questions[places[j]].weight is :light }
+
+    if questions[place].weight is :light { total += questions[place].length() }
+  }
+
+  total
 }
 
 // A sitting should end on something light. A difficult question should follow a gentler story, so
