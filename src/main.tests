@@ -1,8 +1,9 @@
 // These tests run the real main on a simulated machine, where waiting takes no time.
+import sim
 import tasks
 import extra/tui
 import server/scenarios {
-  HostProcess, becomes_true, main_host, read_file, run_command, start_command, write_file,
+  HostProcess, becomes_true, main_host, read_file, run_command, start_command, wait, write_file,
 }
 
 const questions_csv = """
@@ -159,5 +160,118 @@ test "setting the computer's clock back doesn't move a mark" with scenarios {
     main_host().move_clock(-1h)
     _ = tasks.sleep(5s)
     press(process, " ", "Good moment at 0:00:05")
+  })
+}
+
+// The separate recorder, and the index that someone with a pen would keep from its counter.
+type Tape {
+  is_loaded: Bool = false,
+  is_rolling: Bool = false,
+  counter: Duration = 0s,
+  wound_at: MonotonicTime,
+  sittings: Int = 0,
+  asked: Int = 0,
+  has_story: Bool = false,
+  lines: List<Text> = [],
+}
+
+fn Tape.wind(edit self) {
+  now = Clock.monotonic()
+  if @is_rolling { @counter += now - @wound_at }
+  @wound_at = now
+}
+
+fn Tape.note(edit self, words: Str) {
+  (hours, minutes, seconds) = (@counter / 1h, @counter / 1m % 60, @counter / 1s % 60)
+  @lines.push("{hours}:{minutes.zero_pad(2)}:{seconds.zero_pad(2)}  {words}")
+}
+
+table Keystroke | keys: Str {
+  enter         | "\r"
+  mark          | " "
+  pause         | "p"
+  decline       | "d"
+  finish        | "qy"
+}
+
+fn Tape.follow(edit self, stroke: Keystroke) {
+  @wind()
+  match stroke {
+    :enter if not @is_loaded => {
+      (@is_loaded, @is_rolling, @counter) = (true, true, 0s)
+      @sittings += 1
+      @lines.push("Sitting {@sittings}")
+      @note("Start")
+    }
+    :enter => if @is_rolling {
+      @note("Question  Story {@asked}?")
+      (@asked, @has_story) = (@asked + 1, true)
+    }
+    :mark => if @is_rolling { @note("* Good moment") }
+    :pause => {
+      if @is_rolling { @note("Pause") }
+      @is_rolling = @is_loaded and not @is_rolling
+    }
+    :decline => if replace(edit @has_story, false) { @note("Declined  Story {@asked - 1}?") }
+    :finish => {
+      if @is_loaded { @note("End") }
+      (@is_loaded, @is_rolling, @has_story) = (false, false, false)
+    }
+  }
+}
+
+// They all rank the same, so they're offered in this order.
+fn write_numbered_questions() {
+  rows = List.filled_by(25, number => "Story {number}?,,,medium,5\n")
+  write_file("q.csv", "question,years,people,weight,minutes\n" + rows.join(""))
+}
+
+// Leaves out the title, the blank lines and the dates.
+fn index_lines() -> List<Text> {
+  lines =
+    saved_index().lines().filter(line => not line.is_empty() and not line.starts_with("Interview"))
+  lines.map(line => copy line.cut(',').0)
+}
+
+type Mishap = kill | ctrl_c | power_cut | freeze
+type Move = type_key(Keystroke) | suffer(Mishap)
+
+// Each comes after a wait of that many hundredths of a second.
+type Moves = List<(u8, Move)> where it.size <= 20
+
+test "the index matches the recorder over pauses, restarts and several sittings" (moves: Moves)
+    with scenarios {
+  // A key that the simulator held up would rightly get a later time.
+  sim.set_max_delay(0s)
+  on_machine(() => {
+    write_numbered_questions()
+    var process = launch(), tape = Tape { wound_at: Clock.monotonic() }
+    for (hundredths, move) in [(u8(0), Move.type_key(:enter))] + moves {
+      wait(10ms * Int(hundredths))
+      absence = 37s * Int(hundredths)
+      match move {
+        :type_key(stroke) => {
+          process.type_text(stroke.keys)
+          tape.follow(stroke)
+        }
+        :suffer(:kill) => process.signal(:kill)
+        :suffer(:ctrl_c) => process.type_text("\x03")
+        :suffer(:power_cut) => {
+          main_host().power_loss()
+          main_host().start()
+        }
+        :suffer(:freeze) => {
+          main_host().pause(absence)
+          wait(absence)
+        }
+      }
+
+      wait(100ms)
+      expect index_lines() == tape.lines
+      if process.exit_code() is not none {
+        wait(absence)
+        process = launch()
+      }
+    }
   })
 }
