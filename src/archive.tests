@@ -27,13 +27,47 @@ test "a journal is the same after it's saved and loaded, to the microsecond" {
   expect load("gran").is_declined(Subject("war"))
 }
 
+// A save makes fewer changes to the disk than this.
+const enough_changes = 16
+
 test "a power cut in the first save leaves all of the journal or none" {
   io.make_folders("gran")
-  Disk.power_loss_after = each(0..12)
+  Disk.power_loss_after = each(0..=enough_changes)
   save("gran", every_kind_of_event(), Zone.new_utc()) catch _ {}
   Disk.restart(each(0..10))
   entries = load("gran").entries
   expect entries.is_empty() or entries == every_kind_of_event().entries
+}
+
+fn first_marks(count: Size) -> Journal {
+  var log = Journal.new()
+  for entry in every_kind_of_event().entries[..count] { expect log.add(entry.event, entry.at) }
+  log
+}
+
+fn index_of(log: Journal) -> Text { index.render(log, Zone.new_utc()) }
+
+test "a power cut in a later save loses no earlier mark, and never puts the index ahead" {
+  _lock = lock("gran")
+  count = each(1, 4, 9)
+  (earlier, later) = (first_marks(count), first_marks(count + 1))
+  save("gran", earlier, Zone.new_utc())
+
+  changes = each(0..=enough_changes)
+  Disk.power_loss_after = changes
+  var is_saved = true
+  save("gran", later, Zone.new_utc()) catch _ { is_saved = false }
+  if changes == enough_changes { expect is_saved }
+  Disk.restart(each(0..10))
+
+  found = (load("gran").entries, io.read_text("gran/index.txt"))
+  if is_saved {
+    expect found == (later.entries, index_of(later))
+  } else if found.0 == later.entries {
+    expect found.1 == index_of(earlier) or found.1 == index_of(later)
+  } else {
+    expect found == (earlier.entries, index_of(earlier))
+  }
 }
 
 test "a damaged journal isn't taken for an empty one" {

@@ -3,7 +3,8 @@ import sim
 import tasks
 import extra/tui
 import server/scenarios {
-  HostProcess, becomes_true, main_host, read_file, run_command, start_command, wait, write_file,
+  HostProcess, becomes_true, main_host, read_file, remove_file, run_command, start_command, wait,
+  write_file,
 }
 
 const questions_csv = """
@@ -94,6 +95,64 @@ test "after a kill, the marks are kept and the clock still matches the recorder"
       "0:03:00  Pause",
       "0:03:00  * Good moment",
     ]
+  })
+}
+
+test "an index that a crash left behind the journal is mended at the next start" with scenarios {
+  on_machine(() => {
+    first = launch()
+    press(first, "\r", "Recording")
+    stale = saved_index()
+    press(first, " ", "Good moment at")
+    whole = saved_index()
+    first.signal(:kill)
+    if each(true, false) {
+      write_file("gran/index.txt", stale)
+    } else {
+      remove_file("gran/index.txt")
+    }
+
+    _ = launch()
+    expect saved_index() == whole and whole != stale
+  })
+}
+
+test "whatever fails in a save, no mark that the screen confirmed is lost" with scenarios {
+  on_machine(() => {
+    first = launch()
+    press(first, "\r\r ", "Good moment at")
+    earlier = saved_index()
+
+    simulate(() => {
+      first.type_text("d")
+      wait(100ms)
+    })
+
+    last_seen = screen(first)
+    is_confirmed = last_seen.contains("Won't suggest again") and not last_seen.contains("Not saved")
+    main_host().power_loss()
+    main_host().start()
+
+    // The screen is drawn from the journal, so this also shows that the index agrees with that.
+    is_declined = screen(launch()).contains("Declined  school")
+    if is_confirmed { expect is_declined }
+    added = saved_index().strip_prefix(earlier) else panic("an earlier mark was lost")
+    expect added.lines().map(line => line.cut_text("  ").1)
+      == if is_declined { ["Declined  school"] } else { [] }
+  })
+}
+
+test "a mark that's waiting for its save to be retried is saved on the way out" with scenarios {
+  is_signal = each(false, true)
+  on_machine(() => {
+    process = launch()
+    main_host().edit_disk(disk => disk.free_bytes = 0)
+    press(process, "\r ", "Not saved")
+    main_host().edit_disk(disk => disk.free_bytes = 1 << 20)
+    expect not saved_index().contains("Good moment")
+    if is_signal { process.signal(each(:term, :hup)) } else { process.type_text("\x03") }
+    expect process.wait_for_exit(1s) is not none
+    expect saved_index().contains("Good moment")
   })
 }
 
