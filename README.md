@@ -57,4 +57,4 @@ The folder's index.txt is rewritten at every mark, so copy it before you add not
 - Reading the questions, and telling when two spellings are one subject.
 - Reading the clock, writing the times into index.txt, and saving and carrying on after a kill or a full disk.
 
-Times are only as good as the key presses and the computer's clock. Time that the laptop sleeps through counts as recorded. The program can't tell that from the clock being set forward, and can't see a change to the clock made while it isn't running, so either of those shifts the rest of that sitting's times.
+Times are only as good as the key presses and the computer's clock. Time that the laptop sleeps through counts as recorded. The program can't tell that from the clock being set forward, and can't see a change to the clock made while it isn't running, so either of those shifts the rest of that sitting's times. Setting the clock back while it runs does no harm, even if it's restarted afterward.

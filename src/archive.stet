@@ -2,16 +2,20 @@
 // written afresh from that.
 import io
 import json { Json }
+import time
 import zone { Zone }
 import ./index
 import ./journal { Event, Journal }
 
-// Only what he marked is saved. Loading adds each mark again, so a file that was edited by hand
-// can't break the journal's rules.
-data Saved { marks: List<Mark> }
+// Nothing that follows from the marks is saved. Loading adds each again, so a file that was edited
+// by hand can't break the journal's rules.
+data Saved { marks: List<Mark>, clock_lead: time.Milliseconds = 0s }
 data Mark { at: Moment, event: Event }
 
 Saved is Json { is_saved = true }
+
+// `clock_lead` is how far the times of the open sitting's marks are ahead of the computer's clock.
+pub data Contents { log: Journal, clock_lead: Duration = 0s }
 
 pub type Problem = in_use | foreign_index | impossible_mark(Int)
 
@@ -31,24 +35,27 @@ pub fn lock(folder: Path) -> io.Lock {
   io.lock("{folder}/", 0s) catch io.Error { reason: :busy, .. } { fail Problem.in_use }
 }
 
-pub fn load(folder: Path) -> Journal {
+pub fn load(folder: Path) -> Contents {
   bytes = io.read("{folder}/journal.json") catch io.Error { reason: :missing, .. } {
     if io.exists("{folder}/index.txt") { fail Problem.foreign_index }
-    return Journal.new()
+    return Contents { log: Journal.new() }
   }
 
+  saved = json.decode_saved<Saved>(bytes)
   var log = Journal.new()
-  for place, mark in json.decode_saved<Saved>(bytes).marks {
+  for place, mark in saved.marks {
     if not log.add(mark.event, mark.at) { fail Problem.impossible_mark(place + 1) }
   }
 
-  log
+  // A new sitting goes back to the computer's clock, so that it has the right date.
+  clock_lead = if log.recorder is :off { 0s } else { saved.clock_lead }
+  Contents { log, clock_lead }
 }
 
-pub fn save(folder: Path, log: Journal, local: Zone) {
+pub fn save(folder: Path, log: Journal, local: Zone, clock_lead: Duration = 0s) {
   marks = log.entries.map(entry => Mark { at: entry.at, event: entry.event })
 
   // The journal goes first, since the next run can mend the index from it.
-  io.save("{folder}/journal.json", json.encode(Saved { marks }))
+  io.save("{folder}/journal.json", json.encode(Saved { marks, clock_lead }))
   io.save("{folder}/index.txt", index.render(log, local))
 }

@@ -21,10 +21,10 @@ fn every_kind_of_event() -> Journal {
 
 test "a journal is the same after it's saved and loaded, to the microsecond" {
   _lock = lock("gran")
-  expect load("gran").entries.is_empty()
+  expect load("gran").log.entries.is_empty()
   save("gran", every_kind_of_event(), Zone.new_utc())
-  expect load("gran").entries == every_kind_of_event().entries
-  expect load("gran").is_declined(Subject("war"))
+  expect load("gran").log.entries == every_kind_of_event().entries
+  expect load("gran").log.is_declined(Subject("war"))
 }
 
 // A save makes fewer changes to the disk than this.
@@ -35,7 +35,7 @@ test "a power cut in the first save leaves all of the journal or none" {
   Disk.power_loss_after = each(0..=enough_changes)
   save("gran", every_kind_of_event(), Zone.new_utc()) catch _ {}
   Disk.restart(each(0..10))
-  entries = load("gran").entries
+  entries = load("gran").log.entries
   expect entries.is_empty() or entries == every_kind_of_event().entries
 }
 
@@ -60,7 +60,7 @@ test "a power cut in a later save loses no earlier mark, and never puts the inde
   if changes == enough_changes { expect is_saved }
   Disk.restart(each(0..10))
 
-  found = (load("gran").entries, io.read_text("gran/index.txt"))
+  found = (load("gran").log.entries, io.read_text("gran/index.txt"))
   if is_saved {
     expect found == (later.entries, index_of(later))
   } else if found.0 == later.entries {
@@ -68,6 +68,23 @@ test "a power cut in a later save loses no earlier mark, and never puts the inde
   } else {
     expect found == (earlier.entries, index_of(earlier))
   }
+}
+
+test "the clock's lead is kept only while its sitting is open" {
+  _lock = lock("gran")
+  save("gran", first_marks(9), Zone.new_utc(), 1h + 1us)
+  expect load("gran").clock_lead == 1h + 1us
+  save("gran", first_marks(10), Zone.new_utc(), 1h)
+  expect load("gran").clock_lead == 0s
+}
+
+test "a journal that was saved with no lead still loads" {
+  io.make_folders("gran")
+  io.save(
+    "gran/journal.json",
+    `{"marks":[{"at":"2027-01-08T10:00:00Z","event":{"started":{"minutes":60,"closing_minutes":10}}}]}`,
+  )
+  expect load("gran").log.recorder is :running and load("gran").clock_lead == 0s
 }
 
 test "a damaged journal isn't taken for an empty one" {

@@ -37,7 +37,7 @@ const retry_interval = 1s
 const screen_options = ui.Options { uses_mouse: false, uses_alt: false }
 
 // `saved_entries` starts as none, so that a folder that can't be written shows up at once.
-type State { app: App, clock: SteadyClock, saved_entries: Size? = none }
+type State { app: App, clock: SteadyClock, saved_entries: Size? = none, saved_lead: Duration = 0s }
 type Failure { message: LogLine }
 
 fn read_questions(path: Path) -> List<Question> {
@@ -49,9 +49,10 @@ fn read_questions(path: Path) -> List<Question> {
 
 fn save_changes(edit state: State, folder: Path, local: Zone) {
   entries = state.app.talk.log.entries.size
-  if state.saved_entries == entries { return }
-  archive.save(folder, state.app.talk.log, local)
-  state.saved_entries = entries
+  if state.saved_entries == entries and state.clock.still_leads_by(state.saved_lead) { return }
+
+  archive.save(folder, state.app.talk.log, local, state.clock.lead())
+  (state.saved_entries, state.saved_lead) = (entries, state.clock.lead())
   state.app.save_problem = none
 }
 
@@ -83,11 +84,13 @@ fn run(options: Options) -> ui.Ending {
   questions = read_questions(options.questions.path())
   folder = options.folder.path()
   _lock = archive.lock(folder) catch e { fail Failure { message: "can't use the folder: {e}" } }
-  log = archive.load(folder) catch e { fail Failure { message: "can't load the folder: {e}" } }
+  archive.Contents { log, clock_lead } = archive.load(folder) catch e {
+    fail Failure { message: "can't load the folder: {e}" }
+  }
 
   // The zone only dates the index's headings, which name it.
   local = zone.local(system.time_zone()) catch _ { Zone.new_utc() }
-  clock = SteadyClock(log.entries.last()?.at)
+  clock = SteadyClock(log.entries.last()?.at, clock_lead)
   plan = Plan { minutes: options.minutes, closing_minutes: options.closing }
   var state = State { app: App(Interview(questions, log, plan, clock.now)), clock }
   ending = run_on_screen(edit state, folder, local)

@@ -222,6 +222,18 @@ test "setting the computer's clock back doesn't move a mark" with scenarios {
   })
 }
 
+test "a clock that was set back doesn't move the marks after a kill either" with scenarios {
+  on_machine(() => {
+    first = launch()
+    press(first, "\r", "Recording")
+    main_host().move_clock(-1h)
+    _ = tasks.sleep(5s)
+    first.signal(:kill)
+    _ = tasks.sleep(3m)
+    press(launch(), " ", "Good moment at 0:03:05")
+  })
+}
+
 // The separate recorder, and the index that someone with a pen would keep from its counter.
 type Tape {
   is_loaded: Bool = false,
@@ -292,10 +304,10 @@ fn index_lines() -> List<Text> {
   lines.map(line => copy line.cut(',').0)
 }
 
-type Mishap = kill | ctrl_c | power_cut | freeze
+type Mishap = kill | ctrl_c | power_cut | freeze | clock_set_back
 type Move = type_key(Keystroke) | suffer(Mishap)
 
-// Each comes after a wait of that many hundredths of a second.
+// The number sets the wait before the move, and how long a mishap keeps the program away.
 type Moves = List<(u8, Move)> where it.size <= 20
 
 test "the index matches the recorder over pauses, restarts and several sittings" (moves: Moves)
@@ -305,13 +317,17 @@ test "the index matches the recorder over pauses, restarts and several sittings"
   on_machine(() => {
     write_numbered_questions()
     var process = launch(), tape = Tape { wound_at: Clock.monotonic() }
-    for (hundredths, move) in [(u8(0), Move.type_key(:enter))] + moves {
-      wait(10ms * Int(hundredths))
-      absence = 37s * Int(hundredths)
+    for (number, move) in [(u8(0), Move.type_key(:enter))] + moves {
+      wait(50ms * Int(number % 50))
+      absence = 37s * Int(number)
       match move {
         :type_key(stroke) => {
           process.type_text(stroke.keys)
           tape.follow(stroke)
+
+          // The simulator's two clocks differ by up to 1 ms, so after a restart a mark that's right
+          // on a second could fall on either side of it. Other waits are multiples of 50 ms.
+          if tape.is_rolling and tape.counter == 0s { wait(25ms) }
         }
         :suffer(:kill) => process.signal(:kill)
         :suffer(:ctrl_c) => process.type_text("\x03")
@@ -322,6 +338,11 @@ test "the index matches the recorder over pauses, restarts and several sittings"
         :suffer(:freeze) => {
           main_host().pause(absence)
           wait(absence)
+        }
+        :suffer(:clock_set_back) => {
+          // The program can only see this between two of its ticks.
+          main_host().move_clock(-1s - absence)
+          wait(250ms)
         }
       }
 

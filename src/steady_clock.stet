@@ -7,10 +7,20 @@ const shortest_sleep = 500ms
 // `wall` and `monotonic` are what the computer's clocks said at the last reading.
 pub type SteadyClock { pub readonly now: Moment, wall: Moment, monotonic: MonotonicTime }
 
-// Starts at the time of day, or at `earliest` if the computer's clock has been set back past that.
-pub fn SteadyClock.new(earliest: Moment?) -> SteadyClock {
+// Starts `lead` ahead of the time of day, or at `earliest` if the computer's clock has been set
+// back past that.
+pub fn SteadyClock.new(earliest: Moment?, lead: Duration = 0s) -> SteadyClock {
   wall = Clock.now()
-  SteadyClock { now: max(wall, earliest else wall), wall, monotonic: Clock.monotonic() }
+  now = wall + lead
+  SteadyClock { now: max(now, earliest else now), wall, monotonic: Clock.monotonic() }
+}
+
+// This clock runs ahead of the computer's once that has been set back. A run that carries on a
+// sitting needs the same lead, or it would lose that much of the recording.
+pub fn SteadyClock.lead(self) -> Duration { @now - @wall }
+
+pub fn SteadyClock.still_leads_by(self, lead: Duration) -> Bool {
+  (@lead() - lead).abs() < shortest_sleep
 }
 
 pub fn SteadyClock.read(edit self) -> Moment {
