@@ -1,6 +1,8 @@
 // An interview in progress, and what he can do to it. It knows nothing about the screen.
 import ./eligibility { is_safe }
-import ./journal { Event, Journal, Plan, plan_under_way, stands_declined, story_under_way }
+import ./journal {
+  Event, Journal, Plan, plan_under_way, recorded_micros, stands_declined, story_under_way,
+}
 import ./progress { Progress }
 import ./question { Question }
 import ./ranking { Offer, Pass, suggest }
@@ -50,6 +52,9 @@ pub type Interview {
     offer.index < @questions.size and is_safe(@questions[offer.index], @log, @plan, position)
   }
 
+  // The offer is never out of date, so all that `suggest` claims is true of it.
+  claim @offer == suggest(@questions, @log, @plan, position_in_sitting(@log, @now), @passed)
+
 // A sitting that the journal leaves open carries on, with the plan that it began with.
 pub fn Interview.new(
   take questions: List<Question>,
@@ -71,10 +76,18 @@ pub fn Interview.position(self) -> Duration { position_in_sitting(@log, @now) }
 
 // Between sittings the journal gives the last one's length, but he's waiting to start the next.
 fn position_in_sitting(log: Journal, now: Moment) -> Duration {
+  require log.is_in_order(now)
+
+  claim result.micros() == if log.recorder is :off { 0 } else { recorded_micros(log.entries, now) }
+
   if log.recorder is :off { 0s } else { log.position(now) }
 }
 
-pub fn Interview.next_question(self) -> Question? { @questions[(try @offer).index] }
+pub fn Interview.next_question(self) -> Question? {
+  claim result == if @offer is some(offer) { @questions.get(offer.index) } else { none }
+
+  @questions[(try @offer).index]
+}
 
 // Lists every subject in alphabetical order, including those that she has declined and that the
 // file no longer has.
@@ -131,7 +144,7 @@ pub fn Interview.act(edit self, action: Action, now: Moment) {
     succeeds and every each in story.subjects { stands_declined(@log.entries, each.key) }
   }
 
-  event: Event = match action {
+  event: Event? = match action {
     :start => :started(@plan)
     :ask => :asked(@next_question() else fail Refusal.no_question)
     :mark_good_moment => :good_moment
@@ -146,16 +159,14 @@ pub fn Interview.act(edit self, action: Action, now: Moment) {
     :pass => {
       index = @offer?.index else fail Refusal.no_question
       @passed.push(Pass { index, position: @position() })
-      return @advance(now)
+      none
     }
   }
 
-  if not @log.add(event, now) { fail refusal_while(@log.recorder) }
+  if event is some(mark) and not @log.add(mark, now) { fail refusal_while(@log.recorder) }
 
-  // The event may have ruled out the old offer.
   @now = now
-  @offer = none
-  @advance(now)
+  @offer = suggest(@questions, @log, @plan, position_in_sitting(@log, now), @passed)
 }
 
 table refusal_while(recorder: journal.Recorder) -> Refusal {

@@ -9,7 +9,12 @@ pub data Plan { minutes: Minutes, closing_minutes: Minutes } where closing_minut
 pub fn Plan.length(self) -> Duration { 1m * @minutes }
 pub fn Plan.closing_start(self) -> Duration { 1m * (@minutes - @closing_minutes) }
 pub fn Plan.closing_length(self) -> Duration { 1m * @closing_minutes }
-pub fn Plan.is_closing(self, position: Duration) -> Bool { position >= @closing_start() }
+
+pub fn Plan.is_closing(self, position: Duration) -> Bool {
+  claim result == (position >= 1m * (@minutes - @closing_minutes))
+
+  position >= @closing_start()
+}
 
 pub type Event =
   | started(Plan)
