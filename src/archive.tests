@@ -27,6 +27,32 @@ test "a journal is the same after it's saved and loaded, to the microsecond" {
   expect load("gran").log.is_declined(Subject("war"))
 }
 
+// Characters that are dropped, replaced or combined on the way to a subject's key.
+const awkward: List<Text> = [
+  "a",
+  "É",
+  "ß",
+  "İ",
+  " ",
+  "\n",
+  "’",
+  "\"",
+  "\x1b",
+  "\u{85}",
+  "\u{a0}",
+  "\u{301}",
+  "\u{200b}",
+  "\u{202e}",
+  "\u{feff}",
+]
+
+test "however a subject was typed, it's still declined after a save and a load" (picks: List<u8>) {
+  typed = picks.map(pick => awkward[Int(pick) % awkward.size]).join("")
+  _lock = lock("gran")
+  save("gran", journal_of([(0s, :declined([Subject(typed)]))]), Zone.new_utc())
+  expect load("gran").log.is_declined(Subject(typed))
+}
+
 // A save makes fewer changes to the disk than this.
 const enough_changes = 16
 

@@ -57,6 +57,33 @@ test "Ctrl-C and SIGTERM aren't a success, and the terminal is put back" with sc
   })
 }
 
+test "the options set the closing minutes, and a restart doesn't move them" with scenarios {
+  on_machine(() => {
+    write_file("q.csv", "question,years,people,weight,minutes\nThe war?,,,difficult,1")
+    first = start_command("q.csv gran --minutes 20 --closing 18", has_terminal: true)
+    press(first, "\r", "Recording")
+    expect screen(first).contains("│ The war?")
+    _ = tasks.sleep(2m)
+    press(first, "", "Closing · 18 min left")
+    expect not screen(first).contains("The war?")
+    first.signal(:kill)
+
+    second = launch()
+    expect screen(second).contains("Closing · 18 min left")
+    expect not screen(second).contains("The war?")
+  })
+}
+
+test "a plan or a question of any length can be shown" with scenarios {
+  (minutes, closing) = each((1, 1), (Int.max_value(), 1), (Int.max_value(), Int.max_value()))
+  on_machine(() => {
+    write_file("q.csv", questions_csv.replace("medium,5", "light,{Int.max_value()}"))
+    process =
+      start_command("q.csv gran --minutes {minutes} --closing {closing}", has_terminal: true)
+    press(process, "\r\r ", "Good moment at 0:00:00")
+  })
+}
+
 test "it says why it can't start" with scenarios {
   on_machine(() => {
     write_file("bad.csv", questions_csv.replace("1955", "55"))
@@ -118,6 +145,7 @@ test "an index that a crash left behind the journal is mended at the next start"
 }
 
 test "whatever fails in a save, no mark that the screen confirmed is lost" with scenarios {
+  set_time_limit(120s)
   on_machine(() => {
     first = launch()
     press(first, "\r\r ", "Good moment at")

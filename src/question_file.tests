@@ -50,6 +50,10 @@ test "other mistakes are reported with their line" {
   expect complaint(header.replace("topics", "topic")).starts_with(`1: unknown column "topic"`)
 }
 
+test "a column that's there twice is refused, since one of them would be ignored" {
+  expect complaint("People," + header + "Josef,Why?,,,Anna,light,1").starts_with("1: ")
+}
+
 test "the sample is valid" { expect parse(sample.utf8_lossy()).size == 28 }
 
 test "a damaged file is refused, or gives questions that can be declined" (at: u16, byte: u8) {

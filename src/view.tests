@@ -106,6 +106,17 @@ test "a stray q doesn't end the sitting, or get in the way of a mark" {
   expect desk.session.has_quit() and desk.state.talk.log.recorder is :off
 }
 
+test "a pause and a good moment are marked whichever page is open" {
+  var desk = first_story()
+  _ = desk.press(each("", "s", "q"))
+  _ = desk.wait(1m)
+  expect desk.press(each("p", "P")).contains("PAUSED at 0:01:00")
+  _ = desk.wait(5m)
+  _ = desk.press("p")
+  _ = desk.wait(2s)
+  expect desk.press(" ").contains("Good moment at 0:01:02")
+}
+
 test "a short screen drops the chart, and keeps both questions" {
   var desk = Desk((50, 16))
   screen = desk.press("\r\r")
