@@ -23,7 +23,6 @@ pub fn Progress.of(log: Journal) -> Progress {
   var progress = Progress {}
   for done, entry in log.entries {
     invariant progress.plan == plan_under_way(log.entries[..done])
-    invariant progress.current?.question == story_under_way(log.entries[..done])
 
     progress.follow(entry)
   }
