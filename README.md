@@ -47,14 +47,34 @@ The folder's index.txt is rewritten at every mark, so copy it before you add not
     0:58:05  End
 
 ## What's proved
+The proofs are about the interview as it's held in memory. They start from an action, such as "decline this story", and the moment given for it. They stop at the suggestion and the list of marks.
+
+**Refusals**
 - The suggested question is never tagged with a subject that stands declined. No action lifts a refusal, except reopening that very subject.
-- The suggested question is never difficult in the closing minutes, or in overtime.
+- Declining the story under way, the suggested question or a listed subject always works, even in a pause, and closes all of its subjects and no others.
+
+**The close**
+- The suggested question is never difficult in the closing minutes, or in overtime. A sitting keeps the closing minutes that it started with.
+- Before them, the last light question isn't suggested while a heavier one may be, unless he has passed over all of those. In them, the suggestion is light if there's a light one to offer that he hasn't passed over since they began.
+
+**Marks and times**
+- An action is refused only if it can't be done then, such as a good moment in a pause, and a refused one changes nothing.
+- Every other action, except passing, adds exactly one mark: the one asked for, at the moment given. Earlier marks are never changed or removed.
 - The time kept for each mark is the time since its sitting started, less exactly the periods marked as paused.
 
-## What's only tested
-- That each key does the right action, that d closes the current story's subjects, and that the screen shows the current suggestion. It's refreshed four times a second.
-- That a question is offered whenever one may be, that gaps come first, and that something light is saved for the end.
-- Reading the questions, and telling when two spellings are one subject.
-- Reading the clock, writing the times into index.txt, and saving and carrying on after a kill or a full disk.
+**Suggestions**
+- A question is suggested whenever one may be, and never one that she has already answered.
 
+## What's only tested
+- **Keys and screen:** that each key does the right action, and that the screen shows the current suggestion. It's refreshed four times a second.
+- **The order of preferences** in NOTES.md, including that gaps come first, that enough is saved to fill the closing minutes, and the count of his passes. Suggestions are compared with a separate model, over random questions and sittings.
+- **The times in index.txt,** and reading the clock. On a simulated machine, the file is compared with a model of the recorder, over random keys, pauses, sittings, kills, power cuts and clocks set back.
+- **That no mark is lost.** The power is cut at each step of a first and a later save, including between the journal and the index, and the whole program is run against kills and disk errors in a save. A mark is safe once the screen confirms it with no "Not saved" warning. After a crash index.txt may be behind the journal, until the next run mends it.
+- **Reading** the options and the questions, and telling when two spellings are one subject or one question. The proofs take all of those as given.
+
+## What's checked as it runs
+- Each mark in journal.json is checked against those before it as it's loaded, and its time on the recording is worked out again.
+- Nothing proves that the program can't panic. Its indexes and sums are checked as it runs, where the compiler hasn't shown them to be safe.
+
+## Limits
 Times are only as good as the key presses and the computer's clock. Time that the laptop sleeps through counts as recorded. The program can't tell that from the clock being set forward, and can't see a change to the clock made while it isn't running, so either of those shifts the rest of that sitting's times. Setting the clock back while it runs does no harm, even if it's restarted afterward.
