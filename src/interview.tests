@@ -89,3 +89,17 @@ test "a sitting that hasn't started isn't in the last one's closing minutes" {
   for action in [Action.pass, :start] { talk.act(action, at(24h)) }
   expect talk.next_text() == "work?"
 }
+
+test "a declined subject doesn't come back under a spelling that reads the same" {
+  (typed, retyped) = each(
+    ("the '60s", "the ‘60s"),
+    ("Josef", "Josef\u{200b}"),
+    ("Josef", "Josef\u{200e}"),
+    ("Işık", "IŞIK"),
+    ("J. R.", "J.R."),
+  )
+  later = Question { ..about(retyped), text: "And then?" }
+  var talk = Interview([about(typed), later], Journal.new(), hour, at(0s))
+  talk.act(:decline_next, at(0s))
+  expect talk.next_text() == "nothing"
+}
