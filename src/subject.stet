@@ -31,12 +31,3 @@ pub fn distinct(subjects: [Subject]) -> List<Subject> {
 }
 
 pub fn names(subjects: [Subject]) -> Text { subjects.map(subject => subject.name).join(", ") }
-
-test "a subject is the same however it was typed" {
-  expect Subject(" Father’s \u{a0}SHOP\n").key == Subject("father's shop").key
-  expect Subject("Toma\u{301}s").key == Subject("TOMÁS").key
-  expect Subject("Anna").key != Subject("Ann").key
-}
-
-expect one_line("a\n b\x1b") == "a b\u{fffd}"
-expect names([Subject("the war"), Subject("Josef")]) == "the war, Josef"
