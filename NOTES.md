@@ -24,7 +24,7 @@
   5. One that touches the years with the fewest stories, then the longest such run of years, and then one that's at least half inside such a run. The timeline goes from the first year that any question or story names to the last. A question with no years comes after those whose years have one story.
   6. One with a subject that hasn't come up yet.
 - A question covers all its years and subjects once it's taken, and isn't offered again in any sitting. If she declines it with d, it covers nothing, and can come back when its subjects are reopened.
-- Questions and subjects are known by their words, ignoring capitals, spacing and curly apostrophes. A reworded one is a new one, so a renamed subject has to be declined again.
+- Questions and subjects are known by their words, ignoring capitals, spaces, invisible characters and the style of quotation marks and dashes. Accents count. A reworded one is a new one, so a renamed subject has to be declined again.
 - Until a sitting starts, its time is 0:00:00, however long the last one ran.
 - Subjects can be declined and reopened before the start and in a pause. Questions and good moments can be marked only while recording. The index leaves out what was marked before the start.
 - Index times are rounded down to the second.

@@ -126,3 +126,12 @@ test "someone else's index.txt isn't replaced" {
   io.save("gran/index.txt", "my own notes")
   expect load("gran") fails Problem.foreign_index
 }
+
+test "a refusal that an earlier build saved with a mangled direction mark still holds" {
+  io.make_folders("gran")
+  io.save(
+    "gran/journal.json",
+    `{"marks":[{"at":"2027-01-08T10:00:00Z","event":{"declined":["Josef\ufffd"]}}]}`,
+  )
+  expect load("gran").log.is_declined(Subject(each("Josef", "Josef\u{200e}")))
+}

@@ -19,7 +19,7 @@ pub fn show(talk: Interview, so_far: Progress) {
   // The latest come first, since a long line is cut off.
   covered = so_far.told.reversed().flat_map(story => story.subjects)
   subject_line("Covered ", subject.distinct(covered))
-  subject_line("Declined", talk.subjects().filter(each => talk.log.is_declined(each)))
+  subject_line("Declined", talk.declined())
 }
 
 fn subject_line(title: Str, subjects: [Subject]) {

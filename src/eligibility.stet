@@ -56,7 +56,7 @@ pub spec fn is_safe(next: Question, log: Journal, plan: Plan, position: Duration
   is_closing = position.micros() >= (plan.minutes - plan.closing_minutes) * 60_000_000
   not (is_closing and next.weight is :difficult)
     and not stands_declined(log.entries, next.key())
-    and every each in next.subjects { not stands_declined(log.entries, each.key) }
+    and every each in next.subjects { not stands_declined(log.entries, each.key()) }
 }
 
 // True if the question is safe, hasn't been told, and if it's difficult, would be over in time.

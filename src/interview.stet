@@ -92,12 +92,20 @@ pub fn Interview.next_question(self) -> Question? {
 // Lists every subject in alphabetical order, including those that she has declined and that the
 // file no longer has.
 pub fn Interview.subjects(self) -> List<Subject> {
-  var named = @questions.flat_map(each => each.subjects)
+  subject.alphabetical(@questions.flat_map(each => each.subjects) + @ever_declined())
+}
+
+pub fn Interview.declined(self) -> List<Subject> {
+  subject.alphabetical(@ever_declined().filter(each => @log.is_declined(each)))
+}
+
+fn Interview.ever_declined(self) -> List<Subject> {
+  var named = List<Subject>()
   for entry in @log.entries {
     if entry.event is :refused(subjects) | :declined(subjects) { named.extend(subjects) }
   }
 
-  subject.distinct(named).sorted_by(each => each.key)
+  named
 }
 
 pub fn Interview.advance(edit self, now: Moment) {
@@ -130,18 +138,18 @@ pub fn Interview.act(edit self, action: Action, now: Moment) {
   // **Only he can reopen a subject.** No other action has that as a side effect.
   claim every key: Text {
     if stands_declined((old @log).entries, key) and not stands_declined(@log.entries, key) {
-      action is :reopen(topic) and topic.key == key
+      action is :reopen(topic) and topic.key() == key
     }
   }
 
-  claim if succeeds and action is :decline(topic) { stands_declined(@log.entries, topic.key) }
+  claim if succeeds and action is :decline(topic) { stands_declined(@log.entries, topic.key()) }
   claim if succeeds and action is :decline_next and (old self).next_question() is some(shown) {
-    every each in shown.subjects { stands_declined(@log.entries, each.key) }
+    every each in shown.subjects { stands_declined(@log.entries, each.key()) }
   }
 
   // **She can always decline the story under way,** even in a pause, and that closes its subjects.
   claim if action is :decline_current and story_under_way((old @log).entries) is some(story) {
-    succeeds and every each in story.subjects { stands_declined(@log.entries, each.key) }
+    succeeds and every each in story.subjects { stands_declined(@log.entries, each.key()) }
   }
 
   event: Event? = match action {

@@ -68,9 +68,9 @@ pub fn Journal.position(self, now: Moment) -> Duration {
 }
 
 pub fn Journal.is_declined(self, topic: Subject) -> Bool {
-  claim result == stands_declined(@entries, topic.key)
+  claim result == stands_declined(@entries, topic.key())
 
-  @declined_keys.has(topic.key)
+  @declined_keys.has(topic.key())
 }
 
 pub fn Journal.is_in_order(self, now: Moment) -> Bool {
@@ -107,8 +107,8 @@ pub fn Journal.add(edit self, event: Event, now: Moment) -> Bool {
   @recorder = recorder
   match event {
     :refused(subjects) | :declined(subjects) =>
-      @declined_keys.extend(subjects.map(each => each.key))
-    :reopened(topic) => _ = @declined_keys.swap_remove(topic.key)
+      @declined_keys.extend(subjects.map(each => each.key()))
+    :reopened(topic) => _ = @declined_keys.swap_remove(topic.key())
     else => {}
   }
 
@@ -121,8 +121,8 @@ pub fn Journal.add(edit self, event: Event, now: Moment) -> Bool {
 pub spec fn stands_declined(entries: [Entry], key: Text) -> Bool {
   last = entries.last() else return false
   match last.event {
-    :refused(subjects) | :declined(subjects) if subjects.any(each => each.key == key) => true
-    :reopened(topic) if topic.key == key => false
+    :refused(subjects) | :declined(subjects) if subjects.any(each => each.key() == key) => true
+    :reopened(topic) if topic.key() == key => false
     else => stands_declined(entries[..entries.size - 1], key)
   }
 }

@@ -34,7 +34,7 @@ pub fn Progress.of(log: Journal) -> Progress {
 pub fn Progress.stories_by_subject(self) -> Map<Text, Int> {
   var counts = Map<Text, Int>()
   for story in @told {
-    for key in Set.of(story.subjects.map(each => each.key)) { counts.increment(key) }
+    for key in Set.of(story.subjects.map(each => each.key())) { counts.increment(key) }
   }
 
   counts

@@ -21,7 +21,7 @@ pub data Question {
 }
 
 // A question is known by its words, so that the file can be reordered between sittings.
-pub fn Question.key(self) -> Text { Subject(@text).key }
+pub fn Question.key(self) -> Text { Subject(@text).key() }
 
 pub fn Question.length(self) -> Duration { 1m * @minutes }
 

@@ -1,13 +1,13 @@
 test "a subject is the same however it was typed" {
-  expect Subject(" Father’s \u{a0}SHOP\n").key == Subject("father's shop").key
-  expect Subject("Toma\u{301}s").key == Subject("TOMÁS").key
-  expect Subject("Anna").key != Subject("Ann").key
+  expect Subject(" Father’s \u{a0}SHOP\n").key() == Subject("father's shop").key()
+  expect Subject("Toma\u{301}s").key() == Subject("TOMÁS").key()
+  expect Subject("Anna").key() != Subject("Ann").key()
 }
 
 expect one_line("a\n b\x1b") == "a b\u{fffd}"
 expect names([Subject("the war"), Subject("Josef")]) == "the war, Josef"
 
-fn key_around(middle: Str) -> Text { Subject("Jo{middle}sef").key }
+fn key_around(middle: Str) -> Text { Subject("Jo{middle}sef").key() }
 
 // Returns the characters, out of all of Unicode, that `is_wrong` picks.
 fn chars_where(is_wrong: fn(Char) -> Bool) -> List<Text> {
@@ -53,5 +53,5 @@ test "every letter and digit that he can see counts" {
       and not unicode.is_default_ignorable(c)
       and key_around("{c}") == key_around("")
   ) == []
-  expect Subject("Tomás").key != Subject("Tomas").key
+  expect Subject("Tomás").key() != Subject("Tomas").key()
 }

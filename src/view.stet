@@ -85,7 +85,7 @@ fn subjects_page(edit state: App, so_far: Progress, selected: Size, now: Moment)
       ui.label(topic.name)
     } else if state.talk.log.is_declined(topic) {
       ui.label("declined", style: Style { color: :magenta })
-    } else if stories.get(topic.key) is some(count) {
+    } else if stories.get(topic.key()) is some(count) {
       ui.label(count.with_noun("story", "stories"), style: Style { color: :green })
     } else {
       ui.label("not yet", style: quiet)
