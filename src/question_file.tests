@@ -54,6 +54,11 @@ test "a column that's there twice is refused, since one of them would be ignored
   expect complaint("People," + header + "Josef,Why?,,,Anna,light,1").starts_with("1: ")
 }
 
+test "tags under a blank heading are refused, since a refusal wouldn't close them" {
+  expect complaint(header.replace("topics", "") + "A?,,,,light,1\nB?,,the war,,light,1")
+    == "3: column 3 has something in it, but no heading"
+}
+
 test "the sample is valid" { expect parse(sample.utf8_lossy()).size == 28 }
 
 test "a damaged file is refused, or gives questions that can be declined" (at: u16, byte: u8) {
