@@ -59,6 +59,21 @@ test "tags under a blank heading are refused, since a refusal wouldn't close the
     == "3: column 3 has something in it, but no heading"
 }
 
+// Only notes may be left out, and only because he has said that they're notes.
+test "whatever the headings are, a file is refused or keeps every name that's in it" {
+  var headings: List<Text> = ["question", "years", "topics", "people", "weight", "minutes", ""]
+  headings[each(0..headings.size)] =
+    each("", " ", "\u{a0}", "\u{200b}", "topic", "Topics", "people")
+  spare = each("", "Anna")
+  questions = parse("{headings.join(",")}\nWhy?,1950,war,Josef,light,1,{spare}") catch _ { return }
+  names = questions[0].subjects.map(each => each.name)
+  expect names.has("war") and names.has("Josef") and (spare.is_empty() or names.has(spare))
+}
+
+test "a spreadsheet's spare columns are allowed while they're empty" {
+  expect parse(header.replace("\n", ",,\n") + "Why?,,,,light,1, ,\u{a0}").size == 1
+}
+
 test "the sample is valid" { expect parse(sample.utf8_lossy()).size == 28 }
 
 test "a damaged file is refused, or gives questions that can be declined" (at: u16, byte: u8) {
