@@ -29,6 +29,6 @@
 - Subjects can be declined and reopened before the start and in a pause. Questions and good moments can be marked only while recording. The index leaves out what was marked before the start.
 - Index times are rounded down to the second.
 - A sitting that's carried on keeps its own plan, whatever the options say.
-- A file with a mistake, a repeated question or an unknown column is refused, with the line. A column with no heading is ignored.
+- A file with a mistake, a repeated question or an unknown column is refused, with the line. So is one with anything under a blank heading.
 - A new folder is private to the user. A folder is refused if another prompter is using it, its journal is damaged, or it has an index.txt and no journal.
 - If a save fails, the interview goes on under a warning, and the save is tried each second. If it still fails at the end, the index is printed and the exit code is 1.

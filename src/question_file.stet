@@ -24,6 +24,7 @@ fn read_rows(text: Str) -> List<Question> {
   var questions = List<Question>(), seen = Set<Text>()
   while reader.next() {
     if reader.row.all(value => value.is_blank()) { continue }
+    check_unheaded_cells(reader)
     next = read_row(reader)
 
     // A copy with other tags would bring back a question that she had declined.
@@ -44,6 +45,15 @@ fn check_columns(reader: csv.Reader) {
   for name in reader.names {
     if not (name.is_empty() or required_columns.has(name) or optional_columns.has(name)) {
       fail mistake(reader, "unknown column \"{name}\": the optional ones are topics and notes")
+    }
+  }
+}
+
+// A spreadsheet may export spare columns, but anything in one could be a tag.
+fn check_unheaded_cells(reader: csv.Reader) {
+  for place, value in reader.row {
+    if reader.names[place].is_empty() and not unicode.trim(value).is_empty() {
+      fail mistake(reader, "column {place + 1} has something in it, but no heading")
     }
   }
 }
