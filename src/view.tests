@@ -66,6 +66,17 @@ test "with no key pressed, the suggestion gets lighter toward the end" {
   expect desk.wait(13m).contains("Closing · 3 min over")
 }
 
+test "Enter doesn't take a difficult question if the laptop has slept into the closing minutes" {
+  var desk = first_story()
+
+  // The screen's timer stands still in a sleep, so the key can come before the next tick.
+  desk.time += 55m
+  screen = desk.press("\r")
+  expect Progress.of(desk.state.talk.log).current?.question.text == "school?"
+  expect screen.contains("Nothing was marked. The closing minutes have begun.")
+  expect offers(desk.wait(tick), "play?")
+}
+
 test "d declines the story and x the suggestion, with or without Caps Lock" {
   var desk = first_story()
   expect desk.press(each("x", "X")).contains("Won't suggest again: war, Josef")
