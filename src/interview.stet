@@ -135,6 +135,11 @@ pub fn Interview.act(edit self, action: Action, now: Moment) {
   // The offer and the clock on the screen are then for that moment too.
   claim if succeeds { @now == now }
 
+  // **The question that he takes is safe at that moment,** however old the offer has become.
+  claim if succeeds and action is :ask and (old self).next_question() is some(shown) {
+    is_safe(shown, old @log, old @plan, (old @log).position(now))
+  }
+
   // **Only he can reopen a subject.** No other action has that as a side effect.
   claim every key: Text {
     if stands_declined((old @log).entries, key) and not stands_declined(@log.entries, key) {
