@@ -15,7 +15,7 @@
 6. Nothing that I marked is lost, even if the program is killed.
 
 ## Other rules
-- A difficult question is offered only if its likely length ends before the closing minutes begin.
+- A difficult question is offered only if its likely length ends before the closing minutes begin. If one is still on the screen when they have begun, as just after the laptop wakes, Enter doesn't take it.
 - Among the questions that may be offered, these preferences apply in order, and then the file's order:
   1. One that he has passed over least often in this run. The count starts again when the closing minutes begin.
   2. Before the closing minutes, not a light one that's needed to fill them. So those come early only if he has passed over or used up everything else.

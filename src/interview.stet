@@ -27,6 +27,7 @@ pub table Refusal | message: Str {
   is_running      | "The recording is already running."
   no_story        | "No story is under way."
   no_question     | "There's no question to offer."
+  too_late        | "The closing minutes have begun."
 }
 
 // The offer is stored, so that a key acts on the very question that the screen was showing.
@@ -120,7 +121,7 @@ pub fn Interview.advance(edit self, now: Moment) {
 pub fn Interview.act(edit self, action: Action, now: Moment) {
   require now >= @now
 
-  claim succeeds == is_possible(old self, action)
+  claim succeeds == is_possible(old self, action, now)
   claim if fails { identical(self, old self) }
 
   // **Each action but a pass adds one mark:** the one that he asked for, at the moment given.
@@ -159,7 +160,16 @@ pub fn Interview.act(edit self, action: Action, now: Moment) {
 
   event: Event? = match action {
     :start => :started(@plan)
-    :ask => :asked(@next_question() else fail Refusal.no_question)
+    :ask => {
+      next = @next_question() else fail Refusal.no_question
+
+      // After a laptop's sleep, the offer can be much older than the key.
+      if next.weight is :difficult and @plan.is_closing(position_in_sitting(@log, now)) {
+        fail Refusal.too_late
+      }
+
+      :asked(next)
+    }
     :mark_good_moment => :good_moment
     :decline_current =>
       :refused(Progress.of(@log).current?.question.subjects else fail Refusal.no_story)
@@ -190,11 +200,13 @@ table refusal_while(recorder: journal.Recorder) -> Refusal {
 
 // The terms that the claims use.
 
-spec fn is_possible(talk: Interview, action: Action) -> Bool {
+spec fn is_possible(talk: Interview, action: Action, now: Moment) -> Bool {
   recorder = talk.log.recorder
   match action {
     :start => recorder is :off
-    :ask => recorder is :running and talk.offer is not none
+    :ask => recorder is :running
+      and talk.next_question() is some(shown)
+      and not (shown.weight is :difficult and talk.plan.is_closing(talk.log.position(now)))
     :mark_good_moment | :pause => recorder is :running
     :resume => recorder is :paused
     :end => recorder is not :off
