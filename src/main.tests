@@ -262,6 +262,23 @@ test "a clock that was set back doesn't move the marks after a kill either" with
   })
 }
 
+fn sitting_dates() -> List<Text> {
+  headings = saved_index().lines().filter(line => line.starts_with("Sitting"))
+  headings.filter_map(line => line.words().get(2).map(date => copy date))
+}
+
+test "a sitting on a computer with the wrong year doesn't misdate the next one" with scenarios {
+  on_machine(() => {
+    main_host().move_clock(24h * 366)
+    first = launch()
+    first.type_text("\rqy")
+    expect first.wait_for_exit(2s) == 0
+    main_host().move_clock(-24h * 366)
+    press(launch(), "\r", "Recording")
+    expect sitting_dates() == ["2028-03-01", "2027-03-01"]
+  })
+}
+
 // The separate recorder, and the index that someone with a pen would keep from its counter.
 type Tape {
   is_loaded: Bool = false,
