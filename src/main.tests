@@ -1,6 +1,7 @@
 // These tests run the real main on a simulated machine, where waiting takes no time.
 import sim
 import tasks
+import time
 import extra/tui
 import server/scenarios {
   HostProcess, becomes_true, main_host, read_file, remove_file, run_command, start_command, wait,
@@ -277,6 +278,32 @@ test "a sitting on a computer with the wrong year doesn't misdate the next one" 
     press(launch(), "\r", "Recording")
     expect sitting_dates() == ["2028-03-01", "2027-03-01"]
   })
+}
+
+// For each sitting, the days that the clock is moved by before the run, before Enter and after it.
+type DateChanges = List<(i8, i8, i8)> where it.size <= 4
+
+test "each sitting has the date that the computer had at its start" (changes: DateChanges)
+    with scenarios {
+  on_machine(() => {
+    var today = Clock.now(), expected = List<Text>()
+    for (before_run, before_start, after_start) in changes {
+      move_date(edit today, before_run)
+      process = launch()
+      move_date(edit today, before_start)
+      press(process, "\r", "Recording")
+      expected.push("{time.date(today)}")
+      move_date(edit today, after_start)
+      process.type_text("qy")
+      expect process.wait_for_exit(2s) == 0
+      expect sitting_dates() == expected
+    }
+  })
+}
+
+fn move_date(edit today: Moment, days: Int) {
+  main_host().move_clock(24h * days)
+  today += 24h * days
 }
 
 // The separate recorder, and the index that someone with a pen would keep from its counter.
