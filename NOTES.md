@@ -27,7 +27,7 @@
 - Questions and subjects are known by their words, ignoring capitals, spaces, invisible characters and the style of quotation marks and dashes. Accents count. A reworded one is a new one, so a renamed subject has to be declined again.
 - Until a sitting starts, its time is 0:00:00, however long the last one ran.
 - Subjects can be declined and reopened before the start and in a pause. Questions and good moments can be marked only while recording. The index leaves out what was marked before the start.
-- Index times are rounded down to the second.
+- Index times are rounded down to the second. A sitting's heading has the date and time that the computer had at its start.
 - A sitting that's carried on keeps its own plan, whatever the options say.
 - A file with a mistake, a repeated question or an unknown column is refused, with the line. So is one with anything under a blank heading.
 - A new folder is private to the user. A folder is refused if another prompter is using it, its journal is damaged, or it has an index.txt and no journal.

@@ -47,9 +47,7 @@ pub fn load(folder: Path) -> Contents {
     if not log.add(mark.event, mark.at) { fail Problem.impossible_mark(place + 1) }
   }
 
-  // A new sitting goes back to the computer's clock, so that it has the right date.
-  clock_lead = if log.recorder is :off { 0s } else { saved.clock_lead }
-  Contents { log, clock_lead }
+  Contents { log, clock_lead: saved.clock_lead }
 }
 
 pub fn save(folder: Path, log: Journal, local: Zone, clock_lead: Duration = 0s) {

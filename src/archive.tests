@@ -96,12 +96,10 @@ test "a power cut in a later save loses no earlier mark, and never puts the inde
   }
 }
 
-test "the clock's lead is kept only while its sitting is open" {
+test "the clock's lead is saved to the microsecond" {
   _lock = lock("gran")
   save("gran", first_marks(9), Zone.new_utc(), 1h + 1us)
   expect load("gran").clock_lead == 1h + 1us
-  save("gran", first_marks(10), Zone.new_utc(), 1h)
-  expect load("gran").clock_lead == 0s
 }
 
 test "a journal that was saved with no lead still loads" {

@@ -110,7 +110,7 @@ fn Interview.ever_declined(self) -> List<Subject> {
 }
 
 pub fn Interview.advance(edit self, now: Moment) {
-  require now >= @now
+  require now >= @now or @log.recorder is :off
 
   claim @now == now and identical(@log, old @log)
 
@@ -119,7 +119,7 @@ pub fn Interview.advance(edit self, now: Moment) {
 }
 
 pub fn Interview.act(edit self, action: Action, now: Moment) {
-  require now >= @now
+  require now >= @now or @log.recorder is :off
 
   claim succeeds == is_possible(old self, action, now)
   claim if fails { identical(self, old self) }

@@ -50,9 +50,11 @@ pub type Journal {
     @entries[i].position.micros() == recorded_micros(@entries[..i + 1], @entries[i].at)
   }
 
+  claim every entry in @entries { entry.position >= 0s }
+
   // No recording began before the earliest Moment, so a sum of times is never clamped.
-  claim every entry in @entries {
-    0 <= entry.position.micros() <= entry.at.micros() + (1 << 59)
+  claim if @recorder is not :off and @entries.last() is some(last) {
+    last.position.micros() <= last.at.micros() + (1 << 59)
   }
 
 pub fn Journal.new() -> Journal { Journal {} }
@@ -73,8 +75,9 @@ pub fn Journal.is_declined(self, topic: Subject) -> Bool {
   @declined_keys.has(topic.key())
 }
 
+// Time can't go back within a sitting. Between sittings it can, when a wrong clock is put right.
 pub fn Journal.is_in_order(self, now: Moment) -> Bool {
-  if @entries.last() is some(last) { last.at <= now } else { true }
+  @recorder is :off or if @entries.last() is some(last) { last.at <= now } else { true }
 }
 
 // Gives the recorder's next state, or none if the event can't happen in this one.

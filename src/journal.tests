@@ -28,6 +28,11 @@ test "an event can share its time with the last one, but can't come before it" {
   expect not log.add(:good_moment, at(59s))
 }
 
+test "a sitting can have an earlier date than the last one, and is timed from its own start" {
+  log = journal_of([(48h, :started(hour)), (49h, :ended), (24h, :started(hour))])
+  expect log.position(at(24h + 1m)) == 1m
+}
+
 test "a subject stays declined in later sittings, until that very subject is reopened" {
   var log = journal_of([
     (0s, :started(hour)),

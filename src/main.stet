@@ -64,11 +64,18 @@ fn autosave(edit state: State, folder: Path, local: Zone) {
   }
 }
 
+// Between sittings there's no recorder to keep pace with, so the clock goes back to the computer's,
+// and the next sitting gets the right date.
+fn read_clock(edit state: State) -> Moment {
+  if state.app.talk.log.recorder is :off { state.clock = SteadyClock(none) }
+  state.clock.read()
+}
+
 // Takes over the terminal, runs the view until it ends, and then puts the terminal back.
 fn run_on_screen(edit state: State, folder: Path, local: Zone) -> ui.Ending {
   (ending, received) = terminal.full_screen(time_to_stop, screen => with ScreenIo = screen.io() {
     ui.run(edit state, screen_options, (edit draft, edit provider) => with ui.View = edit provider {
-      view.show(edit draft.app, draft.clock.read())
+      view.show(edit draft.app, read_clock(edit draft))
       autosave(edit draft, folder, local)
     })
   }) catch e {
