@@ -251,6 +251,16 @@ test "setting the computer's clock back doesn't move a mark" with scenarios {
   })
 }
 
+test "setting the computer's clock forward doesn't move a mark" with scenarios {
+  on_machine(() => {
+    process = launch()
+    press(process, "\r", "Recording")
+    main_host().move_clock(1h)
+    _ = tasks.sleep(5s)
+    press(process, " ", "Good moment at 0:00:05")
+  })
+}
+
 test "a clock that was set back doesn't move the marks after a kill either" with scenarios {
   on_machine(() => {
     first = launch()
