@@ -386,7 +386,7 @@ fn index_lines() -> List<Text> {
   lines.map(line => copy line.cut(',').0)
 }
 
-type Mishap = kill | ctrl_c | power_cut | freeze | clock_set_back
+type Mishap = kill | ctrl_c | power_cut | freeze | clock_set_back | clock_set_forward
 type Move = type_key(Keystroke) | suffer(Mishap)
 
 // The number sets the wait before the move, and how long a mishap keeps the program away.
@@ -421,9 +421,10 @@ test "the index matches the recorder over pauses, restarts and several sittings"
           main_host().pause(absence)
           wait(absence)
         }
-        :suffer(:clock_set_back) => {
+        :suffer(:clock_set_back | :clock_set_forward) => {
           // The program can only see this between two of its ticks.
-          main_host().move_clock(-1s - absence)
+          step = 1s + absence
+          main_host().move_clock(if move is :suffer(:clock_set_back) { -step } else { step })
           wait(250ms)
         }
       }
