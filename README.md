@@ -68,7 +68,7 @@ The proofs are about the interview as it's held in memory. They start from an ac
 ## What's only tested
 - **Keys and screen:** that each key does the right action, and that the screen shows the current suggestion. It's refreshed four times a second.
 - **The order of preferences** in NOTES.md, including that gaps come first, that enough is saved to fill the closing minutes, and the count of his passes. Suggestions are compared with a separate model, over random questions and sittings.
-- **The times in index.txt,** and reading the clock. On a simulated machine, the file is compared with a model of the recorder, over random keys, pauses, sittings, kills, power cuts and clocks set back.
+- **The times in index.txt,** and reading the clock. On a simulated machine, the file is compared with a model of the recorder, over random keys, pauses, sittings, kills, power cuts and clocks set either way.
 - **That no mark is lost.** The power is cut at each step of a first and a later save, including between the journal and the index, and the whole program is run against kills and disk errors in a save. A mark is safe once the screen confirms it with no "Not saved" warning. After a crash index.txt may be behind the journal, until the next run mends it.
 - **Reading** the options and the questions, and telling when two spellings are one subject or one question. The proofs take all of those as given.
 
@@ -77,4 +77,4 @@ The proofs are about the interview as it's held in memory. They start from an ac
 - Nothing proves that the program can't panic. Its indexes and sums are checked as it runs, where the compiler hasn't shown them to be safe.
 
 ## Limits
-Times are only as good as the key presses and the computer's clock. Time that the laptop sleeps through counts as recorded. The program can't tell that from the clock being set forward, and can't see a change to the clock made while it isn't running, so either of those shifts the rest of that sitting's times. Setting the clock back while it runs does no harm, even if it's restarted afterward.
+Times are only as good as the key presses and the computer's clock. Time that the laptop sleeps through counts as recorded, though inside a virtual machine it may be missed. Setting the clock while the program runs does no harm, even if it's restarted afterward. A change that's made while it isn't running can't be seen, and shifts the rest of an unfinished sitting's times.

@@ -1,8 +1,15 @@
 import tasks
+import unix { FakeProcess }
 
-test "time that the laptop slept through counts" { expect time_passed(10m, 1s) == 10m }
-test "setting the clock back doesn't" { expect time_passed(1s - 1h, 1s) == 1s }
-test "jitter between the two clocks doesn't add up" { expect time_passed(1001ms, 1s) == 1s }
+with Process = FakeProcess.new()
+
+test "time that the laptop slept through counts" {
+  run_as_written()
+  var clock = SteadyClock(none)
+  start = clock.now
+  Process.time_asleep += 10m
+  expect clock.read() == start + 10m
+}
 
 test "a clock that starts ahead of the wall keeps pace with it" {
   run_as_written()  // A late wake would rightly give a later time.
