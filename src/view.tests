@@ -1,7 +1,8 @@
 // A Session runs the view with no terminal.
-import ./helpers { at, family_questions, hour }
+import ./helpers { at, dated, family_questions, hour }
 import ./interview { Interview }
 import ./journal { Journal }
+import ./question { Question }
 
 const down = "\x1b[B"
 
@@ -187,4 +188,23 @@ test "whatever he types, the screen keeps the spec's three promises" (
       :reopen_josef => _ = declined.swap_remove("Josef")
     }
   }
+}
+
+// Both questions have this many words, and the last one of each is different.
+fn desk_with_long_questions(size: (Int, Int), words: Size) -> Desk {
+  questions = [(1950, "first?"), (1960, "second?")].map(((year, ending)) => Question {
+    ..dated(year, year),
+    text: "word ".repeat(words) + ending,
+  })
+
+  Desk {
+    state: App(Interview(questions, Journal.new(), hour, at(0s))),
+    session: ui.Session.new(size),
+  }
+}
+
+test "the chart doesn't cut off a long question" {
+  var desk = desk_with_long_questions((80, 24), 65)
+  screen = desk.press("\r\r")
+  expect screen.contains("first?") and screen.contains("second?")
 }
