@@ -208,3 +208,11 @@ test "the chart doesn't cut off a long question" {
   screen = desk.press("\r\r")
   expect screen.contains("first?") and screen.contains("second?")
 }
+
+test "at any size, the chart is drawn only beside two whole questions" {
+  var desk = desk_with_long_questions((each(30, 80, 200), each(8..40)), each(0, 20, 45, 100))
+  screen = desk.press("\r\r")
+  if screen.contains("▄") or screen.contains("▾") {
+    expect screen.contains("first?") and screen.contains("second?")
+  }
+}
