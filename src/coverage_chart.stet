@@ -8,13 +8,18 @@ import ./question { Years }
 import ./subject { Subject }
 import ./timeline { Timeline }
 
+const strip_rows = 4
+
+// The strip, and the two lines of subjects.
+pub const rows = strip_rows + 2
+
 const max_columns_per_year = 3
 const columns_per_label = 6
 
 pub fn show(talk: Interview, so_far: Progress) {
   life = Timeline(talk.questions, so_far.told)
   next = talk.next_question()
-  ui.canvas(height: :fixed(4), (edit frame) => draw_years(edit frame, life, next?.years))
+  ui.canvas(height: :fixed(strip_rows), (edit frame) => draw_years(edit frame, life, next?.years))
 
   // The latest come first, since a long line is cut off.
   covered = so_far.told.reversed().flat_map(story => story.subjects)

@@ -8,9 +8,6 @@ import ./progress { Progress }
 
 const tick = 250ms
 
-// With fewer rows than this, the questions need them all.
-const rows_for_chart = 17
-
 const subject_columns = [
   ui.TableColumn { title: "So far", width: :fixed(12) },
   ui.TableColumn { title: "Subject" },
@@ -46,11 +43,13 @@ fn recording_keys(edit state: App, now: Moment) {
 
 fn prompts_page(edit state: App, so_far: Progress, now: Moment) {
   is_off = state.talk.log.recorder is :off
+  ui.column(padding: (2, 1), () => panels.current_story(state.talk, so_far))
+  panels.next_question(state.talk)
+
+  // The chart gets only the room that the questions leave.
   ui.with_size((_, rows) => {
-    ui.column(padding: (2, 1), () => panels.current_story(state.talk, so_far))
-    panels.next_question(state.talk)
-    if rows >= rows_for_chart {
-      ui.column(height: :fill, padding: (2, 0), () => coverage_chart.show(state.talk, so_far))
+    if rows >= coverage_chart.rows {
+      ui.column(padding: (2, 0), () => coverage_chart.show(state.talk, so_far))
     }
   })
 

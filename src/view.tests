@@ -216,3 +216,10 @@ test "at any size, the chart is drawn only beside two whole questions" {
     expect screen.contains("first?") and screen.contains("second?")
   }
 }
+
+test "long questions don't push a confirmation or a warning off the screen" {
+  var desk = desk_with_long_questions((each(40, 80), each(12..30)), each(0, 45, 300))
+  desk.state.save_problem = "the disk is full"
+  screen = desk.press("\r\r ")
+  expect screen.contains("Good moment at") and screen.contains("Not saved")
+}
