@@ -44,6 +44,9 @@ pub type Interview {
   // **No mark is ever changed or removed,** by these methods or by one that's added later.
   claim every method { @log.entries.starts_with((old @log).entries) }
 
+  // The claims about the offer would all hold of an interview that had lost its questions.
+  claim every method { @questions == old @questions }
+
   // The closing minutes are those that the sitting started with, even after a restart.
   claim if plan_under_way(@log.entries) is some(started_with) { @plan == started_with }
 
@@ -66,6 +69,7 @@ pub fn Interview.new(
   require log.is_in_order(now)
 
   claim identical(result.log, old log) and result.now == now
+  claim result.questions[..] == old questions
   claim if (old log).recorder is :off { result.plan == new_plan }
 
   plan = Progress.of(log).plan else new_plan
