@@ -4,7 +4,12 @@
 - **What is a subject?** The spec tags questions with years, people, weight and length, but speaks of declining subjects. Here a question may also name topics, and each topic and each person is a subject. A question with no topic is its own topic.
 - **How much does one refusal close?** One key can't say whether she minded the topic or the person, so it declines all of that question's subjects. He can reopen them one at a time. Its years stay open.
 - **How long is "never"?** A subject stays declined after a restart and in later sittings, as long as he uses the same folder.
-- **When are the closing minutes?** They're the last 10 of a planned 60, unless he gives other numbers, and all the time after that. The plan counts recorded time, so a tea break doesn't use it up.
+- **When are the closing minutes?** They're the last 10 of a planned 60, unless he gives other numbers, and all the time after that. The plan counts recorded time, so a tea break doesn't use it up. If she tires early, there's no key that brings them forward.
+- **Should a refusal outlast a change to the file?** It goes by tags, so it doesn't reach a renamed topic, "Joseph" for "Josef", or a question that names him without the tag. The alternative is a warning at the start when a declined subject is no longer in the file.
+- **Should an unfinished sitting carry on by itself?** It does, however old it is, under a warning that goes at the next mark. If he leaves by Ctrl-C and presses Enter a week later, that takes a question at 168:00:00. The alternative is to ask him first.
+- **Should he be able to take back a key?** He can't. A second Enter uses up a question for good, unless he declines it and reopens its subjects, and an early start or a stray pause shifts the sitting's times.
+- **May he write in index.txt?** His notes there are replaced without a warning as soon as the program next starts. The alternative is to keep a copy of an index that has been edited.
+- **Will the folder be on a slow disk?** A key that's pressed during a save gets the time at which the save ends. Where a save takes 2 s, a pause straight after another mark is 2 s late, and so is every later time. The alternative is to save in the background, and confirm each mark later.
 
 ## Rules that must always hold
 1. A subject that she declined is never suggested again unless I reopen it.

@@ -36,7 +36,7 @@ After Ctrl-C or a crash, run it again. It carries on the same sitting, on the un
 | notes (optional) | Anything. It's ignored |
 
 ## The index
-The folder's index.txt is rewritten at every mark, so copy it before you add notes of your own.
+The folder's index.txt is rewritten at every mark and whenever the program starts, so add notes of your own to a copy.
 
     Sitting 1, 2027-01-08 14:02 UTC
     0:00:00  Start
@@ -54,7 +54,7 @@ The proofs are about the interview as it's held in memory. They start from an ac
 - Declining the story under way, the suggested question or a listed subject always works, even in a pause, and closes all of its subjects and no others.
 
 **The close**
-- The suggested question is never difficult in the closing minutes, or in overtime. A sitting keeps the closing minutes that it started with.
+- The suggested question is never difficult in the closing minutes, or in overtime, and a difficult one that was suggested earlier can't be taken then. A sitting keeps the closing minutes that it started with.
 - Before them, the last light question isn't suggested while a heavier one may be, unless he has passed over all of those. In them, the suggestion is light if there's a light one to offer that he hasn't passed over since they began.
 
 **Marks and times**
@@ -68,7 +68,7 @@ The proofs are about the interview as it's held in memory. They start from an ac
 ## What's only tested
 - **Keys and screen:** that each key does the right action, and that the screen shows the current suggestion. It's refreshed four times a second.
 - **The order of preferences** in NOTES.md, including that gaps come first, that enough is saved to fill the closing minutes, and the count of his passes. Suggestions are compared with a separate model, over random questions and sittings.
-- **The times in index.txt,** and reading the clock. On a simulated machine, the file is compared with a model of the recorder, over random keys, pauses, sittings, kills, power cuts and clocks set either way.
+- **The times and dates in index.txt,** and reading the clock. On a simulated machine, the file is compared with a model of the recorder, over random keys, pauses, sittings, kills, power cuts and clocks set either way.
 - **That no mark is lost.** The power is cut at each step of a first and a later save, including between the journal and the index, and the whole program is run against kills and disk errors in a save. A mark is safe once the screen confirms it with no "Not saved" warning. After a crash index.txt may be behind the journal, until the next run mends it.
 - **Reading** the options and the questions, and telling when two spellings are one subject or one question. The proofs take all of those as given.
 
@@ -77,4 +77,6 @@ The proofs are about the interview as it's held in memory. They start from an ac
 - Nothing proves that the program can't panic. Its indexes and sums are checked as it runs, where the compiler hasn't shown them to be safe.
 
 ## Limits
-Times are only as good as the key presses and the computer's clock. Time that the laptop sleeps through counts as recorded, though inside a virtual machine it may be missed. Setting the clock while the program runs does no harm, even if it's restarted afterward. A change that's made while it isn't running can't be seen, and shifts the rest of an unfinished sitting's times.
+Times are only as good as the key presses and the computer's clock. Time that the laptop sleeps through counts as recorded, though inside a virtual machine it may be missed. Setting the clock while the program runs does no harm, even if it's restarted afterward. A change that's made while it isn't running can't be seen, and shifts the rest of an unfinished sitting's times. Keep the folder on a quick disk, since a key that's pressed during a save is timed when the save ends.
+
+The window needs about 15 rows of 80 columns, and more for long questions. In a smaller one they're cut off.
