@@ -438,3 +438,53 @@ test "the index matches the recorder over pauses, restarts and several sittings"
     }
   })
 }
+
+const josef_csv = """
+  question,years,topics,people,weight,minutes
+  How did Josef die?,1945,the war,Josef,medium,5
+  What made you laugh?,,,,light,3
+  """
+
+const tidied_csv = josef_csv.replace("the war,Josef", "war,Joseph")
+
+// Holds a whole sitting in which she declines the question about Josef, by d or by x.
+fn decline_josef() {
+  write_file("q.csv", josef_csv)
+  process = launch()
+  process.type_text(each("\r\rdqy", "\rxqy"))
+  expect process.wait_for_exit(2s) == 0
+}
+
+// Returns the screen once the program has dealt with the keys.
+fn screen_after(process: HostProcess, keys: Str) -> Text {
+  process.type_text(keys)
+  wait(500ms)
+  screen(process)
+}
+
+test "a question that she declined waits for its old subjects, whatever its tags" with scenarios {
+  on_machine(() => {
+    decline_josef()
+    write_file("q.csv", tidied_csv)
+    process = launch()
+    expect screen(process).contains("│ What made you laugh?")
+
+    // The subjects are Josef, Joseph, the war, war and the light question.
+    press(process, "sr", "Reopened: Josef")
+    expect screen_after(process, "s").contains("│ What made you laugh?")
+    press(process, "s\x1b[B\x1b[Br", "Reopened: the war")
+    press(process, "s", "│ How did Josef die?")
+  })
+}
+
+test "other questions go by their present tags" with scenarios {
+  on_machine(() => {
+    decline_josef()
+    write_file("q.csv", tidied_csv + "\nWhere did you shelter?,1944,war,,medium,5")
+    process = launch()
+    expect screen(process).contains("│ Where did you shelter?")
+    for _ in 0..6 {
+      expect not screen_after(process, "n").contains("How did Josef die?")
+    }
+  })
+}
