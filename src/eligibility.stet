@@ -1,5 +1,5 @@
 // Which questions may be offered at all. No preference in ranking.stet can overrule this.
-import ./journal { Journal, Plan, stands_declined, stories_told }
+import ./journal { Journal, Plan, questions_declined, stands_declined, stories_told }
 import ./progress { Progress }
 import ./question { Question }
 import ./subject { Subject }
@@ -51,12 +51,22 @@ fn may_offer(next: Question, log: Journal, plan: Plan, position: Duration) -> Bo
   next.weight is not :difficult or next.length() <= plan.closing_start() - position
 }
 
-// What the interview promises her: no declined subject, and nothing difficult at the close.
+// What the interview promises her: no declined subject or question, and nothing difficult at the
+// close.
 pub spec fn is_safe(next: Question, log: Journal, plan: Plan, position: Duration) -> Bool {
   is_closing = position.micros() >= (plan.minutes - plan.closing_minutes) * 60_000_000
   not (is_closing and next.weight is :difficult)
     and not stands_declined(log.entries, next.key())
     and every each in next.subjects { not stands_declined(log.entries, each.key()) }
+    and not is_still_declined(next, log)
+}
+
+// True if she declined a question with these words, and a subject that it had then stands declined.
+spec fn is_still_declined(next: Question, log: Journal) -> Bool {
+  any earlier in questions_declined(log.entries) {
+    earlier.key() == next.key()
+      and any each in earlier.subjects { stands_declined(log.entries, each.key()) }
+  }
 }
 
 // True if the question is safe, hasn't been told, and if it's difficult, would be over in time.

@@ -1,7 +1,7 @@
 // An interview in progress, and what he can do to it. It knows nothing about the screen.
 import ./eligibility { is_safe }
 import ./journal {
-  Event, Journal, Plan, plan_under_way, recorded_micros, stands_declined, story_under_way,
+  Event, Journal, Plan, plan_under_way, questions_declined, recorded_micros, stands_declined, story_under_way,
 }
 import ./progress { Progress }
 import ./question { Question }
@@ -160,6 +160,15 @@ pub fn Interview.act(edit self, action: Action, now: Moment) {
   // **She can always decline the story under way,** even in a pause, and that closes its subjects.
   claim if action is :decline_current and story_under_way((old @log).entries) is some(story) {
     succeeds and every each in story.subjects { stands_declined(@log.entries, each.key()) }
+  }
+
+  // **A question that she declines is remembered,** so that other tags can't bring it back.
+  claim if action is :decline_current and story_under_way((old @log).entries) is some(story) {
+    questions_declined(@log.entries) == questions_declined((old @log).entries) + [story]
+  }
+
+  claim if action is :decline_next and (old self).next_question() is some(shown) {
+    questions_declined(@log.entries) == questions_declined((old @log).entries) + [shown]
   }
 
   event: Event? = match action {

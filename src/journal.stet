@@ -164,6 +164,17 @@ pub spec fn stories_told(entries: [Entry]) -> [Question] {
   }
 }
 
+// The questions that she has ever declined, each with the tags that it had then.
+pub spec fn questions_declined(entries: [Entry]) -> [Question] {
+  last = entries.last() else return []
+  earlier = entries[..entries.size - 1]
+  declined = questions_declined(earlier)
+  match last.event {
+    :refused(_) if story_under_way(earlier) is some(story) => declined + [story]
+    else => declined
+  }
+}
+
 pub spec fn recorded_micros(entries: [Entry], now: Moment) -> Int {
   now.micros() - sitting_start(entries, now).micros() - paused_micros(entries, now)
 }

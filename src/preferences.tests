@@ -20,6 +20,9 @@ type Model {
   story: Size? = none,
   passed: List<Size> = [],
   declined: List<Text> = [],
+  // The tags that each question had when he last took it, and whenever she declined it.
+  asked_with: Map<Size, List<Text>> = Map(),
+  declined_with: List<(Size, Text)> = [],
 }
 
 fn Model.is_closing(self) -> Bool { @minute >= short.minutes - short.closing_minutes }
@@ -33,7 +36,17 @@ fn Model.may_offer(self, index: Size) -> Bool {
   ends_in_time = @minute + next.minutes <= short.minutes - short.closing_minutes
   not @told.has(index)
     and not @names(index).any(name => @declined.has(name))
+    and not @declined_with.any(((place, name)) => place == index and @declined.has(name))
     and (next.weight is not :difficult or ends_in_time)
+}
+
+fn Model.names_when_asked(self, story: Size) -> List<Text> {
+  @asked_with.get(story) else panic("it was never asked")
+}
+
+fn Model.decline(edit self, index: Size, names: [Text]) {
+  @declined.extend(names)
+  @declined_with.append(names.map(name => (index, name)))
 }
 
 // Each preference narrows down what the ones before it have left.
@@ -72,7 +85,9 @@ fn Model.suits_mood(self, weight: Weight) -> Bool {
   weight is not :difficult or (@story is some(story) and @questions[story].weight is not :difficult)
 }
 
-fn Model.has_come_up(self, name: Text) -> Bool { @told.any(story => @names(story).has(name)) }
+fn Model.has_come_up(self, name: Text) -> Bool {
+  @told.any(story => @names_when_asked(story).has(name))
+}
 
 fn Model.years(self, index: Size) -> List<Int> {
   years = @questions[index].years else return []
@@ -118,11 +133,16 @@ fn Model.wait(edit self, minutes: Int) {
   if @is_closing() and not was_closing { @passed.clear() }
 }
 
+fn draw_subjects(edit rng: random.Rng) -> List<Subject> {
+  var subjects: List<Subject> = [Subject(topics[rng.below(topics.size)])]
+  if rng.below(3) == 0 { subjects.push(Subject(people[rng.below(people.size)])) }
+  subjects
+}
+
 fn draw_questions(edit rng: random.Rng) -> List<Question> {
   List.filled_by(1 + rng.below(12), number => {
     first = 1940 + rng.below(10)
-    var subjects: List<Subject> = [Subject(topics[rng.below(topics.size)])]
-    if rng.below(3) == 0 { subjects.push(Subject(people[rng.below(people.size)])) }
+    subjects = draw_subjects(edit rng)
     Question {
       text: "Question {number}?",
       years: if rng.below(6) == 0 { none } else { Years { first, last: first + rng.below(6) } },
@@ -142,6 +162,7 @@ type Step =
   | decline_next
   | reopen
   | restart
+  | change_tags
   | next_sitting
 
 // The program and the model, side by side.
@@ -162,6 +183,7 @@ fn Pair.take_step(edit self, step: Step, edit rng: random.Rng) {
       @act(:ask)
       @model.told.push(index)
       @model.story = index
+      @model.asked_with[index] = @model.names(index)
     }
     :pass => if shown is some(index) {
       @act(:pass)
@@ -179,17 +201,24 @@ fn Pair.take_step(edit self, step: Step, edit rng: random.Rng) {
     :decline_story => if @model.story.take() is some(story) {
       @act(:decline_current)
       @model.told.retain(index => index != story)
-      @model.declined.append(@model.names(story))
+      @model.decline(story, @model.names_when_asked(story))
     }
     :decline_next => if shown is some(index) {
       @act(:decline_next)
-      @model.declined.append(@model.names(index))
+      @model.decline(index, @model.names(index))
     }
     :reopen => if rng.choice(@model.declined) is some(name) {
       @act(:reopen(Subject(name)))
       @model.declined.retain(each => each != name)
     }
     :restart => @restart()
+    :change_tags => {
+      for edit question in @model.questions {
+        if rng.below(2) == 0 { question.subjects = draw_subjects(edit rng) }
+      }
+
+      @restart()
+    }
     :next_sitting => {
       if @talk.log.recorder is not :off { @act(:end) }
       (@model.minute, @model.story) = (0, none)
