@@ -18,6 +18,7 @@
 4. Something light is saved for the end.
 5. Gaps in her life's timeline come before years that we've already covered.
 6. Nothing that I marked is lost, even if the program is killed.
+7. Changing its tags never brings back a question that she declined.
 
 ## Other rules
 - A difficult question is offered only if its likely length ends before the closing minutes begin. If one is still on the screen when they have begun, as just after the laptop wakes, Enter doesn't take it.
@@ -29,6 +30,7 @@
   5. One that touches the years with the fewest stories, then the longest such run of years, and then one that's at least half inside such a run. The timeline goes from the first year that any question or story names to the last. A question with no years comes after those whose years have one story.
   6. One with a subject that hasn't come up yet.
 - A question covers all its years and subjects once it's taken, and isn't offered again in any sitting. If she declines it with d, it covers nothing, and can come back when its subjects are reopened.
+- A question that she declined by d or x isn't offered while any subject that it had then stands declined, even one that was reopened and declined again. For d, those are the subjects that it had when it was taken. Other questions go by their present tags, and so does one that an older build saved as declined by x.
 - Questions and subjects are known by their words, ignoring capitals, spaces, invisible characters and the style of quotation marks and dashes. Accents count. A reworded one is a new one, so a renamed subject has to be declined again.
 - Until a sitting starts, its time is 0:00:00, however long the last one ran.
 - Subjects can be declined and reopened before the start and in a pause. Questions and good moments can be marked only while recording. The index leaves out what was marked before the start.

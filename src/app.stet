@@ -2,6 +2,7 @@
 import ./index { timestamp }
 import ./interview { Action, Interview }
 import ./journal { Entry }
+import ./question { Question }
 import ./subject
 
 pub type Page = prompts | subjects(selected: Size) | confirm_end
@@ -37,7 +38,8 @@ fn confirmation(added: Entry?) -> Text? {
   entry = try added
   match entry.event {
     :good_moment => "★ Good moment at {timestamp(entry.position)}"
-    :refused(subjects) | :declined(subjects) => "Won't suggest again: {subject.names(subjects)}"
+    :refused(subjects) | :declined(subjects) | :declined_next(Question { subjects, .. }) =>
+      "Won't suggest again: {subject.names(subjects)}"
     :reopened(topic) => "Reopened: {topic.name}"
     :started(_) | :asked(_) | :paused | :resumed | :ended => none
   }

@@ -15,6 +15,7 @@ fn every_kind_of_event() -> Journal {
     (5s, :reopened(Subject("josef"))),
     (6s, :resumed),
     (7s, :asked(about("songs"))),
+    (7s, :declined_next(family_questions()[3])),
     (8s, :ended),
   ])
 }
@@ -75,7 +76,7 @@ fn index_of(log: Journal) -> Text { index.render(log, Zone.new_utc()) }
 
 test "a power cut in a later save loses no earlier mark, and never puts the index ahead" {
   _lock = lock("gran")
-  count = each(1, 4, 9)
+  count = each(1, 4, 9, 10)
   (earlier, later) = (first_marks(count), first_marks(count + 1))
   save("gran", earlier, Zone.new_utc())
 

@@ -26,23 +26,34 @@ pub fn available(
     every j in 0..i { result[j] < result[i] }
   }
 
-  told = Set.of(Progress.of(log).told.map(story => story.key()))
+  so_far = Progress.of(log)
+  told = Set.of(so_far.told.map(story => story.key()))
+
+  // These go by the tags that they had when she declined them, as the file's may have changed.
+  still_declined = so_far.declined.filter(earlier => has_declined_subject(earlier, log))
+  closed = Set.of(still_declined.map(earlier => earlier.key()))
+
   places: List<Size> = List.filled_by(questions.size, index => index)
   places.filter(index => {
     next = questions[index]
-    not told.has(next.key()) and may_offer(next, log, plan, position)
+    key = next.key()
+    not told.has(key) and not closed.has(key) and may_offer(next, log, plan, position)
   })
+}
+
+fn has_declined_subject(tagged: Question, log: Journal) -> Bool {
+  tagged.subjects.any(each => log.is_declined(each))
 }
 
 fn may_offer(next: Question, log: Journal, plan: Plan, position: Duration) -> Bool {
   require position >= 0s
 
-  claim if result { is_safe(next, log, plan, position) }
+  claim if result { has_safe_tags(next, log, plan, position) }
 
   // Only a refusal rules out a question that isn't difficult.
-  claim if next.weight is not :difficult { result == is_safe(next, log, plan, position) }
+  claim if next.weight is not :difficult { result == has_safe_tags(next, log, plan, position) }
 
-  if next.subjects.any(each => log.is_declined(each)) { return false }
+  if has_declined_subject(next, log) { return false }
 
   // It may have been its own topic when she declined it, and have been given another since.
   if log.is_declined(Subject(next.text)) { return false }
@@ -54,11 +65,14 @@ fn may_offer(next: Question, log: Journal, plan: Plan, position: Duration) -> Bo
 // What the interview promises her: no declined subject or question, and nothing difficult at the
 // close.
 pub spec fn is_safe(next: Question, log: Journal, plan: Plan, position: Duration) -> Bool {
+  has_safe_tags(next, log, plan, position) and not is_still_declined(next, log)
+}
+
+spec fn has_safe_tags(next: Question, log: Journal, plan: Plan, position: Duration) -> Bool {
   is_closing = position.micros() >= (plan.minutes - plan.closing_minutes) * 60_000_000
   not (is_closing and next.weight is :difficult)
     and not stands_declined(log.entries, next.key())
     and every each in next.subjects { not stands_declined(log.entries, each.key()) }
-    and not is_still_declined(next, log)
 }
 
 // True if she declined a question with these words, and a subject that it had then stands declined.

@@ -30,7 +30,8 @@ fn describe(entry: Entry) -> Text? {
     :started(_) => "Start"
     :asked(asked) => "Question  {asked.text}{bracketed_tags(asked)}"
     :good_moment => "* Good moment"
-    :refused(subjects) | :declined(subjects) => "Declined  {subject.names(subjects)}"
+    :refused(subjects) | :declined(subjects) | :declined_next(Question { subjects, .. }) =>
+      "Declined  {subject.names(subjects)}"
     :reopened(topic) => "Reopened  {topic.name}"
     :paused => "Pause"
     :resumed => none  // It's at the same place on the recording as its pause.

@@ -1,7 +1,8 @@
 // An interview in progress, and what he can do to it. It knows nothing about the screen.
 import ./eligibility { is_safe }
 import ./journal {
-  Event, Journal, Plan, plan_under_way, questions_declined, recorded_micros, stands_declined, story_under_way,
+  Event, Journal, Plan, plan_under_way, questions_declined, recorded_micros, stands_declined,
+  story_under_way,
 }
 import ./progress { Progress }
 import ./question { Question }
@@ -107,7 +108,11 @@ pub fn Interview.declined(self) -> List<Subject> {
 fn Interview.ever_declined(self) -> List<Subject> {
   var named = List<Subject>()
   for entry in @log.entries {
-    if entry.event is :refused(subjects) | :declined(subjects) { named.extend(subjects) }
+    if entry.event is :refused(subjects)
+        | :declined(subjects)
+        | :declined_next(Question { subjects, .. }) {
+      named.extend(subjects)
+    }
   }
 
   named
@@ -186,7 +191,7 @@ pub fn Interview.act(edit self, action: Action, now: Moment) {
     :mark_good_moment => :good_moment
     :decline_current =>
       :refused(Progress.of(@log).current?.question.subjects else fail Refusal.no_story)
-    :decline_next => :declined(@next_question()?.subjects else fail Refusal.no_question)
+    :decline_next => :declined_next(@next_question() else fail Refusal.no_question)
     :decline(topic) => :declined([topic])
     :reopen(topic) => :reopened(topic)
     :pause => :paused
@@ -237,7 +242,7 @@ spec fn is_mark_for(event: Event, action: Action, talk: Interview) -> Bool {
     (:ask, :asked(asked)) => shown == asked
     (:decline_current, :refused(subjects)) =>
       story_under_way(talk.log.entries)?.subjects == subjects
-    (:decline_next, :declined(subjects)) => shown?.subjects == subjects
+    (:decline_next, :declined_next(declined)) => shown == declined
     (:decline(topic), :declined(subjects)) => subjects == [topic]
     (:reopen(topic), :reopened(reopened)) => reopened == topic
     (:mark_good_moment, :good_moment) | (:pause, :paused) | (:resume, :resumed) => true

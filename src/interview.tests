@@ -103,3 +103,17 @@ test "a declined subject doesn't come back under a spelling that reads the same"
   talk.act(:decline_next, at(0s))
   expect talk.next_text() == "nothing"
 }
+
+test "a question that she declined twice waits for the subjects that it had each time" {
+  retagged = Question { ..about("army"), text: "WAR ?" }
+  log = journal_of([
+    (0s, :declined_next(about("war"))),
+    (1s, :reopened(Subject("war"))),
+    (2s, :declined_next(retagged)),
+    (3s, :reopened(Subject("army"))),
+  ])
+  var talk = Interview([Question { ..about("history"), text: "war?" }], log, hour, at(1m))
+  expect talk.next_text() == "war?"
+  talk.act(:decline(Subject(each("war", "army"))), at(1m))
+  expect talk.next_text() == "nothing"
+}

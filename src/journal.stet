@@ -21,7 +21,8 @@ pub type Event =
   | asked(Question)
   | good_moment
   | refused(List<Subject>)   // She declined the question that he had just asked.
-  | declined(List<Subject>)  // She declined other subjects, and any story goes on.
+  | declined_next(Question)  // She declined the suggestion, and any story goes on.
+  | declined(List<Subject>)  // The same for a listed subject, or in older folders a suggestion's.
   | reopened(Subject)
   | paused
   | resumed
@@ -88,6 +89,7 @@ table transition(recorder: Recorder, event: Event) -> Recorder? {
   :paused             | :resumed                     => :running
   :running or :paused | :ended                       => :off
   :running or :paused | :refused(_)                  => recorder
+  _                   | :declined_next(_)            => recorder
   _                   | :declined(_) or :reopened(_) => recorder
   _                   | _                            => none
 }
@@ -109,7 +111,7 @@ pub fn Journal.add(edit self, event: Event, now: Moment) -> Bool {
   @entries.push(Entry { at: now, position, event })
   @recorder = recorder
   match event {
-    :refused(subjects) | :declined(subjects) =>
+    :refused(subjects) | :declined(subjects) | :declined_next(Question { subjects, .. }) =>
       @declined_keys.extend(subjects.map(each => each.key()))
     :reopened(topic) => _ = @declined_keys.swap_remove(topic.key())
     else => {}
@@ -124,7 +126,8 @@ pub fn Journal.add(edit self, event: Event, now: Moment) -> Bool {
 pub spec fn stands_declined(entries: [Entry], key: Text) -> Bool {
   last = entries.last() else return false
   match last.event {
-    :refused(subjects) | :declined(subjects) if subjects.any(each => each.key() == key) => true
+    :refused(subjects) | :declined(subjects) | :declined_next(Question { subjects, .. })
+      if subjects.any(each => each.key() == key) => true
     :reopened(topic) if topic.key() == key => false
     else => stands_declined(entries[..entries.size - 1], key)
   }
@@ -171,6 +174,7 @@ pub spec fn questions_declined(entries: [Entry]) -> [Question] {
   declined = questions_declined(earlier)
   match last.event {
     :refused(_) if story_under_way(earlier) is some(story) => declined + [story]
+    :declined_next(shown) => declined + [shown]
     else => declined
   }
 }

@@ -488,3 +488,24 @@ test "other questions go by their present tags" with scenarios {
     }
   })
 }
+
+test "in an older folder, d holds the question back, and x goes by tags alone" with scenarios {
+  is_by_d = each(true, false)
+  asked = `{"asked":{"text":"How did Josef die?","years":{"first":1945,"last":1945},"subjects":["the war","Josef"],"weight":"medium","minutes":5}}`
+  refusal: List<Text> = if is_by_d {
+    [asked, `{"refused":["the war","Josef"]}`]
+  } else {
+    [`{"declined":["the war","Josef"]}`]
+  }
+
+  started: List<Text> = [`{"started":{"minutes":60,"closing_minutes":10}}`]
+  marks = (started + refusal + [`"ended"`]).map(
+    event => `{"at":"2027-01-08T10:00:00Z","event":` + event + "}"
+  )
+  on_machine(() => {
+    write_file("gran/journal.json", `{"marks":[` + marks.join(",") + "]}")
+    write_file("q.csv", tidied_csv)
+    expect screen(launch())
+      .contains(if is_by_d { "│ What made you laugh?" } else { "│ How did Josef die?" })
+  })
+}

@@ -1,5 +1,7 @@
 // Where the conversation has got to, as read from the journal.
-import ./journal { Journal, Plan, plan_under_way, stories_told, story_under_way }
+import ./journal {
+  Journal, Plan, plan_under_way, questions_declined, stories_told, story_under_way,
+}
 import ./question { Question }
 
 // `start` is a time on the recording.
@@ -12,12 +14,15 @@ pub data Progress {
   plan: Plan? = none,
   // The questions that she has answered in any sitting, including the one she's answering now.
   told: List<Question> = [],
+  // Those that she has ever declined, each with the tags that it had then.
+  declined: List<Question> = [],
   current: Story? = none,
 }
 
 pub fn Progress.of(log: Journal) -> Progress {
   claim result.plan == plan_under_way(log.entries)
   claim result.told == stories_told(log.entries)
+  claim result.declined == questions_declined(log.entries)
   claim result.current?.question == story_under_way(log.entries)
 
   var progress = Progress {}
@@ -51,7 +56,11 @@ fn Progress.follow(edit self, entry: journal.Entry) {
       @current = Story { question: asked, start: entry.position }
     }
     :good_moment => if edit @current is some(story) { story.good_moments += 1 }
-    :refused(_) => if @current.take() is not none { _ = @told.pop() }
+    :refused(_) => if @current.take() is some(story) {
+      _ = @told.pop()
+      @declined.push(story.question)
+    }
+    :declined_next(shown) => @declined.push(shown)
     :ended => (@plan, @current) = (none, none)
     :declined(_) | :reopened(_) | :paused | :resumed => {}
   }

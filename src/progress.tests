@@ -22,7 +22,8 @@ test "a question that she declined hasn't been told" {
     (2m, :asked(war)),
     (3m, :refused(war.subjects)),
   ])
-  expect Progress.of(log) == Progress { sittings: 1, plan: hour, told: [about("school")] }
+  expect Progress.of(log)
+    == Progress { sittings: 1, plan: hour, told: [about("school")], declined: [war] }
 }
 
 test "only what was told outlasts a sitting" {
