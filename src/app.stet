@@ -3,7 +3,7 @@ import ./index { timestamp }
 import ./interview { Action, Interview }
 import ./journal { Entry }
 import ./question { Question }
-import ./subject
+import ./subject { Subject }
 
 pub type Page = prompts | subjects(selected: Size) | confirm_end
 
@@ -14,14 +14,17 @@ pub data App {
   talk: Interview,
   page: Page = :prompts,
   notice: Notice? = none,
+  // Declined subjects that the file no longer has. He's warned of them until his first mark.
+  missing_subjects: List<Subject>,
   save_problem: Text? = none,
 }
 
 // A sitting that was left open last week would give a new recording the wrong times, so he's told.
 pub fn App.new(take talk: Interview) -> App {
-  if talk.log.recorder is :off { return App { talk } }
+  missing_subjects = talk.declined_but_missing()
+  if talk.log.recorder is :off { return App { talk, missing_subjects } }
   text = "Carrying on an unfinished sitting. For a new recording, end it and run again."
-  App { talk, notice: Notice { text, is_warning: true } }
+  App { talk, missing_subjects, notice: Notice { text, is_warning: true } }
 }
 
 pub fn App.act(edit self, action: Action, now: Moment) {
@@ -31,7 +34,9 @@ pub fn App.act(edit self, action: Action, now: Moment) {
     return
   }
 
-  @notice = confirmation(@talk.log.entries.get(entries_before)).map(text => Notice { text })
+  added = @talk.log.entries.get(entries_before)
+  if added is not none { @missing_subjects.clear() }
+  @notice = confirmation(added).map(text => Notice { text })
 }
 
 fn confirmation(added: Entry?) -> Text? {

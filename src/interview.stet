@@ -105,6 +105,12 @@ pub fn Interview.declined(self) -> List<Subject> {
   subject.alphabetical(@ever_declined().filter(each => @log.is_declined(each)))
 }
 
+// Lists the subjects that stand declined and that no question in the file has, as after a renaming.
+pub fn Interview.declined_but_missing(self) -> List<Subject> {
+  in_file = Set.of(@questions.flat_map(each => each.subjects).map(each => each.key()))
+  @declined().filter(each => not in_file.has(each.key()))
+}
+
 fn Interview.ever_declined(self) -> List<Subject> {
   var named = List<Subject>()
   for entry in @log.entries {

@@ -447,6 +447,8 @@ const josef_csv = """
 
 const tidied_csv = josef_csv.replace("the war,Josef", "war,Joseph")
 
+const josef_warning = "Declined, but no question has these tags now: Josef, the war"
+
 // Holds a whole sitting in which she declines the question about Josef, by d or by x.
 fn decline_josef() {
   write_file("q.csv", josef_csv)
@@ -468,6 +470,7 @@ test "a question that she declined waits for its old subjects, whatever its tags
     write_file("q.csv", tidied_csv)
     process = launch()
     expect screen(process).contains("│ What made you laugh?")
+    expect screen(process).contains(josef_warning)
 
     // The subjects are Josef, Joseph, the war, war and the light question.
     press(process, "sr", "Reopened: Josef")
@@ -484,8 +487,17 @@ test "other questions go by their present tags" with scenarios {
     process = launch()
     expect screen(process).contains("│ Where did you shelter?")
     for _ in 0..6 {
+      expect screen(process).contains(josef_warning)
       expect not screen_after(process, "n").contains("How did Josef die?")
     }
+  })
+}
+
+test "there's no warning while the file still has what she declined" with scenarios {
+  on_machine(() => {
+    decline_josef()
+    write_file("q.csv", josef_csv.replace("the war", each("the war", "The  War")))
+    expect not screen(launch()).contains("Declined, but")
   })
 }
 

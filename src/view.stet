@@ -5,6 +5,7 @@ import ./app { App }
 import ./coverage_chart
 import ./panels { accent, quiet }
 import ./progress { Progress }
+import ./subject
 
 const tick = 250ms
 
@@ -25,6 +26,7 @@ pub fn show(edit state: App, now: Moment) {
       ui.label("Not saved, still trying: {problem}", style: Style { color: :red, bold: true })
     }
 
+    missing_subjects_warning(state)
     match state.page {
       :prompts => prompts_page(edit state, so_far, now)
       :subjects(selected) => subjects_page(edit state, so_far, selected, now)
@@ -128,6 +130,13 @@ fn confirm_end_page(edit state: App, now: Moment) {
 // He isn't looking at the keyboard, so Caps Lock mustn't lose a mark.
 fn is_typed(letter: u8) -> Bool {
   ui.is_pressed(:char(Char(letter))) or ui.is_pressed(:char(Char(letter.upper_ascii())))
+}
+
+// It wraps, since each name matters.
+fn missing_subjects_warning(state: App) {
+  if state.missing_subjects.is_empty() { return }
+  names = subject.names(state.missing_subjects)
+  ui.text("Declined, but no question has these tags now: {names}", style: Style { color: :red })
 }
 
 fn notice(state: App) {

@@ -1,15 +1,16 @@
 // A Session runs the view with no terminal.
-import ./helpers { at, dated, family_questions, hour }
+import ./helpers { at, dated, family_questions, hour, journal_of }
 import ./interview { Interview }
 import ./journal { Journal }
 import ./question { Question }
+import ./subject { Subject }
 
 const down = "\x1b[B"
 
 type Desk { state: App, session: ui.Session, time: Duration = 0s }
 
-fn Desk.new(size: (Int, Int) = (80, 24)) -> Desk {
-  talk = Interview(family_questions(), Journal.new(), hour, at(0s))
+fn Desk.new(size: (Int, Int) = (80, 24), take log: Journal = Journal.new()) -> Desk {
+  talk = Interview(family_questions(), log, hour, at(0s))
   Desk { state: App(talk), session: ui.Session.new(size) }
 }
 
@@ -222,4 +223,26 @@ test "long questions don't push a confirmation or a warning off the screen" {
   desk.state.save_problem = "the disk is full"
   screen = desk.press("\r\r ")
   expect screen.contains("Good moment at") and screen.contains("Not saved")
+}
+
+test "the warning about missing subjects stays until his next mark" {
+  var desk = Desk(log: journal_of([
+    (0s, :declined([Subject("money"), Subject("WAR"), Subject("Anna"), Subject("Mum")])),
+    (0s, :reopened(Subject("Mum"))),
+  ]))
+
+  // None of these makes a mark.
+  for keys in ["", "n", " ", "d", "s", "s"] {
+    _ = desk.press(keys)
+    expect desk.wait(1m).contains("no question has these tags now: Anna, money\n")
+  }
+
+  expect not desk.press(each("\r", "x", "sr")).contains("no question has")
+}
+
+test "the warning names every missing subject, even if that takes several lines" {
+  gone = List.filled_by(each(1, 20, 60), number => Subject("Cousin{number}."))
+  var desk = Desk(log: journal_of([(0s, :declined(gone))]))
+  screen = desk.press("")
+  expect gone.all(cousin => screen.contains(cousin.name)) and offers(screen, "school?")
 }
