@@ -521,3 +521,41 @@ test "in an older folder, d holds the question back, and x goes by tags alone" w
       .contains(if is_by_d { "│ What made you laugh?" } else { "│ How did Josef die?" })
   })
 }
+
+// Takes a question at 0:00:40, and marks a good moment at 0:05:40.
+fn begin_sitting() -> HostProcess {
+  sim.set_max_delay(0s)
+  process = launch()
+  for (keys, time) in [("\r", 40s + 25ms), ("\r", 5m), (" ", 100ms)] {
+    process.type_text(keys)
+    wait(time)
+  }
+
+  expect saved_index().ends_with("0:05:40  * Good moment\n")
+  process
+}
+
+test "a new recording isn't timed as part of last week's unfinished sitting" with scenarios {
+  on_machine(() => {
+    begin_sitting().type_text("\x03")
+    wait(168h)
+    before = saved_index()
+    process = start_command("q.csv gran --minutes 30", has_terminal: true)
+    asking = screen_after(process, "\r pdx")
+    expect saved_index() == before
+    expect asking.contains("Is the recorder still on that recording?")
+    expect asking.contains("Sitting 1, 2027-03-01") and asking.contains("0:05:40")
+
+    waiting = screen_after(process, "e")
+    expect saved_index() == before + "0:05:40  End not marked\n"
+    expect waiting.contains("Sitting 2") and waiting.contains("30 min left")
+    expect waiting.contains("Press Enter as you start the recorder.")
+
+    press(process, "\r", "Recording")
+    expect sitting_dates() == ["2027-03-01", "2027-03-08"]
+    expect saved_index().ends_with("0:00:00  Start\n")
+    for _ in 0..3 {
+      expect not screen_after(process, "n").contains("First school?")
+    }
+  })
+}
