@@ -373,6 +373,13 @@ fn Tape.follow(edit self, stroke: Keystroke) {
   }
 }
 
+// The recorder was stopped while the program was away, and nobody wrote down when.
+fn Tape.abandon(edit self) {
+  last = @lines.last() else panic("the sitting has no start")
+  @lines.push("{last.cut(' ').0}  End not marked")
+  (@is_loaded, @is_rolling, @has_story) = (false, false, false)
+}
+
 // They all rank the same, so they're offered in this order.
 fn write_numbered_questions() {
   rows = List.filled_by(25, number => "Story {number}?,,,medium,5\n")
@@ -433,7 +440,15 @@ test "the index matches the recorder over pauses, restarts and several sittings"
       expect index_lines() == tape.lines
       if process.exit_code() is not none {
         wait(absence)
-        process = launch()
+        process = start_command("q.csv gran", has_terminal: true)
+        wait(1s * Int(1 + number % 7))
+        if tape.is_loaded {
+          is_same_recording = number % 3 != 1
+          if not is_same_recording { tape.abandon() }
+          _ = screen_after(process, if is_same_recording { "c" } else { "e" })
+        }
+
+        expect index_lines() == tape.lines
       }
     }
   })
@@ -558,4 +573,34 @@ test "a new recording isn't timed as part of last week's unfinished sitting" wit
       expect not screen_after(process, "n").contains("First school?")
     }
   })
+}
+
+const other_keys: List<Text> = ["\r", " ", "p", "d", "x", "n", "s", "r", "y", "q", "\x1b[B", "\x03"]
+
+// For each run, the hours since the last one and the places of its keys in `other_keys`.
+type Visits = List<(u8, List<u8>)> where it.size <= 3
+
+test "no other key, in any number of runs, adds to an unfinished sitting" (
+  is_paused: Bool,
+  visits: Visits,
+) with scenarios {
+  on_machine(() => {
+    var process = launch()
+    _ = screen_after(process, if is_paused { "\r\rxp" } else { "\r\rx" })
+    before = saved_marks()
+    for (hours, picks) in visits {
+      process.signal(:kill)
+      wait(1s + 1h * Int(hours))
+      process = start_command("q.csv gran", has_terminal: true)
+      keys = picks.map(pick => other_keys[Int(pick) % other_keys.size]).join("")
+      _ = screen_after(process, keys)
+      expect saved_marks() == before
+    }
+  })
+}
+
+// Leaves out the clock's lead, which comes after them.
+fn saved_marks() -> Text {
+  journal = read_file("gran/journal.json") else panic("there's no journal")
+  journal.cut_text("clock_lead").0
 }
