@@ -19,6 +19,7 @@
 5. Gaps in her life's timeline come before years that we've already covered.
 6. Nothing that I marked is lost, even if the program is killed.
 7. Changing its tags never brings back a question that she declined.
+8. Nothing is added to an unfinished sitting until I've said whether it's the same recording.
 
 ## Other rules
 - A difficult question is offered only if its likely length ends before the closing minutes begin. If one is still on the screen when they have begun, as just after the laptop wakes, Enter doesn't take it.
@@ -35,7 +36,7 @@
 - Until a sitting starts, its time is 0:00:00, however long the last one ran.
 - Subjects can be declined and reopened before the start and in a pause. Questions and good moments can be marked only while recording. The index leaves out what was marked before the start.
 - Index times are rounded down to the second. A sitting's heading has the date and time that the computer had at its start.
-- A sitting that's carried on keeps its own plan, whatever the options say.
+- A sitting that's carried on keeps its own plan, whatever the options say. The time until he answers c counts like the time away. After e, the next sitting has the options' plan, and what she told and declined stands.
 - A file with a mistake, a repeated question or an unknown column is refused, with the line. So is one with anything under a blank heading.
 - A new folder is private to the user. A folder is refused if another prompter is using it, its journal is damaged, or it has an index.txt and no journal.
 - If a save fails, the interview goes on under a warning, and the save is tried each second. If it still fails at the end, the index is printed and the exit code is 1.

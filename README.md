@@ -20,7 +20,13 @@ Press Enter as you start the recorder. After that, press Enter to take the sugge
 | s | Lists the subjects. There, r reopens one and d declines one |
 | q, then y | Ends the sitting |
 
-After Ctrl-C or a crash, run it again. It carries on the same sitting, on the understanding that the recorder kept going.
+After Ctrl-C or a crash, run it again. It shows the unfinished sitting's number, date and last mark, and asks whether the recorder is still on that recording. Only these keys work there:
+
+| Key | What it does |
+|-|-|
+| c | Carries on, running or paused, as if the program had never stopped |
+| e | Closes that sitting with `End not marked` at the time of its last mark, and waits for Enter to start the next |
+| q or Ctrl-C | Leaves it unfinished, to ask again next time |
 
 ## Questions
 [questions.csv](questions.csv) is a sample to edit. Its columns may be in any order.

@@ -1,30 +1,49 @@
 // The interview, and the state of the screen around it.
+import zone { Zone }
 import ./index { timestamp }
 import ./interview { Action, Interview }
 import ./journal { Entry }
 import ./question { Question }
 import ./subject { Subject }
 
-pub type Page = prompts | subjects(selected: Size) | confirm_end
+pub type Page =
+  | unfinished(heading: Text, last_mark: Duration)
+  | prompts
+  | subjects(selected: Size)
+  | confirm_end
 
 // The answer to his last key. It stays until the next, since he may not look down for a while.
 pub data Notice { text: Text, is_warning: Bool = false }
 
 pub data App {
   talk: Interview,
-  page: Page = :prompts,
+  page: Page,
   notice: Notice? = none,
   // Declined subjects that the file no longer has. He's warned of them until his first mark.
   missing_subjects: List<Subject>,
   save_problem: Text? = none,
 }
 
-// A sitting that was left open last week would give a new recording the wrong times, so he's told.
-pub fn App.new(take talk: Interview) -> App {
+pub fn App.new(take talk: Interview, local: Zone) -> App {
+  page = if talk.awaits_answer { ask_about(talk.log.entries, local) } else { :prompts }
   missing_subjects = talk.declined_but_missing()
-  if talk.log.recorder is :off { return App { talk, missing_subjects } }
-  text = "Carrying on an unfinished sitting. For a new recording, end it and run again."
-  App { talk, missing_subjects, notice: Notice { text, is_warning: true } }
+  App { talk, page, missing_subjects }
+}
+
+fn ask_about(entries: [Entry], local: Zone) -> Page {
+  starts = entries.filter(entry => entry.event is :started(_))
+  start = starts.last() else panic("an open sitting has a start")
+  :unfinished(index.heading(starts.size, start.at, local), entries[entries.size - 1].position)
+}
+
+pub fn App.carry_on(edit self) {
+  @talk.carry_on()
+  (@page, @notice) = (:prompts, Notice { text: "Carrying on an unfinished sitting." })
+}
+
+pub fn App.close_unfinished(edit self) {
+  @talk.close_unfinished()
+  @page = :prompts
 }
 
 pub fn App.act(edit self, action: Action, now: Moment) {
@@ -46,6 +65,6 @@ fn confirmation(added: Entry?) -> Text? {
     :refused(subjects) | :declined(subjects) | :declined_next(Question { subjects, .. }) =>
       "Won't suggest again: {subject.names(subjects)}"
     :reopened(topic) => "Reopened: {topic.name}"
-    :started(_) | :asked(_) | :paused | :resumed | :ended => none
+    :started(_) | :asked(_) | :paused | :resumed | :ended | :end_not_marked => none
   }
 }

@@ -17,6 +17,8 @@ fn every_kind_of_event() -> Journal {
     (7s, :asked(about("songs"))),
     (7s, :declined_next(family_questions()[3])),
     (8s, :ended),
+    (9s, :started(hour)),
+    (9s, :end_not_marked),
   ])
 }
 

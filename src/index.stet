@@ -11,7 +11,7 @@ pub fn render(log: Journal, local: Zone) -> Text {
     if entry.event is :started(_) {
       sittings += 1
       is_in_sitting = true
-      text.add("\nSitting {sittings}, {local.format("%Y-%m-%d %H:%M %Z", entry.at)}\n")
+      text.add("\n{heading(sittings, entry.at, local)}\n")
     }
 
     // What was declined or reopened between sittings isn't on any recording.
@@ -19,10 +19,14 @@ pub fn render(log: Journal, local: Zone) -> Text {
       text.add("{timestamp(entry.position)}  {line}\n")
     }
 
-    if entry.event is :ended { is_in_sitting = false }
+    if entry.event is :ended | :end_not_marked { is_in_sitting = false }
   }
 
   text
+}
+
+pub fn heading(sitting: Int, start: Moment, local: Zone) -> Text {
+  "Sitting {sitting}, {local.format("%Y-%m-%d %H:%M %Z", start)}"
 }
 
 fn describe(entry: Entry) -> Text? {
@@ -36,6 +40,7 @@ fn describe(entry: Entry) -> Text? {
     :paused => "Pause"
     :resumed => none  // It's at the same place on the recording as its pause.
     :ended => "End"
+    :end_not_marked => "End not marked"
   }
 }
 

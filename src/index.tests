@@ -43,3 +43,13 @@ test "a timestamp reads back as its whole seconds" (ms: u32) {
   parts = timestamp(1ms * Int(ms)).split(':').filter_map(part => part.to_int())
   expect parts[0] * 3600 + parts[1] * 60 + parts[2] == ms / 1000 and parts[1] < 60 and parts[2] < 60
 }
+
+test "what's marked after a sitting was closed later isn't on its recording" {
+  log = journal_of([
+    (0s, :started(hour)),
+    (1m, :paused),
+    (1m, :end_not_marked),
+    (24h, :declined([Subject("money")])),
+  ])
+  expect render(log, Zone.new_utc()).ends_with("0:01:00  Pause\n0:01:00  End not marked\n")
+}

@@ -1,8 +1,8 @@
 // An interview in progress, and what he can do to it. It knows nothing about the screen.
 import ./eligibility { is_safe }
 import ./journal {
-  Event, Journal, Plan, plan_under_way, questions_declined, recorded_micros, stands_declined,
-  story_under_way,
+  Entry, Event, Journal, Plan, plan_under_way, questions_declined, recorded_micros, stands_declined,
+  stories_told, story_under_way,
 }
 import ./progress { Progress }
 import ./question { Question }
@@ -29,6 +29,7 @@ pub table Refusal | message: Str {
   no_story        | "No story is under way."
   no_question     | "There's no question to offer."
   too_late        | "The closing minutes have begun."
+  awaits_answer   | "This may not be the same recording."
 }
 
 // The offer is stored, so that a key acts on the very question that the screen was showing.
@@ -38,9 +39,19 @@ pub type Interview {
   pub readonly log: Journal,
   pub readonly now: Moment,
   pub readonly offer: Offer?,
+  // True until he says whether the recorder is still on a sitting that an earlier run left open.
+  pub readonly awaits_answer: Bool,
+  new_plan: Plan,
   passed: List<Pass> = [],
 }
   claim @log.is_in_order(@now)
+
+  // **Nothing is added to an unfinished sitting** while he has yet to answer.
+  claim if @awaits_answer { @log.recorder is not :off }
+  claim every method {
+    if @awaits_answer { identical(@log, old @log) }
+  }
+  claim every method { @new_plan == old @new_plan }
 
   // **No mark is ever changed or removed,** by these methods or by one that's added later.
   claim every method { @log.entries.starts_with((old @log).entries) }
@@ -60,7 +71,7 @@ pub type Interview {
   // The offer is never out of date, so all that `suggest` claims is true of it.
   claim @offer == suggest(@questions, @log, @plan, position_in_sitting(@log, @now), @passed)
 
-// A sitting that the journal leaves open carries on, with the plan that it began with.
+// A sitting that the journal leaves open keeps the plan that it began with.
 pub fn Interview.new(
   take questions: List<Question>,
   take log: Journal,
@@ -72,10 +83,41 @@ pub fn Interview.new(
   claim identical(result.log, old log) and result.now == now
   claim result.questions[..] == old questions
   claim if (old log).recorder is :off { result.plan == new_plan }
+  claim result.new_plan == new_plan
+  claim result.awaits_answer == ((old log).recorder is not :off)
 
   plan = Progress.of(log).plan else new_plan
   offer = suggest(questions, log, plan, position_in_sitting(log, now))
-  Interview { questions: Frozen.of(questions), plan, log, now, offer }
+  awaits_answer = log.recorder is not :off
+  Interview { questions: Frozen.of(questions), plan, log, now, offer, awaits_answer, new_plan }
+}
+
+// His answer if the recorder is still on the unfinished sitting.
+pub fn Interview.carry_on(edit self) {
+  claim identical(self, Interview { ..old self, awaits_answer: false })
+
+  @awaits_answer = false
+}
+
+// His answer if it isn't. Nobody knows when it stopped, so the sitting ends at its last mark.
+pub fn Interview.close_unfinished(edit self) {
+  require @awaits_answer
+
+  claim @log.recorder is :off and not @awaits_answer and @plan == @new_plan
+  claim (old @log).entries.last() is some(last)
+    and @log.entries == (old @log).entries + [Entry { ..last, event: :end_not_marked }]
+
+  // What she told and declined stands.
+  claim stories_told(@log.entries) == stories_told((old @log).entries)
+  claim questions_declined(@log.entries) == questions_declined((old @log).entries)
+  claim every key: Text {
+    stands_declined(@log.entries, key) == stands_declined((old @log).entries, key)
+  }
+
+  last = @log.entries.last() else panic("an open sitting has a start")
+  if not @log.add(:end_not_marked, last.at) { panic("an open sitting can always be closed") }
+  (@awaits_answer, @plan) = (false, @new_plan)
+  @offer = suggest(@questions, @log, @plan, position_in_sitting(@log, @now), @passed)
 }
 
 pub fn Interview.position(self) -> Duration { position_in_sitting(@log, @now) }
@@ -127,7 +169,7 @@ fn Interview.ever_declined(self) -> List<Subject> {
 pub fn Interview.advance(edit self, now: Moment) {
   require now >= @now or @log.recorder is :off
 
-  claim @now == now and identical(@log, old @log)
+  claim @now == now and identical(@log, old @log) and @awaits_answer == old @awaits_answer
 
   @now = now
   @offer = suggest(@questions, @log, @plan, position_in_sitting(@log, now), @passed)
@@ -138,6 +180,7 @@ pub fn Interview.act(edit self, action: Action, now: Moment) {
 
   claim succeeds == is_possible(old self, action, now)
   claim if fails { identical(self, old self) }
+  claim @awaits_answer == old @awaits_answer
 
   // **Each action but a pass adds one mark:** the one that he asked for, at the moment given.
   claim if action is :pass { identical(@log, old @log) }
@@ -170,17 +213,22 @@ pub fn Interview.act(edit self, action: Action, now: Moment) {
 
   // **She can always decline the story under way,** even in a pause, and that closes its subjects.
   claim if action is :decline_current and story_under_way((old @log).entries) is some(story) {
-    succeeds and every each in story.subjects { stands_declined(@log.entries, each.key()) }
+    @awaits_answer
+      or (succeeds and every each in story.subjects { stands_declined(@log.entries, each.key()) })
   }
 
   // **A question that she declines is remembered,** so that other tags can't bring it back.
-  claim if action is :decline_current and story_under_way((old @log).entries) is some(story) {
+  claim if succeeds
+      and action is :decline_current
+      and story_under_way((old @log).entries) is some(story) {
     questions_declined(@log.entries) == questions_declined((old @log).entries) + [story]
   }
 
-  claim if action is :decline_next and (old self).next_question() is some(shown) {
+  claim if succeeds and action is :decline_next and (old self).next_question() is some(shown) {
     questions_declined(@log.entries) == questions_declined((old @log).entries) + [shown]
   }
+
+  if @awaits_answer { fail Refusal.awaits_answer }
 
   event: Event? = match action {
     :start => :started(@plan)
@@ -225,6 +273,7 @@ table refusal_while(recorder: journal.Recorder) -> Refusal {
 // The terms that the claims use.
 
 spec fn is_possible(talk: Interview, action: Action, now: Moment) -> Bool {
+  if talk.awaits_answer { return false }
   recorder = talk.log.recorder
   match action {
     :start => recorder is :off

@@ -117,3 +117,11 @@ test "a question that she declined twice waits for the subjects that it had each
   talk.act(:decline(Subject(each("war", "army"))), at(1m))
   expect talk.next_text() == "nothing"
 }
+
+test "an unfinished sitting takes no action until he has answered" {
+  var talk = Interview(family_questions(), after([:start, :ask]).log, hour, at(1m))
+  action: Action = each(:ask, :pass, :mark_good_moment, :decline_current, :pause, :end)
+  expect talk.act(action, at(1m)) fails :awaits_answer
+  talk.carry_on()
+  talk.act(action, at(1m))
+}

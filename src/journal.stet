@@ -27,6 +27,7 @@ pub type Event =
   | paused
   | resumed
   | ended
+  | end_not_marked  // He closed it in a later run. This has the time of the mark before it.
 
 // `at` is the time of day, and `position` is the time on the recording.
 pub data Entry { at: Moment, position: Duration, event: Event }
@@ -87,7 +88,7 @@ table transition(recorder: Recorder, event: Event) -> Recorder? {
   :running            | :asked(_) or :good_moment    => :running
   :running            | :paused                      => :paused
   :paused             | :resumed                     => :running
-  :running or :paused | :ended                       => :off
+  :running or :paused | :ended or :end_not_marked    => :off
   :running or :paused | :refused(_)                  => recorder
   _                   | :declined_next(_)            => recorder
   _                   | :declined(_) or :reopened(_) => recorder
@@ -138,7 +139,7 @@ pub spec fn plan_under_way(entries: [Entry]) -> Plan? {
   last = entries.last() else return none
   match last.event {
     :started(plan) => plan
-    :ended => none
+    :ended | :end_not_marked => none
     else => plan_under_way(entries[..entries.size - 1])
   }
 }
@@ -148,7 +149,7 @@ pub spec fn story_under_way(entries: [Entry]) -> Question? {
   last = entries.last() else return none
   match last.event {
     :asked(asked) => asked
-    :refused(_) | :ended => none
+    :refused(_) | :ended | :end_not_marked => none
     else => story_under_way(entries[..entries.size - 1])
   }
 }
@@ -202,7 +203,7 @@ spec fn recorder_after(entries: [Entry]) -> Recorder {
   match last.event {
     :started(_) | :resumed => :running
     :paused => :paused
-    :ended => :off
+    :ended | :end_not_marked => :off
     else => recorder_after(entries[..entries.size - 1])
   }
 }

@@ -99,7 +99,7 @@ fn run(options: Options) -> ui.Ending {
   local = zone.local(system.time_zone()) catch _ { Zone.new_utc() }
   clock = SteadyClock(log.entries.last()?.at, clock_lead)
   plan = Plan { minutes: options.minutes, closing_minutes: options.closing }
-  var state = State { app: App(Interview(questions, log, plan, clock.now)), clock }
+  var state = State { app: App(Interview(questions, log, plan, clock.now), local), clock }
   ending = run_on_screen(edit state, folder, local)
 
   save_changes(edit state, folder, local) catch e {

@@ -37,6 +37,15 @@ fn launch() -> HostProcess {
   process
 }
 
+const recorder_question = "Is the recorder still on that recording?"
+
+// Opens on an unfinished sitting, and answers that it's the same recording.
+fn carry_on() -> HostProcess {
+  process = start_command("q.csv gran", has_terminal: true)
+  press(process, "c", "Carrying on an unfinished sitting.")
+  process
+}
+
 test "a sitting runs from Enter to q and y" with scenarios {
   on_machine(() => {
     process = launch()
@@ -69,7 +78,7 @@ test "the options set the closing minutes, and a restart doesn't move them" with
     expect not screen(first).contains("The war?")
     first.signal(:kill)
 
-    second = launch()
+    second = carry_on()
     expect screen(second).contains("Closing · 18 min left")
     expect not screen(second).contains("The war?")
   })
@@ -110,13 +119,12 @@ test "after a kill, the marks are kept and the clock still matches the recorder"
     first.signal(:kill)
     _ = tasks.sleep(3m)
 
-    second = launch()
-    press(second, "", "Carrying on an unfinished sitting.")
+    second = carry_on()
     press(second, "p", "PAUSED at 0:03:00")
     second.signal(:kill)
     _ = tasks.sleep(20m)
 
-    press(launch(), "p ", "Good moment at 0:03:00")
+    press(carry_on(), "p ", "Good moment at 0:03:00")
     expect saved_index().lines().last_items(4) == [
       "0:00:00  Question  First school? [1946–1950, school]",
       "0:00:00  * Good moment",
@@ -140,7 +148,7 @@ test "an index that a crash left behind the journal is mended at the next start"
       remove_file("gran/index.txt")
     }
 
-    _ = launch()
+    _ = carry_on()
     expect saved_index() == whole and whole != stale
   })
 }
@@ -163,7 +171,7 @@ test "whatever fails in a save, no mark that the screen confirmed is lost" with 
     main_host().start()
 
     // The screen is drawn from the journal, so this also shows that the index agrees with that.
-    is_declined = screen(launch()).contains("Declined  school")
+    is_declined = screen(carry_on()).contains("Declined  school")
     if is_confirmed { expect is_declined }
     added = saved_index().strip_prefix(earlier) else panic("an earlier mark was lost")
     expect added.lines().map(line => line.cut_text("  ").1)
@@ -269,7 +277,7 @@ test "a clock that was set back doesn't move the marks after a kill either" with
     _ = tasks.sleep(5s)
     first.signal(:kill)
     _ = tasks.sleep(3m)
-    press(launch(), " ", "Good moment at 0:03:05")
+    press(carry_on(), " ", "Good moment at 0:03:05")
   })
 }
 
@@ -558,7 +566,7 @@ test "a new recording isn't timed as part of last week's unfinished sitting" wit
     process = start_command("q.csv gran --minutes 30", has_terminal: true)
     asking = screen_after(process, "\r pdx")
     expect saved_index() == before
-    expect asking.contains("Is the recorder still on that recording?")
+    expect asking.contains(recorder_question)
     expect asking.contains("Sitting 1, 2027-03-01") and asking.contains("0:05:40")
 
     waiting = screen_after(process, "e")
@@ -572,6 +580,47 @@ test "a new recording isn't timed as part of last week's unfinished sitting" wit
     for _ in 0..3 {
       expect not screen_after(process, "n").contains("First school?")
     }
+  })
+}
+
+test "the time before he answers c counts like the time away" with scenarios {
+  on_machine(() => {
+    begin_sitting().type_text("\x03")
+    wait(2m)
+    before = saved_index()
+    process = start_command("q.csv gran --minutes 30", has_terminal: true)
+    wait(10s)
+    expect screen_after(process, "c ").contains("53 min left")
+    expect saved_index() == before + "0:07:50  * Good moment\n"
+  })
+}
+
+test "after q he's asked again, and a sitting that was paused carries on paused" with scenarios {
+  on_machine(() => {
+    first = begin_sitting()
+    wait(20s)
+    press(first, "p", "PAUSED at 0:06:00")
+    first.signal(:kill)
+    wait(24h)
+    before = saved_index()
+
+    second = start_command("q.csv gran", has_terminal: true)
+    press(second, "", recorder_question)
+    second.type_text("q")
+    expect second.wait_for_exit(1s) == 0
+    expect screen(carry_on()).contains("PAUSED at 0:06:00")
+    expect saved_index() == before
+  })
+}
+
+test "after e, the next sitting has the computer's date, though the clock was put right"
+    with scenarios {
+  on_machine(() => {
+    main_host().move_clock(24h * 366)
+    begin_sitting().signal(:kill)
+    main_host().move_clock(-24h * 366)
+    press(start_command("q.csv gran", has_terminal: true), "e\r", "Recording 0:00:00")
+    expect sitting_dates() == ["2028-03-01", "2027-03-01"]
   })
 }
 

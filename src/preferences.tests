@@ -172,6 +172,7 @@ fn Pair.act(edit self, action: Action) { @talk.act(action, @talk.now) }
 
 fn Pair.restart(edit self) {
   @talk = Interview(@model.questions, @talk.log, short, @talk.now)
+  @talk.carry_on()
   @model.passed.clear()
 }
 

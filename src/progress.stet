@@ -61,7 +61,7 @@ fn Progress.follow(edit self, entry: journal.Entry) {
       @declined.push(story.question)
     }
     :declined_next(shown) => @declined.push(shown)
-    :ended => (@plan, @current) = (none, none)
+    :ended | :end_not_marked => (@plan, @current) = (none, none)
     :declined(_) | :reopened(_) | :paused | :resumed => {}
   }
 }

@@ -3,6 +3,7 @@ import extra/term_ui as ui
 import extra/tui { Run, Style }
 import ./app { App }
 import ./coverage_chart
+import ./index { timestamp }
 import ./panels { accent, quiet }
 import ./progress { Progress }
 import ./subject
@@ -17,17 +18,18 @@ const subject_columns = [
 // This runs several times for each key or tick, so the state changes only inside a handler.
 pub fn show(edit state: App, now: Moment) {
   if ui.every("clock", tick) { state.talk.advance(now) }
-  recording_keys(edit state, now)
+  if not state.talk.awaits_answer { recording_keys(edit state, now) }
 
   so_far = Progress.of(state.talk.log)
   ui.column(height: :fill, padding: (1, 0), () => {
-    panels.clock(state.talk, so_far)
+    if not state.talk.awaits_answer { panels.clock(state.talk, so_far) }
     if state.save_problem is some(problem) {
       ui.label("Not saved, still trying: {problem}", style: Style { color: :red, bold: true })
     }
 
-    missing_subjects_warning(state)
+    if not state.talk.awaits_answer { missing_subjects_warning(state) }
     match state.page {
+      :unfinished(heading, last_mark) => unfinished_page(edit state, heading, last_mark)
       :prompts => prompts_page(edit state, so_far, now)
       :subjects(selected) => subjects_page(edit state, so_far, selected, now)
       :confirm_end => confirm_end_page(edit state, now)
@@ -35,12 +37,26 @@ pub fn show(edit state: App, now: Moment) {
   })
 }
 
-// She keeps talking whichever page is open, so these work on all of them.
+// She keeps talking whichever page is open, so these work on all of them, once he has answered.
 fn recording_keys(edit state: App, now: Moment) {
   if ui.is_pressed(:char(' ')) { state.act(:mark_good_moment, now) }
   if is_typed('p') {
     state.act(if state.talk.log.recorder is :paused { :resume } else { :pause }, now)
   }
+}
+
+fn unfinished_page(edit state: App, heading: Str, last_mark: Duration) {
+  ui.column(height: :fill, padding: (2, 1), () => {
+    ui.text("{heading}, wasn't ended.")
+    ui.text("Its last mark is at {timestamp(last_mark)} on the recording.")
+    ui.text("Is the recorder still on that recording?", style: Style { bold: true })
+  })
+
+  help([("c", "yes, carry on"), ("e", "no, end that sitting"), ("q", "quit and ask next time")])
+
+  if is_typed('c') { state.carry_on() }
+  if is_typed('e') { state.close_unfinished() }
+  if is_typed('q') { ui.quit() }
 }
 
 fn prompts_page(edit state: App, so_far: Progress, now: Moment) {

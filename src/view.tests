@@ -1,4 +1,5 @@
 // A Session runs the view with no terminal.
+import zone { Zone }
 import ./helpers { at, dated, family_questions, hour, journal_of }
 import ./interview { Interview }
 import ./journal { Journal }
@@ -11,7 +12,7 @@ type Desk { state: App, session: ui.Session, time: Duration = 0s }
 
 fn Desk.new(size: (Int, Int) = (80, 24), take log: Journal = Journal.new()) -> Desk {
   talk = Interview(family_questions(), log, hour, at(0s))
-  Desk { state: App(talk), session: ui.Session.new(size) }
+  Desk { state: App(talk, Zone.new_utc()), session: ui.Session.new(size) }
 }
 
 // Types the keys, and returns the text on the screen.
@@ -199,7 +200,7 @@ fn desk_with_long_questions(size: (Int, Int), words: Size) -> Desk {
   })
 
   Desk {
-    state: App(Interview(questions, Journal.new(), hour, at(0s))),
+    state: App(Interview(questions, Journal.new(), hour, at(0s)), Zone.new_utc()),
     session: ui.Session.new(size),
   }
 }
@@ -245,4 +246,32 @@ test "the warning names every missing subject, even if that takes several lines"
   var desk = Desk(log: journal_of([(0s, :declined(gone))]))
   screen = desk.press("")
   expect gone.all(cousin => screen.contains(cousin.name)) and offers(screen, "school?")
+}
+
+// The second sitting was left open, and "money" isn't in the file.
+fn unfinished_sitting() -> Desk {
+  Desk(log: journal_of([
+    (-72h, :started(hour)),
+    (-71h, :ended),
+    (-48h, :started(hour)),
+    (-48h + 7m, :declined([Subject("money")])),
+  ]))
+}
+
+test "an unfinished sitting is asked about first, and no other key changes that page" {
+  var desk = unfinished_sitting()
+  asking = desk.press("")
+  expect asking.contains("Sitting 2, 1969-12-30 00:00 UTC") and asking.contains("at 0:07:00")
+  expect not (asking.contains("money") or asking.contains("Next") or asking.contains("48:00:00"))
+
+  key = each(1..128)
+  if "cCeEqQ\x03".has(u8(key)) { return }
+  expect desk.press("{Char(u8(key))}") == asking and not desk.session.has_quit()
+  expect desk.state.talk.log.entries.size == 4 and desk.state.notice is none
+}
+
+test "the warning about missing subjects shows after either answer" {
+  var desk = unfinished_sitting()
+  expect desk.press(each("c", "C", "e", "E")).contains("no question has these tags now: money")
+  expect not desk.press("\r").contains("no question has")
 }
