@@ -653,3 +653,41 @@ fn saved_marks() -> Text {
   journal = read_file("gran/journal.json") else panic("there's no journal")
   journal.cut_text("clock_lead").0
 }
+
+// Adds a line to the index, and returns what he saved.
+fn add_note(note: Str) -> Text {
+  edited = saved_index() + "{note}\n"
+  write_file("gran/index.txt", edited)
+  edited
+}
+
+fn edited_copy(number: Int) -> Text? { read_file("gran/index-edited-{number}.txt") }
+
+fn hold_sitting() {
+  process = launch()
+  process.type_text("\r\r xqy")
+  expect process.wait_for_exit(2s) == 0
+}
+
+test "an index that he edited is kept, at the opening and at a later save" with scenarios {
+  on_machine(() => {
+    hold_sitting()
+    fresh = saved_index()
+    first = add_note("Ask Mum about the blue stove")
+    process = launch()
+    expect edited_copy(1) == first and saved_index() == fresh
+    expect screen(process).contains("index-edited-1.txt")
+
+    press(process, "\r", "Recording")
+    second = add_note("And about the green door")
+    press(process, " ", "index-edited-2.txt")
+    expect edited_copy(2) == second and edited_copy(1) == first and edited_copy(3) is none
+  })
+}
+
+test "an index that nobody touched makes no copy" with scenarios {
+  on_machine(() => {
+    for _ in 0..3 { hold_sitting() }
+    expect sitting_dates().size == 3 and edited_copy(1) is none
+  })
+}
