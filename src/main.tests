@@ -691,3 +691,100 @@ test "an index that nobody touched makes no copy" with scenarios {
     expect sitting_dates().size == 3 and edited_copy(1) is none
   })
 }
+
+fn edited_copies() -> List<Text> {
+  var copies = List<Text>()
+  while edited_copy(copies.size + 1) is some(text) { copies.push(text) }
+  copies
+}
+
+type Chore = add_line | drop_last_line | empty_it | delete_it | mark | restart | close_and_start
+type Chores = List<Chore> where it.size <= 12
+
+test "the copies are exactly the edited versions that were replaced, in order" (chores: Chores)
+    with scenarios {
+  on_machine(() => {
+    var process = launch(), expected = List<Text>()
+    press(process, "\r", "Recording")
+    var written = saved_index()
+    for number, chore in chores {
+      found = read_file("gran/index.txt")
+      match chore {
+        :add_line => _ = add_note("Note {number}")
+        :drop_last_line =>
+          write_file("gran/index.txt", saved_index().trim_end().cut_last('\n').0 + "\n")
+        :empty_it => write_file("gran/index.txt", "")
+        :delete_it => if found is not none { remove_file("gran/index.txt") }
+        :mark => _ = screen_after(process, " ")
+        :restart | :close_and_start => {
+          process.type_text("\x03")
+          expect process.wait_for_exit(1s) == 130
+          process = start_command("q.csv gran", has_terminal: true)
+          press(process, if chore is :restart { "c" } else { "e\r" }, "Recording")
+        }
+      }
+
+      if chore is :mark | :restart | :close_and_start {
+        if found is some(text) and text != written {
+          expected.push(text)
+          expect screen(process).contains("index-edited-{expected.size}.txt")
+        }
+
+        written = saved_index()
+        expect written.contains("Start") and not written.contains("Note")
+      }
+
+      expect edited_copies() == expected
+    }
+  })
+}
+
+// A mark makes fewer calls on files than this.
+const enough_operations = 120
+
+test "what he saves at any step of the program's own save is kept, even with a kill then"
+    with scenarios {
+  set_time_limit(120s)
+  (operation, is_killed) = (each(1..=enough_operations), each(false, true))
+  on_machine(() => {
+    process = launch()
+    press(process, "\r", "Recording")
+    _ = add_note("The blue stove")
+    (_, late) = sim.pause_at_file_operation(
+      operation,
+      1m,
+      () => screen_after(process, " "),
+      _ => {
+        if is_killed { process.signal(:kill) }
+        add_note("The green door")
+      },
+    )
+
+    if operation == enough_operations { expect late is none }
+    wait(2s)
+    process.signal(:kill)
+    _ = carry_on()
+    expect edited_copies().any(text => text.contains("The blue stove"))
+    if late is some(text) { expect edited_copies().has(text) }
+    expect not saved_index().contains("The ")
+  })
+}
+
+test "whatever fails while an edited index is replaced, the edit isn't lost" with scenarios {
+  set_time_limit(120s)
+  on_machine(() => {
+    process = launch()
+    press(process, "\r", "Recording")
+    edited = add_note("The blue stove")
+    simulate(() => {
+      process.type_text(" ")
+      wait(100ms)
+    })
+
+    main_host().power_loss()
+    main_host().start()
+    expect saved_index() == edited or edited_copy(1) == edited
+    _ = carry_on()
+    expect edited_copy(1) == edited and not saved_index().contains("stove")
+  })
+}
