@@ -20,6 +20,7 @@
 6. Nothing that I marked is lost, even if the program is killed.
 7. Changing its tags never brings back a question that she declined.
 8. Nothing is added to an unfinished sitting until I've said whether it's the same recording.
+9. Nothing that I saved in index.txt is lost, even if the program is killed while replacing it.
 
 ## Other rules
 - A difficult question is offered only if its likely length ends before the closing minutes begin. If one is still on the screen when they have begun, as just after the laptop wakes, Enter doesn't take it.
@@ -39,4 +40,6 @@
 - A sitting that's carried on keeps its own plan, whatever the options say. The time until he answers c counts like the time away. After e, the next sitting has the options' plan, and what she told and declined stands.
 - A file with a mistake, a repeated question or an unknown column is refused, with the line. So is one with anything under a blank heading.
 - A new folder is private to the user. A folder is refused if another prompter is using it, its journal is damaged, or it has an index.txt and no journal.
-- If a save fails, the interview goes on under a warning, and the save is tried each second. If it still fails at the end, the index is printed and the exit code is 1.
+- If a save fails, the interview goes on under a warning, and the save is tried at each mark and each second. If it still fails at the end, the index is printed and the exit code is 1.
+- If an edited index can't be copied, it's left alone, the marks are saved in the journal, and that counts as a failed save. On Linux the same goes for an index that another program has open for writing. A read-only index is replaced like any other.
+- The copies that a run has made stay named on the screen until it ends, and are printed then. A deleted index is written again, with no copy.

@@ -42,7 +42,7 @@ After Ctrl-C or a crash, run it again. It shows the unfinished sitting's number,
 | notes (optional) | Anything. It's ignored |
 
 ## The index
-The folder's index.txt is rewritten at every mark and whenever the program starts, so add notes of your own to a copy.
+The folder's index.txt is rewritten at every mark and whenever the program starts. If you've edited it, your version is first kept beside it as index-edited-1.txt, or the first free number, and the screen names that copy. A copy is never overwritten. You may get a needless one after a crash, a failed save or a change of time zone.
 
     Sitting 1, 2027-01-08 14:02 UTC
     0:00:00  Start

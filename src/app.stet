@@ -22,6 +22,8 @@ pub data App {
   // Declined subjects that the file no longer has. He's warned of them until his first mark.
   missing_subjects: List<Subject>,
   save_problem: Text? = none,
+  // The names of the copies that this run has made of an index that he had edited.
+  index_copies: List<Text> = [],
 }
 
 pub fn App.new(take talk: Interview, local: Zone) -> App {

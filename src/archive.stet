@@ -5,6 +5,7 @@ import json { Json }
 import time
 import zone { Zone }
 import ./index
+import ./index_file { IndexFile }
 import ./journal { Event, Journal }
 
 // Nothing that follows from the marks is saved. Loading adds each again, so a file that was edited
@@ -50,10 +51,16 @@ pub fn load(folder: Path) -> Contents {
   Contents { log, clock_lead: saved.clock_lead }
 }
 
-pub fn save(folder: Path, log: Journal, local: Zone, clock_lead: Duration = 0s) {
+pub fn save(
+  folder: Path,
+  edit index_file: IndexFile,
+  log: Journal,
+  local: Zone,
+  clock_lead: Duration = 0s,
+) {
   marks = log.entries.map(entry => Mark { at: entry.at, event: entry.event })
 
   // The journal goes first, since the next run can mend the index from it.
   io.save("{folder}/journal.json", json.encode(Saved { marks, clock_lead }))
-  io.save("{folder}/index.txt", index.render(log, local))
+  index_file.replace(folder, index.render(log, local))
 }

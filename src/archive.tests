@@ -1,6 +1,7 @@
 import system { FakeDisk }
 import ./helpers { about, family_questions, hour, journal_of }
-import ./subject { Subject }
+import ./question { Question }
+import ./subject { Subject, one_line }
 
 with Fs, Disk, FileInfo, FileControl = FakeDisk.new()
 
@@ -22,10 +23,16 @@ fn every_kind_of_event() -> Journal {
   ])
 }
 
+// Saves as a run does that has just loaded the folder.
+fn save_over(log: Journal, clock_lead: Duration = 0s) {
+  var index_file = IndexFile(index_of(load("gran").log))
+  save("gran", edit index_file, log, Zone.new_utc(), clock_lead)
+}
+
 test "a journal is the same after it's saved and loaded, to the microsecond" {
   _lock = lock("gran")
   expect load("gran").log.entries.is_empty()
-  save("gran", every_kind_of_event(), Zone.new_utc())
+  save_over(every_kind_of_event())
   expect load("gran").log.entries == every_kind_of_event().entries
   expect load("gran").log.is_declined(Subject("war"))
 }
@@ -52,8 +59,17 @@ const awkward: List<Text> = [
 test "however a subject was typed, it's still declined after a save and a load" (picks: List<u8>) {
   typed = picks.map(pick => awkward[Int(pick) % awkward.size]).join("")
   _lock = lock("gran")
-  save("gran", journal_of([(0s, :declined([Subject(typed)]))]), Zone.new_utc())
+  save_over(journal_of([(0s, :declined([Subject(typed)]))]))
   expect load("gran").log.is_declined(Subject(typed))
+}
+
+test "however a question was typed, the next run knows its index as untouched" (picks: List<u8>) {
+  typed = one_line(picks.map(pick => awkward[Int(pick) % awkward.size]).join(""))
+  asked = Question { ..about(typed), text: typed }
+  _lock = lock("gran")
+  save_over(journal_of([(0s, :started(hour)), (1s, :asked(asked)), (2s, :refused(asked.subjects))]))
+  save_over(load("gran").log)
+  expect io.list_names("gran") == ["index.txt", "journal.json"]
 }
 
 // A save makes fewer changes to the disk than this.
@@ -62,7 +78,7 @@ const enough_changes = 16
 test "a power cut in the first save leaves all of the journal or none" {
   io.make_folders("gran")
   Disk.power_loss_after = each(0..=enough_changes)
-  save("gran", every_kind_of_event(), Zone.new_utc()) catch _ {}
+  save_over(every_kind_of_event()) catch _ {}
   Disk.restart(each(0..10))
   entries = load("gran").log.entries
   expect entries.is_empty() or entries == every_kind_of_event().entries
@@ -80,12 +96,12 @@ test "a power cut in a later save loses no earlier mark, and never puts the inde
   _lock = lock("gran")
   count = each(1, 4, 9, 10)
   (earlier, later) = (first_marks(count), first_marks(count + 1))
-  save("gran", earlier, Zone.new_utc())
+  save_over(earlier)
 
   changes = each(0..=enough_changes)
   Disk.power_loss_after = changes
   var is_saved = true
-  save("gran", later, Zone.new_utc()) catch _ { is_saved = false }
+  save_over(later) catch _ { is_saved = false }
   if changes == enough_changes { expect is_saved }
   Disk.restart(each(0..10))
 
@@ -101,7 +117,7 @@ test "a power cut in a later save loses no earlier mark, and never puts the inde
 
 test "the clock's lead is saved to the microsecond" {
   _lock = lock("gran")
-  save("gran", first_marks(9), Zone.new_utc(), 1h + 1us)
+  save_over(first_marks(9), 1h + 1us)
   expect load("gran").clock_lead == 1h + 1us
 }
 

@@ -12,6 +12,7 @@ import extra/term_ui as ui
 import ./app { App }
 import ./archive
 import ./index
+import ./index_file { IndexFile }
 import ./interview { Interview }
 import ./journal { Journal, Plan }
 import ./question { Minutes, Question }
@@ -37,7 +38,14 @@ const retry_interval = 1s
 const screen_options = ui.Options { uses_mouse: false, uses_alt: false }
 
 // `saved_entries` starts as none, so that a folder that can't be written shows up at once.
-type State { app: App, clock: SteadyClock, saved_entries: Size? = none, saved_lead: Duration = 0s }
+type State {
+  app: App,
+  clock: SteadyClock,
+  index_file: IndexFile,
+  saved_entries: Size? = none,
+  saved_lead: Duration = 0s,
+}
+
 type Failure { message: LogLine }
 
 fn read_questions(path: Path) -> List<Question> {
@@ -51,16 +59,17 @@ fn save_changes(edit state: State, folder: Path, local: Zone) {
   entries = state.app.talk.log.entries.size
   if state.saved_entries == entries and state.clock.still_leads_by(state.saved_lead) { return }
 
-  archive.save(folder, state.app.talk.log, local, state.clock.lead())
+  archive.save(folder, edit state.index_file, state.app.talk.log, local, state.clock.lead())
   (state.saved_entries, state.saved_lead) = (entries, state.clock.lead())
   state.app.save_problem = none
 }
 
 // She won't wait for a full disk, so the interview goes on after a failure, and the save is
-// retried.
-fn autosave(edit state: State, folder: Path, local: Zone) {
-  if state.app.save_problem is none or ui.every("retry", retry_interval) {
+// retried. A new mark doesn't wait for that, since it may be only the index that can't be saved.
+fn autosave(edit state: State, folder: Path, local: Zone, has_new_mark: Bool) {
+  if state.app.save_problem is none or ui.every("retry", retry_interval) or has_new_mark {
     save_changes(edit state, folder, local) catch e { state.app.save_problem = "{e}" }
+    state.app.index_copies = state.index_file.copies
   }
 }
 
@@ -75,8 +84,9 @@ fn read_clock(edit state: State) -> Moment {
 fn run_on_screen(edit state: State, folder: Path, local: Zone) -> ui.Ending {
   (ending, received) = terminal.full_screen(time_to_stop, screen => with ScreenIo = screen.io() {
     ui.run(edit state, screen_options, (edit draft, edit provider) => with ui.View = edit provider {
+      marks = draft.app.talk.log.entries.size
       view.show(edit draft.app, read_clock(edit draft))
-      autosave(edit draft, folder, local)
+      autosave(edit draft, folder, local, has_new_mark: draft.app.talk.log.entries.size > marks)
     })
   }) catch e {
     fail Failure { message: "can't use the terminal: {e}" }
@@ -85,6 +95,13 @@ fn run_on_screen(edit state: State, folder: Path, local: Zone) -> ui.Ending {
   // If a signal stopped the program, it exits by that signal once main has returned.
   if received is some(signal) { Signals.exit_with_signal(signal) }
   ending
+}
+
+// A copy that the last save made was never on the screen.
+fn print_copies(index_file: IndexFile, folder: Path) {
+  for name in index_file.copies {
+    Console.print("Edited index kept as {folder.display()}/{name}")
+  }
 }
 
 fn run(options: Options) -> ui.Ending {
@@ -99,14 +116,22 @@ fn run(options: Options) -> ui.Ending {
   local = zone.local(system.time_zone()) catch _ { Zone.new_utc() }
   clock = SteadyClock(log.entries.last()?.at, clock_lead)
   plan = Plan { minutes: options.minutes, closing_minutes: options.closing }
-  var state = State { app: App(Interview(questions, log, plan, clock.now), local), clock }
+  index_file = IndexFile(index.render(log, local))
+  var state = State {
+    app: App(Interview(questions, log, plan, clock.now), local),
+    clock,
+    index_file,
+  }
+
   ending = run_on_screen(edit state, folder, local)
 
   save_changes(edit state, folder, local) catch e {
     Console.print(index.render(state.app.talk.log, local))
+    print_copies(state.index_file, folder)
     fail Failure { message: "can't save, so copy the index from above: {e}" }
   }
 
+  print_copies(state.index_file, folder)
   if ending is :quit {
     Console.print("The index is in {folder.display()}/index.txt")
   }

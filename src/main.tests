@@ -788,3 +788,39 @@ test "whatever fails while an edited index is replaced, the edit isn't lost" wit
     expect edited_copy(1) == edited and not saved_index().contains("stove")
   })
 }
+
+test "a copy that's made on the way out is named after the screen has gone" with scenarios {
+  on_machine(() => {
+    process = launch()
+    press(process, "\r", "Recording")
+    edited = add_note("The blue stove")
+    process.type_text("qy")
+    expect process.wait_for_exit(2s) == 0
+    expect edited_copy(1) == edited and screen(process).contains("gran/index-edited-1.txt")
+  })
+}
+
+test "if the copy can't be made, the index is left alone and the marks are saved" with scenarios {
+  on_machine(() => {
+    process = launch()
+    press(process, "\r", "Recording")
+    edited = add_note("The blue stove. ".repeat(10_000))
+    main_host().edit_disk(disk => disk.free_bytes = 50_000)
+    for marks in 1..=3 {
+      process.type_text(" ")
+      wait(100ms)
+      expect saved_marks().count("good_moment") == marks and screen(process).contains("Not saved")
+    }
+
+    expect saved_index() == edited and edited_copy(1) is none
+    if each(true, false) {
+      process.type_text("qy")
+      expect process.wait_for_exit(2s) == 1 and screen(process).contains("* Good moment")
+      expect saved_index() == edited
+    } else {
+      main_host().edit_disk(disk => disk.free_bytes = 1 << 20)
+      expect becomes_true(3s, () => not screen(process).contains("Not saved"))
+      expect edited_copies() == [edited] and saved_index().count("Good moment") == 3
+    }
+  })
+}

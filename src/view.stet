@@ -27,6 +27,12 @@ pub fn show(edit state: App, now: Moment) {
       ui.label("Not saved, still trying: {problem}", style: Style { color: :red, bold: true })
     }
 
+    // The latest come first, since a long line is cut off.
+    if not state.index_copies.is_empty() {
+      names = state.index_copies.reversed().join(", ")
+      ui.label("Edited index kept as {names}", style: Style { color: :yellow })
+    }
+
     if not state.talk.awaits_answer { missing_subjects_warning(state) }
     match state.page {
       :unfinished(heading, last_mark) => unfinished_page(edit state, heading, last_mark)

@@ -41,10 +41,13 @@ fn main() {
   wait_for(terminal, edit screen, "First school?")
   terminal.add("\r\r ".bytes)
   wait_for(terminal, edit screen, "Good moment at")
+  io.append_lines("gran/index.txt", "Ask Mum about the blue stove\n")
+  edited = io.read("gran/index.txt")
   terminal.add("qy".bytes)
 
   // Read to the end, since it can't end while the terminal's buffer is full.
   while tasks.limit_waits(10s, () => terminal.next()) is not none {}
   if not exec.wait_for_end(child) is :exited(0) { panic("it didn't end cleanly") }
   if not io.read_text("gran/index.txt").contains("Good moment") { panic("the mark wasn't saved") }
+  if io.read("gran/index-edited-1.txt") != edited { panic("the edited index wasn't kept") }
 }
