@@ -1,16 +1,5 @@
 # Notes
 
-## Open questions
-- **What is a subject?** The spec tags questions with years, people, weight and length, but speaks of declining subjects. Here a question may also name topics, and each topic and each person is a subject. A question with no topic is its own topic.
-- **How much does one refusal close?** One key can't say whether she minded the topic or the person, so it declines all of that question's subjects. He can reopen them one at a time. Its years stay open.
-- **How long is "never"?** A subject stays declined after a restart and in later sittings, as long as he uses the same folder.
-- **When are the closing minutes?** They're the last 10 of a planned 60, unless he gives other numbers, and all the time after that. The plan counts recorded time, so a tea break doesn't use it up. If she tires early, there's no key that brings them forward.
-- **Should a refusal outlast a change to the file?** It goes by tags, so it doesn't reach a renamed topic, "Joseph" for "Josef", or a question that names him without the tag. The alternative is a warning at the start when a declined subject is no longer in the file.
-- **Should an unfinished sitting carry on by itself?** It does, however old it is, under a warning that goes at the next mark. If he leaves by Ctrl-C and presses Enter a week later, that takes a question at 168:00:00. The alternative is to ask him first.
-- **Should he be able to take back a key?** He can't. A second Enter uses up a question for good, unless he declines it and reopens its subjects, and an early start or a stray pause shifts the sitting's times.
-- **May he write in index.txt?** His notes there are replaced without a warning as soon as the program next starts. The alternative is to keep a copy of an index that has been edited.
-- **Will the folder be on a slow disk?** A key that's pressed during a save gets the time at which the save ends. Where a save takes 2 s, a pause straight after another mark is 2 s late, and so is every later time. The alternative is to save in the background, and confirm each mark later.
-
 ## Rules that must always hold
 1. A subject that she declined is never suggested again unless I reopen it.
 2. No difficult question is offered during the closing minutes.
@@ -23,6 +12,10 @@
 9. Nothing that I saved in index.txt is lost, even if the program is killed while replacing it.
 
 ## Other rules
+- Each topic and each person that a question names is a subject. A question with no topic is its own topic.
+- One refusal declines all of that question's subjects. He can reopen them one at a time. Its years stay open.
+- A subject stays declined after a restart and in later sittings, as long as he uses the same folder.
+- The closing minutes are the last 10 of a planned 60, unless he gives other numbers, and all the time after that. The plan counts recorded time, so a tea break doesn't use it up. If she tires early, there's no key that brings them forward.
 - A difficult question is offered only if its likely length ends before the closing minutes begin. If one is still on the screen when they have begun, as just after the laptop wakes, Enter doesn't take it.
 - Among the questions that may be offered, these preferences apply in order, and then the file's order:
   1. One that he has passed over least often in this run. The count starts again when the closing minutes begin.
@@ -34,6 +27,7 @@
 - A question covers all its years and subjects once it's taken, and isn't offered again in any sitting. If she declines it with d, it covers nothing, and can come back when its subjects are reopened.
 - A question that she declined by d or x isn't offered while any subject that it had then stands declined, even one that was reopened and declined again. For d, those are the subjects that it had when it was taken. Other questions go by their present tags, and so does one that an older build saved as declined by x.
 - Questions and subjects are known by their words, ignoring capitals, spaces, invisible characters and the style of quotation marks and dashes. Accents count. A reworded one is a new one, so a renamed subject has to be declined again.
+- The warning about declined subjects that no question has is on every page, once he has answered about any unfinished sitting. It stays until his next mark. A start or a reopening is one, and n, c and e aren't.
 - Until a sitting starts, its time is 0:00:00, however long the last one ran.
 - Subjects can be declined and reopened before the start and in a pause. Questions and good moments can be marked only while recording. The index leaves out what was marked before the start.
 - Index times are rounded down to the second. A sitting's heading has the date and time that the computer had at its start.

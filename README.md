@@ -57,7 +57,8 @@ The proofs are about the interview as it's held in memory. They start from an ac
 
 **Refusals**
 - The suggested question is never tagged with a subject that stands declined. No action lifts a refusal, except reopening that very subject.
-- Declining the story under way, the suggested question or a listed subject always works, even in a pause, and closes all of its subjects and no others.
+- A question that she declined by d or x isn't suggested while any subject that it had then stands declined, whatever its tags are now.
+- Declining the story under way, the suggested question or a listed subject always works, even in a pause, and closes all of its subjects and no others. In an unfinished sitting, he has to answer first.
 
 **The close**
 - The suggested question is never difficult in the closing minutes, or in overtime, and a difficult one that was suggested earlier can't be taken then. A sitting keeps the closing minutes that it started with.
@@ -68,14 +69,19 @@ The proofs are about the interview as it's held in memory. They start from an ac
 - Every other action, except passing, adds exactly one mark: the one asked for, at the moment given. Earlier marks are never changed or removed.
 - The time kept for each mark is the time since its sitting started, less exactly the periods marked as paused.
 
+**An unfinished sitting**
+- Nothing is added to it until he has answered. Carrying on changes nothing else.
+- Closing it adds one mark, at the time of its last. What she told and declined stands, and the plan becomes the one that was given for a new sitting.
+
 **Suggestions**
 - A question is suggested whenever one may be, and never one that she has already answered.
 
 ## What's only tested
-- **Keys and screen:** that each key does the right action, and that the screen shows the current suggestion. It's refreshed four times a second.
-- **The order of preferences** in NOTES.md, including that gaps come first, that enough is saved to fill the closing minutes, and the count of his passes. Suggestions are compared with a separate model, over random questions and sittings.
+- **Keys and screen:** that each key does the right action, and that the screen shows the current suggestion. It's refreshed four times a second. That only c and e answer for an unfinished sitting is tested too, and so is the warning about declined subjects.
+- **The order of preferences** in NOTES.md, including that gaps come first, that enough is saved to fill the closing minutes, and the count of his passes. Suggestions are compared with a separate model, over random questions, sittings and changes to the tags.
 - **The times and dates in index.txt,** and reading the clock. On a simulated machine, the file is compared with a model of the recorder, over random keys, pauses, sittings, kills, power cuts and clocks set either way.
 - **That no mark is lost.** The power is cut at each step of a first and a later save, including between the journal and the index, and the whole program is run against kills and disk errors in a save. A mark is safe once the screen confirms it with no "Not saved" warning. After a crash index.txt may be behind the journal, until the next run mends it.
+- **That no edit of index.txt is lost.** The copies are compared with random edits. An edit is saved at each step of the program's own save, with and without a kill, and that save is run against power cuts and disk errors.
 - **Reading** the options and the questions, and telling when two spellings are one subject or one question. The proofs take all of those as given.
 
 ## What's checked as it runs
@@ -83,6 +89,12 @@ The proofs are about the interview as it's held in memory. They start from an ac
 - Nothing proves that the program can't panic. Its indexes and sums are checked as it runs, where the compiler hasn't shown them to be safe.
 
 ## Limits
-Times are only as good as the key presses and the computer's clock. Time that the laptop sleeps through counts as recorded, though inside a virtual machine it may be missed. Setting the clock while the program runs does no harm, even if it's restarted afterward. A change that's made while it isn't running can't be seen, and shifts the rest of an unfinished sitting's times. Keep the folder on a quick disk, since a key that's pressed during a save is timed when the save ends.
+Renaming a tag doesn't bring back the question that she declined, but other questions go by their present tags, and the program doesn't guess that "Joseph" is "Josef". When it opens, a warning names each declined subject that no question in the file has, until your next mark. Decline the new name in the list of subjects. A question that an older build saved as declined by x goes by its tags alone.
 
-The window needs about 15 rows of 80 columns, and more for long questions. In a smaller one they're cut off.
+No key can be taken back. A second Enter uses up a question, unless you decline it and reopen its subjects, and an early start or a stray pause shifts the sitting's times.
+
+Times are only as good as the key presses and the computer's clock. Time that the laptop sleeps through counts as recorded, though inside a virtual machine it may be missed. Setting the clock while the program runs does no harm, even if it's restarted afterward. A change that's made while it isn't running can't be seen, and shifts the rest of an unfinished sitting's times. Keep the folder on a quick disk, since a key that's pressed during a save is timed when the save ends. A pause that's timed late shifts every later time.
+
+On a disk that can't swap two files in one step, as some network disks can't, an edit that's saved in the very instant that index.txt is replaced can be missed.
+
+The window needs about 15 rows of 80 columns, and more for long questions or a long warning. In a smaller one they're cut off.
