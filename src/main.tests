@@ -740,7 +740,7 @@ test "the copies are exactly the edited versions that were replaced, in order" (
 }
 
 // A mark makes fewer calls on files than this.
-const enough_operations = 120
+const enough_operations = 60
 
 test "what he saves at any step of the program's own save is kept, even with a kill then"
     with scenarios {
