@@ -10,6 +10,9 @@
 7. Changing its tags never brings back a question that she declined.
 8. Nothing is added to an unfinished sitting until I've said whether it's the same recording.
 9. Nothing that I saved in index.txt is lost, even if the program is killed while replacing it.
+10. A story of her own keeps the time at which I pressed o. No description moves, adds or removes a time in the index.
+11. No description lifts a refusal.
+12. The words that I type never mark, pause or decline anything before I save them.
 
 ## Other rules
 - Each topic and each person that a question names is a subject. A question with no topic is its own topic.
@@ -26,10 +29,17 @@
   6. One with a subject that hasn't come up yet.
 - A question covers all its years and subjects once it's taken, and isn't offered again in any sitting. If she declines it with d, it covers nothing, and can come back when its subjects are reopened.
 - A question that she declined by d or x isn't offered while any subject that it had then stands declined, even one that was reopened and declined again. For d, those are the subjects that it had when it was taken. Other questions go by their present tags, and so does one that an older build saved as declined by x.
+- A story of her own covers nothing and counts as medium until it's described. Then it counts as a taken question does, by its latest description alone, and a question that has its title's words counts as answered. Stories may share a title. A difficult one is allowed in the closing minutes.
+- A story can be tagged with a declined subject. That stays declined, and the screen says so at the save.
+- If she declines her own story with d, it covers nothing and its subjects close. If it's untitled, nothing closes, and the main page warns in every run until it's described. It still counts among the untitled.
+- Each description of a declined story declines the subjects that the one before it lacked, even one that he had reopened. Those that he takes off stay declined. It counts as a declined question under the description that it had at d, and under each later one. Its Declined line names all that it has closed, once each, in order.
+- A description rewords its story's line in place, and that alone makes no copy of the index. It has no time of its own, so it isn't the last mark that an unfinished sitting shows or is closed at.
+- The form lists the first five questions that contain the title, even those that are answered, declined or difficult, and none while the title is blank. ↓ selects one from any field. Typing, Tab, or ↑ from the first leaves none selected. A title with nothing visible in it is blank.
+- The questions file is never written.
 - Questions and subjects are known by their words, ignoring capitals, spaces, invisible characters and the style of quotation marks and dashes. Accents count. A reworded one is a new one, so a renamed subject has to be declined again.
-- The warning about declined subjects that no question has is on every page, once he has answered about any unfinished sitting. It stays until his next mark. A start or a reopening is one, and n, c and e aren't.
+- The warning about declined subjects that no question has is on every page, once he has answered about any unfinished sitting. It stays until his next mark. A start, a reopening or a saved description is one, and n, c and e aren't. It includes subjects that only a story of her own has, since a misspelled one holds back no question.
 - Until a sitting starts, its time is 0:00:00, however long the last one ran.
-- Subjects can be declined and reopened before the start and in a pause. Questions and good moments can be marked only while recording. The index leaves out what was marked before the start.
+- Subjects can be declined and reopened, and her own stories described, before the start and in a pause. Questions, her own stories and good moments can be marked only while recording. The index leaves out what was marked before the start.
 - Index times are rounded down to the second. A sitting's heading has the date and time that the computer had at its start.
 - A sitting that's carried on keeps its own plan, whatever the options say. The time until he answers c counts like the time away. After e, the next sitting has the options' plan, and what she told and declined stands.
 - A file with a mistake, a repeated question or an unknown column is refused, with the line. So is one with anything under a blank heading.
