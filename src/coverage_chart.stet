@@ -17,12 +17,13 @@ const max_columns_per_year = 3
 const columns_per_label = 6
 
 pub fn show(talk: Interview, so_far: Progress) {
-  life = Timeline(talk.questions, so_far.told)
+  told = so_far.told()
+  life = Timeline(talk.questions, told)
   next = talk.next_question()
   ui.canvas(height: :fixed(strip_rows), (edit frame) => draw_years(edit frame, life, next?.years))
 
   // The latest come first, since a long line is cut off.
-  covered = so_far.told.reversed().flat_map(story => story.subjects)
+  covered = told.reversed().flat_map(story => story.subjects())
   subject_line("Covered ", subject.distinct(covered))
   subject_line("Declined", talk.declined())
 }

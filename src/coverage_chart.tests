@@ -1,8 +1,8 @@
-import ./helpers { dated }
+import ./helpers { answers, dated }
 
 fn drawn(columns: Int, told: [question.Question], next: Years? = none) -> List<Text> {
   var frame = Frame.new((columns, 3))
-  draw_years(edit frame, Timeline([dated(1940, 1969)], told), next)
+  draw_years(edit frame, Timeline([dated(1940, 1969)], answers(told)), next)
   frame.text().split('\n').map(line => Text(copy line.trim_end()))
 }
 

@@ -1,5 +1,5 @@
 // Which questions may be offered at all. No preference in ranking.stet can overrule this.
-import ./journal { Journal, Plan, questions_declined, stands_declined, stories_told }
+import ./journal { Journal, Plan, questions_declined, stands_declined, story_told }
 import ./progress { Progress }
 import ./question { Question }
 import ./subject { Subject }
@@ -27,10 +27,10 @@ pub fn available(
   }
 
   so_far = Progress.of(log)
-  told = Set.of(so_far.told.map(story => story.key()))
+  told = Set.of(so_far.told().map(story => story.key()))
 
   // These go by the tags that they had when she declined them, as the file's may have changed.
-  still_declined = so_far.declined.filter(earlier => has_declined_subject(earlier, log))
+  still_declined = so_far.declined.filter(earlier => any_declined(earlier.subjects(), log))
   closed = Set.of(still_declined.map(earlier => earlier.key()))
 
   places: List<Size> = List.filled_by(questions.size, index => index)
@@ -41,8 +41,8 @@ pub fn available(
   })
 }
 
-fn has_declined_subject(tagged: Question, log: Journal) -> Bool {
-  tagged.subjects.any(each => log.is_declined(each))
+fn any_declined(subjects: [Subject], log: Journal) -> Bool {
+  subjects.any(each => log.is_declined(each))
 }
 
 fn may_offer(next: Question, log: Journal, plan: Plan, position: Duration) -> Bool {
@@ -53,7 +53,7 @@ fn may_offer(next: Question, log: Journal, plan: Plan, position: Duration) -> Bo
   // Only a refusal rules out a question that isn't difficult.
   claim if next.weight is not :difficult { result == has_safe_tags(next, log, plan, position) }
 
-  if has_declined_subject(next, log) { return false }
+  if any_declined(next.subjects, log) { return false }
 
   // It may have been its own topic when she declined it, and have been given another since.
   if log.is_declined(Subject(next.text)) { return false }
@@ -79,7 +79,7 @@ spec fn has_safe_tags(next: Question, log: Journal, plan: Plan, position: Durati
 spec fn is_still_declined(next: Question, log: Journal) -> Bool {
   any earlier in questions_declined(log.entries) {
     earlier.key() == next.key()
-      and any each in earlier.subjects { stands_declined(log.entries, each.key()) }
+      and any each in earlier.subjects() { stands_declined(log.entries, each.key()) }
   }
 }
 
@@ -87,7 +87,9 @@ spec fn is_still_declined(next: Question, log: Journal) -> Bool {
 pub spec fn is_available(next: Question, log: Journal, plan: Plan, position: Duration) -> Bool {
   is_safe(next, log, plan, position)
     and (next.weight is not :difficult or ends_before_close(next, plan, position))
-    and every story in stories_told(log.entries) { story.key() != next.key() }
+    and every id: journal.StoryId {
+      if story_told(log.entries, id) is some(story) { story.key() != next.key() }
+    }
 }
 
 spec fn ends_before_close(next: Question, plan: Plan, position: Duration) -> Bool {

@@ -1,4 +1,5 @@
 // Short ways to build values in tests.
+import ./description { Description }
 import ./journal { Event, Journal, Plan }
 import ./question { Minutes, Question, Weight, Year, Years }
 import ./subject { Subject }
@@ -23,6 +24,8 @@ pub fn about(topic: Str, weight: Weight = :medium, minutes: Minutes = 5) -> Ques
 pub fn dated(first: Year, last: Year, weight: Weight = :medium) -> Question {
   Question { ..about("{first}", weight), years: Years { first, last } }
 }
+
+pub fn answers(asked: [Question]) -> List<Description> { asked.map(each => Description.of(each)) }
 
 // Josef comes up in two of these.
 pub fn family_questions() -> List<Question> {

@@ -1,5 +1,6 @@
 // The timed index: a text to keep beside the recordings, with a section for each sitting.
 import zone { Zone }
+import ./description { Description }
 import ./journal { Entry, Journal }
 import ./question { Question }
 import ./subject
@@ -32,7 +33,7 @@ pub fn heading(sitting: Int, start: Moment, local: Zone) -> Text {
 fn describe(entry: Entry) -> Text? {
   match entry.event {
     :started(_) => "Start"
-    :asked(asked) => "Question  {asked.text}{bracketed_tags(asked)}"
+    :asked(asked) => "Question  {title_and_tags(Description.of(asked))}"
     :good_moment => "* Good moment"
     :refused(subjects) | :declined(subjects) | :declined_next(Question { subjects, .. }) =>
       "Declined  {subject.names(subjects)}"
@@ -44,8 +45,8 @@ fn describe(entry: Entry) -> Text? {
   }
 }
 
-fn bracketed_tags(asked: Question) -> Text {
-  if asked.tags().is_empty() { "" } else { " [{asked.tags().join(", ")}]" }
+fn title_and_tags(story: Description) -> Text {
+  if story.tags().is_empty() { story.title } else { "{story.title} [{story.tags().join(", ")}]" }
 }
 
 // Rounds down, as a player's counter does, so that seeking there never skips the mark.

@@ -1,4 +1,5 @@
 import ./helpers { about, family_questions, hour, journal_of }
+import ./question { Question }
 import ./subject { Subject }
 
 test "each sitting has its own section, timed by its own recording" {

@@ -1,8 +1,9 @@
 // An interview in progress, and what he can do to it. It knows nothing about the screen.
+import ./description { Description }
 import ./eligibility { is_safe }
 import ./journal {
-  Entry, Event, Journal, Plan, plan_under_way, questions_declined, recorded_micros, stands_declined,
-  stories_told, story_under_way,
+  Entry, Event, Journal, Plan, StoryId, description_under_way, plan_under_way, questions_declined,
+  recorded_micros, stands_declined, story_told, story_under_way,
 }
 import ./progress { Progress }
 import ./question { Question }
@@ -108,7 +109,10 @@ pub fn Interview.close_unfinished(edit self) {
     and @log.entries == (old @log).entries + [Entry { ..last, event: :end_not_marked }]
 
   // What she told and declined stands.
-  claim stories_told(@log.entries) == stories_told((old @log).entries)
+  claim every id: StoryId {
+    story_told(@log.entries, id) == story_told((old @log).entries, id)
+  }
+
   claim questions_declined(@log.entries) == questions_declined((old @log).entries)
   claim every key: Text {
     stands_declined(@log.entries, key) == stands_declined((old @log).entries, key)
@@ -212,20 +216,21 @@ pub fn Interview.act(edit self, action: Action, now: Moment) {
   }
 
   // **She can always decline the story under way,** even in a pause, and that closes its subjects.
-  claim if action is :decline_current and story_under_way((old @log).entries) is some(story) {
+  claim if action is :decline_current and description_under_way((old @log).entries) is some(story) {
     @awaits_answer
-      or (succeeds and every each in story.subjects { stands_declined(@log.entries, each.key()) })
+      or (succeeds and every each in story.subjects() { stands_declined(@log.entries, each.key()) })
   }
 
   // **A question that she declines is remembered,** so that other tags can't bring it back.
   claim if succeeds
       and action is :decline_current
-      and story_under_way((old @log).entries) is some(story) {
+      and description_under_way((old @log).entries) is some(story) {
     questions_declined(@log.entries) == questions_declined((old @log).entries) + [story]
   }
 
   claim if succeeds and action is :decline_next and (old self).next_question() is some(shown) {
-    questions_declined(@log.entries) == questions_declined((old @log).entries) + [shown]
+    questions_declined(@log.entries)
+      == questions_declined((old @log).entries) + [Description.of(shown)]
   }
 
   if @awaits_answer { fail Refusal.awaits_answer }
@@ -243,8 +248,11 @@ pub fn Interview.act(edit self, action: Action, now: Moment) {
       :asked(next)
     }
     :mark_good_moment => :good_moment
-    :decline_current =>
-      :refused(Progress.of(@log).current?.question.subjects else fail Refusal.no_story)
+    :decline_current => {
+      so_far = Progress.of(@log)
+      story = so_far.current() else fail Refusal.no_story
+      :refused(story.description.subjects())
+    }
     :decline_next => :declined_next(@next_question() else fail Refusal.no_question)
     :decline(topic) => :declined([topic])
     :reopen(topic) => :reopened(topic)
@@ -296,7 +304,7 @@ spec fn is_mark_for(event: Event, action: Action, talk: Interview) -> Bool {
     (:start, :started(plan)) => plan == talk.plan
     (:ask, :asked(asked)) => shown == asked
     (:decline_current, :refused(subjects)) =>
-      story_under_way(talk.log.entries)?.subjects == subjects
+      description_under_way(talk.log.entries) is some(story) and subjects == story.subjects()
     (:decline_next, :declined_next(declined)) => shown == declined
     (:decline(topic), :declined(subjects)) => subjects == [topic]
     (:reopen(topic), :reopened(reopened)) => reopened == topic

@@ -1,5 +1,6 @@
 // Everything that he has marked, over all the sittings, and where each mark falls on its sitting's
 // recording. There are no ports here, so the caller says what time it is.
+import ./description { Description }
 import ./question { Minutes, Question }
 import ./subject { Subject }
 
@@ -15,6 +16,9 @@ pub fn Plan.is_closing(self, position: Duration) -> Bool {
 
   position >= @closing_start()
 }
+
+// A story is known by the place in the journal of the mark that began it.
+pub type StoryId = Int
 
 pub type Event =
   | started(Plan)
@@ -144,38 +148,48 @@ pub spec fn plan_under_way(entries: [Entry]) -> Plan? {
   }
 }
 
-// The question that he asked last, unless she has declined it or its sitting has ended.
-pub spec fn story_under_way(entries: [Entry]) -> Question? {
+// The story that began last, unless she has declined it or its sitting has ended.
+pub spec fn story_under_way(entries: [Entry]) -> Int? {
   last = entries.last() else return none
   match last.event {
-    :asked(asked) => asked
+    :asked(_) => entries.size - 1
     :refused(_) | :ended | :end_not_marked => none
     else => story_under_way(entries[..entries.size - 1])
   }
 }
 
-// The questions that he has asked in any sitting, less those that she then declined.
-pub spec fn stories_told(entries: [Entry]) -> [Question] {
-  claim if story_under_way(entries) is some(story) { result.last() == story }
-
-  last = entries.last() else return []
-  earlier = entries[..entries.size - 1]
-  told = stories_told(earlier)
+pub spec fn description_of(entries: [Entry], story: Int) -> Description? {
+  last = entries.last() else return none
   match last.event {
-    :asked(asked) => told + [asked]
-    :refused(_) if story_under_way(earlier) is not none => told[..told.size - 1]
-    else => told
+    :asked(asked) if story == entries.size - 1 => Description.of(asked)
+    else => description_of(entries[..entries.size - 1], story)
   }
 }
 
+pub spec fn description_under_way(entries: [Entry]) -> Description? {
+  description_of(entries, try story_under_way(entries))
+}
+
+// True if she declined the story while it was under way.
+pub spec fn was_refused(entries: [Entry], story: Int) -> Bool {
+  last = entries.last() else return false
+  earlier = entries[..entries.size - 1]
+  (last.event is :refused(_) and story_under_way(earlier) == story) or was_refused(earlier, story)
+}
+
+// What the story covers, which is nothing if she declined it.
+pub spec fn story_told(entries: [Entry], story: Int) -> Description? {
+  if was_refused(entries, story) { none } else { description_of(entries, story) }
+}
+
 // The questions that she has ever declined, each with the tags that it had then.
-pub spec fn questions_declined(entries: [Entry]) -> [Question] {
+pub spec fn questions_declined(entries: [Entry]) -> [Description] {
   last = entries.last() else return []
   earlier = entries[..entries.size - 1]
   declined = questions_declined(earlier)
   match last.event {
-    :refused(_) if story_under_way(earlier) is some(story) => declined + [story]
-    :declined_next(shown) => declined + [shown]
+    :refused(_) if description_under_way(earlier) is some(story) => declined + [story]
+    :declined_next(shown) => declined + [Description.of(shown)]
     else => declined
   }
 }

@@ -1,6 +1,7 @@
 // Draws the clock, the current story and the next question.
 import extra/term_ui as ui
 import extra/tui { Run, Style }
+import ./description { Description }
 import ./index { timestamp }
 import ./interview { Interview }
 import ./progress { Progress }
@@ -41,17 +42,17 @@ fn time_left(talk: Interview) -> Text {
 pub fn current_story(talk: Interview, so_far: Progress) {
   if talk.log.recorder is :off { return ui.text("Press Enter as you start the recorder.") }
   story =
-    so_far.current else return ui.text("Press Enter to take the next question, and then ask it.")
+    so_far.current() else return ui.text("Press Enter to take the next question, and then ask it.")
   ui.styled_text(
     [
       Run { text: "Now {timestamp(talk.position() - story.start)}", style: Style { bold: true } },
-      Run { text: " of about {story.question.minutes} min", style: quiet },
+      Run { text: " of about {story.likely_minutes} min", style: quiet },
       Run { text: " ★".repeat(story.good_moments), style: Style { color: :yellow } },
     ],
     wraps: false,
   )
-  ui.text(story.question.text)
-  ui.label(story.question.tags().join(" · "), style: quiet)
+  ui.text(story.description.title)
+  ui.label(story.description.tags().join(" · "), style: quiet)
 }
 
 pub fn next_question(talk: Interview) {
@@ -62,7 +63,7 @@ pub fn next_question(talk: Interview) {
       [
         Run { text: next.weight.name, style: Style { color: weight_color(next.weight) } },
         Run { text: " · about {next.minutes} min", style: quiet },
-        Run { text: next.tags().map(tag => " · {tag}").join(""), style: quiet },
+        Run { text: Description.of(next).tags().map(tag => " · {tag}").join(""), style: quiet },
       ],
       wraps: false,
     )

@@ -1,67 +1,94 @@
 // Where the conversation has got to, as read from the journal.
+import ./description { Description }
 import ./journal {
-  Journal, Plan, plan_under_way, questions_declined, stories_told, story_under_way,
+  Journal, Plan, StoryId, description_of, plan_under_way, questions_declined, story_under_way,
+  was_refused,
 }
-import ./question { Question }
+import ./question { Minutes }
 
-// `start` is a time on the recording.
-pub data Story { question: Question, start: Duration, good_moments: Int = 0 }
+pub data Story {
+  description: Description,
+  likely_minutes: Minutes,
+  // This is a time on the recording.
+  start: Duration,
+  good_moments: Int = 0,
+  is_declined: Bool = false,
+}
 
 pub data Progress {
   // How many sittings have started.
   sittings: Int = 0,
   // The plan of the sitting that's under way.
   plan: Plan? = none,
-  // The questions that she has answered in any sitting, including the one she's answering now.
-  told: List<Question> = [],
-  // Those that she has ever declined, each with the tags that it had then.
-  declined: List<Question> = [],
-  current: Story? = none,
+  // The stories of every sitting, in the order that they began.
+  stories: Map<StoryId, Story> = Map(),
+  under_way: StoryId? = none,
+  // The questions that she has ever declined, each with the tags that it had then.
+  declined: List<Description> = [],
 }
 
 pub fn Progress.of(log: Journal) -> Progress {
   claim result.plan == plan_under_way(log.entries)
-  claim result.told == stories_told(log.entries)
   claim result.declined == questions_declined(log.entries)
-  claim result.current?.question == story_under_way(log.entries)
+  claim result.under_way == story_under_way(log.entries)
+  claim every id: StoryId {
+    result.stories.get(id)?.description == description_of(log.entries, id)
+      and (result.stories.get(id)?.is_declined == true) == was_refused(log.entries, id)
+  }
 
   var progress = Progress {}
   for done, entry in log.entries {
     invariant progress.plan == plan_under_way(log.entries[..done])
 
-    progress.follow(entry)
+    progress.follow(done, entry)
   }
 
   progress
 }
 
+pub fn Progress.current(self) -> read Story? { @stories.get(try @under_way) }
+
+// Lists what she has told in any sitting, including what she's telling now.
+pub fn Progress.told(self) -> List<Description> {
+  @stories.filter_map((_, story) => if story.is_declined { none } else { story.description })
+}
+
 // Counts the stories that have been told on each subject, by the subject's key.
 pub fn Progress.stories_by_subject(self) -> Map<Text, Int> {
   var counts = Map<Text, Int>()
-  for story in @told {
-    for key in Set.of(story.subjects.map(each => each.key())) { counts.increment(key) }
+  for story in @told() {
+    for key in Set.of(story.subjects().map(each => each.key())) { counts.increment(key) }
   }
 
   counts
 }
 
-fn Progress.follow(edit self, entry: journal.Entry) {
+fn Progress.follow(edit self, place: Size, entry: journal.Entry) {
   match entry.event {
     :started(plan) => {
       @sittings += 1
       @plan = plan
     }
     :asked(asked) => {
-      @told.push(asked)
-      @current = Story { question: asked, start: entry.position }
+      @stories[place] = Story {
+        description: Description.of(asked),
+        likely_minutes: asked.minutes,
+        start: entry.position,
+      }
+
+      @under_way = place
     }
-    :good_moment => if edit @current is some(story) { story.good_moments += 1 }
-    :refused(_) => if @current.take() is some(story) {
-      _ = @told.pop()
-      @declined.push(story.question)
+    :good_moment => if @under_way is some(id) { @story(id).good_moments += 1 }
+    :refused(_) => if @under_way.take() is some(id) {
+      @story(id).is_declined = true
+      @declined.push(@story(id).description)
     }
-    :declined_next(shown) => @declined.push(shown)
-    :ended | :end_not_marked => (@plan, @current) = (none, none)
+    :declined_next(shown) => @declined.push(Description.of(shown))
+    :ended | :end_not_marked => (@plan, @under_way) = (none, none)
     :declined(_) | :reopened(_) | :paused | :resumed => {}
   }
+}
+
+pub fn Progress.story(self, id: StoryId) -> edit Story {
+  @stories.get(id) else panic("no story began there")
 }

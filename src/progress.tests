@@ -1,4 +1,4 @@
-import ./helpers { about, hour, journal_of }
+import ./helpers { about, answers, hour, journal_of }
 
 test "a story runs from its question, and counts its good moments" {
   log = journal_of([
@@ -10,8 +10,14 @@ test "a story runs from its question, and counts its good moments" {
     (6m, :declined(about("money").subjects)),
   ])
   progress = Progress.of(log)
-  expect progress.current == Story { question: about("work"), start: 3m, good_moments: 1 }
-  expect progress.told == [about("school"), about("work")]
+  expect progress.current() == Story {
+    description: Description.of(about("work")),
+    likely_minutes: 5,
+    start: 3m,
+    good_moments: 1,
+  }
+
+  expect progress.told() == answers([about("school"), about("work")])
 }
 
 test "a question that she declined hasn't been told" {
@@ -22,11 +28,15 @@ test "a question that she declined hasn't been told" {
     (2m, :asked(war)),
     (3m, :refused(war.subjects)),
   ])
-  expect Progress.of(log)
-    == Progress { sittings: 1, plan: hour, told: [about("school")], declined: [war] }
+  progress = Progress.of(log)
+  expect progress.told() == answers([about("school")])
+  expect progress
+    == Progress { sittings: 1, plan: hour, stories: progress.stories, declined: answers([war]) }
 }
 
 test "only what was told outlasts a sitting" {
   log = journal_of([(0s, :started(hour)), (1m, :asked(about("school"))), (2m, :ended)])
-  expect Progress.of(log) == Progress { sittings: 1, told: [about("school")] }
+  progress = Progress.of(log)
+  expect progress.told() == answers([about("school")])
+  expect progress == Progress { sittings: 1, stories: progress.stories }
 }

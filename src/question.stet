@@ -15,22 +15,17 @@ pub data Question {
   years: Years? = none,
   // Its topics, and then its people.
   subjects: List<Subject> = [],
+  // How many of those are people. Older builds didn't save this.
+  people_count: Size = 0,
   weight: Weight,
   // How long the answer is likely to take.
   minutes: Minutes,
-}
+} where people_count <= subjects.size
 
 // A question is known by its words, so that the file can be reordered between sittings.
 pub fn Question.key(self) -> Text { Subject(@text).key() }
 
 pub fn Question.length(self) -> Duration { 1m * @minutes }
-
-// Returns its years and subjects, to show beside its text.
-pub fn Question.tags(self) -> List<Text> {
-  var tags = @subjects.map(each => each.name).filter(name => name != @text)
-  if @years is some(years) { tags.insert(0, years.label()) }
-  tags
-}
 
 pub fn Years.count(self) -> Int { @last - @first + 1 }
 pub fn Years.has(self, year: Int) -> Bool { @first <= year <= @last }

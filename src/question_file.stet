@@ -76,8 +76,8 @@ fn read_row(reader: csv.Reader) -> Question {
   // Every question needs a subject, so that it can be declined.
   var topics = parse_subjects(cell(reader, "topics"))
   if topics.is_empty() { topics.push(Subject(text)) }
-  subjects = topics + parse_subjects(cell(reader, "people"))
-  Question { text, years, subjects, weight, minutes }
+  people = parse_subjects(cell(reader, "people"))
+  Question { text, years, subjects: topics + people, people_count: people.size, weight, minutes }
 }
 
 // An optional column that the file doesn't have is blank.

@@ -12,6 +12,7 @@ test "a row gives a question and its tags" {
       text: "Well, who?",
       years: Years { first: 1944, last: 1946 },
       subjects: [Subject("the war"), Subject("Josef"), Subject("Anna"), Subject("Mother")],
+      people_count: 3,
       weight: :difficult,
       minutes: 8,
     },

@@ -75,7 +75,7 @@ pub fn suggest(
   }
 
   so_far = Progress.of(log)
-  life = Timeline(questions, so_far.told)
+  life = Timeline(questions, so_far.told())
   places = available(questions, log, plan, position)
   offers = places.map(index => Offer {
     index,
@@ -84,6 +84,7 @@ pub fn suggest(
 
   is_closing = plan.is_closing(position)
   covered = so_far.stories_by_subject()
+  current_weight = so_far.current()?.description.weight
   light_time = length_of_light(questions, places)
 
   // A light question that didn't suit earlier may be the one that's left to end on.
@@ -96,7 +97,7 @@ pub fn suggest(
     Rank {
       times_passed: passes.count(pass => pass.index == offer.index),
       is_saved_for_end: is_needed_to_close and not is_closing,
-      spoils_mood: not suits_mood(next.weight, is_closing, so_far.current?.question.weight),
+      spoils_mood: not suits_mood(next.weight, is_closing, current_weight),
       overruns: next.length() > plan.length() - position,
       coverage: coverage(next, offer.stretch),
       has_no_new_subject: next.subjects.all(each => covered.has(each.key())),

@@ -1,4 +1,5 @@
 // How well each year of her life has been covered.
+import ./description { Description }
 import ./question { Question, Year, Years }
 
 // A run of years that all come up in the same number of stories. With none, it's a gap.
@@ -7,7 +8,7 @@ pub data Stretch { years: Years, stories: Int }
 // The stretches are in order, from the first year that any question names to the last.
 pub data Timeline { stretches: List<Stretch> }
 
-pub fn Timeline.new(questions: [Question], told: [Question]) -> Timeline {
+pub fn Timeline.new(questions: [Question], told: [Description]) -> Timeline {
   covered = told.filter_map(story => story.years)
   named = questions.filter_map(each => each.years) + covered
   first = named.map(years => years.first).min() else return Timeline { stretches: [] }

@@ -75,7 +75,7 @@ test "Enter doesn't take a difficult question if the laptop has slept into the c
   // The screen's timer stands still in a sleep, so the key can come before the next tick.
   desk.time += 55m
   screen = desk.press("\r")
-  expect Progress.of(desk.state.talk.log).current?.question.text == "school?"
+  expect Progress.of(desk.state.talk.log).current()?.description.title == "school?"
   expect screen.contains("Nothing was marked. The closing minutes have begun.")
   expect offers(desk.wait(tick), "play?")
 }

@@ -1,0 +1,44 @@
+// What a story is about, whether a question's tags say so or he does.
+import ./question { Question, Weight, Years }
+import ./subject { Subject }
+
+pub data Description {
+  title: Text,
+  years: Years? = none,
+  topics: List<Subject> = [],
+  people: List<Subject> = [],
+  weight: Weight = :medium,
+}
+
+pub fn Description.of(asked: Question) -> Description {
+  claim result.key() == asked.key() and result.years == asked.years
+  claim result.weight == asked.weight
+
+  // The file gives every question a topic.
+  claim if asked.people_count < asked.subjects.size { result.subjects() == asked.subjects }
+  claim every each in asked.subjects { result.subjects().has(each) }
+
+  first_person = asked.subjects.size - asked.people_count
+  Description {
+    title: asked.text,
+    years: asked.years,
+    topics: asked.subjects[..first_person],
+    people: asked.subjects[first_person..],
+    weight: asked.weight,
+  }
+}
+
+// This is also the key of a question that has the title's words.
+pub fn Description.key(self) -> Text { Subject(@title).key() }
+
+// With no topic, the title is its topic, so that there's always something to decline.
+pub fn Description.subjects(self) -> List<Subject> {
+  if @topics.is_empty() { [Subject(@title)] + @people } else { @topics + @people }
+}
+
+// Returns its years and subjects, to show beside its title.
+pub fn Description.tags(self) -> List<Text> {
+  var tags = (@topics + @people).map(each => each.name).filter(name => name != @title)
+  if @years is some(years) { tags.insert(0, years.label()) }
+  tags
+}

@@ -1,0 +1,13 @@
+import ./helpers { family_questions }
+
+test "a question's description keeps its topics apart from its people" {
+  war = Description.of(Question { ..family_questions()[1], people_count: 1 })
+  expect war.topics == [Subject("war")] and war.people == [Subject("Josef")]
+  expect war.tags() == ["1944–1945", "war", "Josef"]
+}
+
+test "with no topic, the whole title is the topic, and isn't shown as a tag" {
+  flood = Description { title: "Rain, then the flood", people: [Subject("Father")] }
+  expect flood.subjects() == [Subject("Rain, then the flood"), Subject("Father")]
+  expect flood.tags() == ["Father"]
+}
