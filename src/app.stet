@@ -64,9 +64,10 @@ fn confirmation(added: Entry?) -> Text? {
   entry = try added
   match entry.event {
     :good_moment => "★ Good moment at {timestamp(entry.position)}"
+    :refused([]) => none  // The story is untitled, and the page warns that nothing is closed.
     :refused(subjects) | :declined(subjects) | :declined_next(Question { subjects, .. }) =>
       "Won't suggest again: {subject.names(subjects)}"
     :reopened(topic) => "Reopened: {topic.name}"
-    :started(_) | :asked(_) | :paused | :resumed | :ended | :end_not_marked => none
+    :started(_) | :asked(_) | :own_story | :paused | :resumed | :ended | :end_not_marked => none
   }
 }

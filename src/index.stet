@@ -2,6 +2,7 @@
 import zone { Zone }
 import ./description { Description }
 import ./journal { Entry, Journal }
+import ./progress { untitled }
 import ./question { Question }
 import ./subject
 
@@ -34,7 +35,9 @@ fn describe(entry: Entry) -> Text? {
   match entry.event {
     :started(_) => "Start"
     :asked(asked) => "Question  {title_and_tags(Description.of(asked))}"
+    :own_story => "Story  {untitled}"
     :good_moment => "* Good moment"
+    :refused([]) => "Declined  {untitled}"
     :refused(subjects) | :declined(subjects) | :declined_next(Question { subjects, .. }) =>
       "Declined  {subject.names(subjects)}"
     :reopened(topic) => "Reopened  {topic.name}"

@@ -14,6 +14,7 @@ pub type Action =
   | start
   | ask
   | pass
+  | mark_own_story
   | mark_good_moment
   | decline_current
   | decline_next
@@ -247,11 +248,12 @@ pub fn Interview.act(edit self, action: Action, now: Moment) {
 
       :asked(next)
     }
+    :mark_own_story => :own_story
     :mark_good_moment => :good_moment
     :decline_current => {
       so_far = Progress.of(@log)
       story = so_far.current() else fail Refusal.no_story
-      :refused(story.description.subjects())
+      :refused(story.subjects())
     }
     :decline_next => :declined_next(@next_question() else fail Refusal.no_question)
     :decline(topic) => :declined([topic])
@@ -288,7 +290,7 @@ spec fn is_possible(talk: Interview, action: Action, now: Moment) -> Bool {
     :ask => recorder is :running
       and talk.next_question() is some(shown)
       and not (shown.weight is :difficult and talk.plan.is_closing(talk.log.position(now)))
-    :mark_good_moment | :pause => recorder is :running
+    :mark_own_story | :mark_good_moment | :pause => recorder is :running
     :resume => recorder is :paused
     :end => recorder is not :off
     :pass | :decline_next => talk.offer is not none
@@ -303,13 +305,17 @@ spec fn is_mark_for(event: Event, action: Action, talk: Interview) -> Bool {
   match (action, event) {
     (:start, :started(plan)) => plan == talk.plan
     (:ask, :asked(asked)) => shown == asked
-    (:decline_current, :refused(subjects)) =>
-      description_under_way(talk.log.entries) is some(story) and subjects == story.subjects()
+    (:decline_current, :refused(subjects)) => if description_under_way(talk.log.entries)
+        is some(story) {
+      subjects == story.subjects()
+    } else {
+      subjects.is_empty()
+    }
     (:decline_next, :declined_next(declined)) => shown == declined
     (:decline(topic), :declined(subjects)) => subjects == [topic]
     (:reopen(topic), :reopened(reopened)) => reopened == topic
     (:mark_good_moment, :good_moment) | (:pause, :paused) | (:resume, :resumed) => true
-    (:end, :ended) => true
+    (:mark_own_story, :own_story) | (:end, :ended) => true
     else => false
   }
 }

@@ -19,7 +19,7 @@ test "declining a story closes its topic and its people, until he reopens them" 
 test "declining the suggestion leaves the story running" {
   talk = after([:start, :ask, :decline_next])
   expect talk.next_text() == "work?" and talk.log.is_declined(Subject("war"))
-  expect Progress.of(talk.log).current()?.description.title == "school?"
+  expect Progress.of(talk.log).current()?.description?.title == "school?"
 }
 
 test "the suggestion changes with time alone, but not in a pause" {
@@ -48,7 +48,7 @@ test "he asks the question that he saw, even if it was about to change" {
   var talk = after([:start, :ask])
   talk.advance(at(45m))
   talk.act(:ask, at(45m + 50ms))
-  expect Progress.of(talk.log).current()?.description.title == "war?"
+  expect Progress.of(talk.log).current()?.description?.title == "war?"
 }
 
 test "an action that can't be done says why" {

@@ -23,8 +23,9 @@ pub type StoryId = Int
 pub type Event =
   | started(Plan)
   | asked(Question)
+  | own_story  // She began one unasked.
   | good_moment
-  | refused(List<Subject>)   // She declined the question that he had just asked.
+  | refused(List<Subject>)   // She declined the story under way.
   | declined_next(Question)  // She declined the suggestion, and any story goes on.
   | declined(List<Subject>)  // The same for a listed subject, or in older folders a suggestion's.
   | reopened(Subject)
@@ -90,6 +91,7 @@ pub fn Journal.is_in_order(self, now: Moment) -> Bool {
 table transition(recorder: Recorder, event: Event) -> Recorder? {
   :off                | :started(_)                  => :running
   :running            | :asked(_) or :good_moment    => :running
+  :running            | :own_story                   => :running
   :running            | :paused                      => :paused
   :paused             | :resumed                     => :running
   :running or :paused | :ended or :end_not_marked    => :off
@@ -152,7 +154,7 @@ pub spec fn plan_under_way(entries: [Entry]) -> Plan? {
 pub spec fn story_under_way(entries: [Entry]) -> Int? {
   last = entries.last() else return none
   match last.event {
-    :asked(_) => entries.size - 1
+    :asked(_) | :own_story => entries.size - 1
     :refused(_) | :ended | :end_not_marked => none
     else => story_under_way(entries[..entries.size - 1])
   }

@@ -18,7 +18,7 @@ test "a moment that isn't on the recording can't be marked" {
   var log = Journal.new()
   expect not log.add(:good_moment, at(0s))
   log = journal_of([(0s, :started(hour)), (1m, :paused)])
-  expect not log.add(each(:good_moment, :paused, :started(hour)), at(2m))
+  expect not log.add(each(:good_moment, :own_story, :paused, :started(hour)), at(2m))
   expect log.entries.size == 2
 }
 

@@ -824,3 +824,63 @@ test "if the copy can't be made, the index is left alone and the marks are saved
     }
   })
 }
+
+const life_csv = """
+  question,years,topics,people,weight,minutes
+  Where did you first live?,1940-1944,home,,medium,5
+  What was school like?,1945-1954,school,,medium,5
+  How did you meet Grandpa?,1958-1959,marriage,Grandpa,medium,5
+  How did Josef die?,1945,the war,Josef,difficult,5
+  What made you laugh?,,,,light,3
+  """
+
+// Types each piece, and then waits that long.
+fn type_slowly(process: HostProcess, pieces: [(Str, Duration)]) {
+  for (keys, time) in pieces {
+    process.type_text(keys)
+    wait(time)
+  }
+}
+
+// Takes the first question at 0:00:10, presses o at 0:04:10, and returns at 0:04:20.
+fn begin_own_story() -> HostProcess {
+  sim.set_max_delay(0s)
+  write_file("q.csv", life_csv)
+  process = launch()
+  type_slowly(process, [("\r", 10s + 25ms), ("\r", 4m), ("o", 10s)])
+  expect screen(process).contains("│ What was school like?")
+  process
+}
+
+test "a story of her own has its own clock, stars and line" with scenarios {
+  on_machine(() => {
+    process = begin_own_story()
+    wait(40s)
+    shown = screen_after(process, " ")
+    expect shown.contains("Now 0:00:50 ★\n") and shown.contains("1 story is still untitled.")
+    press(process, "po", "Nothing was marked. The recording is paused.")
+    expect index_lines().last_items(3)
+      == ["0:04:10  Story  (untitled)", "0:05:00  * Good moment", "0:05:00  Pause"]
+  })
+}
+
+const nothing_closed = "nothing is closed until you describe it"
+
+// Declines the untitled story at 0:04:30, ends the sitting and runs again.
+fn decline_untitled_story() -> HostProcess {
+  first = begin_own_story()
+  wait(10s)
+  press(first, "d", nothing_closed)
+  first.type_text("qy")
+  expect first.wait_for_exit(2s) == 0
+  launch()
+}
+
+test "declining an untitled story closes nothing, and later runs warn of that" with scenarios {
+  on_machine(() => {
+    shown = screen(decline_untitled_story())
+    expect saved_index().contains("0:04:30  Declined  (untitled)\n")
+    expect shown.contains(nothing_closed) and shown.contains("Covered   home")
+    expect not shown.contains("Declined")
+  })
+}

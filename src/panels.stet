@@ -43,16 +43,17 @@ pub fn current_story(talk: Interview, so_far: Progress) {
   if talk.log.recorder is :off { return ui.text("Press Enter as you start the recorder.") }
   story =
     so_far.current() else return ui.text("Press Enter to take the next question, and then ask it.")
+  length = if story.origin is :asked(minutes) { " of about {minutes} min" } else { "" }
   ui.styled_text(
     [
       Run { text: "Now {timestamp(talk.position() - story.start)}", style: Style { bold: true } },
-      Run { text: " of about {story.likely_minutes} min", style: quiet },
+      Run { text: length, style: quiet },
       Run { text: " ★".repeat(story.good_moments), style: Style { color: :yellow } },
     ],
     wraps: false,
   )
-  ui.text(story.description.title)
-  ui.label(story.description.tags().join(" · "), style: quiet)
+  ui.text(if story.origin is :her_own { "Her own story: {story.title()}" } else { story.title() })
+  if story.description is some(described) { ui.label(described.tags().join(" · "), style: quiet) }
 }
 
 pub fn next_question(talk: Interview) {

@@ -4,15 +4,28 @@ import ./journal {
   Journal, Plan, StoryId, description_of, plan_under_way, questions_declined, story_under_way,
   was_refused,
 }
-import ./question { Minutes }
+import ./question { Minutes, Weight }
+import ./subject { Subject }
+
+pub const untitled = "(untitled)"
+
+pub type Origin = asked(likely_minutes: Minutes) | her_own
 
 pub data Story {
-  description: Description,
-  likely_minutes: Minutes,
+  origin: Origin,
+  // A story of her own has none until he describes it.
+  description: Description?,
   // This is a time on the recording.
   start: Duration,
   good_moments: Int = 0,
   is_declined: Bool = false,
+}
+
+pub fn Story.title(self) -> Text { @description?.title else untitled }
+pub fn Story.weight(self) -> Weight { @description?.weight else :medium }
+
+pub fn Story.subjects(self) -> List<Subject> {
+  if @description is some(described) { described.subjects() } else { [] }
 }
 
 pub data Progress {
@@ -46,11 +59,19 @@ pub fn Progress.of(log: Journal) -> Progress {
   progress
 }
 
+pub fn Progress.story(self, id: StoryId) -> edit Story {
+  @stories.get(id) else panic("no story began there")
+}
+
 pub fn Progress.current(self) -> read Story? { @stories.get(try @under_way) }
 
 // Lists what she has told in any sitting, including what she's telling now.
 pub fn Progress.told(self) -> List<Description> {
   @stories.filter_map((_, story) => if story.is_declined { none } else { story.description })
+}
+
+pub fn Progress.untitled(self) -> List<Story> {
+  @stories.filter_map((_, story) => if story.description is none { story } else { none })
 }
 
 // Counts the stories that have been told on each subject, by the subject's key.
@@ -64,24 +85,21 @@ pub fn Progress.stories_by_subject(self) -> Map<Text, Int> {
 }
 
 fn Progress.follow(edit self, place: Size, entry: journal.Entry) {
+  start = entry.position
   match entry.event {
     :started(plan) => {
       @sittings += 1
       @plan = plan
     }
     :asked(asked) => {
-      @stories[place] = Story {
-        description: Description.of(asked),
-        likely_minutes: asked.minutes,
-        start: entry.position,
-      }
-
-      @under_way = place
+      description = Description.of(asked)
+      @begin(place, Story { origin: :asked(asked.minutes), description, start })
     }
+    :own_story => @begin(place, Story { origin: :her_own, description: none, start })
     :good_moment => if @under_way is some(id) { @story(id).good_moments += 1 }
     :refused(_) => if @under_way.take() is some(id) {
       @story(id).is_declined = true
-      @declined.push(@story(id).description)
+      if @story(id).description is some(described) { @declined.push(described) }
     }
     :declined_next(shown) => @declined.push(Description.of(shown))
     :ended | :end_not_marked => (@plan, @under_way) = (none, none)
@@ -89,6 +107,7 @@ fn Progress.follow(edit self, place: Size, entry: journal.Entry) {
   }
 }
 
-pub fn Progress.story(self, id: StoryId) -> edit Story {
-  @stories.get(id) else panic("no story began there")
+fn Progress.begin(edit self, id: StoryId, take story: Story) {
+  @stories[id] = story
+  @under_way = id
 }

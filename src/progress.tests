@@ -12,7 +12,7 @@ test "a story runs from its question, and counts its good moments" {
   progress = Progress.of(log)
   expect progress.current() == Story {
     description: Description.of(about("work")),
-    likely_minutes: 5,
+    origin: :asked(5),
     start: 3m,
     good_moments: 1,
   }

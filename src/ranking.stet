@@ -84,7 +84,7 @@ pub fn suggest(
 
   is_closing = plan.is_closing(position)
   covered = so_far.stories_by_subject()
-  current_weight = so_far.current()?.description.weight
+  current_weight = so_far.current().map(story => story.weight())
   light_time = length_of_light(questions, places)
 
   // A light question that didn't suit earlier may be the one that's left to end on.

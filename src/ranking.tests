@@ -127,3 +127,12 @@ fn has_new_year(next: Question, asked: [Question]) -> Bool {
 
   false
 }
+
+test "an untitled story of her own counts as medium" {
+  log = journal_of([
+    (0s, :started(hour)),
+    (0s, :asked(about("illness", :difficult))),
+    (0s, :own_story),
+  ])
+  expect suggest([dated(1944, 1945, :difficult), about("work")], log, hour, 0s)?.index == 0
+}

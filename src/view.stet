@@ -77,6 +77,7 @@ fn prompts_page(edit state: App, so_far: Progress, now: Moment) {
     }
   })
 
+  untitled_reminder(so_far)
   notice(state)
   help([
     ("Enter", if is_off { "start" } else { "ask next" }),
@@ -84,13 +85,20 @@ fn prompts_page(edit state: App, so_far: Progress, now: Moment) {
     ("d", "she declines this"),
     ("x", "she declines next"),
   ])
-  help([("Space", "good moment"), pause_help(state), ("s", "subjects"), ("q", "finish")])
+  help([
+    ("Space", "good moment"),
+    pause_help(state),
+    ("o", "her story"),
+    ("s", "subjects"),
+    ("q", "finish"),
+  ])
 
   if ui.is_pressed(:enter) {
     state.act(if is_off { :start } else { :ask }, now)
   }
 
   if is_typed('n') { state.act(:pass, now) }
+  if is_typed('o') { state.act(:mark_own_story, now) }
   if is_typed('d') { state.act(:decline_current, now) }
   if is_typed('x') { state.act(:decline_next, now) }
   if is_typed('s') { state.page = :subjects(0) }
@@ -159,6 +167,18 @@ fn missing_subjects_warning(state: App) {
   if state.missing_subjects.is_empty() { return }
   names = subject.names(state.missing_subjects)
   ui.text("Declined, but no question has these tags now: {names}", style: Style { color: :red })
+}
+
+fn untitled_reminder(so_far: Progress) {
+  untitled = so_far.untitled()
+  if untitled.is_empty() { return }
+  ui.label("{untitled.size.with_noun("story is", "stories are")} still untitled.", style: quiet)
+  if untitled.any(story => story.is_declined) {
+    ui.label(
+      "She declined an untitled story: nothing is closed until you describe it.",
+      style: Style { color: :red },
+    )
+  }
 }
 
 fn notice(state: App) {

@@ -75,7 +75,7 @@ test "Enter doesn't take a difficult question if the laptop has slept into the c
   // The screen's timer stands still in a sleep, so the key can come before the next tick.
   desk.time += 55m
   screen = desk.press("\r")
-  expect Progress.of(desk.state.talk.log).current()?.description.title == "school?"
+  expect Progress.of(desk.state.talk.log).current()?.description?.title == "school?"
   expect screen.contains("Nothing was marked. The closing minutes have begun.")
   expect offers(desk.wait(tick), "play?")
 }
@@ -274,4 +274,16 @@ test "the warning about missing subjects shows after either answer" {
   var desk = unfinished_sitting()
   expect desk.press(each("c", "C", "e", "E")).contains("no question has these tags now: money")
   expect not desk.press("\r").contains("no question has")
+}
+
+test "o marks a story only on the main page, and only while recording" {
+  var desk = Desk()
+  expect desk.press("o").contains("Nothing was marked. The sitting hasn't started yet.")
+  expect not desk.press(each("\rsos", "\rqon")).contains("untitled")
+  expect desk.press("oO").contains("2 stories are still untitled.")
+}
+
+test "long questions don't push the warning about a declined, untitled story off the screen" {
+  var desk = desk_with_long_questions((80, each(12..30)), each(0, 300))
+  expect desk.press("\rod\r").contains("nothing is closed until you describe it.")
 }
