@@ -67,6 +67,7 @@ fn confirmation(added: Entry?) -> Text? {
     :refused([]) => none  // The story is untitled, and the page warns that nothing is closed.
     :refused(subjects) | :declined(subjects) | :declined_next(Question { subjects, .. }) =>
       "Won't suggest again: {subject.names(subjects)}"
+    :described(_, _) => "Description saved."
     :reopened(topic) => "Reopened: {topic.name}"
     :started(_) | :asked(_) | :own_story | :paused | :resumed | :ended | :end_not_marked => none
   }

@@ -1,5 +1,6 @@
 import system { FakeDisk }
-import ./helpers { about, family_questions, hour, journal_of }
+import ./description { Description }
+import ./helpers { about, family_questions, hour, journal_of, story_on }
 import ./question { Question }
 import ./subject { Subject, one_line }
 
@@ -19,7 +20,10 @@ fn every_kind_of_event() -> Journal {
     (7s, :declined_next(family_questions()[3])),
     (8s, :ended),
     (9s, :started(hour)),
+    (9s, :own_story),
     (9s, :end_not_marked),
+    (9s, :described(12, Description.of(Question { ..family_questions()[1], people_count: 1 }))),
+    (9s, :described(12, story_on("The flood"))),
   ])
 }
 
@@ -151,4 +155,12 @@ test "a refusal that an earlier build saved with a mangled direction mark still 
     `{"marks":[{"at":"2027-01-08T10:00:00Z","event":{"declined":["Josef\ufffd"]}}]}`,
   )
   expect load("gran").log.is_declined(Subject(each("Josef", "Josef\u{200e}")))
+}
+
+test "a journal that describes something other than her own story is refused" {
+  _lock = lock("gran")
+  save_over(every_kind_of_event())
+  wrong = "\"described\":[{each(-1, 2, 11, 14, 99)}"
+  io.save("gran/journal.json", io.read_text("gran/journal.json").replace(`"described":[12`, wrong))
+  expect load("gran") fails Problem.impossible_mark(15)
 }

@@ -25,6 +25,10 @@ pub fn dated(first: Year, last: Year, weight: Weight = :medium) -> Question {
   Question { ..about("{first}", weight), years: Years { first, last } }
 }
 
+pub fn story_on(title: Str, topics: [Str] = []) -> Description {
+  Description { title, topics: topics.map(name => Subject(name)) }
+}
+
 pub fn answers(asked: [Question]) -> List<Description> { asked.map(each => Description.of(each)) }
 
 // Josef comes up in two of these.

@@ -2,14 +2,15 @@
 import zone { Zone }
 import ./description { Description }
 import ./journal { Entry, Journal }
-import ./progress { untitled }
+import ./progress { Progress, Story, untitled }
 import ./question { Question }
 import ./subject
 
 pub fn render(log: Journal, local: Zone) -> Text {
   var text = "Interview index. Times are on the recording, with pauses left out.\n"
   var sittings = 0, is_in_sitting = false
-  for entry in log.entries {
+  so_far = Progress.of(log)
+  for place, entry in log.entries {
     if entry.event is :started(_) {
       sittings += 1
       is_in_sitting = true
@@ -17,7 +18,7 @@ pub fn render(log: Journal, local: Zone) -> Text {
     }
 
     // What was declined or reopened between sittings isn't on any recording.
-    if is_in_sitting and describe(entry) is some(line) {
+    if is_in_sitting and describe(entry, so_far.stories.get(place)) is some(line) {
       text.add("{timestamp(entry.position)}  {line}\n")
     }
 
@@ -31,11 +32,12 @@ pub fn heading(sitting: Int, start: Moment, local: Zone) -> Text {
   "Sitting {sitting}, {local.format("%Y-%m-%d %H:%M %Z", start)}"
 }
 
-fn describe(entry: Entry) -> Text? {
+fn describe(entry: Entry, story: Story?) -> Text? {
   match entry.event {
     :started(_) => "Start"
     :asked(asked) => "Question  {title_and_tags(Description.of(asked))}"
-    :own_story => "Story  {untitled}"
+    :own_story => "Story  {story?.description.map(title_and_tags) else untitled}"
+    :described(_, _) => none  // It only rewords its story's line.
     :good_moment => "* Good moment"
     :refused([]) => "Declined  {untitled}"
     :refused(subjects) | :declined(subjects) | :declined_next(Question { subjects, .. }) =>

@@ -1,4 +1,4 @@
-import ./helpers { about, family_questions, hour, journal_of }
+import ./helpers { about, family_questions, hour, journal_of, story_on }
 import ./question { Question }
 import ./subject { Subject }
 
@@ -53,4 +53,23 @@ test "what's marked after a sitting was closed later isn't on its recording" {
     (24h, :declined([Subject("money")])),
   ])
   expect render(log, Zone.new_utc()).ends_with("0:01:00  Pause\n0:01:00  End not marked\n")
+}
+
+test "a description rewords its story's line, even from a later sitting, and adds none" {
+  log = journal_of([
+    (0s, :started(hour)),
+    (1m, :own_story),
+    (2m, :own_story),
+    (2m, :described(1, story_on("The storm", ["rain"]))),
+    (3m, :ended),
+    (24h, :started(hour)),
+    (24h, :described(1, story_on("The flood", ["the river"]))),
+  ])
+  expect render(log, Zone.new_utc()).lines().filter(line => line.starts_with("0:")) == [
+    "0:00:00  Start",
+    "0:01:00  Story  The flood [the river]",
+    "0:02:00  Story  (untitled)",
+    "0:03:00  End",
+    "0:00:00  Start",
+  ]
 }

@@ -2,8 +2,8 @@
 import ./description { Description }
 import ./eligibility { is_safe }
 import ./journal {
-  Entry, Event, Journal, Plan, StoryId, description_under_way, plan_under_way, questions_declined,
-  recorded_micros, stands_declined, story_told, story_under_way,
+  Entry, Event, Journal, Plan, StoryId, description_of, description_under_way, plan_under_way,
+  questions_declined, recorded_micros, stands_declined, story_told, story_under_way,
 }
 import ./progress { Progress }
 import ./question { Question }
@@ -15,6 +15,7 @@ pub type Action =
   | ask
   | pass
   | mark_own_story
+  | describe(StoryId, Description)
   | mark_good_moment
   | decline_current
   | decline_next
@@ -29,6 +30,7 @@ pub table Refusal | message: Str {
   is_paused       | "The recording is paused."
   is_running      | "The recording is already running."
   no_story        | "No story is under way."
+  not_her_own     | "That isn't a story of her own."
   no_question     | "There's no question to offer."
   too_late        | "The closing minutes have begun."
   awaits_answer   | "This may not be the same recording."
@@ -142,10 +144,12 @@ pub fn Interview.next_question(self) -> Question? {
   @questions[(try @offer).index]
 }
 
-// Lists every subject in alphabetical order, including those that she has declined and that the
-// file no longer has.
+// Lists every subject in alphabetical order, including those of her own stories, and those that she
+// has declined and that the file no longer has.
 pub fn Interview.subjects(self) -> List<Subject> {
-  subject.alphabetical(@questions.flat_map(each => each.subjects) + @ever_declined())
+  so_far = Progress.of(@log)
+  her_own = so_far.own_stories().flat_map(id => so_far.story(id).subjects())
+  subject.alphabetical(@questions.flat_map(each => each.subjects) + her_own + @ever_declined())
 }
 
 pub fn Interview.declined(self) -> List<Subject> {
@@ -192,8 +196,23 @@ pub fn Interview.act(edit self, action: Action, now: Moment) {
   claim if succeeds and action is not :pass {
     @log.entries.last() is some(added)
       and @log.entries == (old @log).entries + [added]
-      and added.at == now
+      and (added.at == now or action is :describe(_, _))
       and is_mark_for(added.event, action, old self)
+  }
+
+  // **A description brings no new time into the journal,** so it can't move a sitting's last mark.
+  claim if succeeds and action is :describe(_, _) {
+    (old @log).entries.last() is some(last)
+      and @log.entries.last() is some(added)
+      and (added.at, added.position) == (last.at, last.position)
+  }
+
+  // It wholly replaces that story's description, and no other's.
+  claim if succeeds and action is :describe(story, description) {
+    every id: StoryId {
+      description_of(@log.entries, id)
+        == if id == story { some(description) } else { description_of((old @log).entries, id) }
+    }
   }
 
   // The offer and the clock on the screen are then for that moment too.
@@ -236,6 +255,7 @@ pub fn Interview.act(edit self, action: Action, now: Moment) {
 
   if @awaits_answer { fail Refusal.awaits_answer }
 
+  var at = now
   event: Event? = match action {
     :start => :started(@plan)
     :ask => {
@@ -249,6 +269,13 @@ pub fn Interview.act(edit self, action: Action, now: Moment) {
       :asked(next)
     }
     :mark_own_story => :own_story
+    :describe(id, description) => {
+      if not @log.has_own_story(id) { fail Refusal.not_her_own }
+
+      // With a time of its own, it would move the end of a sitting that's closed at its last mark.
+      at = @log.entries[@log.entries.size - 1].at
+      :described(id, description)
+    }
     :mark_good_moment => :good_moment
     :decline_current => {
       so_far = Progress.of(@log)
@@ -268,7 +295,7 @@ pub fn Interview.act(edit self, action: Action, now: Moment) {
     }
   }
 
-  if event is some(mark) and not @log.add(mark, now) { fail refusal_while(@log.recorder) }
+  if event is some(mark) and not @log.add(mark, at) { fail refusal_while(@log.recorder) }
 
   @now = now
   @offer = suggest(@questions, @log, @plan, position_in_sitting(@log, now), @passed)
@@ -295,6 +322,7 @@ spec fn is_possible(talk: Interview, action: Action, now: Moment) -> Bool {
     :end => recorder is not :off
     :pass | :decline_next => talk.offer is not none
     :decline_current => story_under_way(talk.log.entries) is not none
+    :describe(id, _) => talk.log.entries.get(id) is some(Entry { event: :own_story, .. })
     :decline(_) | :reopen(_) => true
   }
 }
@@ -311,6 +339,7 @@ spec fn is_mark_for(event: Event, action: Action, talk: Interview) -> Bool {
     } else {
       subjects.is_empty()
     }
+    (:describe(id, description), :described(story, saved)) => story == id and saved == description
     (:decline_next, :declined_next(declined)) => shown == declined
     (:decline(topic), :declined(subjects)) => subjects == [topic]
     (:reopen(topic), :reopened(reopened)) => reopened == topic

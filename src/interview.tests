@@ -1,4 +1,4 @@
-import ./helpers { about, at, family_questions, hour, journal_of }
+import ./helpers { about, at, family_questions, hour, journal_of, story_on }
 
 fn after(actions: [Action]) -> Interview {
   var talk = Interview(family_questions(), Journal.new(), hour, at(0s))
@@ -124,4 +124,42 @@ test "an unfinished sitting takes no action until he has answered" {
   expect talk.act(action, at(1m)) fails :awaits_answer
   talk.carry_on()
   talk.act(action, at(1m))
+}
+
+test "only a story of her own can be described" {
+  describe = Action.describe(each(-1, 0, 1, 3), story_on("The flood"))
+  expect after([:start, :ask, :mark_own_story, describe]) fails :not_her_own
+}
+
+test "a question is answered while any story's title has its words" {
+  var talk = after([:start, :mark_own_story, :mark_own_story])
+  for id in [1, 2] { talk.act(:describe(id, story_on("SCHOOL ?")), at(0s)) }
+  talk.act(:describe(1, story_on("The cane")), at(50m - 1s))
+  expect talk.next_text() == "work?"
+  talk.act(:describe(2, story_on("The cane")), at(50m - 1s))
+  expect talk.next_text() == "school?"
+}
+
+test "a story's present subjects are listed" {
+  var talk = after([:start, :mark_own_story, :describe(1, story_on("The flood", ["rain"]))])
+  talk.act(:describe(1, story_on("The flood", ["river", "WORK"])), at(0s))
+  expect subject.names(talk.subjects()) == "Josef, play, river, school, songs, war, work"
+}
+
+test "a difficult story of her own is allowed in the closing minutes" {
+  var talk = after([:start])
+  talk.act(:mark_own_story, at(55m))
+  talk.act(:describe(1, Description.of(about("war", :difficult))), at(56m))
+  expect Progress.of(talk.log).current()?.description?.weight == :difficult
+}
+
+test "a description doesn't move the end of an unfinished sitting" {
+  var first = after([:start])
+  first.act(:mark_own_story, at(4m))
+  first.act(:describe(1, story_on("The flood")), at(6m))
+  expect first.position() == 6m
+
+  var second = Interview(family_questions(), first.log, hour, at(24h))
+  second.close_unfinished()
+  expect second.log.entries.last()?.position == 4m
 }

@@ -33,6 +33,8 @@ pub type Event =
   | resumed
   | ended
   | end_not_marked  // He closed it in a later run. This has the time of the mark before it.
+  // He described a story of her own. This too has the time of the mark before it.
+  | described(story: StoryId, description: Description)
 
 // `at` is the time of day, and `position` is the time on the recording.
 pub data Entry { at: Moment, position: Duration, event: Event }
@@ -87,6 +89,10 @@ pub fn Journal.is_in_order(self, now: Moment) -> Bool {
   @recorder is :off or if @entries.last() is some(last) { last.at <= now } else { true }
 }
 
+pub fn Journal.has_own_story(self, id: StoryId) -> Bool {
+  @entries.get(id) is some(entry) and entry.event is :own_story
+}
+
 // Gives the recorder's next state, or none if the event can't happen in this one.
 table transition(recorder: Recorder, event: Event) -> Recorder? {
   :off                | :started(_)                  => :running
@@ -97,13 +103,17 @@ table transition(recorder: Recorder, event: Event) -> Recorder? {
   :running or :paused | :ended or :end_not_marked    => :off
   :running or :paused | :refused(_)                  => recorder
   _                   | :declined_next(_)            => recorder
+  _                   | :described(_, _)             => recorder
   _                   | :declined(_) or :reopened(_) => recorder
   _                   | _                            => none
 }
 
 // Returns false, and changes nothing, if the event can't happen now.
 pub fn Journal.add(edit self, event: Event, now: Moment) -> Bool {
-  claim result == ((old self).is_in_order(now) and transition(old @recorder, event) is not none)
+  claim result
+    == ((old self).is_in_order(now)
+      and transition(old @recorder, event) is not none
+      and not (event is :described(id, _) and not (old self).has_own_story(id)))
   claim if not result { identical(self, old self) }
   claim if result {
     @entries.last() is some(last)
@@ -113,6 +123,7 @@ pub fn Journal.add(edit self, event: Event, now: Moment) -> Bool {
   }
 
   if not @is_in_order(now) { return false }
+  if event is :described(id, _) and not @has_own_story(id) { return false }
   recorder = transition(@recorder, event) else return false
   position = if event is :started(_) { 0s } else { @position(now) }
   @entries.push(Entry { at: now, position, event })
@@ -160,10 +171,12 @@ pub spec fn story_under_way(entries: [Entry]) -> Int? {
   }
 }
 
+// A story of her own has the latest that he gave it, if any.
 pub spec fn description_of(entries: [Entry], story: Int) -> Description? {
   last = entries.last() else return none
   match last.event {
     :asked(asked) if story == entries.size - 1 => Description.of(asked)
+    :described(id, description) if id == story => description
     else => description_of(entries[..entries.size - 1], story)
   }
 }

@@ -70,6 +70,10 @@ pub fn Progress.told(self) -> List<Description> {
   @stories.filter_map((_, story) => if story.is_declined { none } else { story.description })
 }
 
+pub fn Progress.own_stories(self) -> List<StoryId> {
+  @stories.filter_map((id, story) => if story.origin is :her_own { id } else { none })
+}
+
 pub fn Progress.untitled(self) -> List<Story> {
   @stories.filter_map((_, story) => if story.description is none { story } else { none })
 }
@@ -96,6 +100,7 @@ fn Progress.follow(edit self, place: Size, entry: journal.Entry) {
       @begin(place, Story { origin: :asked(asked.minutes), description, start })
     }
     :own_story => @begin(place, Story { origin: :her_own, description: none, start })
+    :described(id, description) => @story(id).description = description
     :good_moment => if @under_way is some(id) { @story(id).good_moments += 1 }
     :refused(_) => if @under_way.take() is some(id) {
       @story(id).is_declined = true
