@@ -1,8 +1,9 @@
 // The interview, and the state of the screen around it.
 import zone { Zone }
+import ./description { Description }
 import ./index { timestamp }
 import ./interview { Action, Interview }
-import ./journal { Entry }
+import ./journal { Entry, Journal }
 import ./question { Question }
 import ./subject { Subject }
 
@@ -57,18 +58,29 @@ pub fn App.act(edit self, action: Action, now: Moment) {
 
   added = @talk.log.entries.get(entries_before)
   if added is not none { @missing_subjects.clear() }
-  @notice = confirmation(added).map(text => Notice { text })
+  @notice = confirmation(added, @talk.log).map(text => Notice { text })
 }
 
-fn confirmation(added: Entry?) -> Text? {
+fn confirmation(added: Entry?, log: Journal) -> Text? {
   entry = try added
   match entry.event {
     :good_moment => "★ Good moment at {timestamp(entry.position)}"
     :refused([]) => none  // The story is untitled, and the page warns that nothing is closed.
     :refused(subjects) | :declined(subjects) | :declined_next(Question { subjects, .. }) =>
       "Won't suggest again: {subject.names(subjects)}"
-    :described(_, _) => "Description saved."
+    :described(_, description, closes) => confirm_description(description, closes, log)
     :reopened(topic) => "Reopened: {topic.name}"
     :started(_) | :asked(_) | :own_story | :paused | :resumed | :ended | :end_not_marked => none
   }
+}
+
+fn confirm_description(saved: Description, closes: [Subject], log: Journal) -> Text {
+  standing = saved.subjects().filter(each => log.is_declined(each) and not closes.has(each))
+  var text = "Described."
+  if not standing.is_empty() {
+    text.add(" Tagged, but stays declined: {subject.names(standing)}.")
+  }
+
+  if not closes.is_empty() { text.add(" Won't suggest again: {subject.names(closes)}") }
+  text
 }

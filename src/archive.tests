@@ -22,8 +22,8 @@ fn every_kind_of_event() -> Journal {
     (9s, :started(hour)),
     (9s, :own_story),
     (9s, :end_not_marked),
-    (9s, :described(12, Description.of(Question { ..family_questions()[1], people_count: 1 }))),
-    (9s, :described(12, story_on("The flood"))),
+    (9s, :described(12, Description.of(Question { ..family_questions()[1], people_count: 1 }), [])),
+    (9s, :described(12, story_on("The flood"), [Subject("The flood")])),
   ])
 }
 

@@ -9,6 +9,7 @@ import ./subject
 pub fn render(log: Journal, local: Zone) -> Text {
   var text = "Interview index. Times are on the recording, with pauses left out.\n"
   var sittings = 0, is_in_sitting = false
+  var latest_story: Story? = none
   so_far = Progress.of(log)
   for place, entry in log.entries {
     if entry.event is :started(_) {
@@ -17,8 +18,10 @@ pub fn render(log: Journal, local: Zone) -> Text {
       text.add("\n{heading(sittings, entry.at, local)}\n")
     }
 
+    if so_far.stories.get(place) is some(story) { latest_story = story }
+
     // What was declined or reopened between sittings isn't on any recording.
-    if is_in_sitting and describe(entry, so_far.stories.get(place)) is some(line) {
+    if is_in_sitting and describe(entry, latest_story) is some(line) {
       text.add("{timestamp(entry.position)}  {line}\n")
     }
 
@@ -32,14 +35,14 @@ pub fn heading(sitting: Int, start: Moment, local: Zone) -> Text {
   "Sitting {sitting}, {local.format("%Y-%m-%d %H:%M %Z", start)}"
 }
 
-fn describe(entry: Entry, story: Story?) -> Text? {
+fn describe(entry: Entry, latest_story: Story?) -> Text? {
   match entry.event {
     :started(_) => "Start"
     :asked(asked) => "Question  {title_and_tags(Description.of(asked))}"
-    :own_story => "Story  {story?.description.map(title_and_tags) else untitled}"
-    :described(_, _) => none  // It only rewords its story's line.
+    :own_story => "Story  {latest_story?.description.map(title_and_tags) else untitled}"
+    :described(_, _, _) => none  // It only rewords its story's lines.
     :good_moment => "* Good moment"
-    :refused([]) => "Declined  {untitled}"
+    :refused(_) if latest_story is some(Story { origin: :her_own, closed, .. }) => "Declined  {if closed.is_empty() { untitled } else { subject.names(subject.distinct(closed)) }}"
     :refused(subjects) | :declined(subjects) | :declined_next(Question { subjects, .. }) =>
       "Declined  {subject.names(subjects)}"
     :reopened(topic) => "Reopened  {topic.name}"

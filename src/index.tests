@@ -60,10 +60,10 @@ test "a description rewords its story's line, even from a later sitting, and add
     (0s, :started(hour)),
     (1m, :own_story),
     (2m, :own_story),
-    (2m, :described(1, story_on("The storm", ["rain"]))),
+    (2m, :described(1, story_on("The storm", ["rain"]), [])),
     (3m, :ended),
     (24h, :started(hour)),
-    (24h, :described(1, story_on("The flood", ["the river"]))),
+    (24h, :described(1, story_on("The flood", ["the river"]), [])),
   ])
   expect render(log, Zone.new_utc()).lines().filter(line => line.starts_with("0:")) == [
     "0:00:00  Start",

@@ -3,7 +3,7 @@ import ./description { Description }
 import ./eligibility { is_safe }
 import ./journal {
   Entry, Event, Journal, Plan, StoryId, description_of, description_under_way, plan_under_way,
-  questions_declined, recorded_micros, stands_declined, story_told, story_under_way,
+  questions_declined, recorded_micros, stands_declined, story_told, story_under_way, was_refused,
 }
 import ./progress { Progress }
 import ./question { Question }
@@ -167,7 +167,8 @@ fn Interview.ever_declined(self) -> List<Subject> {
   for entry in @log.entries {
     if entry.event is :refused(subjects)
         | :declined(subjects)
-        | :declined_next(Question { subjects, .. }) {
+        | :declined_next(Question { subjects, .. })
+        | :described(_, _, subjects) {
       named.extend(subjects)
     }
   }
@@ -253,6 +254,26 @@ pub fn Interview.act(edit self, action: Action, now: Moment) {
       == questions_declined((old @log).entries) + [Description.of(shown)]
   }
 
+  // **Describing a declined story closes the subjects that its last description lacked.** It closes
+  // no others, and describing a story that she didn't decline closes none.
+  claim if succeeds and action is :describe(id, description) {
+    every key: Text {
+      stands_declined(@log.entries, key)
+        == (stands_declined((old @log).entries, key)
+          or (was_refused((old @log).entries, id)
+            and has_subject(description, key)
+            and not has_subject(description_of((old @log).entries, id), key)))
+    }
+  }
+
+  // A declined story stays so, and is remembered under its new description as well as its old ones.
+  claim if succeeds and action is :describe(id, description) {
+    is_declined = was_refused((old @log).entries, id)
+    was_refused(@log.entries, id) == is_declined
+      and questions_declined(@log.entries)
+        == questions_declined((old @log).entries) + if is_declined { [description] } else { [] }
+  }
+
   if @awaits_answer { fail Refusal.awaits_answer }
 
   var at = now
@@ -274,7 +295,7 @@ pub fn Interview.act(edit self, action: Action, now: Moment) {
 
       // With a time of its own, it would move the end of a sitting that's closed at its last mark.
       at = @log.entries[@log.entries.size - 1].at
-      :described(id, description)
+      :described(id, description, Progress.of(@log).story(id).would_close(description))
     }
     :mark_good_moment => :good_moment
     :decline_current => {
@@ -327,6 +348,10 @@ spec fn is_possible(talk: Interview, action: Action, now: Moment) -> Bool {
   }
 }
 
+spec fn has_subject(description: Description?, key: Text) -> Bool {
+  description is some(story) and any each in story.subjects() { each.key() == key }
+}
+
 // `talk` is the interview as he saw it, before the action.
 spec fn is_mark_for(event: Event, action: Action, talk: Interview) -> Bool {
   shown = if talk.offer is some(offer) { talk.questions.get(offer.index) } else { none }
@@ -339,7 +364,8 @@ spec fn is_mark_for(event: Event, action: Action, talk: Interview) -> Bool {
     } else {
       subjects.is_empty()
     }
-    (:describe(id, description), :described(story, saved)) => story == id and saved == description
+    (:describe(id, description), :described(story, saved, _)) =>
+      story == id and saved == description
     (:decline_next, :declined_next(declined)) => shown == declined
     (:decline(topic), :declined(subjects)) => subjects == [topic]
     (:reopen(topic), :reopened(reopened)) => reopened == topic

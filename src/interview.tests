@@ -1,4 +1,6 @@
+import zone { Zone }
 import ./helpers { about, at, family_questions, hour, journal_of, story_on }
+import ./index
 
 fn after(actions: [Action]) -> Interview {
   var talk = Interview(family_questions(), Journal.new(), hour, at(0s))
@@ -162,4 +164,54 @@ test "a description doesn't move the end of an unfinished sitting" {
   var second = Interview(family_questions(), first.log, hour, at(24h))
   second.close_unfinished()
   expect second.log.entries.last()?.position == 4m
+}
+
+// Her story, whose id is 1, was untitled when she declined it.
+const declined_untitled = [Action.start, :mark_own_story, :decline_current]
+
+fn Interview.declined_line(self) -> Text {
+  index.render(@log, Zone.new_utc()).cut_text("Declined  ").1?.cut('\n').0 else "none"
+}
+
+test "d closes the subjects that her story has then, and it covers nothing" {
+  talk = after([
+    :start,
+    :mark_own_story,
+    :describe(1, story_on("The mill", ["work"])),
+    :describe(1, story_on("The cane", ["school", "Josef", "SCHOOL"])),
+    :decline_current,
+  ])
+  expect subject.names(talk.declined()) == "Josef, school"
+  expect talk.declined_line() == "school, Josef" and Progress.of(talk.log).told().is_empty()
+}
+
+test "a reopened subject is declined again only if it's taken off the story and put back" {
+  var talk = after(declined_untitled)
+  for (topic, declined) in [
+    ("school", "school"),
+    ("School", ""),
+    ("work", "work"),
+    ("SCHOOL", "school, work"),
+  ] {
+    talk.act(:describe(1, story_on("The cane", [topic])), at(0s))
+    expect subject.names(talk.declined()) == declined
+    talk.act(:reopen(Subject("school")), at(0s))
+  }
+
+  expect talk.declined_line() == "school, work"
+}
+
+test "a declined story with no topic closes each title that it's given" {
+  var talk = after(declined_untitled)
+  for title in ["The cane", "The ruler"] { talk.act(:describe(1, story_on(title)), at(0s)) }
+  expect subject.names(talk.declined()) == "The cane, The ruler"
+}
+
+test "a question waits for a declined story that once had its words" {
+  retold = Action.describe(1, story_on("school?", ["teachers"]))
+  (first, second) = each((retold, Action.decline_current), (Action.decline_current, retold))
+  var talk = after([:start, :mark_own_story, first, second, :describe(1, story_on("The cane"))])
+  expect talk.next_text() == "work?"
+  talk.act(:reopen(Subject("teachers")), at(0s))
+  expect talk.next_text() == "school?"
 }

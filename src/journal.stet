@@ -33,8 +33,9 @@ pub type Event =
   | resumed
   | ended
   | end_not_marked  // He closed it in a later run. This has the time of the mark before it.
-  // He described a story of her own. This too has the time of the mark before it.
-  | described(story: StoryId, description: Description)
+  // He described a story of her own, which closes subjects if she had declined it. This too has the
+  // time of the mark before it.
+  | described(story: StoryId, description: Description, closes: List<Subject>)
 
 // `at` is the time of day, and `position` is the time on the recording.
 pub data Entry { at: Moment, position: Duration, event: Event }
@@ -103,7 +104,7 @@ table transition(recorder: Recorder, event: Event) -> Recorder? {
   :running or :paused | :ended or :end_not_marked    => :off
   :running or :paused | :refused(_)                  => recorder
   _                   | :declined_next(_)            => recorder
-  _                   | :described(_, _)             => recorder
+  _                   | :described(_, _, _)          => recorder
   _                   | :declined(_) or :reopened(_) => recorder
   _                   | _                            => none
 }
@@ -113,7 +114,7 @@ pub fn Journal.add(edit self, event: Event, now: Moment) -> Bool {
   claim result
     == ((old self).is_in_order(now)
       and transition(old @recorder, event) is not none
-      and not (event is :described(id, _) and not (old self).has_own_story(id)))
+      and not (event is :described(id, _, _) and not (old self).has_own_story(id)))
   claim if not result { identical(self, old self) }
   claim if result {
     @entries.last() is some(last)
@@ -123,14 +124,16 @@ pub fn Journal.add(edit self, event: Event, now: Moment) -> Bool {
   }
 
   if not @is_in_order(now) { return false }
-  if event is :described(id, _) and not @has_own_story(id) { return false }
+  if event is :described(id, _, _) and not @has_own_story(id) { return false }
   recorder = transition(@recorder, event) else return false
   position = if event is :started(_) { 0s } else { @position(now) }
   @entries.push(Entry { at: now, position, event })
   @recorder = recorder
   match event {
-    :refused(subjects) | :declined(subjects) | :declined_next(Question { subjects, .. }) =>
-      @declined_keys.extend(subjects.map(each => each.key()))
+    :refused(subjects)
+      | :declined(subjects)
+      | :declined_next(Question { subjects, .. })
+      | :described(_, _, subjects) => @declined_keys.extend(subjects.map(each => each.key()))
     :reopened(topic) => _ = @declined_keys.swap_remove(topic.key())
     else => {}
   }
@@ -144,8 +147,10 @@ pub fn Journal.add(edit self, event: Event, now: Moment) -> Bool {
 pub spec fn stands_declined(entries: [Entry], key: Text) -> Bool {
   last = entries.last() else return false
   match last.event {
-    :refused(subjects) | :declined(subjects) | :declined_next(Question { subjects, .. })
-      if subjects.any(each => each.key() == key) => true
+    :refused(subjects)
+        | :declined(subjects)
+        | :declined_next(Question { subjects, .. })
+        | :described(_, _, subjects) if subjects.any(each => each.key() == key) => true
     :reopened(topic) if topic.key() == key => false
     else => stands_declined(entries[..entries.size - 1], key)
   }
@@ -176,7 +181,7 @@ pub spec fn description_of(entries: [Entry], story: Int) -> Description? {
   last = entries.last() else return none
   match last.event {
     :asked(asked) if story == entries.size - 1 => Description.of(asked)
-    :described(id, description) if id == story => description
+    :described(id, description, _) if id == story => description
     else => description_of(entries[..entries.size - 1], story)
   }
 }
@@ -197,13 +202,15 @@ pub spec fn story_told(entries: [Entry], story: Int) -> Description? {
   if was_refused(entries, story) { none } else { description_of(entries, story) }
 }
 
-// The questions that she has ever declined, each with the tags that it had then.
+// The questions that she has ever declined, each with the tags that it had then. A story of her own
+// counts under the description that it had then, and under each later one.
 pub spec fn questions_declined(entries: [Entry]) -> [Description] {
   last = entries.last() else return []
   earlier = entries[..entries.size - 1]
   declined = questions_declined(earlier)
   match last.event {
     :refused(_) if description_under_way(earlier) is some(story) => declined + [story]
+    :described(id, description, _) if was_refused(earlier, id) => declined + [description]
     :declined_next(shown) => declined + [Description.of(shown)]
     else => declined
   }

@@ -19,6 +19,8 @@ pub data Story {
   start: Duration,
   good_moments: Int = 0,
   is_declined: Bool = false,
+  // The subjects that declining it has closed, then or at a later description.
+  closed: List<Subject> = [],
 }
 
 pub fn Story.title(self) -> Text { @description?.title else untitled }
@@ -26,6 +28,13 @@ pub fn Story.weight(self) -> Weight { @description?.weight else :medium }
 
 pub fn Story.subjects(self) -> List<Subject> {
   if @description is some(described) { described.subjects() } else { [] }
+}
+
+// Returns the subjects that would be declined if he described the story this way.
+pub fn Story.would_close(self, description: Description) -> List<Subject> {
+  if not @is_declined { return [] }
+  had = Set.of(@subjects().map(each => each.key()))
+  description.subjects().filter(each => not had.has(each.key()))
 }
 
 pub data Progress {
@@ -100,11 +109,17 @@ fn Progress.follow(edit self, place: Size, entry: journal.Entry) {
       @begin(place, Story { origin: :asked(asked.minutes), description, start })
     }
     :own_story => @begin(place, Story { origin: :her_own, description: none, start })
-    :described(id, description) => @story(id).description = description
+    :described(id, description, closes) => {
+      edit story = @story(id)
+      story.description = description
+      story.closed.extend(closes)
+      if story.is_declined { @declined.push(description) }
+    }
     :good_moment => if @under_way is some(id) { @story(id).good_moments += 1 }
-    :refused(_) => if @under_way.take() is some(id) {
-      @story(id).is_declined = true
-      if @story(id).description is some(described) { @declined.push(described) }
+    :refused(subjects) => if @under_way.take() is some(id) {
+      edit story = @story(id)
+      (story.is_declined, story.closed) = (true, subjects)
+      if story.description is some(described) { @declined.push(described) }
     }
     :declined_next(shown) => @declined.push(Description.of(shown))
     :ended | :end_not_marked => (@plan, @under_way) = (none, none)
