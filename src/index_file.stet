@@ -5,6 +5,8 @@ import io
 pub type IndexFile {
   // What index.txt can hold and need no copy: the program's own text, or an edit that has one.
   known: List<u8>,
+  // What this run last tried to put in the spare file.
+  staged: Text = "",
   // The names of the copies that this run has made, in order.
   pub readonly copies: List<Text> = [],
 }
@@ -27,6 +29,7 @@ pub fn IndexFile.replace(edit self, folder: Path, text: Str) {
 
   // He may save again at any moment, so the old file is swapped out and looked at once more. It's
   // the move that syncs the new one.
+  @staged = text
   io.stage(path, text, at: spare, durable: false)
   if found.bytes is none {
     io.rename_new(spare, path)
@@ -38,14 +41,13 @@ pub fn IndexFile.replace(edit self, folder: Path, text: Str) {
   @known = copy text.bytes
 }
 
-// The spare file is an index that was swapped out, or a new one that a crash or a failure left. The
-// index only grows, so the program's own text, even cut short, is the start of today's.
+// The spare file is an index that was swapped out, or a new one that a crash or a failure left,
+// perhaps cut short. A description may have reworded today's text since then.
 fn IndexFile.clear_spare(edit self, folder: Path, spare: Path, text: Str) {
   may_change = io.is_open_for_writing(spare) == true
   left = io.read(spare) catch io.Error { reason: :missing, .. } { return }
-  if not may_change and (left == @known or text.bytes.starts_with(left)) {
-    return io.remove(spare, durable: false)
-  }
+  is_ours = left == @known or text.bytes.starts_with(left) or @staged.bytes.starts_with(left)
+  if is_ours and not may_change { return io.remove(spare, durable: false) }
 
   name = free_name(folder)
   io.rename_new(spare, "{folder}/{name}")

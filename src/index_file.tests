@@ -64,3 +64,12 @@ test "a read-only index is copied and replaced like any other" {
   for text in ["one two", "one two three"] { file.replace("gran", text) }
   expect file.copies.size == 1 and io.read_text("gran/index.txt") == "one two three"
 }
+
+test "rewording a line while saves are failing makes no copy" {
+  var file = edited_to("one")
+  writer = io.open_to_write("gran/index.txt")
+  expect file.replace("gran", "one (untitled)") fails io.Error { reason: :busy, .. }
+  writer.close()
+  file.replace("gran", "one flood")
+  expect file.copies.is_empty() and io.list_names("gran") == ["index.txt"]
+}
