@@ -8,6 +8,9 @@ const required_columns: List<Text> = ["question", "years", "people", "weight", "
 const optional_columns: List<Text> = ["topics", "notes"]
 const name_separators = ascii_set(",;")
 
+pub const years_rule = "years must look like 1952 or 1952-1960, or be blank"
+pub const weight_rule = "weight must be light, medium or difficult"
+
 pub data Mistake { line: Int, message: Text }
 
 pub fn parse(text: Str) -> List<Question> {
@@ -64,12 +67,10 @@ fn read_row(reader: csv.Reader) -> Question {
 
   var years: Years? = none
   if not cell(reader, "years").is_empty() {
-    years = parse_years(cell(reader, "years"))
-      else fail mistake(reader, "years must look like 1952 or 1952-1960, or be blank")
+    years = parse_years(cell(reader, "years")) else fail mistake(reader, years_rule)
   }
 
-  weight = Weight.from_name(cell(reader, "weight").lower_ascii())
-    else fail mistake(reader, "weight must be light, medium or difficult")
+  weight = parse_weight(cell(reader, "weight")) else fail mistake(reader, weight_rule)
   minutes = parse_minutes(cell(reader, "minutes"))
     else fail mistake(reader, "minutes must be a whole number, 1 or more")
 
@@ -85,7 +86,7 @@ fn cell(reader: csv.Reader, column: Str) -> Str { unicode.trim(reader.get(column
 
 fn mistake(reader: csv.Reader, message: Str) -> Mistake { Mistake { line: reader.line, message } }
 
-fn parse_years(text: Str) -> Years? {
+pub fn parse_years(text: Str) -> Years? {
   plain = text.replace("–", "-")
   (start, end) = plain.cut('-')
   first = try parse_year(start)
@@ -95,9 +96,11 @@ fn parse_years(text: Str) -> Years? {
 
 fn parse_year(text: Str) -> Year? { Year.of(try text.trim().parse_digits(10)) }
 
+pub fn parse_weight(text: Str) -> Weight? { Weight.from_name(text.lower_ascii()) }
+
 fn parse_minutes(text: Str) -> Minutes? { Minutes.of(try text.to_int()) }
 
-fn parse_subjects(text: Str) -> List<Subject> {
+pub fn parse_subjects(text: Str) -> List<Subject> {
   var subjects = List<Subject>()
   for line in text.lines() {
     for name in line.split_in(name_separators) {
