@@ -11,6 +11,7 @@ pub type Page =
   | unfinished(heading: Text, last_mark: Duration)
   | prompts
   | subjects(selected: Size)
+  | stories(selected: Size)
   | confirm_end
 
 // The answer to his last key. It stays until the next, since he may not look down for a while.

@@ -15,7 +15,8 @@ pub data Story {
   origin: Origin,
   // A story of her own has none until he describes it.
   description: Description?,
-  // This is a time on the recording.
+  sitting: Int,
+  // This is a time on that sitting's recording.
   start: Duration,
   good_moments: Int = 0,
   is_declined: Bool = false,
@@ -98,7 +99,7 @@ pub fn Progress.stories_by_subject(self) -> Map<Text, Int> {
 }
 
 fn Progress.follow(edit self, place: Size, entry: journal.Entry) {
-  start = entry.position
+  (sitting, start) = (@sittings, entry.position)
   match entry.event {
     :started(plan) => {
       @sittings += 1
@@ -106,9 +107,9 @@ fn Progress.follow(edit self, place: Size, entry: journal.Entry) {
     }
     :asked(asked) => {
       description = Description.of(asked)
-      @begin(place, Story { origin: :asked(asked.minutes), description, start })
+      @begin(place, Story { origin: :asked(asked.minutes), description, sitting, start })
     }
-    :own_story => @begin(place, Story { origin: :her_own, description: none, start })
+    :own_story => @begin(place, Story { origin: :her_own, description: none, sitting, start })
     :described(id, description, closes) => {
       edit story = @story(id)
       story.description = description

@@ -13,6 +13,7 @@ test "a story runs from its question, and counts its good moments" {
   expect progress.current() == Story {
     description: Description.of(about("work")),
     origin: :asked(5),
+    sitting: 1,
     start: 3m,
     good_moments: 1,
   }

@@ -5,7 +5,7 @@ import ./app { App }
 import ./coverage_chart
 import ./index { timestamp }
 import ./panels { accent, quiet }
-import ./progress { Progress }
+import ./progress { Progress, Story }
 import ./subject
 
 const tick = 250ms
@@ -13,6 +13,13 @@ const tick = 250ms
 const subject_columns = [
   ui.TableColumn { title: "So far", width: :fixed(12) },
   ui.TableColumn { title: "Subject" },
+]
+
+const story_columns = [
+  ui.TableColumn { title: "Sitting", width: :fixed(8) },
+  ui.TableColumn { title: "Time", width: :fixed(10) },
+  ui.TableColumn { title: "Her own story" },
+  ui.TableColumn { title: "", width: :fixed(9) },
 ]
 
 // This runs several times for each key or tick, so the state changes only inside a handler.
@@ -38,6 +45,7 @@ pub fn show(edit state: App, now: Moment) {
       :unfinished(heading, last_mark) => unfinished_page(edit state, heading, last_mark)
       :prompts => prompts_page(edit state, so_far, now)
       :subjects(selected) => subjects_page(edit state, so_far, selected, now)
+      :stories(selected) => stories_page(edit state, so_far, selected)
       :confirm_end => confirm_end_page(edit state, now)
     }
   })
@@ -89,6 +97,7 @@ fn prompts_page(edit state: App, so_far: Progress, now: Moment) {
     ("Space", "good moment"),
     pause_help(state),
     ("o", "her story"),
+    ("t", "stories"),
     ("s", "subjects"),
     ("q", "finish"),
   ])
@@ -102,6 +111,7 @@ fn prompts_page(edit state: App, so_far: Progress, now: Moment) {
   if is_typed('d') { state.act(:decline_current, now) }
   if is_typed('x') { state.act(:decline_next, now) }
   if is_typed('s') { state.page = :subjects(0) }
+  if is_typed('t') { state.page = :stories(max(so_far.own_stories().size - 1, 0)) }
   if is_typed('q') {
     if is_off { ui.quit() } else { state.page = :confirm_end }
   }
@@ -139,6 +149,35 @@ fn subjects_page(edit state: App, so_far: Progress, selected: Size, now: Moment)
   if not is_declined and is_typed('d') { state.act(:decline(chosen), now) }
   if is_declined and is_typed('r') { state.act(:reopen(chosen), now) }
   if ui.is_pressed(:escape) or is_typed('s') or is_typed('q') { state.page = :prompts }
+}
+
+fn stories_page(edit state: App, so_far: Progress, selected: Size) {
+  ids = so_far.own_stories()
+  if ids.is_empty() {
+    ui.column(height: :fill, padding: (2, 1), () => ui.text("No story of her own is marked yet."))
+  } else {
+    row = ui.table_list("stories", story_columns, ids.size, selected, (index, column) => {
+      story_cell(so_far.story(ids[index]), column)
+    })
+
+    state.page = :stories(row)
+  }
+
+  notice(state)
+  help([("↑↓", "choose"), ("Esc", "back")])
+  help([("Space", "good moment"), pause_help(state)])
+
+  if ui.is_pressed(:escape) { state.page = :prompts }
+}
+
+fn story_cell(story: Story, column: Size) {
+  match column {
+    0 => ui.label("{story.sitting}")
+    1 => ui.label(timestamp(story.start))
+    2 => ui.label(story.title())
+    else =>
+      ui.label(if story.is_declined { "declined" } else { "" }, style: Style { color: :magenta })
+  }
 }
 
 fn confirm_end_page(edit state: App, now: Moment) {

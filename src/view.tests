@@ -1,6 +1,6 @@
 // A Session runs the view with no terminal.
 import zone { Zone }
-import ./helpers { at, dated, family_questions, hour, journal_of }
+import ./helpers { at, dated, family_questions, hour, journal_of, story_on }
 import ./interview { Interview }
 import ./journal { Journal }
 import ./question { Question }
@@ -15,14 +15,14 @@ fn Desk.new(size: (Int, Int) = (80, 24), take log: Journal = Journal.new()) -> D
   Desk { state: App(talk, Zone.new_utc()), session: ui.Session.new(size) }
 }
 
+fn Desk.render(edit self) -> tui.Frame {
+  @session.render((edit provider) => with ui.View = edit provider { show(edit @state, at(@time)) })
+}
+
 // Types the keys, and returns the text on the screen.
 fn Desk.press(edit self, keys: Str) -> Text {
   @session.send_keys(keys, uses_alt: false)
-  frame = @session.render((edit provider) => with ui.View = edit provider {
-    show(edit @state, at(@time))
-  })
-
-  frame.text()
+  @render().text()
 }
 
 fn Desk.wait(edit self, time: Duration) -> Text {
@@ -122,7 +122,7 @@ test "a stray q doesn't end the sitting, or get in the way of a mark" {
 
 test "a pause and a good moment are marked whichever page is open" {
   var desk = first_story()
-  _ = desk.press(each("", "s", "q"))
+  _ = desk.press(each("", "s", "q", "t", "ot"))
   _ = desk.wait(1m)
   expect desk.press(each("p", "P")).contains("PAUSED at 0:01:00")
   _ = desk.wait(5m)
@@ -139,7 +139,7 @@ test "a short screen drops the chart, and keeps both questions" {
 
 test "a screen of any size can be drawn" (columns: u8, rows: u8) {
   var desk = Desk((Int(columns), Int(rows)))
-  for keys in ["", "\r\r x", "s", "sq"] { _ = desk.press(keys) }
+  for keys in ["", "\r\r x", "s", "st", "\x1bot", "\x1bq"] { _ = desk.press(keys) }
 }
 
 table Keystroke   | keys: Str {
@@ -286,4 +286,30 @@ test "o marks a story only on the main page, and only while recording" {
 test "long questions don't push the warning about a declined, untitled story off the screen" {
   var desk = desk_with_long_questions((80, each(12..30)), each(0, 300))
   expect desk.press("\rod\r").contains("nothing is closed until you describe it.")
+}
+
+fn single_spaced(text: Str) -> Text { text.words().list().join(" ") }
+
+test "t lists her own stories from every sitting, with the latest selected" {
+  var desk = Desk(log: journal_of([
+    (-72h, :started(hour)),
+    (-72h + 4m, :own_story),
+    (-72h + 4m, :described(1, story_on("The flood"), [])),
+    (-72h + 5m, :asked(dated(1950, 1951))),
+    (-71h, :ended),
+    (-48h, :started(hour)),
+    (-48h + 9m, :own_story),
+    (-48h + 9m, :refused([])),
+    (-47h, :ended),
+  ]))
+  expect single_spaced(desk.press(each("t", "\rT", "\rpt")))
+    .contains("1 0:04:00 The flood 2 0:09:00 (untitled) declined")
+  expect ui.highlighted_text(desk.render()).contains("0:09:00")
+  expect desk.press("\x1b").contains("Next")
+}
+
+test "with no story of her own, t says so, and Enter does nothing there" {
+  var desk = first_story()
+  expect desk.press("t\r").contains("No story of her own is marked yet.")
+  expect offers(desk.press("\x1b"), "war?")
 }
