@@ -3,8 +3,10 @@ import zone { Zone }
 import ./description { Description }
 import ./index { timestamp }
 import ./interview { Action, Interview }
-import ./journal { Entry, Journal }
+import ./journal { Entry, Journal, StoryId }
+import ./progress { Progress }
 import ./question { Question }
+import ./story_form { Form }
 import ./subject { Subject }
 
 pub type Page =
@@ -12,6 +14,7 @@ pub type Page =
   | prompts
   | subjects(selected: Size)
   | stories(selected: Size)
+  | form(story: StoryId, typed: Form)
   | confirm_end
 
 // The answer to his last key. It stays until the next, since he may not look down for a while.
@@ -60,6 +63,22 @@ pub fn App.act(edit self, action: Action, now: Moment) {
   added = @talk.log.entries.get(entries_before)
   if added is not none { @missing_subjects.clear() }
   @notice = confirmation(added, @talk.log).map(text => Notice { text })
+}
+
+pub fn App.open_form(edit self, story: StoryId) {
+  so_far = Progress.of(@talk.log)
+  form = so_far.story(story).description.map(present => Form.of(present, @talk.questions))
+  @page = :form(story, form else Form {})
+}
+
+pub fn App.save_description(edit self, story: StoryId, form: Form, now: Moment) {
+  description = form.read() catch mistake {
+    @notice = Notice { text: "Nothing was saved: {mistake.message}.", is_warning: true }
+    return
+  }
+
+  @act(:describe(story, description), now)
+  @page = :prompts
 }
 
 fn confirmation(added: Entry?, log: Journal) -> Text? {

@@ -624,7 +624,9 @@ test "after e, the next sitting has the computer's date, though the clock was pu
   })
 }
 
-const other_keys: List<Text> = ["\r", " ", "p", "d", "x", "n", "s", "r", "y", "q", "\x1b[B", "\x03"]
+const other_keys: List<Text> = [
+  "\r", " ", "p", "d", "x", "n", "s", "r", "y", "q", "o", "t", "\x1b[B", "\x03", "\x07", "\x10",
+]
 
 // For each run, the hours since the last one and the places of its keys in `other_keys`.
 type Visits = List<(u8, List<u8>)> where it.size <= 3

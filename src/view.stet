@@ -4,8 +4,11 @@ import extra/tui { Run, Style }
 import ./app { App }
 import ./coverage_chart
 import ./index { timestamp }
+import ./journal { StoryId }
 import ./panels { accent, quiet }
 import ./progress { Progress, Story }
+import ./question { Question }
+import ./story_form { Form }
 import ./subject
 
 const tick = 250ms
@@ -46,6 +49,7 @@ pub fn show(edit state: App, now: Moment) {
       :prompts => prompts_page(edit state, so_far, now)
       :subjects(selected) => subjects_page(edit state, so_far, selected, now)
       :stories(selected) => stories_page(edit state, so_far, selected)
+      :form(story, typed) => form_page(edit state, so_far, story, typed, now)
       :confirm_end => confirm_end_page(edit state, now)
     }
   })
@@ -53,8 +57,12 @@ pub fn show(edit state: App, now: Moment) {
 
 // She keeps talking whichever page is open, so these work on all of them, once he has answered.
 fn recording_keys(edit state: App, now: Moment) {
-  if ui.is_pressed(:char(' ')) { state.act(:mark_good_moment, now) }
-  if is_typed('p') {
+  is_typing = state.page is :form(_, _)
+  if ui.is_pressed(:char('g'), mods: :ctrl) or (not is_typing and ui.is_pressed(:char(' '))) {
+    state.act(:mark_good_moment, now)
+  }
+
+  if ui.is_pressed(:char('p'), mods: :ctrl) or (not is_typing and is_typed('p')) {
     state.act(if state.talk.log.recorder is :paused { :resume } else { :pause }, now)
   }
 }
@@ -161,10 +169,11 @@ fn stories_page(edit state: App, so_far: Progress, selected: Size) {
     })
 
     state.page = :stories(row)
+    if ui.is_pressed(:enter) { state.open_form(ids[row]) }
   }
 
   notice(state)
-  help([("↑↓", "choose"), ("Esc", "back")])
+  help([("↑↓", "choose"), ("Enter", "describe"), ("Esc", "back")])
   help([("Space", "good moment"), pause_help(state)])
 
   if ui.is_pressed(:escape) { state.page = :prompts }
@@ -178,6 +187,83 @@ fn story_cell(story: Story, column: Size) {
     else =>
       ui.label(if story.is_declined { "declined" } else { "" }, style: Style { color: :magenta })
   }
+}
+
+fn form_page(edit state: App, so_far: Progress, id: StoryId, take form: Form, now: Moment) {
+  ui.intercept_keys(event => choose_question(edit form, event))
+
+  story = so_far.story(id)
+  var is_entered = false
+  ui.column(height: :fill, padding: (2, 0), () => {
+    ui.label("Her story at {timestamp(story.start)} in sitting {story.sitting}", style: Style {
+      bold: true,
+    })
+
+    is_entered = form_fields(edit form, state.talk.questions)
+    for place, listed in form.matches {
+      is_selected = form.selected == place
+      ui.label("{if is_selected { "›" } else { " " }} {listed.text}", style: Style {
+        reverse: is_selected,
+      })
+    }
+  })
+
+  notice(state)
+  help([
+    ("Enter", if form.selected is none { "save" } else { "fill in" }),
+    ("Esc", "discard"),
+    ("Tab/Shift-Tab", "field"),
+    ("↑↓", "choose a question"),
+  ])
+  help([("Ctrl-G", "good moment"), ("Ctrl-P", pause_help(state).1)])
+
+  state.page = :form(id, form)
+  if is_entered and form.selected is some(place) {
+    state.page = :form(id, Form.of_question(form.matches[place], state.talk.questions))
+  } else if is_entered {
+    state.save_description(id, form, now)
+  }
+
+  if ui.is_pressed(:escape) { (state.page, state.notice) = (:prompts, none) }
+}
+
+// Returns true if it took the key. If he goes on typing, he hasn't chosen a question, and Enter
+// mustn't fill in the form over what he typed.
+fn choose_question(edit form: Form, event: tui.Event) -> Bool {
+  match event {
+    :key(:down, _) => form.select_next()
+    :key(:up, _) => form.select_previous()
+    :key(:enter, _) | :key(:char('g' | 'p'), :ctrl) => {}
+    else => form.selected = none
+  }
+
+  event is :key(:down | :up, _)
+}
+
+// Returns true if he pressed Enter in any of them.
+fn form_fields(edit form: Form, questions: [Question]) -> Bool {
+  var title = copy form.title
+  entered = [
+    field("Title", edit title, ""),
+    field("Years", edit form.years, "such as 1961 or 1955-1958"),
+    field("Topics", edit form.topics, "with ; or , between them"),
+    field("People", edit form.people, "with ; or , between them"),
+    field("Weight", edit form.weight, "medium, unless you type light or difficult"),
+  ]
+
+  ui.autofocus("Title")
+  if title != form.title { form.set_title(title, questions) }
+  entered.has(true)
+}
+
+fn field(name: Str, edit typed: Text, hint: Str) -> Bool {
+  var is_entered = false
+  ui.row(() => {
+    ui.label(name, style: if ui.has_focus(name) { accent } else { quiet }, width: :fixed(8))
+    is_entered = ui.text_input(name, edit typed, placeholder: hint)
+  })
+
+  is_entered
 }
 
 fn confirm_end_page(edit state: App, now: Moment) {

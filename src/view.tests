@@ -1,5 +1,6 @@
 // A Session runs the view with no terminal.
 import zone { Zone }
+import ./description { Description }
 import ./helpers { at, dated, family_questions, hour, journal_of, story_on }
 import ./interview { Interview }
 import ./journal { Journal }
@@ -7,6 +8,11 @@ import ./question { Question }
 import ./subject { Subject }
 
 const down = "\x1b[B"
+const up = "\x1b[A"
+const left = "\x1b[D"
+const shift_tab = "\x1b[Z"
+const ctrl_g = "\x07"
+const ctrl_p = "\x10"
 
 type Desk { state: App, session: ui.Session, time: Duration = 0s }
 
@@ -139,7 +145,7 @@ test "a short screen drops the chart, and keeps both questions" {
 
 test "a screen of any size can be drawn" (columns: u8, rows: u8) {
   var desk = Desk((Int(columns), Int(rows)))
-  for keys in ["", "\r\r x", "s", "st", "\x1bot", "\x1bq"] { _ = desk.press(keys) }
+  for keys in ["", "\r\r x", "s", "st", "\x1bot", "\ro{down}", "\x1bq"] { _ = desk.press(keys) }
 }
 
 table Keystroke   | keys: Str {
@@ -312,4 +318,76 @@ test "with no story of her own, t says so, and Enter does nothing there" {
   var desk = first_story()
   expect desk.press("t\r").contains("No story of her own is marked yet.")
   expect offers(desk.press("\x1b"), "war?")
+}
+
+// She's telling a story of her own, and its form is open.
+fn in_form() -> Desk {
+  var desk = first_story()
+  _ = desk.press("ot\r")
+  desk
+}
+
+fn Desk.description(self) -> Description? { Progress.of(@state.talk.log).story(2).description }
+
+test "Tab and Shift-Tab move among the fields, and Enter saves from any of them" {
+  var desk = in_form()
+  _ = desk.press("The flood\t\tthe river\tFather\tLight{shift_tab.repeat(3)}1950")
+  screen = desk.press("\t".repeat(each(0..5)) + "\r")
+  expect screen.contains("1950 · the river · Father") and not screen.contains("untitled")
+  expect single_spaced(desk.press("t\r!"))
+    .contains("Title The flood! Years 1950 Topics the river People Father Weight light")
+  expect desk.press("\x1b").contains("Next") and desk.description()?.title == "The flood"
+}
+
+test "Ctrl-G and Ctrl-P work whichever page is open" {
+  var desk = first_story()
+  _ = desk.press(each("", "s", "q", "t", "oot", "ot\r", "ot\r\t"))
+  _ = desk.wait(1m)
+  expect desk.press(ctrl_p).contains("PAUSED at 0:01:00")
+  expect desk.press(ctrl_p + ctrl_g).contains("Good moment at 0:01:00")
+}
+
+test "Ctrl-G and Ctrl-P leave the field, the cursor and the selection where they were" {
+  var desk = in_form()
+  _ = desk.press("song{down}{ctrl_g}{ctrl_p}")
+  _ = desk.wait(1m)
+  _ = desk.press("\r\t190{left}{ctrl_p}{ctrl_g}5\r")
+  expect desk.description().map(story => story.tags()) == ["1950", "songs"]
+}
+
+test "answered and declined questions are listed too, and choosing one saves nothing" {
+  var desk = first_story()
+  screen = desk.press("oxt\r?")
+  expect topics.all(topic => screen.contains("{topic}?"))
+  expect single_spaced(desk.press("{down}{down}\r")).contains("Title war? Years 1944-1945")
+  expect desk.description() is none
+}
+
+test "Enter saves what he typed if he has moved on from a selected question" {
+  var desk = in_form()
+  (keys, title) = each((up, "wor"), ("\t", "wor"), ("k", "work"))
+  _ = desk.press("wor{down}{keys}\r")
+  expect desk.description() == story_on(title)
+}
+
+test "nothing that he types or pastes in the form marks anything" (picks: List<u8>, pasted: Text) {
+  var desk = in_form()
+  before = copy desk.state.talk.log.entries
+  others = ["\t", shift_tab, up, down, left, "\x7f"]
+  for pick in picks {
+    _ = desk.press(
+      if pick < 200 { "{Char(' ' + pick % 95)}" } else { others[Int(pick) % others.size] }
+    )
+  }
+
+  desk.session.send_event(:paste(pasted + "\r d"))
+  _ = desk.press("pond and old quarry box\x1b")
+  expect desk.state.talk.log.entries == before and not desk.session.has_quit()
+}
+
+test "the clock and a mistake stay in sight in the form, even on a short screen" {
+  var desk = Desk((80, each(8..25)))
+  _ = desk.press("\rot\r?\t53\r")
+  screen = desk.wait(5s)
+  expect screen.contains("Recording 0:00:05") and screen.contains("1952-1960, or be blank.")
 }
