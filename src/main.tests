@@ -886,3 +886,139 @@ test "declining an untitled story closes nothing, and later runs warn of that" w
     expect not shown.contains("Declined")
   })
 }
+
+// Ctrl-U, which empties a field whose cursor is at its end.
+const erase = "\x15"
+
+// Presses n until every question that can be offered has been.
+fn can_reach(process: HostProcess, question: Str) -> Bool {
+  List.filled_by(20, _ => screen_after(process, "n")).any(shown => shown.contains("│ {question}"))
+}
+
+test "a described story fills its gap, outlasts a kill and can be described again" with scenarios {
+  on_machine(() => {
+    first = begin_own_story()
+    wait(100s)
+    press(first, "t\rThe flood\t1945-1954\tthe river\tFather\r", "│ How did you meet Grandpa?")
+    process = if each(true, false) {
+      first
+    } else {
+      first.signal(:kill)
+      carry_on()
+    }
+
+    expect screen(process).contains("│ How did you meet Grandpa?")
+    expect screen(process).contains("Covered   the river, Father, home")
+    expect saved_index().ends_with("0:04:10  Story  The flood [1945–1954, the river, Father]\n")
+    expect screen_after(process, "s").words().list().join(" ").contains("1 story the river")
+    press(process, "st\r\t{erase}1955-1959\r", "│ What was school like?")
+    expect edited_copies().is_empty() and read_file("q.csv") == life_csv
+  })
+}
+
+test "a story that's labeled with a question answers it, until its title changes" with scenarios {
+  on_machine(() => {
+    process = begin_own_story()
+    listed = screen_after(process, "t\rMEET")
+    expect listed.contains("How did you meet Grandpa?") and listed.count("?") == 1
+    press(process, "\x1b[B\r\r", "Described.")
+    expect saved_index()
+      .ends_with("0:04:10  Story  How did you meet Grandpa? [1958–1959, marriage, Grandpa]\n")
+    expect not can_reach(process, "How did you meet Grandpa?")
+    press(process, "t\r{erase}The dance\r", "Described.")
+    expect can_reach(process, "How did you meet Grandpa?")
+  })
+}
+
+test "describing a declined story closes each new subject, even between sittings" with scenarios {
+  on_machine(() => {
+    process = decline_untitled_story()
+    press(process, "t\rThe cane\t\tschool\r", "│ How did you meet Grandpa?")
+    expect not screen(process).contains(nothing_closed)
+    expect saved_index().contains("0:04:30  Declined  school\n")
+
+    press(process, "t\r\t\t{erase}teachers\r", "Won't suggest again: teachers")
+    expect saved_index().contains("0:04:30  Declined  school, teachers\n")
+    expect screen(process).contains("│ How did you meet Grandpa?")
+
+    // Grandpa, home, Josef and marriage come first in the list.
+    press(process, "s{"\x1b[B".repeat(4)}rs", "│ What was school like?")
+    press(process, "s{"\x1b[B".repeat(5)}rs", "Reopened: teachers")
+    press(process, "t\r\r", "Described.")
+    expect not screen(process).contains("Declined") and edited_copies().is_empty()
+  })
+}
+
+test "a declined subject that she raises herself stays declined" with scenarios {
+  on_machine(() => {
+    process = begin_own_story()
+    press(process, "xt\rThe cane\t\tschool\r", "stays declined: school")
+    expect saved_index().contains("0:04:10  Story  The cane [school]\n")
+    expect not can_reach(process, "What was school like?")
+  })
+}
+
+test "a difficult question doesn't follow a story that he describes as difficult" with scenarios {
+  on_machine(() => {
+    process = begin_own_story()
+    press(process, "t\rThe farm\t1946-1959\r", "│ How did Josef die?")
+    expect saved_index().ends_with("0:04:10  Story  The farm [1946–1959]\n")
+    press(process, "t\r\t\t\t\t{erase}difficult\r", "│ What was school like?")
+  })
+}
+
+test "in the form only Ctrl-G and Ctrl-P mark, and a mistake saves nothing" with scenarios {
+  on_machine(() => {
+    process = begin_own_story()
+    before = saved_index()
+    type_slowly(process, [("t\rpond and old quarry box", 40s)])
+    expect saved_index() == before
+
+    type_slowly(process, [("\x07", 10s), ("\x10", 2m), ("\x10", 20s), ("\x07", 1s)])
+    press(process, "\t53\r", "Nothing was saved: years must")
+    expect screen(process).contains("Title   pond and old quarry box\n")
+    expect screen(process).contains("Years   53\n")
+    press(process, "\x1b", "1 story is still untitled.")
+    expect saved_index()
+      == before + "0:05:00  * Good moment\n0:05:10  Pause\n0:05:30  * Good moment\n"
+  })
+}
+
+test "an earlier story is reworded in a later run, and his note is kept once" with scenarios {
+  on_machine(() => {
+    first = begin_own_story()
+    wait(4m + 40s)
+    first.type_text("oqy")
+    expect first.wait_for_exit(2s) == 0
+
+    process = launch()
+    edited = add_note("Ask Mum about the flood")
+    press(process, "t\r", "Her story at 0:09:00 in sitting 1")
+    press(process, "\x1b", "Next")
+    press(process, "t\x1b[A\rThe flood\r", "Described.")
+    expect saved_index().contains("0:04:10  Story  The flood\n0:09:00  Story  (untitled)\n")
+    expect edited_copies() == [edited]
+  })
+}
+
+test "whatever fails in a save, a description that the screen confirmed isn't lost" with scenarios {
+  set_time_limit(120s)
+  on_machine(() => {
+    first = launch()
+    press(first, "\rot\rThe flood", "The flood")
+    earlier = saved_index()
+    simulate(() => {
+      first.type_text("\r")
+      wait(100ms)
+    })
+
+    is_confirmed = screen(first).contains("Described.") and not screen(first).contains("Not saved")
+    main_host().power_loss()
+    main_host().start()
+
+    is_described = screen(carry_on()).contains("The flood")
+    if is_confirmed { expect is_described }
+    expect saved_index()
+      == if is_described { earlier.replace("(untitled)", "The flood") } else { earlier }
+  })
+}
