@@ -333,6 +333,10 @@ type Tape {
   sittings: Int = 0,
   asked: Int = 0,
   has_story: Bool = false,
+  // The place in `lines` of her latest story of her own, and of her declining it.
+  own_line: Size? = none,
+  own_refusal_line: Size? = none,
+  is_story_hers: Bool = false,
   lines: List<Text> = [],
 }
 
@@ -352,6 +356,8 @@ table Keystroke | keys: Str {
   mark          | " "
   pause         | "p"
   decline       | "d"
+  own_story     | "o"
+  describe      | "t\r\x15Flood\r\x1b"
   finish        | "qy"
 }
 
@@ -366,7 +372,18 @@ fn Tape.follow(edit self, stroke: Keystroke) {
     }
     :enter => if @is_rolling {
       @note("Question  Story {@asked}?")
-      (@asked, @has_story) = (@asked + 1, true)
+      (@asked, @has_story, @is_story_hers) = (@asked + 1, true, false)
+    }
+    :own_story => if @is_rolling {
+      (@own_line, @own_refusal_line, @has_story, @is_story_hers) = (@lines.size, none, true, true)
+      @note("Story  (untitled)")
+    }
+    :describe => for line in [@own_line, @own_refusal_line] {
+      if line is some(place) { @lines[place] = @lines[place].replace("(untitled)", "Flood") }
+    }
+    :decline if @has_story and @is_story_hers => {
+      (@own_refusal_line, @has_story) = (@lines.size, false)
+      @note("Declined  (untitled)")
     }
     :mark => if @is_rolling { @note("* Good moment") }
     :pause => {

@@ -1,9 +1,10 @@
 // Checks each suggestion against a slow model of the rules in NOTES.md. The model knows only the
 // questions' tags and what he has done, and shares no code with the program.
 import random
+import ./description { Description }
 import ./helpers { at }
 import ./interview { Action, Interview }
-import ./journal { Journal, Plan }
+import ./journal { Journal, Plan, StoryId }
 import ./question { Question, Weight, Years }
 import ./subject { Subject }
 
@@ -12,17 +13,26 @@ const short = Plan { minutes: 16, closing_minutes: 5 }
 const topics: List<Text> = ["home", "work", "war", "play", "food", "school"]
 const people: List<Text> = ["Anna", "Josef"]
 
+// A question as it was when he took it, or a story of her own as he last described it.
+type Tale {
+  title: Text? = none,
+  years: Years? = none,
+  names: List<Text> = [],
+  weight: Weight = :medium,
+  is_declined: Bool = false,
+}
+
 // Questions are known by their place in the file.
 type Model {
   questions: List<Question>,
   minute: Int = 0,
-  told: List<Size> = [],
+  tales: List<Tale> = [],
+  // The place in `tales` of the one that's under way.
   story: Size? = none,
   passed: List<Size> = [],
   declined: List<Text> = [],
-  // The tags that each question had when he last took it, and whenever she declined it.
-  asked_with: Map<Size, List<Text>> = Map(),
-  declined_with: List<(Size, Text)> = [],
+  // The words of whatever she has declined, with each tag that it had.
+  declined_with: List<(Text, Text)> = [],
 }
 
 fn Model.is_closing(self) -> Bool { @minute >= short.minutes - short.closing_minutes }
@@ -34,19 +44,37 @@ fn Model.names(self, index: Size) -> List<Text> {
 fn Model.may_offer(self, index: Size) -> Bool {
   next = @questions[index]
   ends_in_time = @minute + next.minutes <= short.minutes - short.closing_minutes
-  not @told.has(index)
+  not @told().any(tale => tale.title == next.text)
+    and not @declined.has(next.text)
     and not @names(index).any(name => @declined.has(name))
-    and not @declined_with.any(((place, name)) => place == index and @declined.has(name))
+    and not @declined_with.any(((words, name)) => words == next.text and @declined.has(name))
     and (next.weight is not :difficult or ends_in_time)
 }
 
-fn Model.names_when_asked(self, story: Size) -> List<Text> {
-  @asked_with.get(story) else panic("it was never asked")
+fn Model.told(self) -> List<Tale> { @tales.filter(tale => not tale.is_declined) }
+
+fn Model.begin(edit self, take tale: Tale) {
+  @story = @tales.size
+  @tales.push(tale)
 }
 
-fn Model.decline(edit self, index: Size, names: [Text]) {
+fn Model.decline(edit self, words: Text, names: [Text]) {
   @declined.extend(names)
-  @declined_with.append(names.map(name => (index, name)))
+  @declined_with.append(names.map(name => (words, name)))
+}
+
+fn Model.describe(edit self, place: Size, description: Description) {
+  Description { title, years, weight, .. } = description
+  var names = (description.topics + description.people).map(each => each.name)
+  if description.topics.is_empty() { names.push(title) }
+
+  before = @tales[place]
+  if before.is_declined {
+    @declined.extend(names.filter(name => not before.names.has(name)))
+    @declined_with.append(names.map(name => (title, name)))
+  }
+
+  @tales[place] = Tale { title, years, names, weight, is_declined: before.is_declined }
 }
 
 // Each preference narrows down what the ones before it have left.
@@ -82,19 +110,19 @@ fn Model.is_needed_to_close(self, index: Size, allowed: [Size]) -> Bool {
 
 fn Model.suits_mood(self, weight: Weight) -> Bool {
   if @is_closing() { return weight is :light }
-  weight is not :difficult or (@story is some(story) and @questions[story].weight is not :difficult)
+  weight is not :difficult or (@story is some(story) and @tales[story].weight is not :difficult)
 }
 
-fn Model.has_come_up(self, name: Text) -> Bool {
-  @told.any(story => @names_when_asked(story).has(name))
-}
+fn Model.has_come_up(self, name: Text) -> Bool { @told().any(tale => tale.names.has(name)) }
 
 fn Model.years(self, index: Size) -> List<Int> {
   years = @questions[index].years else return []
   List.filled_by(years.last - years.first + 1, offset => years.first + offset)
 }
 
-fn Model.stories_in(self, year: Int) -> Int { @told.count(story => @years(story).has(year)) }
+fn Model.stories_in(self, year: Int) -> Int {
+  @told().count(tale => tale.years is some(years) and years.first <= year <= years.last)
+}
 
 fn Model.fewest_stories(self, index: Size) -> Int? {
   @years(index).map(year => @stories_in(year)).min()
@@ -114,7 +142,7 @@ fn Model.thinnest_runs(self, index: Size) -> List<List<Int>> {
 }
 
 fn Model.run_around(self, year: Int) -> List<Int> {
-  named = @questions.filter_map(each => each.years)
+  named = @questions.filter_map(each => each.years) + @told().filter_map(tale => tale.years)
   stories = @stories_in(year)
   var first = year, last = year
   while named.any(years => years.first < first) and @stories_in(first - 1) == stories { first -= 1 }
@@ -153,8 +181,23 @@ fn draw_questions(edit rng: random.Rng) -> List<Question> {
   })
 }
 
+// It may have a question's words, and years that no question has.
+fn draw_description(edit rng: random.Rng) -> Description {
+  first = 1936 + rng.below(20)
+  subjects = draw_subjects(edit rng)
+  Description {
+    title: if rng.below(3) == 0 { "The flood" } else { "Question {rng.below(5)}?" },
+    years: if rng.below(4) == 0 { none } else { Years { first, last: first + rng.below(6) } },
+    topics: subjects[..min(rng.below(4), 1)],
+    people: subjects[1..],
+    weight: Weight.all[rng.below(3)],
+  }
+}
+
 type Step =
   | ask
+  | own_story
+  | describe
   | pass
   | wait
   | take_a_break
@@ -165,8 +208,8 @@ type Step =
   | change_tags
   | next_sitting
 
-// The program and the model, side by side.
-type Pair { talk: Interview, model: Model }
+// The program and the model, side by side. `own` has each story of her own, as the two know it.
+type Pair { talk: Interview, model: Model, own: List<(StoryId, Size)> = [] }
 
 fn Pair.act(edit self, action: Action) { @talk.act(action, @talk.now) }
 
@@ -178,13 +221,25 @@ fn Pair.restart(edit self) {
 
 fn Pair.take_step(edit self, step: Step, edit rng: random.Rng) {
   shown = @model.suggestion()
-  if @talk.log.recorder is :off and step is :ask | :wait | :take_a_break { return @act(:start) }
+  if @talk.log.recorder is :off and step is :ask | :own_story | :wait | :take_a_break {
+    return @act(:start)
+  }
+
   match step {
     :ask => if shown is some(index) {
       @act(:ask)
-      @model.told.push(index)
-      @model.story = index
-      @model.asked_with[index] = @model.names(index)
+      Question { text, years, weight, .. } = @model.questions[index]
+      @model.begin(Tale { title: text, years, names: @model.names(index), weight })
+    }
+    :own_story => {
+      @own.push((@talk.log.entries.size, @model.tales.size))
+      @act(:mark_own_story)
+      @model.begin(Tale {})
+    }
+    :describe => if rng.choice(@own) is some((id, place)) {
+      description = draw_description(edit rng)
+      @act(:describe(id, description))
+      @model.describe(place, description)
     }
     :pass => if shown is some(index) {
       @act(:pass)
@@ -201,12 +256,13 @@ fn Pair.take_step(edit self, step: Step, edit rng: random.Rng) {
     }
     :decline_story => if @model.story.take() is some(story) {
       @act(:decline_current)
-      @model.told.retain(index => index != story)
-      @model.decline(story, @model.names_when_asked(story))
+      @model.tales[story].is_declined = true
+      Tale { title, names, .. } = @model.tales[story]
+      if title is some(words) { @model.decline(words, names) }
     }
     :decline_next => if shown is some(index) {
       @act(:decline_next)
-      @model.decline(index, @model.names(index))
+      @model.decline(@model.questions[index].text, @model.names(index))
     }
     :reopen => if rng.choice(@model.declined) is some(name) {
       @act(:reopen(Subject(name)))
@@ -229,12 +285,11 @@ fn Pair.take_step(edit self, step: Step, edit rng: random.Rng) {
 }
 
 // Most steps move the sitting on, or few would get as far as its close.
-fn draw_step(edit rng: random.Rng) -> Step {
-  usual = [Step.ask, :pass, :wait]
-  if rng.below(3) == 0 { Step.all[rng.below(Step.all.size)] } else { usual[rng.below(3)] }
+fn draw_step(edit rng: random.Rng, usual: [Step]) -> Step {
+  if rng.below(3) == 0 { Step.all[rng.below(Step.all.size)] } else { usual[rng.below(usual.size)] }
 }
 
-test "each suggestion is the one that the preferences choose, in their order" (seed: u64) {
+fn compare_with_model(seed: u64, usual: [Step]) {
   var rng = random.new(seed)
   questions = draw_questions(edit rng)
   talk = Interview(questions, Journal.new(), short, at(0s))
@@ -247,6 +302,15 @@ test "each suggestion is the one that the preferences choose, in their order" (s
       browsing.take_step(:pass, edit rng)
     }
 
-    pair.take_step(draw_step(edit rng), edit rng)
+    pair.take_step(draw_step(edit rng, usual), edit rng)
+    expect Set.of(pair.talk.declined().map(each => each.name)) == Set.of(pair.model.declined)
   }
+}
+
+test "each suggestion is the one that the preferences choose, in their order" (seed: u64) {
+  compare_with_model(seed, [:ask, :pass, :wait])
+}
+
+test "that holds too when she mostly tells and declines stories of her own" (seed: u64) {
+  compare_with_model(seed, [:own_story, :describe, :describe, :decline_story, :reopen])
 }
