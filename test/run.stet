@@ -41,6 +41,11 @@ fn main() {
   wait_for(terminal, edit screen, "First school?")
   terminal.add("\r\r ".bytes)
   wait_for(terminal, edit screen, "Good moment at")
+  terminal.add("ot\rquestion 9999".bytes)
+  wait_for(terminal, edit screen, "Question 9999?")
+  terminal.add("\x1b[B\x07\x10\r\r".bytes)
+  wait_for(terminal, edit screen, "Described.")
+  wait_for(terminal, edit screen, "PAUSED")
   io.append_lines("gran/index.txt", "Ask Mum about the blue stove\n")
   edited = io.read("gran/index.txt")
   terminal.add("qy".bytes)
@@ -49,5 +54,9 @@ fn main() {
   while tasks.limit_waits(10s, () => terminal.next()) is not none {}
   if not exec.wait_for_end(child) is :exited(0) { panic("it didn't end cleanly") }
   if not io.read_text("gran/index.txt").contains("Good moment") { panic("the mark wasn't saved") }
+  if not io.read_text("gran/index.txt").contains("Story  Question 9999? [1939, Person 499]") {
+    panic("the description wasn't saved")
+  }
+
   if io.read("gran/index-edited-1.txt") != edited { panic("the edited index wasn't kept") }
 }
