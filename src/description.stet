@@ -33,6 +33,15 @@ pub fn Description.key(self) -> Text { Subject(@title).key() }
 
 // With no topic, the title is its topic, so that there's always something to decline.
 pub fn Description.subjects(self) -> List<Subject> {
+  // The claims about refusals call this too, so they wouldn't notice a subject that it left out.
+  claim if not @topics.is_empty() { result == @topics + @people }
+  claim every each: Subject {
+    result.has(each)
+      == (@topics.has(each)
+        or @people.has(each)
+        or (@topics.is_empty() and each == Subject(@title)))
+  }
+
   if @topics.is_empty() { [Subject(@title)] + @people } else { @topics + @people }
 }
 

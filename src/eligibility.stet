@@ -1,5 +1,5 @@
 // Which questions may be offered at all. No preference in ranking.stet can overrule this.
-import ./journal { Journal, Plan, questions_declined, stands_declined, story_told }
+import ./journal { Journal, Plan, StoryId, questions_declined, stands_declined, story_told }
 import ./progress { Progress }
 import ./question { Question }
 import ./subject { Subject }
@@ -27,7 +27,12 @@ pub fn available(
   }
 
   so_far = Progress.of(log)
-  told = Set.of(so_far.told().map(story => story.key()))
+  stories = so_far.told()
+  prove every story in stories {
+    any id: StoryId { story_told(log.entries, id) == story }
+  }
+
+  told = Set.of(stories.map(story => story.key()))
 
   // These go by the tags that they had when she declined them, as the file's may have changed.
   still_declined = so_far.declined.filter(earlier => any_declined(earlier.subjects(), log))
@@ -87,7 +92,7 @@ spec fn is_still_declined(next: Question, log: Journal) -> Bool {
 pub spec fn is_available(next: Question, log: Journal, plan: Plan, position: Duration) -> Bool {
   is_safe(next, log, plan, position)
     and (next.weight is not :difficult or ends_before_close(next, plan, position))
-    and every id: journal.StoryId {
+    and every id: StoryId {
       if story_told(log.entries, id) is some(story) { story.key() != next.key() }
     }
 }

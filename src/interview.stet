@@ -358,11 +358,9 @@ spec fn is_mark_for(event: Event, action: Action, talk: Interview) -> Bool {
   match (action, event) {
     (:start, :started(plan)) => plan == talk.plan
     (:ask, :asked(asked)) => shown == asked
-    (:decline_current, :refused(subjects)) => if description_under_way(talk.log.entries)
-        is some(story) {
-      subjects == story.subjects()
-    } else {
-      subjects.is_empty()
+    (:decline_current, :refused(subjects)) => match description_under_way(talk.log.entries) {
+      some(story) => subjects == story.subjects()
+      none => subjects.is_empty()
     }
     (:describe(id, description), :described(story, saved, _)) =>
       story == id and saved == description

@@ -168,6 +168,8 @@ pub spec fn plan_under_way(entries: [Entry]) -> Plan? {
 
 // The story that began last, unless she has declined it or its sitting has ended.
 pub spec fn story_under_way(entries: [Entry]) -> Int? {
+  claim if result is some(story) { 0 <= story < entries.size }
+
   last = entries.last() else return none
   match last.event {
     :asked(_) | :own_story => entries.size - 1
@@ -181,6 +183,7 @@ pub spec fn description_of(entries: [Entry], story: Int) -> Description? {
   last = entries.last() else return none
   match last.event {
     :asked(asked) if story == entries.size - 1 => Description.of(asked)
+    :own_story if story == entries.size - 1 => none
     :described(id, description, _) if id == story => description
     else => description_of(entries[..entries.size - 1], story)
   }
@@ -192,6 +195,8 @@ pub spec fn description_under_way(entries: [Entry]) -> Description? {
 
 // True if she declined the story while it was under way.
 pub spec fn was_refused(entries: [Entry], story: Int) -> Bool {
+  claim if result { story < entries.size and story_under_way(entries) != story }
+
   last = entries.last() else return false
   earlier = entries[..entries.size - 1]
   (last.event is :refused(_) and story_under_way(earlier) == story) or was_refused(earlier, story)

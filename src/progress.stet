@@ -62,6 +62,15 @@ pub fn Progress.of(log: Journal) -> Progress {
   var progress = Progress {}
   for done, entry in log.entries {
     invariant progress.plan == plan_under_way(log.entries[..done])
+    invariant progress.declined == questions_declined(log.entries[..done])
+    invariant progress.under_way == story_under_way(log.entries[..done])
+    invariant every id: StoryId {
+      progress.stories.get(id)?.description == description_of(log.entries[..done], id)
+    }
+
+    invariant every id: StoryId {
+      (progress.stories.get(id)?.is_declined == true) == was_refused(log.entries[..done], id)
+    }
 
     progress.follow(done, entry)
   }
@@ -77,6 +86,14 @@ pub fn Progress.current(self) -> read Story? { @stories.get(try @under_way) }
 
 // Lists what she has told in any sitting, including what she's telling now.
 pub fn Progress.told(self) -> List<Description> {
+  claim every _, story in @stories {
+    if not story.is_declined and story.description is some(described) { result.has(described) }
+  }
+
+  claim every described in result {
+    any _, story in @stories { not story.is_declined and story.description == described }
+  }
+
   @stories.filter_map((_, story) => if story.is_declined { none } else { story.description })
 }
 
