@@ -42,7 +42,10 @@ fn describe(entry: Entry, latest_story: Story?) -> Text? {
     :own_story => "Story  {latest_story?.description.map(title_and_tags) else untitled}"
     :described(_, _, _) => none  // It only rewords its story's lines.
     :good_moment => "* Good moment"
-    :refused(_) if latest_story is some(Story { origin: :her_own, closed, .. }) => "Declined  {if closed.is_empty() { untitled } else { subject.names(subject.distinct(closed)) }}"
+    :refused(_) if latest_story is some(Story { origin: :her_own, closed, .. }) => {
+      names = if closed.is_empty() { untitled } else { subject.names(subject.distinct(closed)) }
+      "Declined  {names}"
+    }
     :refused(subjects) | :declined(subjects) | :declined_next(Question { subjects, .. }) =>
       "Declined  {subject.names(subjects)}"
     :reopened(topic) => "Reopened  {topic.name}"

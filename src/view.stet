@@ -193,18 +193,15 @@ fn form_page(edit state: App, so_far: Progress, id: StoryId, take form: Form, no
   ui.intercept_keys(event => choose_question(edit form, event))
 
   story = so_far.story(id)
+  heading = "Her story at {timestamp(story.start)} in sitting {story.sitting}"
   var is_entered = false
   ui.column(height: :fill, padding: (2, 0), () => {
-    ui.label("Her story at {timestamp(story.start)} in sitting {story.sitting}", style: Style {
-      bold: true,
-    })
-
+    ui.label(heading, style: Style { bold: true })
     is_entered = form_fields(edit form, state.talk.questions)
     for place, listed in form.matches {
       is_selected = form.selected == place
-      ui.label("{if is_selected { "›" } else { " " }} {listed.text}", style: Style {
-        reverse: is_selected,
-      })
+      pointer = if is_selected { "›" } else { " " }
+      ui.label("{pointer} {listed.text}", style: Style { reverse: is_selected })
     }
   })
 
