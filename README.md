@@ -12,11 +12,13 @@ Press Enter as you start the recorder. After that, press Enter to take the sugge
 
 | Key | What it does |
 |-|-|
-| Space | Marks a good moment |
+| Space or Ctrl-G | Marks a good moment |
 | n | Offers another question |
-| d | She declines the question that you took: closes its topics and people |
+| o | She begins a story of her own |
+| t | Lists her own stories. There, Enter describes one |
+| d | She declines the question that you took, or her own story: closes its topics and people |
 | x | The same, for the question under Next |
-| p | Pauses or resumes. Press it as you pause or resume the recorder |
+| p or Ctrl-P | Pauses or resumes. Press it as you pause or resume the recorder |
 | s | Lists the subjects. There, r reopens one and d declines one |
 | q, then y | Ends the sitting |
 
@@ -41,6 +43,20 @@ After Ctrl-C or a crash, run it again. It shows the unfinished sitting's number,
 | topics (optional) | Other subjects, such as `the war`, written like people |
 | notes (optional) | Anything. It's ignored |
 
+## Her own stories
+Press o when she begins a story unasked, and describe it whenever it suits you, even in a later sitting. Until then it covers nothing, and if she declines it, nothing is closed. Once described, it counts as a question that you took does, and a question with its title's words counts as answered.
+
+The form has a title, years, topics, people and weight, written as in the questions file. Only the title is required. Letters and Space are only text there, so mark with Ctrl-G and Ctrl-P.
+
+| Key | What it does |
+|-|-|
+| Tab, Shift-Tab | Moves among the fields |
+| ↓, ↑ | Selects one of the first five questions that contain the title |
+| Enter | Fills every field from the selected question, or saves if none is selected |
+| Esc | Discards your changes |
+
+A description never reopens a subject. If she declined the story, each subject that you add is declined, and those that you take off stay declined.
+
 ## The index
 The folder's index.txt is rewritten at every mark and whenever the program starts. If you've edited it, your version is first kept beside it as index-edited-1.txt, or the first free number, and the screen names that copy. A copy is never overwritten. You may get a needless one after a crash, a failed save or a change of time zone.
 
@@ -48,6 +64,7 @@ The folder's index.txt is rewritten at every mark and whenever the program start
     0:00:00  Start
     0:00:41  Question  How did you meet Grandpa? [1958–1959, marriage, Grandpa]
     0:03:12  * Good moment
+    0:04:10  Story  The flood [1947, the river, Father]
     0:06:30  Pause
     0:06:30  Declined  the war, Josef
     0:58:05  End
@@ -60,13 +77,18 @@ The proofs are about the interview as it's held in memory. They start from an ac
 - A question that she declined by d or x isn't suggested while any subject that it had then stands declined, whatever its tags are now.
 - Declining the story under way, the suggested question or a listed subject always works, even in a pause, and closes all of its subjects and no others. In an unfinished sitting, he has to answer first.
 
+**Her own stories**
+- One can be marked whenever the recorder is running, and described at any time, once he has answered about any unfinished sitting. A description wholly replaces that story's last one, and no other's.
+- No description lifts a refusal. Describing a declined story declines exactly the subjects that its last description lacked, and describing any other declines none.
+- A declined story counts as a declined question under the description that it had then, and under each later one.
+
 **The close**
 - The suggested question is never difficult in the closing minutes, or in overtime, and a difficult one that was suggested earlier can't be taken then. A sitting keeps the closing minutes that it started with.
 - Before them, the last light question isn't suggested while a heavier one may be, unless he has passed over all of those. In them, the suggestion is light if there's a light one to offer that he hasn't passed over since they began.
 
 **Marks and times**
 - An action is refused only if it can't be done then, such as a good moment in a pause, and a refused one changes nothing.
-- Every other action, except passing, adds exactly one mark: the one asked for, at the moment given. Earlier marks are never changed or removed.
+- Every other action, except passing, adds exactly one mark: the one asked for, at the moment given. A description has the time of the mark before it instead, so it brings no new time. Earlier marks are never changed or removed.
 - The time kept for each mark is the time since its sitting started, less exactly the periods marked as paused.
 
 **An unfinished sitting**
@@ -74,13 +96,15 @@ The proofs are about the interview as it's held in memory. They start from an ac
 - Closing it adds one mark, at the time of its last. What she told and declined stands, and the plan becomes the one that was given for a new sitting.
 
 **Suggestions**
-- A question is suggested whenever one may be, and never one that she has already answered.
+- A question is suggested whenever one may be, and never one that she has already answered, whether he took it or a story of her own now has its words as a title.
 
 ## What's only tested
 - **Keys and screen:** that each key does the right action, and that the screen shows the current suggestion. It's refreshed four times a second. That only c and e answer for an unfinished sitting is tested too, and so is the warning about declined subjects.
-- **The order of preferences** in NOTES.md, including that gaps come first, that enough is saved to fill the closing minutes, and the count of his passes. Suggestions are compared with a separate model, over random questions, sittings and changes to the tags.
-- **The times and dates in index.txt,** and reading the clock. On a simulated machine, the file is compared with a model of the recorder, over random keys, pauses, sittings, kills, power cuts and clocks set either way.
-- **That no mark is lost.** The power is cut at each step of a first and a later save, including between the journal and the index, and the whole program is run against kills and disk errors in a save. A mark is safe once the screen confirms it with no "Not saved" warning. After a crash index.txt may be behind the journal, until the next run mends it.
+- **The form:** that nothing typed or pasted in it marks anything, what its fields mean, and which questions it lists. The list of her stories and the reminders about untitled ones are tested too.
+- **The order of preferences** in NOTES.md, including that gaps come first, that enough is saved to fill the closing minutes, and the count of his passes. Suggestions are compared with a separate model, over random questions, sittings, stories of her own, descriptions and changes to the tags.
+- **The times and dates in index.txt,** and reading the clock. On a simulated machine, the file is compared with a model of the recorder, over random keys, descriptions, pauses, sittings, kills, power cuts and clocks set either way.
+- **That a description rewords its story's lines in place,** and makes no copy of the index.
+- **That no mark or saved description is lost.** The power is cut at each step of a first and a later save, including between the journal and the index, and the whole program is run against kills and disk errors in a save. A mark is safe once the screen confirms it with no "Not saved" warning. After a crash index.txt may be behind the journal, until the next run mends it.
 - **That no edit of index.txt is lost.** The copies are compared with random edits. An edit is saved at each step of the program's own save, with and without a kill, and that save is run against power cuts and disk errors.
 - **Reading** the options and the questions, and telling when two spellings are one subject or one question. The proofs take all of those as given.
 
@@ -91,10 +115,10 @@ The proofs are about the interview as it's held in memory. They start from an ac
 ## Limits
 Renaming a tag doesn't bring back the question that she declined, but other questions go by their present tags, and the program doesn't guess that "Joseph" is "Josef". When it opens, a warning names each declined subject that no question in the file has, until your next mark. Decline the new name in the list of subjects. A question that an older build saved as declined by x goes by its tags alone.
 
-No key can be taken back. A second Enter uses up a question, unless you decline it and reopen its subjects, and an early start or a stray pause shifts the sitting's times.
+No key can be taken back. A second Enter uses up a question, unless you decline it and reopen its subjects, a stray o stays in the index, and an early start or a stray pause shifts the sitting's times. A terminal sends Alt or Option with a key as Esc and then that key, so in the form it discards your changes, and the key acts on the main page.
 
 Times are only as good as the key presses and the computer's clock. Time that the laptop sleeps through counts as recorded, though inside a virtual machine it may be missed. Setting the clock while the program runs does no harm, even if it's restarted afterward. A change that's made while it isn't running can't be seen, and shifts the rest of an unfinished sitting's times. Keep the folder on a quick disk, since a key that's pressed during a save is timed when the save ends. A pause that's timed late shifts every later time.
 
 On a disk that can't swap two files in one step, as some network disks can't, an edit that's saved in the very instant that index.txt is replaced can be missed.
 
-The window needs about 15 rows of 80 columns, and more for long questions or a long warning. In a smaller one they're cut off.
+The window needs about 17 rows of 80 columns, and more for long questions or a long warning. In a smaller one they're cut off.
