@@ -381,9 +381,11 @@ fn Tape.follow(edit self, stroke: Keystroke) {
     :describe => for line in [@own_line, @own_refusal_line] {
       if line is some(place) { @lines[place] = @lines[place].replace("(untitled)", "Flood") }
     }
-    :decline if @has_story and @is_story_hers => {
+    :decline if @has_story and @is_story_hers and @own_line is some(place) => {
       (@own_refusal_line, @has_story) = (@lines.size, false)
-      @note("Declined  (untitled)")
+      @note(
+        if @lines[place].ends_with("Flood") { "Declined  Flood" } else { "Declined  (untitled)" }
+      )
     }
     :mark => if @is_rolling { @note("* Good moment") }
     :pause => {
