@@ -34,7 +34,7 @@
 - If she declines her own story with d, it covers nothing and its subjects close. If it's untitled, nothing closes, and the main page warns in every run until it's described. It still counts among the untitled.
 - Each description of a declined story declines the subjects that the one before it lacked, even one that he had reopened. Those that he takes off stay declined. It counts as a declined question under the description that it had at d, and under each later one. Its Declined line names all that it has closed, once each, in order.
 - A description rewords its story's line in place, and that alone makes no copy of the index. It has no time of its own, so it isn't the last mark that an unfinished sitting shows or is closed at.
-- The form lists the first five questions that contain the title, even those that are answered, declined or difficult, and none while the title is blank. ↓ selects one from any field. Typing, Tab, or ↑ from the first leaves none selected. A title with nothing visible in it is blank.
+- The form lists the first five questions that contain the title, even those that are answered, declined or difficult, and none while the title is blank. ↓ selects one from any field. Typing, Tab, or ↑ from the first leaves none selected. A title or a name with nothing visible in it is blank.
 - The questions file is never written.
 - Questions and subjects are known by their words, ignoring capitals, spaces, invisible characters and the style of quotation marks and dashes. Accents count. A reworded one is a new one, so a renamed subject has to be declined again.
 - The warning about declined subjects that no question has is on every page, once he has answered about any unfinished sitting. It stays until his next mark. A start, a reopening or a saved description is one, and n, c and e aren't. It includes subjects that only a story of her own has, since a misspelled one holds back no question.

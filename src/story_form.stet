@@ -74,8 +74,14 @@ pub fn Form.read(self) -> Description {
   Description {
     title: one_line(@title),
     years,
-    topics: parse_subjects(@topics),
-    people: parse_subjects(@people),
+    topics: read_subjects(@topics),
+    people: read_subjects(@people),
     weight,
   }
+}
+
+// A paste can bring invisible characters. A name that has nothing else would stop the title from
+// being the topic, and a byte-order mark would be lost when the field is next read.
+fn read_subjects(typed: Str) -> List<Subject> {
+  parse_subjects(typed.replace("\u{feff}", "")).filter(each => not each.key().is_empty())
 }

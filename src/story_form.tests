@@ -5,6 +5,11 @@ test "only the title is required, and a blank weight is medium" {
     == Description { title: "The flood", weight: :medium }
 }
 
+test "a name with nothing visible in it is no name" {
+  unseen = each("\u{feff}\u{feff}", "\u{200b}")
+  expect Form { title: "A", topics: unseen, people: unseen }.read() == Description { title: "A" }
+}
+
 test "a mistake names its field" {
   expect Form { title: each("", " ", "\u{200b}") }.read() fails Mistake.title
   expect Form { title: "A", years: each("53", "1960-1950", "1950s") }.read() fails Mistake.years
