@@ -1,6 +1,6 @@
 // An interview in progress, and what he can do to it. It knows nothing about the screen.
 import ./description { Description }
-import ./eligibility { is_safe }
+import ./eligibility { available, is_available, is_safe }
 import ./journal {
   Entry, Event, Journal, Plan, StoryId, description_of, description_under_way, plan_under_way,
   questions_declined, recorded_micros, stands_declined, story_told, story_under_way, was_refused,
@@ -14,6 +14,7 @@ pub type Action =
   | start
   | ask
   | pass
+  | go_back
   | mark_own_story
   | describe(StoryId, Description)
   | mark_good_moment
@@ -32,6 +33,7 @@ pub table Refusal | message: Str {
   no_story        | "No story is under way."
   not_her_own     | "That isn't a story of her own."
   no_question     | "There's no question to offer."
+  no_pass         | "Nothing to go back to."
   too_late        | "The closing minutes have begun."
   awaits_answer   | "This may not be the same recording."
 }
@@ -72,8 +74,13 @@ pub type Interview {
     offer.index < @questions.size and is_safe(@questions[offer.index], @log, @plan, position)
   }
 
-  // The offer is never out of date, so all that `suggest` claims is true of it.
-  claim @offer == suggest(@questions, @log, @plan, position_in_sitting(@log, @now), @passed)
+  // The offer is never out of date. Unless he went back to it, all that `suggest` claims is true
+  // of it.
+  claim if @offer is some(offer) and offer.went_back {
+    is_available(@questions[offer.index], @log, @plan, position_in_sitting(@log, @now))
+  } else {
+    @offer == suggest(@questions, @log, @plan, position_in_sitting(@log, @now), @passed)
+  }
 
 // A sitting that the journal leaves open keeps the plan that it began with.
 pub fn Interview.new(
@@ -182,7 +189,24 @@ pub fn Interview.advance(edit self, now: Moment) {
   claim @now == now and identical(@log, old @log) and @awaits_answer == old @awaits_answer
 
   @now = now
-  @offer = suggest(@questions, @log, @plan, position_in_sitting(@log, now), @passed)
+  @offer = renew(@offer, @questions, @log, @plan, position_in_sitting(@log, now), @passed)
+}
+
+// A question that he went back to comes ahead of the preferences, but only while it may be offered.
+fn renew(
+  offer: Offer?,
+  questions: [Question],
+  log: Journal,
+  plan: Plan,
+  position: Duration,
+  passed: [Pass],
+) -> Offer? {
+  require position >= 0s
+
+  is_waiting = offer is some(shown)
+    and shown.went_back
+    and available(questions, log, plan, position).has(shown.index)
+  if is_waiting { offer } else { suggest(questions, log, plan, position, passed) }
 }
 
 pub fn Interview.act(edit self, action: Action, now: Moment) {
@@ -192,9 +216,10 @@ pub fn Interview.act(edit self, action: Action, now: Moment) {
   claim if fails { identical(self, old self) }
   claim @awaits_answer == old @awaits_answer
 
-  // **Each action but a pass adds one mark:** the one that he asked for, at the moment given.
-  claim if action is :pass { identical(@log, old @log) }
-  claim if succeeds and action is not :pass {
+  // **Passing and going back mark nothing. Each other action adds one mark:** the one that he asked
+  // for, at the moment given.
+  claim if action is :pass | :go_back { identical(@log, old @log) }
+  claim if succeeds and action is not :pass | :go_back {
     @log.entries.last() is some(added)
       and @log.entries == (old @log).entries + [added]
       and (added.at == now or action is :describe(_, _))
@@ -314,12 +339,19 @@ pub fn Interview.act(edit self, action: Action, now: Moment) {
       @passed.push(Pass { index, position: @position() })
       none
     }
+    :go_back => {
+      places = available(@questions, @log, @plan, position_in_sitting(@log, now))
+      latest = @passed.find_last_where(pass => places.has(pass.index)) else fail Refusal.no_pass
+      @offer = Offer { index: @passed.remove(latest).index, went_back: true }
+      none
+    }
   }
 
   if event is some(mark) and not @log.add(mark, at) { fail refusal_while(@log.recorder) }
 
+  if action is :ask | :pass | :decline_next { @offer = none }
   @now = now
-  @offer = suggest(@questions, @log, @plan, position_in_sitting(@log, now), @passed)
+  @offer = renew(@offer, @questions, @log, @plan, position_in_sitting(@log, now), @passed)
 }
 
 table refusal_while(recorder: journal.Recorder) -> Refusal {
@@ -342,10 +374,16 @@ spec fn is_possible(talk: Interview, action: Action, now: Moment) -> Bool {
     :resume => recorder is :paused
     :end => recorder is not :off
     :pass | :decline_next => talk.offer is not none
+    :go_back => any pass in talk.passed { may_go_back_to(talk, pass, now) }
     :decline_current => story_under_way(talk.log.entries) is not none
     :describe(id, _) => talk.log.entries.get(id) is some(Entry { event: :own_story, .. })
     :decline(_) | :reopen(_) => true
   }
+}
+
+spec fn may_go_back_to(talk: Interview, pass: Pass, now: Moment) -> Bool {
+  talk.questions.get(pass.index) is some(passed)
+    and is_available(passed, talk.log, talk.plan, position_in_sitting(talk.log, now))
 }
 
 spec fn has_subject(description: Description?, key: Text) -> Bool {

@@ -215,3 +215,73 @@ test "a question waits for a declined story that once had its words" {
   talk.act(:reopen(Subject("teachers")), at(0s))
   expect talk.next_text() == "school?"
 }
+
+fn Interview.went_back(self) -> Bool { @offer?.went_back == true }
+
+test "going back takes back one pass at a time, latest first, and marks nothing" {
+  var talk = after([:start, :pass, :pass])
+  for text in ["work?", "school?"] {
+    talk.act(:go_back, at(1m))
+    expect talk.next_text() == text and talk.went_back()
+  }
+
+  expect talk.act(:go_back, at(1m)) fails :no_pass
+  expect talk.next_text() == "school?" and talk.went_back()
+  expect talk.passed.is_empty() and talk.log.entries.size == 1
+}
+
+// She's answering "school?", and he has passed over "war?", which is difficult and takes 5 minutes.
+const passed_war = [Action.start, :ask, :pass]
+
+test "going back skips a declined question, and can reach it once that's reopened" {
+  var talk = after(passed_war + [:pass, :decline(Subject("work")), :go_back])
+  expect talk.next_text() == "war?"
+  expect talk.act(:go_back, at(0s)) fails :no_pass
+  for action in [Action.reopen(Subject("work")), :go_back] { talk.act(action, at(0s)) }
+  expect talk.next_text() == "work?" and talk.went_back()
+}
+
+test "going back skips a difficult question that's too late at the moment of the key" {
+  var talk = after(passed_war)
+  expect talk.act(:go_back, at(each(45m + 1us, 50m, 3h))) fails :no_pass
+  talk.act(:go_back, at(45m))
+  expect talk.next_text() == "war?"
+}
+
+test "a difficult question stops waiting when it would run into the closing minutes" {
+  var talk = after(passed_war + [:go_back])
+  talk.advance(at(45m))
+  expect talk.next_text() == "war?"
+  expect talk.act(:ask, at(50m)) fails :too_late
+  talk.advance(at(45m + 1us))
+  expect talk.next_text() == "work?" and not talk.went_back()
+}
+
+test "a question stops waiting when its subject is declined, by whatever means" {
+  describe = Action.describe(2, story_on("The cane", ["Josef"]))
+  refusal: List<Action> = each(
+    [:decline_next],
+    [:decline(Subject("Josef"))],
+    [:mark_own_story, describe, :decline_current],
+    [:mark_own_story, :decline_current, describe],
+  )
+  var talk = after(passed_war + [:go_back] + refusal)
+  expect talk.next_text() == "work?" and not talk.went_back()
+  for name in ["Josef", "war"] { talk.act(:reopen(Subject(name)), at(0s)) }
+  expect not talk.went_back()
+}
+
+test "in the closing minutes, an earlier pass can be taken back, ahead of a light question" {
+  var talk = after([:start, :pass])
+  talk.act(:go_back, at(each(49m, 51m)))
+  talk.advance(at(55m))
+  expect talk.next_text() == "school?"
+  talk.act(:ask, at(55m))
+  expect talk.next_text() == "play?"
+}
+
+test "a question goes on waiting if Enter is refused in a pause" {
+  var talk = after([:start, :pass, :pause, :go_back])
+  expect talk.act(:ask, at(0s)) fails :is_paused
+  expect talk.next_text() == "school?" and talk.went_back()
+}

@@ -6,7 +6,8 @@ import ./question { Question, Weight }
 import ./timeline { Stretch, Timeline }
 
 // `index` is the question's place in the file, and `stretch` is the thinnest one that it touches.
-pub data Offer { index: Size, stretch: Stretch? }
+// A question that he went back to isn't ranked, so it has no stretch.
+pub data Offer { index: Size, stretch: Stretch? = none, went_back: Bool = false }
 
 // He passed over that question at that time on the recording.
 pub data Pass { index: Size, position: Duration }
