@@ -29,7 +29,10 @@ type Model {
   tales: List<Tale> = [],
   // The place in `tales` of the one that's under way.
   story: Size? = none,
+  // Every pass of this run that he hasn't taken back. The first `early_passes` no longer count.
   passed: List<Size> = [],
+  early_passes: Size = 0,
+  waiting: Size? = none,
   declined: List<Text> = [],
   // The words of whatever she has declined, with each tag that it had.
   declined_with: List<(Text, Text)> = [],
@@ -79,10 +82,11 @@ fn Model.describe(edit self, place: Size, description: Description) {
 
 // Each preference narrows down what the ones before it have left.
 fn Model.suggestion(self) -> Size? {
+  if @waiting is not none { return @waiting }
   places: List<Size> = List.filled_by(@questions.size, index => index)
   allowed = places.filter(index => @may_offer(index))
   var left = copy allowed
-  keep_least(edit left, index => @passed.count(each => each == index))
+  keep_least(edit left, index => @passed[@early_passes..].count(each => each == index))
   prefer(edit left, index => @is_closing() or not @is_needed_to_close(index, allowed))
   prefer(edit left, index => @suits_mood(@questions[index].weight))
   prefer(edit left, index => @minute + @questions[index].minutes <= short.minutes)
@@ -158,7 +162,19 @@ fn Model.is_half_inside_a_run(self, index: Size) -> Bool {
 fn Model.wait(edit self, minutes: Int) {
   was_closing = @is_closing()
   @minute += minutes
-  if @is_closing() and not was_closing { @passed.clear() }
+  if @is_closing() and not was_closing { @early_passes = @passed.size }
+}
+
+// Returns false if there's nothing to go back to.
+fn Model.go_back(edit self) -> Bool {
+  for place in reverse 0..@passed.size {
+    if not @may_offer(@passed[place]) { continue }
+    @waiting = @passed.remove(place)
+    if place < @early_passes { @early_passes -= 1 }
+    return true
+  }
+
+  false
 }
 
 fn draw_subjects(edit rng: random.Rng) -> List<Subject> {
@@ -199,6 +215,7 @@ type Step =
   | own_story
   | describe
   | pass
+  | go_back
   | wait
   | take_a_break
   | decline_story
@@ -216,7 +233,7 @@ fn Pair.act(edit self, action: Action) { @talk.act(action, @talk.now) }
 fn Pair.restart(edit self) {
   @talk = Interview(@model.questions, @talk.log, short, @talk.now)
   @talk.carry_on()
-  @model.passed.clear()
+  (@model.passed, @model.early_passes, @model.waiting) = ([], 0, none)
 }
 
 fn Pair.take_step(edit self, step: Step, edit rng: random.Rng) {
@@ -244,7 +261,9 @@ fn Pair.take_step(edit self, step: Step, edit rng: random.Rng) {
     :pass => if shown is some(index) {
       @act(:pass)
       @model.passed.push(index)
+      @model.waiting = none
     }
+    :go_back => if @model.go_back() { @act(:go_back) } else { expect @act(:go_back) fails :no_pass }
     :wait => {
       minutes = 1 + rng.below(5)
       @talk.advance(@talk.now + 1m * minutes)
@@ -282,6 +301,8 @@ fn Pair.take_step(edit self, step: Step, edit rng: random.Rng) {
       @restart()
     }
   }
+
+  if @model.waiting is some(index) and not @model.may_offer(index) { @model.waiting = none }
 }
 
 // Most steps move the sitting on, or few would get as far as its close.
@@ -299,6 +320,7 @@ fn compare_with_model(seed: u64, usual: [Step]) {
     var browsing = copy pair
     for _ in 0..4 {
       expect browsing.talk.offer?.index == browsing.model.suggestion()
+      expect (browsing.talk.offer?.went_back == true) == (browsing.model.waiting is not none)
       browsing.take_step(:pass, edit rng)
     }
 
@@ -313,4 +335,8 @@ test "each suggestion is the one that the preferences choose, in their order" (s
 
 test "that holds too when she mostly tells and declines stories of her own" (seed: u64) {
   compare_with_model(seed, [:own_story, :describe, :describe, :decline_story, :reopen])
+}
+
+test "that holds too when he often goes back to a question that he passed" (seed: u64) {
+  compare_with_model(seed, [:pass, :pass, :go_back, :go_back, :wait, :own_story, :describe])
 }
