@@ -56,7 +56,8 @@ pub fn App.close_unfinished(edit self) {
 pub fn App.act(edit self, action: Action, now: Moment) {
   entries_before = @talk.log.entries.size
   @talk.act(action, now) catch refusal {
-    @notice = Notice { text: "Nothing was marked. {refusal.message}", is_warning: true }
+    preface = if action is :go_back { "" } else { "Nothing was marked. " }
+    @notice = Notice { text: preface + refusal.message, is_warning: true }
     return
   }
 

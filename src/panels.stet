@@ -79,6 +79,7 @@ table weight_color(weight: Weight) -> tui.Color {
 }
 
 fn reason(talk: Interview, next: Question) -> Text {
+  if talk.offer?.went_back == true { return "You went back to this." }
   if next.weight is :light and talk.plan.is_closing(talk.position()) {
     return "Something light to end on."
   }

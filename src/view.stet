@@ -98,6 +98,7 @@ fn prompts_page(edit state: App, so_far: Progress, now: Moment) {
   help([
     ("Enter", if is_off { "start" } else { "ask next" }),
     ("n", "another"),
+    ("b", "go back"),
     ("d", "she declines this"),
     ("x", "she declines next"),
   ])
@@ -115,6 +116,7 @@ fn prompts_page(edit state: App, so_far: Progress, now: Moment) {
   }
 
   if is_typed('n') { state.act(:pass, now) }
+  if is_typed('b') { state.act(:go_back, now) }
   if is_typed('o') { state.act(:mark_own_story, now) }
   if is_typed('d') { state.act(:decline_current, now) }
   if is_typed('x') { state.act(:decline_next, now) }
@@ -315,7 +317,7 @@ fn pause_help(state: App) -> (Str, Str) {
 fn help(keys: [(Str, Str)]) {
   var runs = List<Run>()
   for (key, meaning) in keys {
-    if not runs.is_empty() { runs.push(Run { text: "   " }) }
+    if not runs.is_empty() { runs.push(Run { text: "  " }) }
     runs.push(Run { text: key, style: accent })
     runs.push(Run { text: " {meaning}", style: quiet })
   }

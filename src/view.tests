@@ -151,6 +151,7 @@ test "a screen of any size can be drawn" (columns: u8, rows: u8) {
 table Keystroke   | keys: Str {
   ask             | "\r"
   pass            | "n"
+  go_back         | "b"
   mark            | " "
   decline_current | "d"
   decline_next    | "x"
@@ -182,10 +183,14 @@ test "whatever he types, the screen keeps the spec's three promises" (
       expect topic != "war" or tape < 50 * 60
     }
 
+    marks = copy desk.state.talk.log.entries
     after = desk.press(stroke.keys)
     match stroke {
-      :ask => if not is_paused and offered is some(topic) { story = topic }
-      :pass => {}
+      :ask => if not is_paused and offered is some(topic) {
+        story = topic
+        expect Progress.of(desk.state.talk.log).current()?.description?.title == "{topic}?"
+      }
+      :pass | :go_back => expect desk.state.talk.log.entries == marks
       :mark => {
         time = "{tape / 3600}:{(tape % 3600 / 60).zero_pad(2)}:{(tape % 60).zero_pad(2)}"
         expect after.contains("Good moment at {time}") == not is_paused
@@ -239,7 +244,7 @@ test "the warning about missing subjects stays until his next mark" {
   ]))
 
   // None of these makes a mark.
-  for keys in ["", "n", " ", "d", "s", "s"] {
+  for keys in ["", "n", "b", " ", "d", "s", "s"] {
     _ = desk.press(keys)
     expect desk.wait(1m).contains("no question has these tags now: Anna, money\n")
   }
@@ -390,4 +395,42 @@ test "the clock and a mistake stay in sight in the form, even on a short screen"
   _ = desk.press("\rot\r?\t53\r")
   screen = desk.wait(5s)
   expect screen.contains("Recording 0:00:05") and screen.contains("1952-1960, or be blank.")
+}
+
+const went_back = "You went back to this."
+
+test "b goes back before the start, while recording and in a pause, with or without Caps Lock" {
+  var desk = Desk()
+  expect offers(desk.press(each("", "\r", "\rp") + "n"), "work?")
+  screen = desk.press(each("b", "B"))
+  expect offers(screen, "school?") and offers(screen, went_back)
+
+  again = desk.press("b")
+  expect again.lines().any(line => line.trim() == "Nothing to go back to.")
+  expect offers(again, "school?") and offers(again, went_back)
+}
+
+test "a light question in the closing minutes says that he went back to it" {
+  var desk = first_story()
+  expect offers(desk.wait(50m), "Something light to end on.")
+  screen = desk.press("nb")
+  expect offers(screen, "play?") and offers(screen, went_back)
+}
+
+test "b is only text in the form, and does nothing on the other pages" {
+  var desk = first_story()
+  (keys, is_form) = each(("s", false), ("t", false), ("q", false), ("ot\r", true))
+  before = desk.press("on" + keys)
+  after = desk.press("b")
+  expect if is_form { after.contains("Title   b\n") } else { after == before }
+  expect not desk.press("\x1b").contains(went_back)
+  expect desk.press("b").contains(went_back)
+}
+
+test "the main page's keys fit on two lines of 80 columns" {
+  var desk = Desk()
+  lines = desk.press(each("", "\r", "\rp")).trim_end().lines().last_items(2).map(single_spaced)
+  expect lines[0].starts_with("Enter")
+  expect lines[0].ends_with("n another b go back d she declines this x she declines next")
+  expect lines[1].starts_with("Space") and lines[1].ends_with("q finish")
 }
