@@ -358,6 +358,7 @@ table Keystroke | keys: Str {
   decline       | "d"
   own_story     | "o"
   describe      | "t\r\x15Flood\r\x1b"
+  pass_and_undo | "nb"
   finish        | "qy"
 }
 
@@ -387,6 +388,7 @@ fn Tape.follow(edit self, stroke: Keystroke) {
         if @lines[place].ends_with("Flood") { "Declined  Flood" } else { "Declined  (untitled)" }
       )
     }
+    :pass_and_undo => {}
     :mark => if @is_rolling { @note("* Good moment") }
     :pause => {
       if @is_rolling { @note("Pause") }
@@ -644,7 +646,8 @@ test "after e, the next sitting has the computer's date, though the clock was pu
 }
 
 const other_keys: List<Text> = [
-  "\r", " ", "p", "d", "x", "n", "s", "r", "y", "q", "o", "t", "\x1b[B", "\x03", "\x07", "\x10",
+  "\r", " ", "p", "d", "x", "n", "b", "s", "r", "y", "q", "o", "t", "\x1b[B", "\x03", "\x07",
+  "\x10",
 ]
 
 // For each run, the hours since the last one and the places of its keys in `other_keys`.
@@ -1039,5 +1042,107 @@ test "whatever fails in a save, a description that the screen confirmed isn't lo
     if is_confirmed { expect is_described }
     expect saved_index()
       == if is_described { earlier.replace("(untitled)", "The flood") } else { earlier }
+  })
+}
+
+const passing_csv = life_csv.replace(
+  "How did Josef die?,1945,the war,Josef,difficult",
+  "What was your first job?,1960-1970,work,,medium",
+)
+
+const home = "Where did you first live?"
+const school = "What was school like?"
+const grandpa = "How did you meet Grandpa?"
+const went_back = "You went back to this."
+
+// Types the keys, which takes 500 ms, and checks what's then under Next.
+fn expect_next(process: HostProcess, keys: Str, question: Str, is_waiting: Bool = false) {
+  shown = screen_after(process, keys)
+  expect shown.contains("│ {question}") and shown.contains(went_back) == is_waiting
+}
+
+// Returns at 0:00:00.5.
+fn start_passing() -> HostProcess {
+  sim.set_max_delay(0s)
+  write_file("q.csv", passing_csv)
+  process = launch()
+  expect_next(process, "\r", home)
+  process
+}
+
+test "each b goes back one more pass, and saves nothing" with scenarios {
+  on_machine(() => {
+    process = start_passing()
+    before = saved_marks()
+    expect_next(process, "nn", grandpa)
+    for question in [school, home, home] { expect_next(process, "b", question, is_waiting: true) }
+    expect screen(process).contains("Nothing to go back to.")
+    expect index_lines() == ["Sitting 1", "0:00:00  Start"] and saved_marks() == before
+  })
+}
+
+test "Enter takes the question that he went back to, and the passes no longer count"
+    with scenarios {
+  on_machine(() => {
+    process = start_passing()
+    type_slowly(process, [("nnbb", 1m)])
+    expect_next(process, "\r", school)
+    expect saved_index().ends_with("Start\n0:01:00  Question  {home} [1940–1944, home]\n")
+  })
+}
+
+test "the question waits through a good moment, a pause and a story of her own" with scenarios {
+  on_machine(() => {
+    process = start_passing()
+    expect_next(process, "n\r", grandpa)
+    for keys in ["b", " ", "p", "p", "o"] { expect_next(process, keys, home, is_waiting: true) }
+    wait(15m - 3s)
+    expect_next(process, "", home, is_waiting: true)
+    expect_next(process, "\r", grandpa)
+    expect saved_index().ends_with("0:15:00  Question  {home} [1940–1944, home]\n")
+  })
+}
+
+test "n and x act on the question that he went back to" with scenarios {
+  on_machine(() => {
+    process = start_passing()
+    expect_next(process, "nbn", school)
+    expect_next(process, "b", home, is_waiting: true)
+    wait(2m - 1s)
+    expect_next(process, "x", school)
+    expect saved_index().ends_with("Start\n0:02:00  Declined  home\n")
+  })
+}
+
+test "b skips a question that her own story answered, and a story can end the wait" with scenarios {
+  on_machine(() => {
+    process = start_passing()
+    press(process, "nnot\r{school}\r", "Described.")
+    expect_next(process, "b", home, is_waiting: true)
+    expect_next(process, "t\r{erase}{home}\r", grandpa)
+  })
+}
+
+test "he can go back to the only light question, and take it" with scenarios {
+  on_machine(() => {
+    process = start_passing()
+    expect_next(process, "nnnnn", home)
+    expect_next(process, "b", "What made you laugh?", is_waiting: true)
+    expect_next(process, "\r", home)
+    expect saved_index().ends_with("Question  What made you laugh?\n")
+  })
+}
+
+test "the question waits through the start, and a restart forgets it and the passes"
+    with scenarios {
+  on_machine(() => {
+    write_file("q.csv", passing_csv)
+    first = launch()
+    expect_next(first, "nnb\r", school, is_waiting: true)
+    first.signal(:kill)
+
+    second = carry_on()
+    expect_next(second, "", home)
+    press(second, "b", "Nothing to go back to.")
   })
 }

@@ -39,6 +39,8 @@ fn main() {
   terminal = Exec.stream(child, :input) else panic("it has no terminal")
   var screen = tui.Pane.new(80, 24, 0)
   wait_for(terminal, edit screen, "First school?")
+  terminal.add("nnbb".bytes)
+  wait_for(terminal, edit screen, "You went back to this.")
   terminal.add("\r\r ".bytes)
   wait_for(terminal, edit screen, "Good moment at")
   terminal.add("ot\rquestion 9999".bytes)
@@ -54,6 +56,10 @@ fn main() {
   while tasks.limit_waits(10s, () => terminal.next()) is not none {}
   if not exec.wait_for_end(child) is :exited(0) { panic("it didn't end cleanly") }
   if not io.read_text("gran/index.txt").contains("Good moment") { panic("the mark wasn't saved") }
+  if not io.read_text("gran/index.txt").contains("Question  First school?") {
+    panic("it didn't take the question that he went back to")
+  }
+
   if not io.read_text("gran/index.txt").contains("Story  Question 9999? [1939, Person 499]") {
     panic("the description wasn't saved")
   }
