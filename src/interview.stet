@@ -95,6 +95,7 @@ pub fn Interview.new(
   claim result.questions[..] == old questions
   claim if (old log).recorder is :off { result.plan == new_plan }
   claim result.new_plan == new_plan
+  claim result.passed.is_empty() and waiting(result) is none
   claim result.awaits_answer == ((old log).recorder is not :off)
 
   plan = Progress.of(log).plan else new_plan
@@ -187,6 +188,7 @@ pub fn Interview.advance(edit self, now: Moment) {
   require now >= @now or @log.recorder is :off
 
   claim @now == now and identical(@log, old @log) and @awaits_answer == old @awaits_answer
+  claim @passed == old @passed and keeps_waiting(old self, self)
 
   @now = now
   @offer = renew(@offer, @questions, @log, @plan, position_in_sitting(@log, now), @passed)
@@ -202,6 +204,15 @@ fn renew(
   passed: [Pass],
 ) -> Offer? {
   require position >= 0s
+
+  claim if offer is some(shown)
+      and shown.went_back
+      and shown.index < questions.size
+      and is_available(questions[shown.index], log, plan, position) {
+    result == offer
+  } else {
+    result == suggest(questions, log, plan, position, passed) and result?.went_back != true
+  }
 
   is_waiting = offer is some(shown)
     and shown.went_back
@@ -239,6 +250,25 @@ pub fn Interview.act(edit self, action: Action, now: Moment) {
       description_of(@log.entries, id)
         == if id == story { some(description) } else { description_of((old @log).entries, id) }
     }
+  }
+
+  // **Going back takes back just one pass:** the latest whose question may be offered.
+  claim if succeeds and action is :go_back {
+    (old self).pass_to_take_back(now) is some(place)
+      and waiting(self) == (old @passed)[place].index
+      and @passed == (old @passed)[..place] + (old @passed)[place + 1..]
+  }
+
+  claim if succeeds and action is :pass and old @offer is some(shown) {
+    @passed == old @passed + [Pass { index: shown.index, position: (old self).position() }]
+  }
+
+  claim if action is not :pass | :go_back { @passed == old @passed }
+
+  // **That question waits** until he takes, passes or declines it, or it may no longer be offered.
+  claim if succeeds and action is :ask | :pass | :decline_next { waiting(self) is none }
+  claim if succeeds and action is not :ask | :pass | :decline_next | :go_back {
+    keeps_waiting(old self, self)
   }
 
   // The offer and the clock on the screen are then for that moment too.
@@ -340,8 +370,7 @@ pub fn Interview.act(edit self, action: Action, now: Moment) {
       none
     }
     :go_back => {
-      places = available(@questions, @log, @plan, position_in_sitting(@log, now))
-      latest = @passed.find_last_where(pass => places.has(pass.index)) else fail Refusal.no_pass
+      latest = @pass_to_take_back(now) else fail Refusal.no_pass
       @offer = Offer { index: @passed.remove(latest).index, went_back: true }
       none
     }
@@ -352,6 +381,21 @@ pub fn Interview.act(edit self, action: Action, now: Moment) {
   if action is :ask | :pass | :decline_next { @offer = none }
   @now = now
   @offer = renew(@offer, @questions, @log, @plan, position_in_sitting(@log, now), @passed)
+}
+
+// Returns the place in `passed` of the latest pass whose question may be offered.
+fn Interview.pass_to_take_back(self, now: Moment) -> Size? {
+  require @log.is_in_order(now)
+
+  claim (result is not none) == any pass in @passed { may_offer(self, pass.index, now) }
+  claim if result is some(place) {
+    place < @passed.size
+      and may_offer(self, @passed[place].index, now)
+      and every later in @passed[place + 1..] { not may_offer(self, later.index, now) }
+  }
+
+  places = available(@questions, @log, @plan, position_in_sitting(@log, now))
+  @passed.find_last_where(pass => places.has(pass.index))
 }
 
 table refusal_while(recorder: journal.Recorder) -> Refusal {
@@ -374,16 +418,29 @@ spec fn is_possible(talk: Interview, action: Action, now: Moment) -> Bool {
     :resume => recorder is :paused
     :end => recorder is not :off
     :pass | :decline_next => talk.offer is not none
-    :go_back => any pass in talk.passed { may_go_back_to(talk, pass, now) }
+    :go_back => any pass in talk.passed { may_offer(talk, pass.index, now) }
     :decline_current => story_under_way(talk.log.entries) is not none
     :describe(id, _) => talk.log.entries.get(id) is some(Entry { event: :own_story, .. })
     :decline(_) | :reopen(_) => true
   }
 }
 
-spec fn may_go_back_to(talk: Interview, pass: Pass, now: Moment) -> Bool {
-  talk.questions.get(pass.index) is some(passed)
-    and is_available(passed, talk.log, talk.plan, position_in_sitting(talk.log, now))
+spec fn may_offer(talk: Interview, index: Size, now: Moment) -> Bool {
+  talk.questions.get(index) is some(next)
+    and is_available(next, talk.log, talk.plan, position_in_sitting(talk.log, now))
+}
+
+// The place in the file of the question that he went back to, while it's the offer.
+spec fn waiting(talk: Interview) -> Size? {
+  if talk.offer is some(offer) and offer.went_back { offer.index } else { none }
+}
+
+spec fn keeps_waiting(earlier: Interview, later: Interview) -> Bool {
+  if waiting(earlier) is some(index) and may_offer(later, index, later.now) {
+    waiting(later) == index
+  } else {
+    waiting(later) is none
+  }
 }
 
 spec fn has_subject(description: Description?, key: Text) -> Bool {

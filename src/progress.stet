@@ -54,6 +54,7 @@ pub fn Progress.of(log: Journal) -> Progress {
   claim result.plan == plan_under_way(log.entries)
   claim result.declined == questions_declined(log.entries)
   claim result.under_way == story_under_way(log.entries)
+  claim if result.under_way is some(id) { result.stories.has(id) }
   claim every id: StoryId {
     result.stories.get(id)?.description == description_of(log.entries, id)
       and (result.stories.get(id)?.is_declined == true) == was_refused(log.entries, id)
@@ -64,6 +65,7 @@ pub fn Progress.of(log: Journal) -> Progress {
     invariant progress.plan == plan_under_way(log.entries[..done])
     invariant progress.declined == questions_declined(log.entries[..done])
     invariant progress.under_way == story_under_way(log.entries[..done])
+    invariant if progress.under_way is some(id) { progress.stories.has(id) }
     invariant every id: StoryId {
       progress.stories.get(id)?.description == description_of(log.entries[..done], id)
     }

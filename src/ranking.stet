@@ -41,6 +41,8 @@ pub fn suggest(
     offer.index < questions.size and is_safe(questions[offer.index], log, plan, position)
   }
 
+  claim if result is some(offer) { not offer.went_back }
+
   // **There's an offer whenever there can be,** and it's never a story that she has told.
   claim if result is some(offer) { is_available(questions[offer.index], log, plan, position) }
   claim if result is none {
