@@ -116,6 +116,7 @@ pub fn Interview.close_unfinished(edit self) {
   require @awaits_answer
 
   claim @log.recorder is :off and not @awaits_answer and @plan == @new_plan
+  claim @passed == old @passed
   claim (old @log).entries.last() is some(last)
     and @log.entries == (old @log).entries + [Entry { ..last, event: :end_not_marked }]
 
