@@ -14,6 +14,7 @@ Press Enter as you start the recorder. After that, press Enter to take the sugge
 |-|-|
 | Space or Ctrl-G | Marks a good moment |
 | n | Offers another question |
+| b | Goes back to the question that you last passed with n, and then to the one before |
 | o | She begins a story of her own |
 | t | Lists her own stories. There, Enter describes one |
 | d | She declines the question that you took, or her own story: closes its topics and people |
@@ -21,6 +22,8 @@ Press Enter as you start the recorder. After that, press Enter to take the sugge
 | p or Ctrl-P | Pauses or resumes. Press it as you pause or resume the recorder |
 | s | Lists the subjects. There, r reopens one and d declines one |
 | q, then y | Ends the sitting |
+
+A question that you go back to waits under Next until you press Enter, n or x on it, or b again, and that pass no longer counts against it. b skips a question that's answered or declined, or that's difficult and would run into the closing minutes. If the waiting question becomes one of those, the usual suggestions go on. A restart forgets it, and your passes.
 
 After Ctrl-C or a crash, run it again. It shows the unfinished sitting's number, date and last mark, and asks whether the recorder is still on that recording. Only these keys work there:
 
@@ -84,11 +87,11 @@ The proofs are about the interview as it's held in memory. They start from an ac
 
 **The close**
 - The suggested question is never difficult in the closing minutes, or in overtime, and a difficult one that was suggested earlier can't be taken then. A sitting keeps the closing minutes that it started with.
-- Before them, the last light question isn't suggested while a heavier one may be, unless he has passed over all of those. In them, the suggestion is light if there's a light one to offer that he hasn't passed over since they began.
+- Before them, the last light question isn't suggested while a heavier one may be, unless he has passed over all of those. In them, the suggestion is light if there's a light one to offer that he hasn't passed over since they began. Neither applies while a question that he went back to is waiting.
 
 **Marks and times**
 - An action is refused only if it can't be done then, such as a good moment in a pause, and a refused one changes nothing.
-- Every other action, except passing, adds exactly one mark: the one asked for, at the moment given. A description has the time of the mark before it instead, so it brings no new time. Earlier marks are never changed or removed.
+- Every other action, except passing and going back, adds exactly one mark: the one asked for, at the moment given. A description has the time of the mark before it instead, so it brings no new time. Earlier marks are never changed or removed.
 - The time kept for each mark is the time since its sitting started, less exactly the periods marked as paused.
 
 **An unfinished sitting**
@@ -97,11 +100,17 @@ The proofs are about the interview as it's held in memory. They start from an ac
 
 **Suggestions**
 - A question is suggested whenever one may be, and never one that she has already answered, whether he took it or a story of her own now has its words as a title.
+- The question that he takes is the suggested one.
+
+**Going back**
+- It marks nothing. It takes back exactly one pass, the latest whose question may be suggested at that moment, and suggests that question. Once he has answered about any unfinished sitting, it's refused only if there's no such pass.
+- That question stays the suggestion until he takes, passes or declines it, goes back again, or it may no longer be suggested. The rules above on refusals, difficult questions and answered ones hold for it too.
+- Only passing adds a pass, and only going back removes one. A run begins with no passes and no question waiting.
 
 ## What's only tested
 - **Keys and screen:** that each key does the right action, and that the screen shows the current suggestion. It's refreshed four times a second. That only c and e answer for an unfinished sitting is tested too, and so is the warning about declined subjects.
 - **The form:** that nothing typed or pasted in it marks anything, what its fields mean, and which questions it lists. The list of her stories and the reminders about untitled ones are tested too.
-- **The order of preferences** in NOTES.md, including that gaps come first, that enough is saved to fill the closing minutes, and the count of his passes. Suggestions are compared with a separate model, over random questions, sittings, stories of her own, descriptions and changes to the tags.
+- **The order of preferences** in NOTES.md, including that gaps come first, that enough is saved to fill the closing minutes, and how his passes are counted against a question. Suggestions are compared with a separate model, over random questions, sittings, going back, stories of her own, descriptions and changes to the tags.
 - **The times and dates in index.txt,** and reading the clock. On a simulated machine, the file is compared with a model of the recorder, over random keys, descriptions, pauses, sittings, kills, power cuts and clocks set either way.
 - **That a description rewords its story's lines in place,** and makes no copy of the index.
 - **That no mark or saved description is lost.** The power is cut at each step of a first and a later save, including between the journal and the index, and the whole program is run against kills and disk errors in a save. A mark is safe once the screen confirms it with no "Not saved" warning. After a crash index.txt may be behind the journal, until the next run mends it.
@@ -115,7 +124,7 @@ The proofs are about the interview as it's held in memory. They start from an ac
 ## Limits
 Renaming a tag doesn't bring back the question that she declined, but other questions go by their present tags, and the program doesn't guess that "Joseph" is "Josef". When it opens, a warning names each declined subject that no question in the file has, until your next mark. Decline the new name in the list of subjects. A question that an older build saved as declined by x goes by its tags alone.
 
-No key can be taken back. A second Enter uses up a question, unless you decline it and reopen its subjects, a stray o stays in the index, and an early start or a stray pause shifts the sitting's times. A terminal sends Alt or Option with a key as Esc and then that key, so in the form it discards your changes, and the key acts on the main page.
+Only n can be taken back. A second Enter uses up a question, unless you decline it and reopen its subjects, a stray o stays in the index, and an early start or a stray pause shifts the sitting's times. A terminal sends Alt or Option with a key as Esc and then that key, so in the form it discards your changes, and the key acts on the main page.
 
 Times are only as good as the key presses and the computer's clock. Time that the laptop sleeps through counts as recorded, though inside a virtual machine it may be missed. Setting the clock while the program runs does no harm, even if it's restarted afterward. A change that's made while it isn't running can't be seen, and shifts the rest of an unfinished sitting's times. Keep the folder on a quick disk, since a key that's pressed during a save is timed when the save ends. A pause that's timed late shifts every later time.
 
