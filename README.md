@@ -73,44 +73,51 @@ The folder's index.txt is rewritten at every mark and whenever the program start
     0:58:05  End
 
 ## What's proved
-The proofs are about the interview as it's held in memory. They start from an action, such as "decline this story", and the moment given for it. They stop at the suggestion and the list of marks.
+The proofs cover what happens between an action, such as "decline this story", and its result in memory: the suggestion and the list of marks. They don't cover the keys, the screen, the clock or the files, so no rule below promises what you see or what's saved. [REVIEWS.md](REVIEWS.md) lists the bugs that are known there.
+
+A question is *eligible* unless she has answered it, a refusal rules it out, or it's difficult and would run into the closing minutes. If a sitting was left unfinished, every action is refused until you've answered c or e.
 
 **Refusals**
-- The suggested question is never tagged with a subject that stands declined. No action lifts a refusal, except reopening that very subject.
-- A question that she declined by d or x isn't suggested while any subject that it had then stands declined, whatever its tags are now.
-- Declining the story under way, the suggested question or a listed subject always works, even in a pause, and closes all of its subjects and no others. In an unfinished sitting, he has to answer first.
+- The suggestion is never tagged with a declined subject. A subject stays declined until you reopen that very subject.
+- A question that she declined by d or x isn't suggested while any subject that it had then is declined, whatever its tags are now.
+- You can always decline the story under way, the suggestion or a listed subject, even in a pause. That closes all of its subjects and no others. An untitled story has none yet.
 
 **Her own stories**
-- One can be marked whenever the recorder is running, and described at any time, once he has answered about any unfinished sitting. A description wholly replaces that story's last one, and no other's.
-- No description lifts a refusal. Describing a declined story declines exactly the subjects that its last description lacked, and describing any other declines none.
-- A declined story counts as a declined question under the description that it had then, and under each later one.
+- You can mark one whenever the recorder is running, and describe it at any time. A description wholly replaces that story's last one, and no other's.
+- No description lifts a refusal. Describing a declined story declines exactly the subjects that its last description lacked. Describing any other story declines none.
+- A declined story counts as a declined question, under the description that it had then and under each later one.
 
 **The close**
-- The suggested question is never difficult in the closing minutes, or in overtime, and a difficult one that was suggested earlier can't be taken then. A sitting keeps the closing minutes that it started with.
-- Before them, the last light question isn't suggested while a heavier one may be, unless he has passed over all of those. In them, the suggestion is light if there's a light one to offer that he hasn't passed over since they began. Neither applies while a question that he went back to is waiting.
+- The suggestion is never difficult in the closing minutes or in overtime, and a difficult one that was suggested earlier can't be taken then.
+- A sitting keeps the closing minutes that it started with.
+- Before them, the last eligible light question is held back while there's an eligible heavier one that you haven't passed.
+- In them, the suggestion is light if there's an eligible light question that you haven't passed since they began.
+- A question that you went back to overrides those last two rules.
 
 **Marks and times**
-- An action is refused only if it can't be done then, such as a good moment in a pause, and a refused one changes nothing.
-- Every other action, except passing and going back, adds exactly one mark: the one asked for, at the moment given. A description has the time of the mark before it instead, so it brings no new time. Earlier marks are never changed or removed.
-- The time kept for each mark is the time since its sitting started, less exactly the periods marked as paused.
+- An action is refused only if it can't be done then, such as a good moment in a pause. A refused action changes nothing.
+- Every other action, except passing and going back, adds exactly the one mark that you asked for. It's timed at the moment of the action, except that a description takes the time of the mark before it.
+- Earlier marks are never changed or removed.
+- Each mark's time is the time since its sitting started, less exactly the periods marked as paused.
 
 **An unfinished sitting**
-- Nothing is added to it until he has answered. Carrying on changes nothing else.
-- Closing it adds one mark, at the time of its last. What she told and declined stands, and the plan becomes the one that was given for a new sitting.
+- Nothing is added to it until you've answered. Carrying on changes nothing else.
+- Closing it adds one mark, at the time of its last. What she told and declined stands, and the next sitting has the plan that you gave for this run.
 
 **Suggestions**
-- A question is suggested whenever one may be, and never one that she has already answered, whether he took it or a story of her own now has its words as a title.
-- The question that he takes is the suggested one.
+- There's a suggestion whenever any question is eligible, and it's always an eligible one.
+- A question is answered if you took it, or a story of her own now has its words as a title, unless she declined that story.
+- Taking a question takes the suggestion of that moment. It isn't proved that this is the one that you saw: if the suggestion changes while the program is held up, as by a slow save, Enter or x can act on the new one.
 
 **Going back**
-- It marks nothing. It takes back exactly one pass, the latest whose question may be suggested at that moment, and suggests that question. Once he has answered about any unfinished sitting, it's refused only if there's no such pass.
-- That question stays the suggestion until he takes, passes or declines it, goes back again, or it may no longer be suggested. The rules above on refusals, difficult questions and answered ones hold for it too.
+- It marks nothing. It takes back exactly one pass, the latest whose question is eligible, and suggests that question. It's refused only if there's no such pass.
+- That question stays the suggestion until you take, pass or decline it, you go back again, or it stops being eligible.
 - Only passing adds a pass, and only going back removes one. A run begins with no passes and no question waiting.
 
 ## What's only tested
 - **Keys and screen:** that each key does the right action, and that the screen shows the current suggestion. It's refreshed four times a second. That only c and e answer for an unfinished sitting is tested too, and so is the warning about declined subjects.
 - **The form:** that nothing typed or pasted in it marks anything, what its fields mean, and which questions it lists. The list of her stories and the reminders about untitled ones are tested too.
-- **The order of preferences** in NOTES.md, including that gaps come first, that enough is saved to fill the closing minutes, and how his passes are counted against a question. Suggestions are compared with a separate model, over random questions, sittings, going back, stories of her own, descriptions and changes to the tags.
+- **The order of preferences** in NOTES.md, including that gaps come first, that enough is saved to fill the closing minutes, and how your passes are counted against a question. Suggestions are compared with a separate model, over random questions, sittings, going back, stories of her own, descriptions and changes to the tags.
 - **The times and dates in index.txt,** and reading the clock. On a simulated machine, the file is compared with a model of the recorder, over random keys, descriptions, pauses, sittings, kills, power cuts and clocks set either way.
 - **That a description rewords its story's lines in place,** and makes no copy of the index.
 - **That no mark or saved description is lost.** The power is cut at each step of a first and a later save, including between the journal and the index, and the whole program is run against kills and disk errors in a save. A mark is safe once the screen confirms it with no "Not saved" warning. After a crash index.txt may be behind the journal, until the next run mends it.
