@@ -1,8 +1,5 @@
 # Notes
 
-## Open question
-- Should b bring back a difficult question that would run into the closing minutes, such as one of 5 minutes at 0:47:00? The ticket puts his choice ahead of the preferences, and doesn't mention this limit, so for now it doesn't.
-
 ## Rules that must always hold
 1. A subject that she declined is never suggested again unless I reopen it.
 2. No difficult question is offered during the closing minutes.
@@ -32,7 +29,7 @@
   4. One that fits the time left.
   5. One that touches the years with the fewest stories, then the longest such run of years, and then one that's at least half inside such a run. The timeline goes from the first year that any question or story names to the last. A question with no years comes after those whose years have one story.
   6. One with a subject that hasn't come up yet.
-- b takes back the latest pass of this run whose question may be offered now, even a pass from before the closing minutes. So it skips a question that's answered, declined, or difficult with too little time left. A skipped pass still counts, and b can reach it once its question may be offered again. If all are skipped, there's nothing to go back to.
+- b takes back the latest pass of this run whose question may be offered now, even a pass from before the closing minutes. So it skips a question that's answered, declined, or difficult and would run into the closing minutes. A skipped pass still counts, and b can reach it once its question may be offered again. If all are skipped, there's nothing to go back to.
 - The question that he went back to waits under Next, even into the closing minutes, until he takes, passes or declines it, b moves on from it, or it may no longer be offered. After that it's an ordinary question, even if its subject is reopened or the story that answered it is retitled. A restart forgets it, and the passes.
 - A question covers all its years and subjects once it's taken, and isn't offered again in any sitting. If she declines it with d, it covers nothing, and can come back when its subjects are reopened.
 - A question that she declined by d or x isn't offered while any subject that it had then stands declined, even one that was reopened and declined again. For d, those are the subjects that it had when it was taken. Other questions go by their present tags, and so does one that an older build saved as declined by x.
