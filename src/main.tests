@@ -1146,3 +1146,38 @@ test "the question waits through the start, and a restart forgets it and the pas
     press(second, "b", "Nothing to go back to.")
   })
 }
+
+// Presses o at 0:01:00, and opens that story's form.
+fn open_form() -> HostProcess {
+  process = start_passing()
+  wait(1m)
+  press(process, "ot\r", "Her story at 0:01:00")
+  process
+}
+
+test "Option-Backspace deletes a word in the form" with scenarios {
+  on_machine(() => {
+    process = open_form()
+    type_slowly(process, [("The flod", 1s), ("\x1b\x7f", 1s), ("flood and the next spring\r", 1s)])
+    expect index_lines()
+      == ["Sitting 1", "0:00:00  Start", "0:01:00  Story  The flood and the next spring"]
+  })
+}
+
+test "Option with a letter does nothing in the form, and is Esc and that key elsewhere"
+    with scenarios {
+  on_machine(() => {
+    process = open_form()
+    before = saved_index()
+    process.type_text("The flood")
+    for key in "bfpxo ".chars {
+      expect screen_after(process, "\x1b{key}").contains("Title   The flood\n")
+    }
+
+    expect screen_after(process, "\x1b").contains("1 story is still untitled.")
+    expect saved_index() == before
+    press(process, "s", "So far")
+    expect_next(process, "\x1b ", home)
+    expect saved_index() == before + "0:01:04  * Good moment\n"
+  })
+}
