@@ -1181,3 +1181,61 @@ test "Option with a letter does nothing in the form, and is Esc and that key els
     expect saved_index() == before + "0:01:04  * Good moment\n"
   })
 }
+
+// What a terminal sends for each key: any ASCII character, or one of these.
+const longer_keys: List<Text> = [
+  "é", "\x1b[A", "\x1b[B", "\x1b[D", "\x1bOC", "\x1b[H", "\x1b[Z", "\x1b[3~", "\x1bOP",
+]
+
+fn every_key() -> List<Text> {
+  List.filled_by(128, code => "{Char(u8(code))}") + longer_keys
+}
+
+// Some terminals send the second for Backspace.
+const backspaces: List<Text> = ["\x7f", "\x08"]
+
+test "with any key, Option leaves the form as it was, but for the word that Backspace deletes"
+    with scenarios {
+  is_selected = each(false, true)
+  on_machine(() => {
+    process = open_form()
+    before = saved_marks()
+    process.type_text(if is_selected { "was school\x1b[B" } else { "was school" })
+    for key in every_key().filter(key => not backspaces.has(key)) {
+      shown = screen_after(process, "\x1b" + key)
+      expect shown.contains("Title   was school\n") and shown.contains("› ") == is_selected
+      expect saved_marks() == before
+    }
+
+    // The cursor goes back over "ol".
+    press(process, "\x1b[D\x1b[D\x1b{each(backspaces)}co\r", "Described.")
+    expect saved_index().ends_with("0:01:00  Story  was cool\n")
+  })
+}
+
+const other_pages: List<Text> = ["", "p", "s", "t", "q"]
+const page_keys: List<Text> = other_keys + ["O", "c", "e", "\x1b", "\x7f"]
+
+type KeyPicks = List<(u8, u8)> where it.size <= 4
+
+test "outside the form, Esc and a key do the same together as apart" (picks: KeyPicks)
+    with scenarios {
+  sim.set_max_delay(0s)
+  on_machine(() => {
+    both = ["apart", "together"].map(name => start_command("q.csv {name}", has_terminal: true))
+    (apart, together) = (both[0], both[1])
+    for process in both { process.type_text("\ron") }
+    for (page, pick) in picks {
+      key = page_keys[Int(pick) % page_keys.size]
+      for process in both { process.type_text(other_pages[Int(page) % other_pages.size]) }
+      type_slowly(apart, [("\x1b", 400ms), (key, 0s)])
+      type_slowly(together, [("\x1b" + key, 300ms)])
+      expect together.exit_code() == apart.exit_code()
+      if apart.exit_code() is not none { return }
+      expect read_file("together/index.txt") == read_file("apart/index.txt")
+      expect screen(together) == screen(apart)
+      for process in both { process.type_text("\x1b") }
+      wait(300ms)
+    }
+  })
+}
