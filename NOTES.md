@@ -12,7 +12,7 @@
 9. Nothing that I saved in index.txt is lost, even if the program is killed while replacing it.
 10. A story of her own keeps the time at which I pressed o. No description moves, adds or removes a time in the index.
 11. No description lifts a refusal.
-12. The words that I type never mark, pause or decline anything before I save them.
+12. Nothing that I type in the form marks, pauses or declines anything before I save it, except Ctrl-G and Ctrl-P.
 13. b marks nothing, and never changes the index or its times.
 14. The question that Enter takes is the one that's showing under Next.
 

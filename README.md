@@ -56,6 +56,7 @@ The form has a title, years, topics, people and weight, written as in the questi
 | Tab, Shift-Tab | Moves among the fields |
 | ↓, ↑ | Selects one of the first five questions that contain the title |
 | Enter | Fills every field from the selected question, or saves if none is selected |
+| Option-Backspace or Alt-Backspace | Deletes the word before the cursor. With any other key, Option or Alt does nothing |
 | Esc | Discards your changes |
 
 A description never reopens a subject. If she declined the story, each subject that you add is declined, and those that you take off stay declined.
@@ -116,7 +117,7 @@ A question is *eligible* unless she has answered it, a refusal rules it out, or 
 
 ## What's only tested
 - **Keys and screen:** that each key does the right action, and that the screen shows the current suggestion. It's refreshed four times a second. That only c and e answer for an unfinished sitting is tested too, and so is the warning about declined subjects.
-- **The form:** that nothing typed or pasted in it marks anything, what its fields mean, and which questions it lists. The list of her stories and the reminders about untitled ones are tested too.
+- **The form:** that nothing typed or pasted in it marks anything, even with Option, what its fields mean, and which questions it lists. The list of her stories and the reminders about untitled ones are tested too.
 - **The order of preferences** in NOTES.md, including that gaps come first, that enough is saved to fill the closing minutes, and how your passes are counted against a question. Suggestions are compared with a separate model, over random questions, sittings, going back, stories of her own, descriptions and changes to the tags.
 - **The times and dates in index.txt,** and reading the clock. On a simulated machine, the file is compared with a model of the recorder, over random keys, descriptions, pauses, sittings, kills, power cuts and clocks set either way.
 - **That a description rewords its story's lines in place,** and makes no copy of the index.
@@ -131,7 +132,9 @@ A question is *eligible* unless she has answered it, a refusal rules it out, or 
 ## Limits
 Renaming a tag doesn't bring back the question that she declined, but other questions go by their present tags, and the program doesn't guess that "Joseph" is "Josef". When it opens, a warning names each declined subject that no question in the file has, until your next mark. Decline the new name in the list of subjects. A question that an older build saved as declined by x goes by its tags alone.
 
-Only n can be taken back. A second Enter uses up a question, unless you decline it and reopen its subjects, a stray o stays in the index, and an early start or a stray pause shifts the sitting's times. A terminal sends Alt or Option with a key as Esc and then that key, so in the form it discards your changes, and the key acts on the main page.
+Only n can be taken back. A second Enter uses up a question, unless you decline it and reopen its subjects, a stray o stays in the index, and an early start or a stray pause shifts the sitting's times.
+
+A terminal sends Option or Alt with a key as Esc and then that key. So in the form, Esc and a second key count as Option if they come within a twentieth of a second, or both while the program is held up. On the other pages they act as two keys, except that Ctrl-Z and Ctrl-L are ignored as the second.
 
 Times are only as good as the key presses and the computer's clock. Time that the laptop sleeps through counts as recorded, though inside a virtual machine it may be missed. Setting the clock while the program runs does no harm, even if it's restarted afterward. A change that's made while it isn't running can't be seen, and shifts the rest of an unfinished sitting's times. Keep the folder on a quick disk, since a key that's pressed during a save is timed when the save ends. A pause that's timed late shifts every later time.
 

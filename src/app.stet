@@ -29,6 +29,8 @@ pub data App {
   save_problem: Text? = none,
   // The names of the copies that this run has made of an index that he had edited.
   index_copies: List<Text> = [],
+  // True if the view quit for a Ctrl-C that came straight after Esc, and so looked like Option.
+  is_interrupted: Bool = false,
 }
 
 pub fn App.new(take talk: Interview, local: Zone) -> App {

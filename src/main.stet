@@ -15,6 +15,7 @@ import ./index
 import ./index_file { IndexFile }
 import ./interview { Interview }
 import ./journal { Journal, Plan }
+import ./option_keys { OptionKeys }
 import ./question { Minutes, Question }
 import ./question_file
 import ./steady_clock { SteadyClock }
@@ -34,8 +35,7 @@ Options is cli.Cli { questions as "QUESTIONS", folder as "FOLDER" }
 const time_to_stop = 5s
 const retry_interval = 1s
 
-// With Alt off, an Esc can't swallow the key that follows it.
-const screen_options = ui.Options { uses_mouse: false, uses_alt: false }
+const screen_options = ui.Options { uses_mouse: false }
 
 // `saved_entries` starts as none, so that a folder that can't be written shows up at once.
 type State {
@@ -80,21 +80,25 @@ fn read_clock(edit state: State) -> Moment {
   state.clock.read()
 }
 
+fn run_view(edit state: State, folder: Path, local: Zone) -> ui.Ending {
+  ui.run(edit state, screen_options, (edit draft, edit provider) => with ui.View = edit provider {
+    marks = draft.app.talk.log.entries.size
+    view.show(edit draft.app, read_clock(edit draft))
+    autosave(edit draft, folder, local, has_new_mark: draft.app.talk.log.entries.size > marks)
+  })
+}
+
 // Takes over the terminal, runs the view until it ends, and then puts the terminal back.
 fn run_on_screen(edit state: State, folder: Path, local: Zone) -> ui.Ending {
   (ending, received) = terminal.full_screen(time_to_stop, screen => with ScreenIo = screen.io() {
-    ui.run(edit state, screen_options, (edit draft, edit provider) => with ui.View = edit provider {
-      marks = draft.app.talk.log.entries.size
-      view.show(edit draft.app, read_clock(edit draft))
-      autosave(edit draft, folder, local, has_new_mark: draft.app.talk.log.entries.size > marks)
-    })
+    with ScreenIo = OptionKeys {} { run_view(edit state, folder, local) }
   }) catch e {
     fail Failure { message: "can't use the terminal: {e}" }
   }
 
   // If a signal stopped the program, it exits by that signal once main has returned.
   if received is some(signal) { Signals.exit_with_signal(signal) }
-  ending
+  if state.app.is_interrupted { :interrupted } else { ending }
 }
 
 // A copy that the last save made was never on the screen.

@@ -28,7 +28,14 @@ const story_columns = [
 // This runs several times for each key or tick, so the state changes only inside a handler.
 pub fn show(edit state: App, now: Moment) {
   if ui.every("clock", tick) { state.talk.advance(now) }
-  if not state.talk.awaits_answer { recording_keys(edit state, now) }
+  ui.intercept_keys(event => {
+    stroke = tui.Keystroke.from_event(event) else return false
+    if stroke.mods.has_alt {
+      take_option_key(edit state, stroke, now)
+    } else {
+      take_key(edit state, stroke, now)
+    }
+  })
 
   so_far = Progress.of(state.talk.log)
   ui.column(height: :fill, padding: (1, 0), () => {
@@ -45,8 +52,8 @@ pub fn show(edit state: App, now: Moment) {
 
     if not state.talk.awaits_answer { missing_subjects_warning(state) }
     match state.page {
-      :unfinished(heading, last_mark) => unfinished_page(edit state, heading, last_mark)
-      :prompts => prompts_page(edit state, so_far, now)
+      :unfinished(heading, last_mark) => unfinished_page(heading, last_mark)
+      :prompts => prompts_page(state, so_far)
       :subjects(selected) => subjects_page(edit state, so_far, selected, now)
       :stories(selected) => stories_page(edit state, so_far, selected)
       :form(story, typed) => form_page(edit state, so_far, story, typed, now)
@@ -55,19 +62,45 @@ pub fn show(edit state: App, now: Moment) {
   })
 }
 
-// She keeps talking whichever page is open, so these work on all of them, once he has answered.
-fn recording_keys(edit state: App, now: Moment) {
-  is_typing = state.page is :form(_, _)
-  if ui.is_pressed(:char('g'), mods: :ctrl) or (not is_typing and ui.is_pressed(:char(' '))) {
-    state.act(:mark_good_moment, now)
+// Option with a key can't be told from Esc and a quick second key. It's taken as Option in the
+// form, and as two keys elsewhere. Returns false to leave the key to the form's field.
+fn take_option_key(edit state: App, stroke: tui.Keystroke, now: Moment) -> Bool {
+  if state.page is :form(_, _) { return stroke.key is not :backspace }
+
+  if state.page is :subjects(_) | :stories(_) | :confirm_end { state.page = :prompts }
+  match (stroke.key, stroke.mods) {
+    (:char('c'), :ctrl_alt) => {
+      state.is_interrupted = true
+      ui.quit()
+    }
+    (key, :ctrl_alt) => _ = take_key(edit state, tui.Keystroke { key, mods: :ctrl }, now)
+    (key, :alt) => _ = take_key(edit state, tui.Keystroke { key }, now)
+    else => {}
   }
 
-  if ui.is_pressed(:char('p'), mods: :ctrl) or (not is_typing and is_typed('p')) {
-    state.act(if state.talk.log.recorder is :paused { :resume } else { :pause }, now)
-  }
+  true
 }
 
-fn unfinished_page(edit state: App, heading: Str, last_mark: Duration) {
+// Handles every key that can follow an Esc. Returns false to leave a key to the page that's open.
+fn take_key(edit state: App, stroke: tui.Keystroke, now: Moment) -> Bool {
+  // He isn't looking at the keyboard, so Caps Lock mustn't lose a mark.
+  key = if stroke.key is :char(c) { tui.Key.char(c.lower_ascii()) } else { stroke.key }
+  is_plain = stroke.mods is :plain
+  if state.talk.awaits_answer { return is_plain and answer_key(edit state, key) }
+
+  // She keeps talking whichever page is open, so these two work on all of them.
+  is_typing = state.page is :form(_, _)
+  match (key, stroke.mods, is_typing) {
+    (:char('g'), :ctrl, _) | (:char(' '), :plain, false) => state.act(:mark_good_moment, now)
+    (:char('p'), :ctrl, _) | (:char('p'), :plain, false) =>
+      state.act(if state.talk.log.recorder is :paused { :resume } else { :pause }, now)
+    else => return is_plain and state.page is :prompts and prompts_key(edit state, key, now)
+  }
+
+  true
+}
+
+fn unfinished_page(heading: Str, last_mark: Duration) {
   ui.column(height: :fill, padding: (2, 1), () => {
     ui.text("{heading}, wasn't ended.")
     ui.text("Its last mark is at {timestamp(last_mark)} on the recording.")
@@ -75,13 +108,20 @@ fn unfinished_page(edit state: App, heading: Str, last_mark: Duration) {
   })
 
   help([("c", "yes, carry on"), ("e", "no, end that sitting"), ("q", "quit and ask next time")])
-
-  if is_typed('c') { state.carry_on() }
-  if is_typed('e') { state.close_unfinished() }
-  if is_typed('q') { ui.quit() }
 }
 
-fn prompts_page(edit state: App, so_far: Progress, now: Moment) {
+fn answer_key(edit state: App, key: tui.Key) -> Bool {
+  match key {
+    :char('c') => state.carry_on()
+    :char('e') => state.close_unfinished()
+    :char('q') => ui.quit()
+    else => return false
+  }
+
+  true
+}
+
+fn prompts_page(state: App, so_far: Progress) {
   is_off = state.talk.log.recorder is :off
   ui.column(padding: (2, 1), () => panels.current_story(state.talk, so_far))
   panels.next_question(state.talk)
@@ -110,21 +150,24 @@ fn prompts_page(edit state: App, so_far: Progress, now: Moment) {
     ("s", "subjects"),
     ("q", "finish"),
   ])
+}
 
-  if ui.is_pressed(:enter) {
-    state.act(if is_off { :start } else { :ask }, now)
+fn prompts_key(edit state: App, key: tui.Key, now: Moment) -> Bool {
+  is_off = state.talk.log.recorder is :off
+  match key {
+    :enter => state.act(if is_off { :start } else { :ask }, now)
+    :char('n') => state.act(:pass, now)
+    :char('b') => state.act(:go_back, now)
+    :char('o') => state.act(:mark_own_story, now)
+    :char('d') => state.act(:decline_current, now)
+    :char('x') => state.act(:decline_next, now)
+    :char('s') => state.page = :subjects(0)
+    :char('t') => state.page = :stories(max(Progress.of(state.talk.log).own_stories().size - 1, 0))
+    :char('q') => if is_off { ui.quit() } else { state.page = :confirm_end }
+    else => return false
   }
 
-  if is_typed('n') { state.act(:pass, now) }
-  if is_typed('b') { state.act(:go_back, now) }
-  if is_typed('o') { state.act(:mark_own_story, now) }
-  if is_typed('d') { state.act(:decline_current, now) }
-  if is_typed('x') { state.act(:decline_next, now) }
-  if is_typed('s') { state.page = :subjects(0) }
-  if is_typed('t') { state.page = :stories(max(so_far.own_stories().size - 1, 0)) }
-  if is_typed('q') {
-    if is_off { ui.quit() } else { state.page = :confirm_end }
-  }
+  true
 }
 
 fn subjects_page(edit state: App, so_far: Progress, selected: Size, now: Moment) {
@@ -232,7 +275,7 @@ fn choose_question(edit form: Form, event: tui.Event) -> Bool {
   match event {
     :key(:down, _) => form.select_next()
     :key(:up, _) => form.select_previous()
-    :key(:enter, _) | :key(:char('g' | 'p'), :ctrl) => {}
+    :key(:enter, _) => {}
     else => form.selected = none
   }
 
@@ -281,7 +324,7 @@ fn confirm_end_page(edit state: App, now: Moment) {
   }
 }
 
-// He isn't looking at the keyboard, so Caps Lock mustn't lose a mark.
+// Caps Lock makes no difference.
 fn is_typed(letter: u8) -> Bool {
   ui.is_pressed(:char(Char(letter))) or ui.is_pressed(:char(Char(letter.upper_ascii())))
 }

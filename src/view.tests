@@ -27,7 +27,7 @@ fn Desk.render(edit self) -> tui.Frame {
 
 // Types the keys, and returns the text on the screen.
 fn Desk.press(edit self, keys: Str) -> Text {
-  @session.send_keys(keys, uses_alt: false)
+  @session.send_keys(keys)
   @render().text()
 }
 
@@ -145,7 +145,7 @@ test "a short screen drops the chart, and keeps both questions" {
 
 test "a screen of any size can be drawn" (columns: u8, rows: u8) {
   var desk = Desk((Int(columns), Int(rows)))
-  for keys in ["", "\r\r x", "s", "st", "\x1bot", "\ro{down}", "\x1bq"] { _ = desk.press(keys) }
+  for keys in ["", "\r\r x", "s", "st", "\x1bot", "\ro{down}", "\x1b", "q"] { _ = desk.press(keys) }
 }
 
 table Keystroke   | keys: Str {
