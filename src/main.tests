@@ -1239,3 +1239,57 @@ test "outside the form, Esc and a key do the same together as apart" (picks: Key
     }
   })
 }
+
+// Returns at 0:05:00.5.
+fn mark_at_five_minutes() -> HostProcess {
+  process = start_passing()
+  wait(5m - 400ms)
+  type_slowly(process, [(" ", 400ms)])
+  expect saved_index().ends_with("0:05:00  * Good moment\n")
+  process
+}
+
+// Holds the program up for this long, and types the keys meanwhile.
+fn type_in_stall(process: HostProcess, keys: Str, stall: Duration) {
+  main_host().pause(stall)
+  wait(stall - 1ms)
+  type_slowly(process, [(keys, 200ms)])
+}
+
+test "after a week's sleep, Enter marks nothing, and he's asked about the recording"
+    with scenarios {
+  on_machine(() => {
+    process = mark_at_five_minutes()
+    before = saved_index()
+    type_in_stall(process, "\r", 168h)
+    expect saved_index() == before
+    asking = screen(process)
+    expect asking.contains(recorder_question)
+    expect asking.contains("Sitting 1, 2027-03-01") and asking.contains("0:05:00")
+
+    type_slowly(process, [("e", 1s), ("\r", 1m + 25ms), ("\r", 1s)])
+    expect sitting_dates() == ["2027-03-01", "2027-03-08"]
+    expect index_lines()[3..] == [
+      "0:05:00  End not marked",
+      "Sitting 2",
+      "0:00:00  Start",
+      "0:01:00  Question  {home} [1940–1944",
+    ]
+  })
+}
+
+test "he's asked after three hours without a key, and c brings the form back" with scenarios {
+  on_machine(() => {
+    process = mark_at_five_minutes()
+    wait(2h + 59m)
+    type_slowly(process, [(" o", 1m), ("pt\rThe fl", 3h + 1m)])
+    expect saved_index()
+      .ends_with("3:04:00  * Good moment\n3:04:00  Story  (untitled)\n3:05:00  Pause\n")
+    expect screen(process).contains(recorder_question)
+
+    press(process, "c", "Title   The fl\n")
+    main_host().move_clock(24h)
+    expect screen_after(process, "").contains("PAUSED at 3:05:00")
+    press(process, "ood", "Title   The flood\n")
+  })
+}
