@@ -1293,3 +1293,56 @@ test "he's asked after three hours without a key, and c brings the form back" wi
     press(process, "ood", "Title   The flood\n")
   })
 }
+
+// The keys that open each page, and move its selection or its cursor from where it starts.
+const page_openings: List<Text> = ["", "s\x1b[B", "t\x1b[A", "q", "t\rThe\t1950\x1b[D"]
+const waking_keys: List<Text> = ["\r", " ", "c", "e", "q", "y", "\x07", "\x10", "\x1b", "\x1be"]
+
+// A time with no key, which is about three hours and `seconds_over`.
+type Lull {
+  page: u8,
+  seconds_over: i8,
+  is_paused: Bool,
+  is_asleep: Bool,
+  clock_set_by_hours: i8,
+  keys_on_waking: List<u8>,
+}
+
+type Lulls = List<Lull> where it.size <= 3
+
+test "on any page, three hours without a key stop all marks until he answers" (lulls: Lulls)
+    with scenarios {
+  sim.set_max_delay(0s)
+  on_machine(() => {
+    process = launch()
+    type_slowly(process, [("\roo", 1s)])
+    for lull in lulls {
+      opening = page_openings[Int(lull.page) % page_openings.size]
+      type_slowly(process, [(if lull.is_paused { "p" + opening } else { opening }, 100ms)])
+      (left_as, marks) = (screen(process), saved_marks())
+      main_host().move_clock(1h * Int(lull.clock_set_by_hours))
+
+      is_long = lull.seconds_over >= 0
+      length = 3h + 1s * Int(lull.seconds_over)
+      keys = lull.keys_on_waking.map(pick => waking_keys[Int(pick) % waking_keys.size]).join("")
+      if lull.is_asleep {
+        type_in_stall(process, if is_long { keys } else { "" }, length)
+      } else {
+        wait(length)
+      }
+
+      wait(500ms)
+      expect saved_marks() == marks and screen(process).contains(recorder_question) == is_long
+      if is_long {
+        expect screen_after(process, "\r \x07\x10\x1b[B\t\x1b\x7f").contains(recorder_question)
+        expect not screen_after(process, "c").contains(recorder_question)
+        expect saved_marks() == marks
+        if lull.is_paused { expect screen(process) == left_as }
+      }
+
+      if opening.contains("1950") { press(process, "6", "Years   19560\n") }
+      press(process, if lull.is_paused { "\x10\x07" } else { "\x07" }, "Good moment at")
+      expect screen_after(process, "\x1b").contains("Next") and saved_marks() != marks
+    }
+  })
+}
