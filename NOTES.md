@@ -8,7 +8,7 @@
 5. Gaps in her life's timeline come before years that we've already covered, unless I go back to a question with b.
 6. Nothing that I marked is lost, even if the program is killed.
 7. Changing its tags never brings back a question that she declined.
-8. Nothing is added to an unfinished sitting until I've said whether it's the same recording.
+8. After a restart, or three hours without a key, nothing is added to an unfinished sitting until I've said whether it's the same recording.
 9. Nothing that I saved in index.txt is lost, even if the program is killed while replacing it.
 10. A story of her own keeps the time at which I pressed o. No description moves, adds or removes a time in the index.
 11. No description lifts a refusal.
@@ -46,6 +46,8 @@
 - Subjects can be declined and reopened, and her own stories described, before the start and in a pause. Questions, her own stories and good moments can be marked only while recording. The index leaves out what was marked before the start.
 - Index times are rounded down to the second. A sitting's heading has the date and time that the computer had at its start.
 - A sitting that's carried on keeps its own plan, whatever the options say. The time until he answers c counts like the time away. After e, the next sitting has the options' plan, and what she told and declined stands.
+- Any key or paste starts the three hours again, even one that does nothing. Once they're up, the keys that he types before the question appears are dropped, even c, e and q. Ctrl-C still quits.
+- After three hours without a key, e and q drop an open form, and e forgets the passes and the question that he went back to, as a restart does.
 - A file with a mistake, a repeated question or an unknown column is refused, with the line. So is one with anything under a blank heading.
 - A new folder is private to the user. A folder is refused if another prompter is using it, its journal is damaged, or it has an index.txt and no journal.
 - If a save fails, the interview goes on under a warning, and the save is tried at each mark and each second. If it still fails at the end, the index is printed and the exit code is 1.

@@ -25,11 +25,11 @@ Press Enter as you start the recorder. After that, press Enter to take the sugge
 
 A question that you go back to waits under Next until you press Enter, n or x on it, or b again, and that pass no longer counts against it. b skips a question that's answered or declined, or that's difficult and would run into the closing minutes. If the waiting question becomes one of those, the usual suggestions go on. A restart forgets it, and your passes.
 
-After Ctrl-C or a crash, run it again. It shows the unfinished sitting's number, date and last mark, and asks whether the recorder is still on that recording. Only these keys work there:
+After Ctrl-C or a crash, run it again. It shows the unfinished sitting's number, date and last mark, and asks whether the recorder is still on that recording. It asks the same once **three hours** pass without a key in an open sitting, recording or paused, asleep or awake, and then even your first key on waking marks nothing. Setting the clock doesn't count toward them. Only these keys work there:
 
 | Key | What it does |
 |-|-|
-| c | Carries on, running or paused, as if the program had never stopped |
+| c | Carries on, running or paused, as if the program had never stopped. After the three hours, an open form is as you left it |
 | e | Closes that sitting with `End not marked` at the time of its last mark, and waits for Enter to start the next |
 | q or Ctrl-C | Leaves it unfinished, to ask again next time |
 
@@ -76,7 +76,7 @@ The folder's index.txt is rewritten at every mark and whenever the program start
 ## What's proved
 The proofs cover what happens between an action, such as "decline this story", and its result in memory: the suggestion and the list of marks. They don't cover the keys, the screen, the clock or the files, so no rule below promises what you see or what's saved. [REVIEWS.md](REVIEWS.md) lists the bugs that are known there.
 
-A question is *eligible* unless she has answered it, a refusal rules it out, or it's difficult and would run into the closing minutes. If a sitting was left unfinished, every action is refused until you've answered c or e.
+A question is *eligible* unless she has answered it, a refusal rules it out, or it's difficult and would run into the closing minutes. While you're asked about an unfinished sitting, every action is refused.
 
 **Refusals**
 - The suggestion is never tagged with a declined subject. A subject stays declined until you reopen that very subject.
@@ -102,7 +102,7 @@ A question is *eligible* unless she has answered it, a refusal rules it out, or 
 - Each mark's time is the time since its sitting started, less exactly the periods marked as paused.
 
 **An unfinished sitting**
-- Nothing is added to it until you've answered. Carrying on changes nothing else.
+- Nothing is added to it from when you're asked until you've answered. Asking and carrying on change nothing else. You're always asked after a restart. That you're asked after three hours is only tested.
 - Closing it adds one mark, at the time of its last. What she told and declined stands, and the next sitting has the plan that you gave for this run.
 
 **Suggestions**
@@ -113,7 +113,7 @@ A question is *eligible* unless she has answered it, a refusal rules it out, or 
 **Going back**
 - It marks nothing. It takes back exactly one pass, the latest whose question is eligible, and suggests that question. It's refused only if there's no such pass.
 - That question stays the suggestion until you take, pass or decline it, you go back again, or it stops being eligible.
-- Only passing adds a pass, and only going back removes one. A run begins with no passes and no question waiting.
+- Of your actions, only passing adds a pass, and only going back removes one. When a run begins, and after e, there are no passes and no question is waiting.
 
 ## What's only tested
 - **Keys and screen:** that each key does the right action, and that the screen shows the current suggestion. It's refreshed four times a second. That only c and e answer for an unfinished sitting is tested too, and so is the warning about declined subjects.

@@ -9,8 +9,10 @@ import ./question { Question }
 import ./story_form { Form }
 import ./subject { Subject }
 
+// After this long without a key, the recorder may be on another recording.
+const longest_lull = 3h
+
 pub type Page =
-  | unfinished(heading: Text, last_mark: Duration)
   | prompts
   | subjects(selected: Size)
   | stories(selected: Size)
@@ -22,7 +24,12 @@ pub data Notice { text: Text, is_warning: Bool = false }
 
 pub data App {
   talk: Interview,
-  page: Page,
+  local: Zone,
+  // This is hidden while he's asked about an unfinished sitting.
+  page: Page = :prompts,
+  last_key_at: Moment,
+  // True until he answers about a sitting that an earlier run left open.
+  is_restarting: Bool,
   notice: Notice? = none,
   // Declined subjects that the file no longer has. He's warned of them until his first mark.
   missing_subjects: List<Subject>,
@@ -34,25 +41,38 @@ pub data App {
 }
 
 pub fn App.new(take talk: Interview, local: Zone) -> App {
-  page = if talk.awaits_answer { ask_about(talk.log.entries, local) } else { :prompts }
+  (last_key_at, is_restarting) = (talk.now, talk.awaits_answer)
   missing_subjects = talk.declined_but_missing()
-  App { talk, page, missing_subjects }
+  App { talk, local, last_key_at, is_restarting, missing_subjects }
 }
 
-fn ask_about(entries: [Entry], local: Zone) -> Page {
+// True if he has left an open sitting for too long, and has yet to be asked about it.
+pub fn App.must_ask(self, now: Moment) -> Bool {
+  @talk.log.recorder is not :off and not @talk.awaits_answer and now - @last_key_at >= longest_lull
+}
+
+// Returns the open sitting's heading, and the time of its last mark.
+pub fn App.unfinished_sitting(self) -> (Text, Duration) {
+  entries = @talk.log.entries
   starts = entries.filter(entry => entry.event is :started(_))
   start = starts.last() else panic("an open sitting has a start")
-  :unfinished(index.heading(starts.size, start.at, local), entries[entries.size - 1].position)
+  (index.heading(starts.size, start.at, @local), entries[entries.size - 1].position)
 }
 
 pub fn App.carry_on(edit self) {
   @talk.carry_on()
-  (@page, @notice) = (:prompts, Notice { text: "Carrying on an unfinished sitting." })
+  if @is_restarting {
+    @notice = Notice { text: "Carrying on an unfinished sitting." }
+  }
+
+  @is_restarting = false
 }
 
+// The next sitting opens as it would in a new run.
 pub fn App.close_unfinished(edit self) {
   @talk.close_unfinished()
-  @page = :prompts
+  (@page, @notice, @is_restarting) = (:prompts, none, false)
+  @missing_subjects = @talk.declined_but_missing()
 }
 
 pub fn App.act(edit self, action: Action, now: Moment) {

@@ -45,7 +45,7 @@ pub type Interview {
   pub readonly log: Journal,
   pub readonly now: Moment,
   pub readonly offer: Offer?,
-  // True until he says whether the recorder is still on a sitting that an earlier run left open.
+  // True until he says whether the recorder is still on a sitting that was left open.
   pub readonly awaits_answer: Bool,
   new_plan: Plan,
   passed: List<Pass> = [],
@@ -104,6 +104,15 @@ pub fn Interview.new(
   Interview { questions: Frozen.of(questions), plan, log, now, offer, awaits_answer, new_plan }
 }
 
+// He has been away for so long that the recorder may no longer be on this sitting.
+pub fn Interview.await_answer(edit self) {
+  require @log.recorder is not :off
+
+  claim identical(self, Interview { ..old self, awaits_answer: true })
+
+  @awaits_answer = true
+}
+
 // His answer if the recorder is still on the unfinished sitting.
 pub fn Interview.carry_on(edit self) {
   claim identical(self, Interview { ..old self, awaits_answer: false })
@@ -116,7 +125,7 @@ pub fn Interview.close_unfinished(edit self) {
   require @awaits_answer
 
   claim @log.recorder is :off and not @awaits_answer and @plan == @new_plan
-  claim @passed == old @passed
+  claim @passed.is_empty() and waiting(self) is none
   claim (old @log).entries.last() is some(last)
     and @log.entries == (old @log).entries + [Entry { ..last, event: :end_not_marked }]
 
@@ -132,7 +141,7 @@ pub fn Interview.close_unfinished(edit self) {
 
   last = @log.entries.last() else panic("an open sitting has a start")
   if not @log.add(:end_not_marked, last.at) { panic("an open sitting can always be closed") }
-  (@awaits_answer, @plan) = (false, @new_plan)
+  (@awaits_answer, @plan, @passed) = (false, @new_plan, [])
   @offer = suggest(@questions, @log, @plan, position_in_sitting(@log, @now), @passed)
 }
 

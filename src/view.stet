@@ -2,6 +2,7 @@
 import extra/term_ui as ui
 import extra/tui { Run, Style }
 import ./app { App }
+import ./catch_up
 import ./coverage_chart
 import ./index { timestamp }
 import ./journal { StoryId }
@@ -28,14 +29,10 @@ const story_columns = [
 // This runs several times for each key or tick, so the state changes only inside a handler.
 pub fn show(edit state: App, now: Moment) {
   if ui.every("clock", tick) { state.talk.advance(now) }
-  ui.intercept_keys(event => {
-    stroke = tui.Keystroke.from_event(event) else return false
-    if stroke.mods.has_alt {
-      take_option_key(edit state, stroke, now)
-    } else {
-      take_key(edit state, stroke, now)
-    }
-  })
+
+  // The question waits for the keys that he typed on waking, so that none of them can answer it.
+  if state.must_ask(now) and catch_up.is_done("lull") { state.talk.await_answer() }
+  ui.intercept_keys(event => take_event(edit state, event, now))
 
   so_far = Progress.of(state.talk.log)
   ui.column(height: :fill, padding: (1, 0), () => {
@@ -50,24 +47,52 @@ pub fn show(edit state: App, now: Moment) {
       ui.label("Edited index kept as {names}", style: Style { color: :yellow })
     }
 
-    if not state.talk.awaits_answer { missing_subjects_warning(state) }
-    match state.page {
-      :unfinished(heading, last_mark) => unfinished_page(heading, last_mark)
-      :prompts => prompts_page(state, so_far)
-      :subjects(selected) => subjects_page(edit state, so_far, selected, now)
-      :stories(selected) => stories_page(edit state, so_far, selected)
-      :form(story, typed) => form_page(edit state, so_far, story, typed, now)
-      :confirm_end => confirm_end_page(edit state, now)
+    if state.talk.awaits_answer {
+      unfinished_page(state)
+
+      // Widgets that aren't drawn lose their focus and their cursors.
+      ui.column(height: :fixed(0), () => open_page(edit state, so_far, now))
+    } else {
+      missing_subjects_warning(state)
+      open_page(edit state, so_far, now)
     }
   })
+}
+
+fn open_page(edit state: App, so_far: Progress, now: Moment) {
+  match state.page {
+    :prompts => prompts_page(state, so_far)
+    :subjects(selected) => subjects_page(edit state, so_far, selected, now)
+    :stories(selected) => stories_page(edit state, so_far, selected)
+    :form(story, typed) => form_page(edit state, so_far, story, typed, now)
+    :confirm_end => confirm_end_page(edit state, now)
+  }
+}
+
+// Every key and paste comes here first. Returns false to leave it to the page that's open.
+fn take_event(edit state: App, event: tui.Event, now: Moment) -> Bool {
+  // These are term_ui's own, to quit, suspend and redraw.
+  is_for_terminal = event is :key(:char('c' | 'z' | 'l'), :ctrl)
+  if state.must_ask(now) { return not is_for_terminal }
+
+  state.last_key_at = now
+  if is_for_terminal { return false }
+  stroke = tui.Keystroke.from_event(event) else return state.talk.awaits_answer
+  if stroke.mods.has_alt {
+    take_option_key(edit state, stroke, now)
+  } else {
+    take_key(edit state, stroke, now)
+  }
 }
 
 // Option with a key can't be told from Esc and a quick second key. It's taken as Option in the
 // form, and as two keys elsewhere. Returns false to leave the key to the form's field.
 fn take_option_key(edit state: App, stroke: tui.Keystroke, now: Moment) -> Bool {
-  if state.page is :form(_, _) { return stroke.key is not :backspace }
+  if not state.talk.awaits_answer {
+    if state.page is :form(_, _) { return stroke.key is not :backspace }
+    state.page = :prompts
+  }
 
-  if state.page is :subjects(_) | :stories(_) | :confirm_end { state.page = :prompts }
   match (stroke.key, stroke.mods) {
     (:char('c'), :ctrl_alt) => {
       state.is_interrupted = true
@@ -86,7 +111,10 @@ fn take_key(edit state: App, stroke: tui.Keystroke, now: Moment) -> Bool {
   // He isn't looking at the keyboard, so Caps Lock mustn't lose a mark.
   key = if stroke.key is :char(c) { tui.Key.char(c.lower_ascii()) } else { stroke.key }
   is_plain = stroke.mods is :plain
-  if state.talk.awaits_answer { return is_plain and answer_key(edit state, key) }
+  if state.talk.awaits_answer {
+    if is_plain { answer_key(edit state, key) }
+    return true
+  }
 
   // She keeps talking whichever page is open, so these two work on all of them.
   is_typing = state.page is :form(_, _)
@@ -100,7 +128,8 @@ fn take_key(edit state: App, stroke: tui.Keystroke, now: Moment) -> Bool {
   true
 }
 
-fn unfinished_page(heading: Str, last_mark: Duration) {
+fn unfinished_page(state: App) {
+  (heading, last_mark) = state.unfinished_sitting()
   ui.column(height: :fill, padding: (2, 1), () => {
     ui.text("{heading}, wasn't ended.")
     ui.text("Its last mark is at {timestamp(last_mark)} on the recording.")
@@ -110,15 +139,13 @@ fn unfinished_page(heading: Str, last_mark: Duration) {
   help([("c", "yes, carry on"), ("e", "no, end that sitting"), ("q", "quit and ask next time")])
 }
 
-fn answer_key(edit state: App, key: tui.Key) -> Bool {
+fn answer_key(edit state: App, key: tui.Key) {
   match key {
     :char('c') => state.carry_on()
     :char('e') => state.close_unfinished()
     :char('q') => ui.quit()
-    else => return false
+    else => {}
   }
-
-  true
 }
 
 fn prompts_page(state: App, so_far: Progress) {

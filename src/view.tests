@@ -31,10 +31,20 @@ fn Desk.press(edit self, keys: Str) -> Text {
   @render().text()
 }
 
+// Gives the screen's short timers their turns, and leaves the interview's clock where it is.
+fn Desk.settle(edit self) -> Text {
+  for _ in 0..2 {
+    _ = @render()
+    @session.advance(25ms)
+  }
+
+  @press("")
+}
+
 fn Desk.wait(edit self, time: Duration) -> Text {
   @time += time
   @session.advance(time)
-  @press("")
+  @settle()
 }
 
 // She's answering "school?", and "war?" is next.
@@ -433,4 +443,49 @@ test "the main page's keys fit on two lines of 80 columns" {
   expect lines[0].starts_with("Enter")
   expect lines[0].ends_with("n another b go back d she declines this x she declines next")
   expect lines[1].starts_with("Space") and lines[1].ends_with("q finish")
+}
+
+const recorder_question = "Is the recorder still on that recording?"
+
+test "after a sleep of three hours, no key does anything until he has been asked" {
+  var desk = first_story()
+  _ = desk.press(each("", "p", "s", "q", "ot\rThe"))
+  (marks, page) = (copy desk.state.talk.log.entries, copy desk.state.page)
+
+  // The screen's timers stand still in a sleep.
+  desk.time += 3h
+  _ = desk.press(each("\r", "x", "d", "y", "e", "ee", "q", "c ", ctrl_p, "\x1b"))
+  expect desk.settle().contains(recorder_question) and not desk.session.has_quit()
+  expect desk.state.talk.log.entries == marks and desk.state.page == page
+}
+
+test "any key or paste starts the three hours again, and they don't run between sittings" {
+  var desk = Desk()
+  expect not desk.wait(168h).contains(recorder_question)
+  _ = desk.press("\r")
+  _ = desk.wait(2h)
+  desk.session.send_event(each(:key(:char('z'), :plain), :key(:left, :plain), :paste("z")))
+  _ = desk.render()
+  expect not desk.wait(3h - 1s).contains(recorder_question)
+  expect desk.wait(1s).contains(recorder_question)
+  _ = desk.press("c")
+  expect not desk.wait(3h - 1s).contains(recorder_question)
+  expect desk.wait(1s).contains(recorder_question)
+}
+
+test "after c, a long list is scrolled as he left it" {
+  var desk = first_story()
+  before = desk.press("o".repeat(40) + "pt" + up.repeat(each(0, 5, 30)))
+  selected = copy desk.state.page
+  expect not desk.wait(3h).contains("Her own story") and desk.render().cursor is none
+  expect desk.press("c") == before and desk.state.page == selected
+}
+
+test "after a lull, e forgets the form, the passes and the last notice, as a restart does" {
+  var desk = Desk(log: journal_of([(0s, :declined([Subject("money")]))]))
+  _ = desk.press("\rnnbo t\rThe")
+  expect not desk.wait(3h).contains("The") and desk.render().cursor is none
+  var restarted = Desk(log: desk.state.talk.log)
+  expect desk.press("e") == restarted.press("e")
+  expect desk.press("b") == restarted.press("b")
 }
