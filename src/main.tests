@@ -1346,3 +1346,58 @@ test "on any page, three hours without a key stop all marks until he answers" (l
     }
   })
 }
+
+const soldiers_csv = """
+  question,years,topics,people,weight,minutes
+  The soldiers?,1944-1950,the war,,difficult,1
+  School?,1960,school,,medium,5
+  Home?,1900,home,,medium,5
+  Laugh?,,,,light,3
+  """
+
+// Returns at 0:00:58.1. "The soldiers?" is next until 0:01:00, and the close begins at 0:02:00.
+fn wait_with_soldiers_next() -> HostProcess {
+  sim.set_max_delay(0s)
+  write_file("q.csv", soldiers_csv)
+  process = start_command("q.csv gran --minutes 12", has_terminal: true)
+  press(process, "", "Next")
+  type_slowly(process, [("\r\r", 58s + 100ms)])
+  expect screen(process).contains("│ The soldiers?")
+  process
+}
+
+// The terminal was held up too, so the keys arrive just after the program wakes.
+fn type_as_stall_ends(process: HostProcess, keys: Str, stall: Duration) {
+  main_host().pause(stall)
+  wait(stall + 1ms)
+  type_slowly(process, [(keys, 200ms)])
+}
+
+test "after a stall, Enter and x act on the question that he saw" with scenarios {
+  (keys, stall, line) = each(
+    ("\r", 3s, "0:01:01  Question  The soldiers? [1944–1950, the war]\n"),
+    ("x", 3s, "0:01:01  Declined  the war\n"),
+    ("\r", 67s, ""),
+    ("x", 67s, "0:02:05  Declined  the war\n"),
+  )
+  is_key_late = each(false, true)
+  on_machine(() => {
+    process = wait_with_soldiers_next()
+    before = saved_index()
+    if is_key_late {
+      type_as_stall_ends(process, keys, stall)
+    } else {
+      type_in_stall(process, keys, stall)
+    }
+
+    expect saved_index() == before + line
+    expect screen(process).contains("The closing minutes have begun.") == line.is_empty()
+  })
+}
+
+test "n and Enter, typed ahead in a stall, take the second question" with scenarios {
+  on_machine(() => {
+    type_in_stall(start_passing(), "n\r", 1s)
+    expect saved_index().ends_with("0:00:01  Question  {school} [1945–1954, school]\n")
+  })
+}
