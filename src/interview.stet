@@ -200,6 +200,9 @@ pub fn Interview.advance(edit self, now: Moment) {
   claim @now == now and identical(@log, old @log) and @awaits_answer == old @awaits_answer
   claim @passed == old @passed and keeps_waiting(old self, self)
 
+  // **Time alone never changes the question that Enter, x and n act on.**
+  claim @next_question() == (old self).next_question()
+
   @now = now
   @offer = renew(@offer, @questions, @log, @plan, position_in_sitting(@log, now), @passed)
 }

@@ -1401,3 +1401,56 @@ test "n and Enter, typed ahead in a stall, take the second question" with scenar
     expect saved_index().ends_with("0:00:01  Question  {school} [1945–1954, school]\n")
   })
 }
+
+// With a plan of 20 minutes, one of the difficult questions runs out of time in each minute.
+fn write_expiring_questions() {
+  rows = List.filled_by(9, n => "Hard {n}?,,,difficult,{9 - n}\nPlain {n}?,,,medium,{9 - n}\n")
+  lights = List.filled_by(3, n => "Light {n}?,,,light,5\n")
+  write_file("q.csv", "question,years,people,weight,minutes\n" + (rows + lights).join(""))
+}
+
+// None of these has any bearing on the suggestion, and each ends on the main page.
+const detours: List<Text> = ["", " ", "pp", "ss", "qn", "t\x1b\x1b[A"]
+
+// `page` is open for `seconds_away` before the stall, and `back` closes it.
+table Absence | page: Str | back: Str {
+  watching    | ""        | ""
+  listing     | "s"       | "s"
+  ending      | "q"       | "n"
+}
+
+type Stall { absence: Absence, seconds_away: u8, seconds: u8, detour: u8, is_declining: Bool }
+type Stalls = List<Stall> where it.size <= 5
+
+test "whatever time has done since, Enter and x act on the question that he last saw" (
+  stalls: Stalls,
+) with scenarios {
+  sim.set_max_delay(0s)
+  on_machine(() => {
+    write_expiring_questions()
+    process = start_command("q.csv gran --minutes 20", has_terminal: true)
+    type_slowly(process, [("\r\r", 500ms)])
+    for stall in stalls {
+      seen = screen(process).cut_text("│ ").1?.cut('?').0 else panic("nothing is under Next")
+      if stall.absence is not :watching {
+        type_slowly(process, [(stall.absence.page, 100ms + 1s * Int(stall.seconds_away))])
+      }
+
+      before = index_lines().size
+      keys = stall.absence.back + detours[Int(stall.detour) % detours.size]
+      last_key = if stall.is_declining { "x" } else { "\r" }
+      type_in_stall(process, keys + last_key, 1s + 1s * Int(stall.seconds))
+
+      added =
+        index_lines()[before..].filter(line => line.ends_with("?")).map(line => copy line[9..])
+      is_too_late = seen.starts_with("Hard") and screen(process).contains("Closing ·")
+      expect added == match (stall.is_declining, is_too_late) {
+        (true, _) => ["Declined  {seen}?"]
+        (false, false) => ["Question  {seen}?"]
+        (false, true) => []
+      }
+
+      wait(300ms)
+    }
+  })
+}
