@@ -14,14 +14,15 @@
 11. No description lifts a refusal.
 12. Nothing that I type in the form marks, pauses or declines anything before I save it, except Ctrl-G and Ctrl-P.
 13. b marks nothing, and never changes the index or its times.
-14. The question that Enter takes is the one that's showing under Next.
+14. The question that Enter takes is the one that's showing under Next. Enter and x never act on a question that time alone swapped in before it was shown.
 
 ## Other rules
 - Each topic and each person that a question names is a subject. A question with no topic is its own topic.
 - One refusal declines all of that question's subjects. He can reopen them one at a time. Its years stay open.
 - A subject stays declined after a restart and in later sittings, as long as he uses the same folder.
 - The closing minutes are the last 10 of a planned 60, unless he gives other numbers, and all the time after that. The plan counts recorded time, so a tea break doesn't use it up. If she tires early, there's no key that brings them forward.
-- A difficult question is offered only if its likely length ends before the closing minutes begin. If one is still on the screen when they have begun, as just after the laptop wakes, Enter doesn't take it.
+- A difficult question is offered only if its likely length ends before the closing minutes begin.
+- A suggestion is shown only on the main page, so one that time brings while another page is open waits for his return. Until then Enter, x and n act on the one that he last saw, even after a good moment or a pause. But if a key of his changes the suggestion, or declines or answers the one that he saw, the keys typed after it act on the new one.
 - Among the questions that may be offered, one that he went back to comes first. Otherwise these preferences apply in order, and then the file's order:
   1. One that he has passed over least often in this run. The count starts again when the closing minutes begin.
   2. Before the closing minutes, not a light one that's needed to fill them. So those come early only if he has passed over or used up everything else.

@@ -23,6 +23,8 @@ Press Enter as you start the recorder. After that, press Enter to take the sugge
 | s | Lists the subjects. There, r reopens one and d declines one |
 | q, then y | Ends the sitting |
 
+When the passing of time changes the suggestion, Enter, x and n act on the old one until the new one has been shown, even if the computer stalls. If the old one is difficult and the closing minutes have begun, Enter marks nothing and says why.
+
 A question that you go back to waits under Next until you press Enter, n or x on it, or b again, and that pass no longer counts against it. b skips a question that's answered or declined, or that's difficult and would run into the closing minutes. If the waiting question becomes one of those, the usual suggestions go on. A restart forgets it, and your passes.
 
 After Ctrl-C or a crash, run it again. It shows the unfinished sitting's number, date and last mark, and asks whether the recorder is still on that recording. It asks the same once **three hours** pass without a key in an open sitting, recording or paused, asleep or awake, and then even your first key on waking marks nothing. Setting the clock doesn't count toward them. Only these keys work there:
@@ -81,7 +83,7 @@ A question is *eligible* unless she has answered it, a refusal rules it out, or 
 **Refusals**
 - The suggestion is never tagged with a declined subject. A subject stays declined until you reopen that very subject.
 - A question that she declined by d or x isn't suggested while any subject that it had then is declined, whatever its tags are now.
-- You can always decline the story under way, the suggestion or a listed subject, even in a pause. That closes all of its subjects and no others. An untitled story has none yet.
+- You can always decline the story under way, the suggestion that was shown or a listed subject, even in a pause. That closes all of its subjects and no others. An untitled story has none yet.
 
 **Her own stories**
 - You can mark one whenever the recorder is running, and describe it at any time. A description wholly replaces that story's last one, and no other's.
@@ -108,7 +110,7 @@ A question is *eligible* unless she has answered it, a refusal rules it out, or 
 **Suggestions**
 - There's a suggestion whenever any question is eligible, and it's always an eligible one.
 - A question is answered if you took it, or a story of her own now has its words as a title, unless she declined that story.
-- Taking a question takes the suggestion of that moment. It isn't proved that this is the one that you saw: if the suggestion changes while the program is held up, as by a slow save, Enter or x can act on the new one.
+- Taking, passing and declining act on one question, which is never one that she has declined or answered. Time alone never changes which, and nor does a good moment or a pause. It becomes the present suggestion when the screen reports that as shown, or when an action of yours uses, changes or rules out the suggestion. That the screen reports it at the right moment is only tested.
 
 **Going back**
 - It marks nothing. It takes back exactly one pass, the latest whose question is eligible, and suggests that question. It's refused only if there's no such pass.
@@ -116,7 +118,7 @@ A question is *eligible* unless she has answered it, a refusal rules it out, or 
 - Of your actions, only passing adds a pass, and only going back removes one. When a run begins, and after e, there are no passes and no question is waiting.
 
 ## What's only tested
-- **Keys and screen:** that each key does the right action, and that the screen shows the current suggestion. It's refreshed four times a second. That only c and e answer for an unfinished sitting is tested too, and so is the warning about declined subjects.
+- **Keys and screen:** that each key does the right action, and that the screen shows the current suggestion. It's refreshed four times a second. Enter and x are compared with the last screen over random stalls, and the question after three hours is tested on every page. That only c and e answer for an unfinished sitting is tested too, and so is the warning about declined subjects.
 - **The form:** that nothing typed or pasted in it marks anything, even with Option, what its fields mean, and which questions it lists. The list of her stories and the reminders about untitled ones are tested too.
 - **The order of preferences** in NOTES.md, including that gaps come first, that enough is saved to fill the closing minutes, and how your passes are counted against a question. Suggestions are compared with a separate model, over random questions, sittings, going back, stories of her own, descriptions and changes to the tags.
 - **The times and dates in index.txt,** and reading the clock. On a simulated machine, the file is compared with a model of the recorder, over random keys, descriptions, pauses, sittings, kills, power cuts and clocks set either way.
@@ -133,6 +135,8 @@ A question is *eligible* unless she has answered it, a refusal rules it out, or 
 Renaming a tag doesn't bring back the question that she declined, but other questions go by their present tags, and the program doesn't guess that "Joseph" is "Josef". When it opens, a warning names each declined subject that no question in the file has, until your next mark. Decline the new name in the list of subjects. A question that an older build saved as declined by x goes by its tags alone.
 
 Only n can be taken back. A second Enter uses up a question, unless you decline it and reopen its subjects, a stray o stays in the index, and an early start or a stray pause shifts the sitting's times.
+
+A suggestion that time brings counts as shown a twentieth of a second after it's sent to the terminal. The program can't tell if the terminal or a remote connection is further behind than that.
 
 A terminal sends Option or Alt with a key as Esc and then that key. So in the form, Esc and a second key count as Option if they come within a twentieth of a second, or both while the program is held up. On the other pages they act as two keys, except that Ctrl-Z and Ctrl-L are ignored as the second.
 

@@ -38,13 +38,15 @@ pub table Refusal | message: Str {
   awaits_answer   | "This may not be the same recording."
 }
 
-// The offer is stored, so that a key acts on the very question that the screen was showing.
 pub type Interview {
   pub readonly questions: Frozen<List<Question>>,
   pub readonly plan: Plan,
   pub readonly log: Journal,
   pub readonly now: Moment,
   pub readonly offer: Offer?,
+  // The place in the file of the question that Enter, x and n act on. That's the offer, unless time
+  // has changed the offer and the new one has yet to be shown.
+  pub readonly target: Size?,
   // True until he says whether the recorder is still on a sitting that was left open.
   pub readonly awaits_answer: Bool,
   new_plan: Plan,
@@ -82,6 +84,11 @@ pub type Interview {
     @offer == suggest(@questions, @log, @plan, position_in_sitting(@log, @now), @passed)
   }
 
+  // Only time can have ruled out the target. She hasn't declined or answered it.
+  claim if @target is some(index) {
+    index < @questions.size and is_available(@questions[index], @log, @plan, 0s)
+  }
+
 // A sitting that the journal leaves open keeps the plan that it began with.
 pub fn Interview.new(
   take questions: List<Question>,
@@ -95,13 +102,22 @@ pub fn Interview.new(
   claim result.questions[..] == old questions
   claim if (old log).recorder is :off { result.plan == new_plan }
   claim result.new_plan == new_plan
-  claim result.passed.is_empty() and waiting(result) is none
+  claim result.passed.is_empty() and waiting(result) is none and result.is_on_offer()
   claim result.awaits_answer == ((old log).recorder is not :off)
 
   plan = Progress.of(log).plan else new_plan
   offer = suggest(questions, log, plan, position_in_sitting(log, now))
   awaits_answer = log.recorder is not :off
-  Interview { questions: Frozen.of(questions), plan, log, now, offer, awaits_answer, new_plan }
+  Interview {
+    questions: Frozen.of(questions),
+    plan,
+    log,
+    now,
+    offer,
+    target: offer?.index,
+    awaits_answer,
+    new_plan,
+  }
 }
 
 // He has been away for so long that the recorder may no longer be on this sitting.
@@ -125,7 +141,7 @@ pub fn Interview.close_unfinished(edit self) {
   require @awaits_answer
 
   claim @log.recorder is :off and not @awaits_answer and @plan == @new_plan
-  claim @passed.is_empty() and waiting(self) is none
+  claim @passed.is_empty() and waiting(self) is none and @is_on_offer()
   claim (old @log).entries.last() is some(last)
     and @log.entries == (old @log).entries + [Entry { ..last, event: :end_not_marked }]
 
@@ -143,6 +159,7 @@ pub fn Interview.close_unfinished(edit self) {
   if not @log.add(:end_not_marked, last.at) { panic("an open sitting can always be closed") }
   (@awaits_answer, @plan, @passed) = (false, @new_plan, [])
   @offer = suggest(@questions, @log, @plan, position_in_sitting(@log, @now), @passed)
+  @target = @offer?.index
 }
 
 pub fn Interview.position(self) -> Duration { position_in_sitting(@log, @now) }
@@ -160,6 +177,22 @@ pub fn Interview.next_question(self) -> Question? {
   claim result == if @offer is some(offer) { @questions.get(offer.index) } else { none }
 
   @questions[(try @offer).index]
+}
+
+fn Interview.target_question(self) -> Question? {
+  claim result == if @target is some(index) { @questions.get(index) } else { none }
+
+  @questions[try @target]
+}
+
+// True if Enter, x and n would act on the offer.
+pub fn Interview.is_on_offer(self) -> Bool { @target == @offer?.index }
+
+// The offer has been on the screen, so any later key is meant for it.
+pub fn Interview.note_shown(edit self) {
+  claim identical(self, Interview { ..old self, target: @offer?.index })
+
+  @target = @offer?.index
 }
 
 // Lists every subject in alphabetical order, including those of her own stories, and those that she
@@ -201,7 +234,7 @@ pub fn Interview.advance(edit self, now: Moment) {
   claim @passed == old @passed and keeps_waiting(old self, self)
 
   // **Time alone never changes the question that Enter, x and n act on.**
-  claim @next_question() == (old self).next_question()
+  claim @target_question() == (old self).target_question()
 
   @now = now
   @offer = renew(@offer, @questions, @log, @plan, position_in_sitting(@log, now), @passed)
@@ -272,8 +305,8 @@ pub fn Interview.act(edit self, action: Action, now: Moment) {
       and @passed == (old @passed)[..place] + (old @passed)[place + 1..]
   }
 
-  claim if succeeds and action is :pass and old @offer is some(shown) {
-    @passed == old @passed + [Pass { index: shown.index, position: (old self).position() }]
+  claim if succeeds and action is :pass and old @target is some(index) {
+    @passed == old @passed + [Pass { index, position: (old self).position() }]
   }
 
   claim if action is not :pass | :go_back { @passed == old @passed }
@@ -284,11 +317,23 @@ pub fn Interview.act(edit self, action: Action, now: Moment) {
     keeps_waiting(old self, self)
   }
 
+  // **The keys move on to a new offer only if the action brought it,** or ruled out their question.
+  // One that time alone brought has to be shown first.
+  claim if action is :mark_good_moment | :pause | :resume { @target == old @target }
+  claim if succeeds and action is :ask | :pass | :decline_next | :go_back { @is_on_offer() }
+  claim if succeeds and action is not :ask | :pass | :decline_next | :go_back {
+    if @offer?.index == (old self).offer_at(now)?.index and is_open(self, old @target) {
+      @target == old @target
+    } else {
+      @is_on_offer() or action is :mark_good_moment | :pause | :resume
+    }
+  }
+
   // The offer and the clock on the screen are then for that moment too.
   claim if succeeds { @now == now }
 
   // **The question that he takes is safe at that moment,** however old the offer has become.
-  claim if succeeds and action is :ask and (old self).next_question() is some(shown) {
+  claim if succeeds and action is :ask and (old self).target_question() is some(shown) {
     is_safe(shown, old @log, old @plan, (old @log).position(now))
   }
 
@@ -300,7 +345,7 @@ pub fn Interview.act(edit self, action: Action, now: Moment) {
   }
 
   claim if succeeds and action is :decline(topic) { stands_declined(@log.entries, topic.key()) }
-  claim if succeeds and action is :decline_next and (old self).next_question() is some(shown) {
+  claim if succeeds and action is :decline_next and (old self).target_question() is some(shown) {
     every each in shown.subjects { stands_declined(@log.entries, each.key()) }
   }
 
@@ -317,7 +362,7 @@ pub fn Interview.act(edit self, action: Action, now: Moment) {
     questions_declined(@log.entries) == questions_declined((old @log).entries) + [story]
   }
 
-  claim if succeeds and action is :decline_next and (old self).next_question() is some(shown) {
+  claim if succeeds and action is :decline_next and (old self).target_question() is some(shown) {
     questions_declined(@log.entries)
       == questions_declined((old @log).entries) + [Description.of(shown)]
   }
@@ -344,13 +389,16 @@ pub fn Interview.act(edit self, action: Action, now: Moment) {
 
   if @awaits_answer { fail Refusal.awaits_answer }
 
+  effect = effect_on_offer(action)
+  by_time_alone = if effect is :may_change { @offer_at(now)?.index } else { none }
+
   var at = now
   event: Event? = match action {
     :start => :started(@plan)
     :ask => {
-      next = @next_question() else fail Refusal.no_question
+      next = @target_question() else fail Refusal.no_question
 
-      // After a laptop's sleep, the offer can be much older than the key.
+      // After a stall or a sleep, the question that he saw can be much older than the key.
       if next.weight is :difficult and @plan.is_closing(position_in_sitting(@log, now)) {
         fail Refusal.too_late
       }
@@ -371,14 +419,14 @@ pub fn Interview.act(edit self, action: Action, now: Moment) {
       story = so_far.current() else fail Refusal.no_story
       :refused(story.subjects())
     }
-    :decline_next => :declined_next(@next_question() else fail Refusal.no_question)
+    :decline_next => :declined_next(@target_question() else fail Refusal.no_question)
     :decline(topic) => :declined([topic])
     :reopen(topic) => :reopened(topic)
     :pause => :paused
     :resume => :resumed
     :end => :ended
     :pass => {
-      index = @offer?.index else fail Refusal.no_question
+      index = @target else fail Refusal.no_question
       @passed.push(Pass { index, position: @position() })
       none
     }
@@ -394,6 +442,35 @@ pub fn Interview.act(edit self, action: Action, now: Moment) {
   if action is :ask | :pass | :decline_next { @offer = none }
   @now = now
   @offer = renew(@offer, @questions, @log, @plan, position_in_sitting(@log, now), @passed)
+
+  moves_on = match effect {
+    :replaces => true
+    :may_change => @offer?.index != by_time_alone
+      or (@target != @offer?.index and not may_still_take(@target, @questions, @log, @plan))
+    :leaves => false
+  }
+
+  if moves_on { @target = @offer?.index }
+}
+
+type Effect = replaces | may_change | leaves
+
+table effect_on_offer(action: Action) -> Effect {
+  :ask or :pass or :decline_next or :go_back => :replaces
+  :mark_good_moment or :pause or :resume => :leaves
+  _                                      => :may_change
+}
+
+// Returns the offer that time alone would bring.
+fn Interview.offer_at(self, now: Moment) -> Offer? {
+  require @log.is_in_order(now)
+
+  renew(@offer, @questions, @log, @plan, position_in_sitting(@log, now), @passed)
+}
+
+// True unless she has declined or answered the question. How late it is doesn't matter.
+fn may_still_take(target: Size?, questions: [Question], log: Journal, plan: Plan) -> Bool {
+  target is some(index) and available(questions, log, plan, 0s).has(index)
 }
 
 // Returns the place in `passed` of the latest pass whose question may be offered.
@@ -425,12 +502,12 @@ spec fn is_possible(talk: Interview, action: Action, now: Moment) -> Bool {
   match action {
     :start => recorder is :off
     :ask => recorder is :running
-      and talk.next_question() is some(shown)
+      and talk.target_question() is some(shown)
       and not (shown.weight is :difficult and talk.plan.is_closing(talk.log.position(now)))
     :mark_own_story | :mark_good_moment | :pause => recorder is :running
     :resume => recorder is :paused
     :end => recorder is not :off
-    :pass | :decline_next => talk.offer is not none
+    :pass | :decline_next => talk.target is not none
     :go_back => any pass in talk.passed { may_offer(talk, pass.index, now) }
     :decline_current => story_under_way(talk.log.entries) is not none
     :describe(id, _) => talk.log.entries.get(id) is some(Entry { event: :own_story, .. })
@@ -441,6 +518,12 @@ spec fn is_possible(talk: Interview, action: Action, now: Moment) -> Bool {
 spec fn may_offer(talk: Interview, index: Size, now: Moment) -> Bool {
   talk.questions.get(index) is some(next)
     and is_available(next, talk.log, talk.plan, position_in_sitting(talk.log, now))
+}
+
+spec fn is_open(talk: Interview, target: Size?) -> Bool {
+  target is some(index)
+    and talk.questions.get(index) is some(next)
+    and is_available(next, talk.log, talk.plan, 0s)
 }
 
 // The place in the file of the question that he went back to, while it's the offer.
@@ -462,7 +545,7 @@ spec fn has_subject(description: Description?, key: Text) -> Bool {
 
 // `talk` is the interview as he saw it, before the action.
 spec fn is_mark_for(event: Event, action: Action, talk: Interview) -> Bool {
-  shown = if talk.offer is some(offer) { talk.questions.get(offer.index) } else { none }
+  shown = if talk.target is some(index) { talk.questions.get(index) } else { none }
   match (action, event) {
     (:start, :started(plan)) => plan == talk.plan
     (:ask, :asked(asked)) => shown == asked

@@ -285,3 +285,47 @@ test "a question goes on waiting if Enter is refused in a pause" {
   expect talk.act(:ask, at(0s)) fails :is_paused
   expect talk.next_text() == "school?" and talk.went_back()
 }
+
+// He last saw "war?", and time has since put "work?" in its place.
+fn after_unseen_change() -> Interview {
+  var talk = after([:start, :ask])
+  talk.advance(at(46m))
+  expect talk.next_text() == "work?"
+  talk
+}
+
+fn Interview.take_next(edit self) -> Text? {
+  @act(:ask, @now)
+  Progress.of(@log).current()?.description?.title
+}
+
+test "the keys turn to a new offer once it has been shown" {
+  var talk = after_unseen_change()
+  is_shown = each(false, true)
+  if is_shown { talk.note_shown() }
+  expect talk.take_next() == if is_shown { "work?" } else { "war?" }
+}
+
+test "n passes the question that he saw, and Enter then takes the next" {
+  var talk = after_unseen_change()
+  talk.act(:pass, at(46m))
+  expect talk.passed.map(pass => pass.index) == [1] and talk.take_next() == "work?"
+}
+
+test "an action that leaves the offer alone doesn't turn the keys to one that time brought" {
+  var talk = after([:start, :ask])
+  if each(false, true) { talk.advance(at(46m)) }
+  talk.act(each(:mark_good_moment, :mark_own_story, :decline(Subject("money"))), at(46m))
+  expect talk.next_text() == "work?" and talk.take_next() == "war?"
+}
+
+test "an action that changes the offer, or rules out the question that he saw, does turn them" {
+  var talk = after_unseen_change()
+  (actions, taken): (List<Action>, Text) = each(
+    ([:decline(Subject("Josef"))], "work?"),
+    ([:mark_own_story, :describe(2, story_on("war?"))], "work?"),
+    ([:decline(Subject("work"))], "play?"),
+  )
+  for action in actions { talk.act(action, at(46m)) }
+  expect talk.take_next() == taken
+}

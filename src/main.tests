@@ -1395,6 +1395,28 @@ test "after a stall, Enter and x act on the question that he saw" with scenarios
   })
 }
 
+test "slow saves don't let a new suggestion in ahead of a key that was typed before it"
+    with scenarios {
+  on_machine(() => {
+    process = wait_with_soldiers_next()
+    main_host().set_disk_fault(:slow(200ms))
+    wait(1s + 500ms)
+    type_slowly(process, [(" ", 100ms), (" ", 100ms), ("  \r", 20s)])
+    expect saved_index().ends_with("Question  The soldiers? [1944–1950, the war]\n")
+    expect not saved_index().contains("0:00:59  Question")
+  })
+}
+
+test "once the new suggestion has been shown, Enter takes it" with scenarios {
+  on_machine(() => {
+    process = wait_with_soldiers_next()
+    type_in_stall(process, "", 3s)
+    expect screen(process).contains("│ Home?")
+    expect_next(process, "\r", "Laugh?")
+    expect saved_index().ends_with("0:01:01  Question  Home? [1900, home]\n")
+  })
+}
+
 test "n and Enter, typed ahead in a stall, take the second question" with scenarios {
   on_machine(() => {
     type_in_stall(start_passing(), "n\r", 1s)

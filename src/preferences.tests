@@ -267,6 +267,7 @@ fn Pair.take_step(edit self, step: Step, edit rng: random.Rng) {
     :wait => {
       minutes = 1 + rng.below(5)
       @talk.advance(@talk.now + 1m * minutes)
+      @talk.note_shown()
       @model.wait(minutes)
     }
     :take_a_break => {

@@ -33,6 +33,7 @@ pub fn show(edit state: App, now: Moment) {
   // The question waits for the keys that he typed on waking, so that none of them can answer it.
   if state.must_ask(now) and catch_up.is_done("lull") { state.talk.await_answer() }
   ui.intercept_keys(event => take_event(edit state, event, now))
+  watch_for_offer(edit state)
 
   so_far = Progress.of(state.talk.log)
   ui.column(height: :fill, padding: (1, 0), () => {
@@ -57,6 +58,14 @@ pub fn show(edit state: App, now: Moment) {
       open_page(edit state, so_far, now)
     }
   })
+}
+
+// Enter, x and n turn to an offer that time brought once it has been drawn, and the keys that he
+// typed before then have had their turn.
+fn watch_for_offer(edit state: App) {
+  if state.talk.is_on_offer() or state.talk.awaits_answer or state.page is not :prompts { return }
+  name = if state.talk.offer is some(offer) { "offer {offer.index}" } else { "no offer" }
+  if catch_up.is_done(name) { state.talk.note_shown() }
 }
 
 fn open_page(edit state: App, so_far: Progress, now: Moment) {
