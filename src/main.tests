@@ -1476,3 +1476,40 @@ test "whatever time has done since, Enter and x act on the question that he last
     }
   })
 }
+
+const folder_files: List<Text> = ["journal.json", "index.txt"]
+
+fn read_folder() -> List<Text?> { folder_files.map(name => read_file("gran/{name}")) }
+
+// Moves the folder away, and puts a new one with these contents in its place.
+fn replace_folder(old_name: Str, contents: [Text?]) {
+  main_host().run_function(() => {
+    io.rename("gran", "./{old_name}") catch e { panic("can't move the folder: {e}") }
+  })
+
+  for place, name in folder_files {
+    if contents[place] is some(text) { write_file("gran/{name}", text) }
+  }
+}
+
+test "a prompter whose folder was replaced doesn't wipe out a refusal in the new one"
+    with scenarios {
+  on_machine(() => {
+    first = start_passing()
+    replace_folder("old", read_folder())
+    expect not screen_after(first, " ").contains("Not saved")
+    expect saved_index().ends_with("* Good moment\n")
+
+    second = carry_on()
+    second.type_text("xqy")
+    expect second.wait_for_exit(2s) == 0 and saved_index().contains("Declined  home")
+    left = read_folder()
+
+    press(first, " ", "Not saved, still trying: the folder has marks that this prompter lacks")
+    wait(3s)
+    first.type_text("qy")
+    expect first.wait_for_exit(2s) == 1 and screen(first).count("* Good moment") == 2
+    expect read_folder() == left and edited_copies().is_empty()
+    expect_next(launch(), "", school)
+  })
+}
