@@ -1,3 +1,4 @@
+import arrays
 import system { FakeDisk }
 import ./description { Description }
 import ./helpers { about, family_questions, hour, journal_of, story_on }
@@ -163,4 +164,48 @@ test "a journal that describes something other than her own story is refused" {
   wrong = "\"described\":[{each(-1, 2, 11, 14, 99)}"
   io.save("gran/journal.json", io.read_text("gran/journal.json").replace(`"described":[12`, wrong))
   expect load("gran") fails Problem.impossible_mark(15)
+}
+
+// A sitting with those of five marks that are chosen. Some differ only in their times or subjects.
+fn sitting_with(chosen: [Bool; 5]) -> Journal {
+  marks: List<(Duration, Event)> = [
+    (1s, :good_moment),
+    (1s + 1us, :good_moment),
+    (2s, :declined([Subject("home")])),
+    (2s, :declined([Subject("war")])),
+    (3s, :paused),
+  ]
+
+  var events: List<(Duration, Event)> = [(0s, :started(hour))]
+  for place, mark in marks {
+    if chosen[place] { events.push(mark) }
+  }
+
+  journal_of(events)
+}
+
+fn folder_contents() -> List<(Text, List<u8>)> {
+  io.list_names("gran").map(name => (name, io.read("gran/{name}")))
+}
+
+test "a save keeps every mark that it finds, and is refused only if it can't" (
+  found: [Bool; 5],
+  own: [Bool; 5],
+  has_all: Bool,
+) {
+  _lock = lock("gran")
+  save_over(sitting_with(found))
+  before = folder_contents()
+  log = sitting_with(
+    if has_all { arrays.map([0, 1, 2, 3, 4], i => found[i] or own[i]) } else { own }
+  )
+
+  var is_saved = true
+  save_over(log) catch _ { is_saved = false }
+  expect is_saved == sitting_with(found).entries.all(entry => log.entries.has(entry))
+  if is_saved {
+    expect load("gran").log.entries == log.entries
+  } else {
+    expect folder_contents() == before
+  }
 }

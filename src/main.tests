@@ -1513,3 +1513,21 @@ test "a prompter whose folder was replaced doesn't wipe out a refusal in the new
     expect_next(launch(), "", school)
   })
 }
+
+test "of two prompters that save at once, one is saved and the other says that it isn't"
+    with scenarios {
+  head_start = 20ms * each(0..16)
+  on_machine(() => {
+    first = start_passing()
+    replace_folder("old", read_folder())
+    second = carry_on()
+    main_host().set_disk_fault(:slow(20ms))
+    type_slowly(first, [(" ", head_start)])
+    type_slowly(second, [("x", 5s)])
+    for (process, event) in [(first, "good_moment"), (second, "declined_next")] {
+      expect saved_marks().contains(event) == not screen(process).contains("Not saved")
+    }
+
+    expect saved_marks().contains("good_moment") or saved_marks().contains("declined_next")
+  })
+}
