@@ -15,6 +15,7 @@
 12. Nothing that I type in the form marks, pauses or declines anything before I save it, except Ctrl-G and Ctrl-P.
 13. b marks nothing, and never changes the index or its times.
 14. The question that Enter takes is the one that's showing under Next. Enter and x never act on a question that time alone swapped in before it was shown.
+15. No prompter erases a mark that another has saved.
 
 ## Other rules
 - Each topic and each person that a question names is a subject. A question with no topic is its own topic.
@@ -52,5 +53,6 @@
 - A file with a mistake, a repeated question or an unknown column is refused, with the line. So is one with anything under a blank heading.
 - A new folder is private to the user. A folder is refused if another prompter is using it, its journal is damaged, or it has an index.txt and no journal.
 - If a save fails, the interview goes on under a warning, and the save is tried at each mark and each second. If it still fails at the end, the index is printed and the exit code is 1.
+- A save fails, and changes nothing, if the folder's journal has a mark that this prompter lacks, or is damaged and may have one. A journal that's missing, or is the start of this prompter's own, is written again. Two prompters' marks are never merged.
 - If an edited index can't be copied, it's left alone, the marks are saved in the journal, and that counts as a failed save. On Linux the same goes for an index that another program has open for writing. A read-only index is replaced like any other.
 - The copies that a run has made stay named on the screen until it ends, and are printed then. A deleted index is written again, with no copy.

@@ -75,6 +75,8 @@ The folder's index.txt is rewritten at every mark and whenever the program start
     0:06:30  Declined  the war, Josef
     0:58:05  End
 
+If the folder gains marks that a running prompter doesn't have, as when it's replaced by a copy and a second prompter is run on that, the first leaves it alone and shows "Not saved" with the reason. It prints its index when you quit. Its unsaved marks are not merged, so decline again any subject among them.
+
 ## What's proved
 The proofs cover what happens between an action, such as "decline this story", and its result in memory: the suggestion and the list of marks. They don't cover the keys, the screen, the clock or the files, so no rule below promises what you see or what's saved. [REVIEWS.md](REVIEWS.md) lists the bugs that are known there.
 
@@ -124,6 +126,7 @@ A question is *eligible* unless she has answered it, a refusal rules it out, or 
 - **The times and dates in index.txt,** and reading the clock. On a simulated machine, the file is compared with a model of the recorder, over random keys, descriptions, pauses, sittings, kills, power cuts and clocks set either way.
 - **That a description rewords its story's lines in place,** and makes no copy of the index.
 - **That no mark or saved description is lost.** The power is cut at each step of a first and a later save, including between the journal and the index, and the whole program is run against kills and disk errors in a save. A mark is safe once the screen confirms it with no "Not saved" warning. After a crash index.txt may be behind the journal, until the next run mends it.
+- **That no prompter saves over a mark that it lacks.** Saves are tried over random journals, and with two prompters saving at once.
 - **That no edit of index.txt is lost.** The copies are compared with random edits. An edit is saved at each step of the program's own save, with and without a kill, and that save is run against power cuts and disk errors.
 - **Reading** the options and the questions, and telling when two spellings are one subject or one question. The proofs take all of those as given.
 

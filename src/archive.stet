@@ -18,7 +18,7 @@ Saved is Json { is_saved = true }
 // `clock_lead` is how far the times of the open sitting's marks are ahead of the computer's clock.
 pub data Contents { log: Journal, clock_lead: Duration = 0s }
 
-pub type Problem = in_use | foreign_index | impossible_mark(Int)
+pub type Problem = in_use | foreign_index | impossible_mark(Int) | other_marks | unknown_marks
 
 pub Problem is Shown {
   fn text(self) -> LogLine {
@@ -26,6 +26,8 @@ pub Problem is Shown {
       :in_use => "another prompter is using it"
       :foreign_index => "it has an index.txt but no journal.json, and the index would be lost"
       :impossible_mark(number) => "mark {number} in journal.json can't follow the ones before it"
+      :other_marks => "the folder has marks that this prompter lacks"
+      :unknown_marks => "journal.json is damaged, and may have other marks"
     }
   }
 }
@@ -60,7 +62,28 @@ pub fn save(
 ) {
   marks = log.entries.map(entry => Mark { at: entry.at, event: entry.event })
 
-  // The journal goes first, since the next run can mend the index from it.
-  io.save("{folder}/journal.json", json.encode(Saved { marks, clock_lead }))
+  encoded = json.encode(Saved { marks, clock_lead })
+
+  // The journal goes first, since the next run can mend the index from it. If the folder has been
+  // replaced, the lock stayed with the old one, so another prompter may have saved here.
+  io.update("{folder}/journal.json", wait: 0s, found => {
+    if found is some(bytes) { check_all_kept(bytes, marks, encoded) }
+    copy encoded.bytes
+  })
+
   index_file.replace(folder, index.render(log, local))
+}
+
+// Fails unless each mark in the file that was found is among `marks`, in the same order.
+fn check_all_kept(found: [u8], marks: [Mark], encoded: [u8]) {
+  // Usually it's this run's last save, and needn't be parsed. One that was cut short passes too.
+  if encoded.starts_with(found.cut_bytes(`],"clock_lead"`).0) { return }
+
+  saved = json.decode_saved<Saved>(found) catch _ { fail Problem.unknown_marks }
+  var kept = 0
+  for mark in marks {
+    if saved.marks.get(kept) == mark { kept += 1 }
+  }
+
+  if kept < saved.marks.size { fail Problem.other_marks }
 }

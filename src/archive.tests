@@ -209,3 +209,26 @@ test "a save keeps every mark that it finds, and is refused only if it can't" (
     expect folder_contents() == before
   }
 }
+
+test "a save replaces a journal that's missing, cut short or respaced, if no mark is lost by that" {
+  _lock = lock("gran")
+  save_over(first_marks(9))
+  var index_file = IndexFile(index_of(first_marks(9)))
+  text = io.read_text("gran/journal.json")
+  changed: Text? = each(none, "", text.first_bytes(100), text.replace(`,"`, `, "`))
+  io.remove("gran/journal.json")
+  if changed is some(contents) { io.save("gran/journal.json", contents) }
+  save("gran", edit index_file, first_marks(10), Zone.new_utc())
+  expect load("gran").log.entries == first_marks(10).entries
+}
+
+test "a save leaves a damaged journal alone if it may have other marks" {
+  _lock = lock("gran")
+  save_over(first_marks(10))
+  text = io.read_text("gran/journal.json")
+  io.save("gran/journal.json", each("oops", text.first_bytes(text.size - 30)))
+  before = folder_contents()
+  var index_file = IndexFile("")
+  expect save("gran", edit index_file, first_marks(5), Zone.new_utc()) fails Problem.unknown_marks
+  expect folder_contents() == before
+}
