@@ -1531,3 +1531,37 @@ test "of two prompters that save at once, one is saved and the other says that i
     expect saved_marks().contains("good_moment") or saved_marks().contains("declined_next")
   })
 }
+
+type Exit = quit | ctrl_c | kill | sigterm | hangup | power_cut
+
+fn leave(process: HostProcess, exit: Exit) {
+  match exit {
+    :quit => process.type_text("q")
+    :ctrl_c => process.type_text("\x03")
+    :kill => process.signal(:kill)
+    :sigterm => process.signal(:term)
+    :hangup => process.signal(:hup)
+    :power_cut => {
+      main_host().power_loss()
+      main_host().start()
+    }
+  }
+
+  wait(1s)
+  expect process.exit_code() is not none
+}
+
+test "looking at an unfinished sitting while the clock is behind shifts nothing" with scenarios {
+  exit = each(Exit.all)
+  on_machine(() => {
+    leave(mark_at_five_minutes(), :ctrl_c)
+    main_host().move_clock(-1h - 5m)
+    looking = start_command("q.csv gran", has_terminal: true)
+    expect screen_after(looking, "").contains(recorder_question)
+    leave(looking, exit)
+    main_host().move_clock(1h + 5m)
+    wait(2m - 3s)
+    type_slowly(carry_on(), [(" ", 1s)])
+    expect index_lines().last() == "0:07:00  * Good moment"
+  })
+}
