@@ -1565,3 +1565,51 @@ test "looking at an unfinished sitting while the clock is behind shifts nothing"
     expect index_lines().last() == "0:07:00  * Good moment"
   })
 }
+
+// A run in which he never answers. The clock is wrong before it, and is set again during it.
+type Look { minutes_out: i8, minutes_set: i8, exit: Exit }
+type Looks = List<Look> where it.size <= 3
+
+test "runs in which he doesn't answer leave the journal and later times as they were" (
+  hours_set_in_sitting: i8,
+  looks: Looks,
+) with scenarios {
+  on_machine(() => {
+    first = mark_at_five_minutes()
+    marked_at = Clock.monotonic()
+    main_host().move_clock(1h * Int(hours_set_in_sitting))
+    wait(1s)
+    leave(first, :kill)
+    before = read_file("gran/journal.json")
+    for look in looks {
+      main_host().move_clock(1m * Int(look.minutes_out))
+      process = start_command("q.csv gran", has_terminal: true)
+      wait(1s)
+      main_host().move_clock(1m * Int(look.minutes_set))
+      wait(1s)
+      leave(process, look.exit)
+      main_host().move_clock(-1m * (Int(look.minutes_out) + Int(look.minutes_set)))
+      expect read_file("gran/journal.json") == before
+    }
+
+    wait(marked_at + 2m - Clock.monotonic())
+    type_slowly(carry_on(), [(" ", 1s)])
+    expect index_lines().last() == "0:07:00  * Good moment"
+  })
+}
+
+test "once he has answered c, setting the clock does no harm, even while he's asked again"
+    with scenarios {
+  on_machine(() => {
+    first = mark_at_five_minutes()
+    marked_at = Clock.monotonic()
+    leave(first, :kill)
+    process = carry_on()
+    wait(each(1s, 4h))
+    main_host().move_clock(each(-1h, 1h))
+    wait(1s)
+    leave(process, :kill)
+    wait(marked_at + 5h - Clock.monotonic())
+    press(carry_on(), " ", "Good moment at 5:05:00")
+  })
+}
