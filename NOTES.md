@@ -16,6 +16,7 @@
 13. b marks nothing, and never changes the index or its times.
 14. The question that Enter takes is the one that's showing under Next. Enter and x never act on a question that time alone swapped in before it was shown.
 15. No prompter erases a mark that another has saved.
+16. A run that ends before I answer c or e, however it ends, has no effect on any later time.
 
 ## Other rules
 - Each topic and each person that a question names is a subject. A question with no topic is its own topic.
@@ -50,6 +51,7 @@
 - A sitting that's carried on keeps its own plan, whatever the options say. The time until he answers c counts like the time away. After e, the next sitting has the options' plan, and what she told and declined stands.
 - Any key or paste starts the three hours again, even one that does nothing. Once they're up, the keys that he types before the question appears are dropped, even c, e and q. Ctrl-C still quits.
 - After three hours without a key, e and q drop an open form, and e forgets the passes and the question that he went back to, as a restart does.
+- Rule 16 is about the question at a restart. While he's asked after three hours, the run still keeps pace with the recorder, so setting the clock then does no harm.
 - A file with a mistake, a repeated question or an unknown column is refused, with the line. So is one with anything under a blank heading.
 - A new folder is private to the user. A folder is refused if another prompter is using it, its journal is damaged, or it has an index.txt and no journal.
 - If a save fails, the interview goes on under a warning, and the save is tried at each mark and each second. If it still fails at the end, the index is printed and the exit code is 1.

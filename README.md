@@ -123,7 +123,7 @@ A question is *eligible* unless she has answered it, a refusal rules it out, or 
 - **Keys and screen:** that each key does the right action, and that the screen shows the current suggestion. It's refreshed four times a second. Enter and x are compared with the last screen over random stalls, and the question after three hours is tested on every page. That only c and e answer for an unfinished sitting is tested too, and so is the warning about declined subjects.
 - **The form:** that nothing typed or pasted in it marks anything, even with Option, what its fields mean, and which questions it lists. The list of her stories and the reminders about untitled ones are tested too.
 - **The order of preferences** in NOTES.md, including that gaps come first, that enough is saved to fill the closing minutes, and how your passes are counted against a question. Suggestions are compared with a separate model, over random questions, sittings, going back, stories of her own, descriptions and changes to the tags.
-- **The times and dates in index.txt,** and reading the clock. On a simulated machine, the file is compared with a model of the recorder, over random keys, descriptions, pauses, sittings, kills, power cuts and clocks set either way.
+- **The times and dates in index.txt,** and reading the clock. On a simulated machine, the file is compared with a model of the recorder, over random keys, descriptions, pauses, sittings, kills, power cuts and clocks set either way. Runs that end without an answer are tried under random wrong clocks.
 - **That a description rewords its story's lines in place,** and makes no copy of the index.
 - **That no mark or saved description is lost.** The power is cut at each step of a first and a later save, including between the journal and the index, and the whole program is run against kills and disk errors in a save. A mark is safe once the screen confirms it with no "Not saved" warning. After a crash index.txt may be behind the journal, until the next run mends it.
 - **That no prompter saves over a mark that it lacks.** Saves are tried over random journals, and with two prompters saving at once.
@@ -143,7 +143,7 @@ A suggestion that time brings counts as shown a twentieth of a second after it's
 
 A terminal sends Option or Alt with a key as Esc and then that key. So in the form, Esc and a second key count as Option if they come within a twentieth of a second, or both while the program is held up. On the other pages they act as two keys, except that Ctrl-Z and Ctrl-L are ignored as the second.
 
-Times are only as good as the key presses and the computer's clock. Time that the laptop sleeps through counts as recorded, though inside a virtual machine it may be missed. Setting the clock while the program runs does no harm, even if it's restarted afterward. A change that's made while it isn't running can't be seen, and shifts the rest of an unfinished sitting's times. Keep the folder on a quick disk, since a key that's pressed during a save is timed when the save ends. A pause that's timed late shifts every later time.
+Times are only as good as the key presses and the computer's clock. Time that the laptop sleeps through counts as recorded, though inside a virtual machine it may be missed. Setting the clock while the program runs does no harm, even if it's restarted afterward. A change that's made while it isn't running can't be seen, and shifts the rest of an unfinished sitting's times if you carry on under it. A run that you leave without answering c or e counts as not running, so if the clock is wrong, press q, put it right and run again. Keep the folder on a quick disk, since a key that's pressed during a save is timed when the save ends. A pause that's timed late shifts every later time.
 
 On a disk that can't swap two files in one step, as some network disks can't, an edit that's saved in the very instant that index.txt is replaced can be missed.
 

@@ -43,7 +43,7 @@ type State {
   clock: SteadyClock,
   index_file: IndexFile,
   saved_entries: Size? = none,
-  saved_lead: Duration = 0s,
+  saved_lead: Duration,
 }
 
 type Failure { message: LogLine }
@@ -55,20 +55,25 @@ fn read_questions(path: Path) -> List<Question> {
   }
 }
 
-fn save_changes(edit state: State, folder: Path, local: Zone) {
+fn save_changes(edit state: State, folder: Path) {
   entries = state.app.talk.log.entries.size
-  if state.saved_entries == entries and state.clock.still_leads_by(state.saved_lead) { return }
 
-  archive.save(folder, edit state.index_file, state.app.talk.log, local, state.clock.lead())
-  (state.saved_entries, state.saved_lead) = (entries, state.clock.lead())
+  // The computer's clock may be wrong, so a run leaves the sitting's lead alone until he answers.
+  keeps_lead = state.app.is_restarting
+  is_lead_saved = keeps_lead or state.clock.still_leads_by(state.saved_lead)
+  if state.saved_entries == entries and is_lead_saved { return }
+
+  lead = if keeps_lead { state.saved_lead } else { state.clock.lead() }
+  archive.save(folder, edit state.index_file, state.app.talk.log, state.app.local, lead)
+  (state.saved_entries, state.saved_lead) = (entries, lead)
   state.app.save_problem = none
 }
 
 // She won't wait for a full disk, so the interview goes on after a failure, and the save is
 // retried. A new mark doesn't wait for that, since it may be only the index that can't be saved.
-fn autosave(edit state: State, folder: Path, local: Zone, has_new_mark: Bool) {
+fn autosave(edit state: State, folder: Path, has_new_mark: Bool) {
   if state.app.save_problem is none or ui.every("retry", retry_interval) or has_new_mark {
-    save_changes(edit state, folder, local) catch e { state.app.save_problem = "{e}" }
+    save_changes(edit state, folder) catch e { state.app.save_problem = "{e}" }
     state.app.index_copies = state.index_file.copies
   }
 }
@@ -80,18 +85,18 @@ fn read_clock(edit state: State) -> Moment {
   state.clock.read()
 }
 
-fn run_view(edit state: State, folder: Path, local: Zone) -> ui.Ending {
+fn run_view(edit state: State, folder: Path) -> ui.Ending {
   ui.run(edit state, screen_options, (edit draft, edit provider) => with ui.View = edit provider {
     marks = draft.app.talk.log.entries.size
     view.show(edit draft.app, read_clock(edit draft))
-    autosave(edit draft, folder, local, has_new_mark: draft.app.talk.log.entries.size > marks)
+    autosave(edit draft, folder, has_new_mark: draft.app.talk.log.entries.size > marks)
   })
 }
 
 // Takes over the terminal, runs the view until it ends, and then puts the terminal back.
-fn run_on_screen(edit state: State, folder: Path, local: Zone) -> ui.Ending {
+fn run_on_screen(edit state: State, folder: Path) -> ui.Ending {
   (ending, received) = terminal.full_screen(time_to_stop, screen => with ScreenIo = screen.io() {
-    with ScreenIo = OptionKeys {} { run_view(edit state, folder, local) }
+    with ScreenIo = OptionKeys {} { run_view(edit state, folder) }
   }) catch e {
     fail Failure { message: "can't use the terminal: {e}" }
   }
@@ -125,11 +130,12 @@ fn run(options: Options) -> ui.Ending {
     app: App(Interview(questions, log, plan, clock.now), local),
     clock,
     index_file,
+    saved_lead: clock_lead,
   }
 
-  ending = run_on_screen(edit state, folder, local)
+  ending = run_on_screen(edit state, folder)
 
-  save_changes(edit state, folder, local) catch e {
+  save_changes(edit state, folder) catch e {
     Console.print(index.render(state.app.talk.log, local))
     print_copies(state.index_file, folder)
     fail Failure { message: "can't save, so copy the index from above: {e}" }
