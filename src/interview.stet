@@ -389,9 +389,7 @@ pub fn Interview.act(edit self, action: Action, now: Moment) {
 
   if @awaits_answer { fail Refusal.awaits_answer }
 
-  effect = effect_on_offer(action)
-  by_time_alone = if effect is :may_change { @offer_at(now)?.index } else { none }
-
+  before = copy self
   var at = now
   event: Event? = match action {
     :start => :started(@plan)
@@ -443,10 +441,11 @@ pub fn Interview.act(edit self, action: Action, now: Moment) {
   @now = now
   @offer = renew(@offer, @questions, @log, @plan, position_in_sitting(@log, now), @passed)
 
-  moves_on = match effect {
+  moves_on = match effect_on_offer(action) {
     :replaces => true
-    :may_change => @offer?.index != by_time_alone
-      or (@target != @offer?.index and not may_still_take(@target, @questions, @log, @plan))
+    :may_change => @target != @offer?.index
+      and (@offer?.index != before.offer_at(now)?.index
+        or not may_still_take(@target, @questions, @log, @plan))
     :leaves => false
   }
 
