@@ -43,7 +43,7 @@ fn main() {
   wait_for(terminal, edit screen, "You went back to this.")
   terminal.add("\r\r ".bytes)
   wait_for(terminal, edit screen, "Good moment at")
-  terminal.add("ot\rquestion 9999".bytes)
+  terminal.add("ot\rquestion nine\x1b\x7f\x1bx9999".bytes)
   wait_for(terminal, edit screen, "Question 9999?")
   terminal.add("\x1b[B\x07\x10\r\r".bytes)
   wait_for(terminal, edit screen, "Described.")
