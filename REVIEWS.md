@@ -1,4 +1,5 @@
 # Reviews
+Since these were written, the first review's bugs 1 and 2 and the second's bug 1 have been fixed, and each review's question 1 has been answered yes. On the other questions, the owner has decided that the program stays as it is. The other five bugs are still open.
 
 ## 2027-01-08, at fbd4350
 I read the code and its claims, and ran the built program in a terminal. I tried:

@@ -455,7 +455,8 @@ pub fn Interview.act(edit self, action: Action, now: Moment) {
 type Effect = replaces | may_change | leaves
 
 table effect_on_offer(action: Action) -> Effect {
-  :ask or :pass or :decline_next or :go_back => :replaces
+  :ask or :pass or :decline_next         => :replaces
+  :go_back                               => :replaces
   :mark_good_moment or :pause or :resume => :leaves
   _                                      => :may_change
 }
