@@ -1,4 +1,3 @@
-import arrays
 import system { FakeDisk }
 import ./description { Description }
 import ./helpers { about, family_questions, hour, journal_of, story_on }
@@ -167,7 +166,7 @@ test "a journal that describes something other than her own story is refused" {
 }
 
 // A sitting with those of five marks that are chosen. Some differ only in their times or subjects.
-fn sitting_with(chosen: [Bool; 5]) -> Journal {
+fn sitting_with(chosen: [Bool]) -> Journal {
   marks: List<(Duration, Event)> = [
     (1s, :good_moment),
     (1s + 1us, :good_moment),
@@ -196,9 +195,7 @@ test "a save keeps every mark that it finds, and is refused only if it can't" (
   _lock = lock("gran")
   save_over(sitting_with(found))
   before = folder_contents()
-  log = sitting_with(
-    if has_all { arrays.map([0, 1, 2, 3, 4], i => found[i] or own[i]) } else { own }
-  )
+  log = sitting_with(List.filled_by(5, place => own[place] or (has_all and found[place])))
 
   var is_saved = true
   save_over(log) catch _ { is_saved = false }

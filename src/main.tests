@@ -330,6 +330,7 @@ type Tape {
   is_rolling: Bool = false,
   counter: Duration = 0s,
   wound_at: MonotonicTime,
+  last_key_at: MonotonicTime,
   sittings: Int = 0,
   asked: Int = 0,
   has_story: Bool = false,
@@ -364,6 +365,7 @@ table Keystroke | keys: Str {
 
 fn Tape.follow(edit self, stroke: Keystroke) {
   @wind()
+  @last_key_at = Clock.monotonic()
   match stroke {
     :enter if not @is_loaded => {
       (@is_loaded, @is_rolling, @counter) = (true, true, 0s)
@@ -409,6 +411,13 @@ fn Tape.abandon(edit self) {
   (@is_loaded, @is_rolling, @has_story) = (false, false, false)
 }
 
+fn Tape.answer(edit self, process: HostProcess, is_same_recording: Bool) {
+  expect screen(process).contains(recorder_question)
+  if not is_same_recording { @abandon() }
+  @last_key_at = Clock.monotonic()
+  _ = screen_after(process, if is_same_recording { "c" } else { "e" })
+}
+
 // They all rank the same, so they're offered in this order.
 fn write_numbered_questions() {
   rows = List.filled_by(25, number => "Story {number}?,,,medium,5\n")
@@ -428,16 +437,24 @@ type Move = type_key(Keystroke) | suffer(Mishap)
 // The number sets the wait before the move, and how long a mishap keeps the program away.
 type Moves = List<(u8, Move)> where it.size <= 20
 
-test "the index matches the recorder over pauses, restarts and several sittings" (moves: Moves)
-    with scenarios {
+fn compare_with_recorder(moves: [(u8, Move)]) {
   // A key that the simulator held up would rightly get a later time.
   sim.set_max_delay(0s)
   on_machine(() => {
     write_numbered_questions()
-    var process = launch(), tape = Tape { wound_at: Clock.monotonic() }
+    var process = launch()
+    var tape = Tape { wound_at: Clock.monotonic(), last_key_at: Clock.monotonic() }
     for (number, move) in [(u8(0), Move.type_key(:enter))] + moves {
       wait(50ms * Int(number % 50))
       absence = 37s * Int(number)
+      is_same_recording = number % 3 != 1
+
+      // Freezes can add up to three hours without a key. If that's near, he waits to be asked.
+      if tape.is_loaded and Clock.monotonic() - tape.last_key_at >= 3h - 1s {
+        wait(2s)
+        tape.answer(process, is_same_recording)
+      }
+
       match move {
         :type_key(stroke) => {
           process.type_text(stroke.keys)
@@ -471,16 +488,26 @@ test "the index matches the recorder over pauses, restarts and several sittings"
         wait(absence)
         process = start_command("q.csv gran", has_terminal: true)
         wait(1s * Int(1 + number % 7))
-        if tape.is_loaded {
-          is_same_recording = number % 3 != 1
-          if not is_same_recording { tape.abandon() }
-          _ = screen_after(process, if is_same_recording { "c" } else { "e" })
-        }
-
+        if tape.is_loaded { tape.answer(process, is_same_recording) }
         expect index_lines() == tape.lines
       }
     }
   })
+}
+
+test "the index matches the recorder over pauses, restarts and several sittings" (moves: Moves)
+    with scenarios {
+  compare_with_recorder(moves)
+}
+
+test "it does so too when two freezes add up to three hours, whichever he answers" with scenarios {
+  compare_with_recorder([
+    (0, :type_key(:enter)),
+    (104, :suffer(:freeze)),
+    (188, :suffer(:freeze)),
+    (each(0, 1), :type_key(:decline)),
+    (0, :type_key(:enter)),
+  ])
 }
 
 const josef_csv = """
