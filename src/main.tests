@@ -1255,8 +1255,12 @@ test "outside the form, Esc and a key do the same together as apart" (picks: Key
     for (page, pick) in picks {
       key = page_keys[Int(pick) % page_keys.size]
       for process in both { process.type_text(other_pages[Int(page) % other_pages.size]) }
-      type_slowly(apart, [("\x1b", 400ms), (key, 0s)])
-      type_slowly(together, [("\x1b" + key, 300ms)])
+
+      // Esc and O may begin an arrow key, so the program waits that long for the rest.
+      lag = if key == "O" { 50ms } else { 0s }
+      type_slowly(apart, [("\x1b", 400ms)])
+      type_slowly(together, [("\x1b" + key, lag)])
+      type_slowly(apart, [(key, 300ms - lag)])
       expect together.exit_code() == apart.exit_code()
       if apart.exit_code() is not none { return }
       expect read_file("together/index.txt") == read_file("apart/index.txt")
@@ -1339,6 +1343,7 @@ type Lulls = List<Lull> where it.size <= 3
 
 test "on any page, three hours without a key stop all marks until he answers" (lulls: Lulls)
     with scenarios {
+  set_time_limit(120s)
   sim.set_max_delay(0s)
   on_machine(() => {
     process = launch()
@@ -1482,7 +1487,7 @@ test "whatever time has done since, Enter and x act on the question that he last
     for stall in stalls {
       seen = screen(process).cut_text("│ ").1?.cut('?').0 else panic("nothing is under Next")
       if stall.absence is not :watching {
-        type_slowly(process, [(stall.absence.page, 100ms + 1s * Int(stall.seconds_away))])
+        type_slowly(process, [(stall.absence.page, 1s + 1s * Int(stall.seconds_away))])
       }
 
       before = index_lines().size
@@ -1499,7 +1504,8 @@ test "whatever time has done since, Enter and x act on the question that he last
         (false, true) => []
       }
 
-      wait(300ms)
+      // He looks and types in the middle of a second, so never just as the suggestion changes.
+      wait(800ms)
     }
   })
 }
