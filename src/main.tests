@@ -25,15 +25,35 @@ fn screen(process: HostProcess) -> Text {
   pane.frame(0).text()
 }
 
-fn press(process: HostProcess, keys: Str, expected: Str) {
+// Types the keys, and then lets this much time pass.
+fn press(process: HostProcess, keys: Str, time: Duration = 500ms) {
+  process.type_text(keys)
+  wait(time)
+}
+
+// Types the keys, and returns as soon as the screen shows the text.
+fn press_until(process: HostProcess, keys: Str, expected: Str) {
   process.type_text(keys)
   _ = becomes_true(2s, () => screen(process).contains(expected))
   expect screen(process).contains(expected)
 }
 
+// Holds the program up for this long, and types the keys just before it wakes. If the terminal was
+// held up too, they're late, and arrive just after.
+fn press_in_stall(process: HostProcess, keys: Str, stall: Duration, is_late: Bool = false) {
+  main_host().pause(stall)
+  wait(if is_late { stall + 1ms } else { stall - 1ms })
+  press(process, keys, 200ms)
+}
+
+fn expect_next(process: HostProcess, question: Str, is_waiting: Bool = false) {
+  shown = screen(process)
+  expect shown.contains("│ {question}") and shown.contains(went_back) == is_waiting
+}
+
 fn launch() -> HostProcess {
   process = start_command("q.csv gran", has_terminal: true)
-  press(process, "", "Next")
+  press_until(process, "", "Next")
   process
 }
 
@@ -42,16 +62,16 @@ const recorder_question = "Is the recorder still on that recording?"
 // Opens on an unfinished sitting, and answers that it's the same recording.
 fn carry_on() -> HostProcess {
   process = start_command("q.csv gran", has_terminal: true)
-  press(process, "c", "Carrying on an unfinished sitting.")
+  press_until(process, "c", "Carrying on an unfinished sitting.")
   process
 }
 
 test "a sitting runs from Enter to q and y" with scenarios {
   on_machine(() => {
     process = launch()
-    press(process, "\r", "Recording")
+    press_until(process, "\r", "Recording")
     _ = tasks.sleep(5s)
-    press(process, " ", "Good moment at 0:00:05")
+    press_until(process, " ", "Good moment at 0:00:05")
     process.type_text("qy")
     expect process.wait_for_exit(1s) == 0
   })
@@ -71,10 +91,10 @@ test "the options set the closing minutes, and a restart doesn't move them" with
   on_machine(() => {
     write_file("q.csv", "question,years,people,weight,minutes\nThe war?,,,difficult,1")
     first = start_command("q.csv gran --minutes 20 --closing 18", has_terminal: true)
-    press(first, "\r", "Recording")
+    press_until(first, "\r", "Recording")
     expect screen(first).contains("│ The war?")
     _ = tasks.sleep(2m)
-    press(first, "", "Closing · 18 min left")
+    press_until(first, "", "Closing · 18 min left")
     expect not screen(first).contains("The war?")
     first.signal(:kill)
 
@@ -90,7 +110,7 @@ test "a plan or a question of any length can be shown" with scenarios {
     write_file("q.csv", questions_csv.replace("medium,5", "light,{Int.max_value()}"))
     process =
       start_command("q.csv gran --minutes {minutes} --closing {closing}", has_terminal: true)
-    press(process, "\r\r ", "Good moment at 0:00:00")
+    press_until(process, "\r\r ", "Good moment at 0:00:00")
   })
 }
 
@@ -115,16 +135,16 @@ fn saved_index() -> Text { read_file("gran/index.txt") else "" }
 test "after a kill, the marks are kept and the clock still matches the recorder" with scenarios {
   on_machine(() => {
     first = launch()
-    press(first, "\r\r ", "Good moment at 0:00:00")
+    press_until(first, "\r\r ", "Good moment at 0:00:00")
     first.signal(:kill)
     _ = tasks.sleep(3m)
 
     second = carry_on()
-    press(second, "p", "PAUSED at 0:03:00")
+    press_until(second, "p", "PAUSED at 0:03:00")
     second.signal(:kill)
     _ = tasks.sleep(20m)
 
-    press(carry_on(), "p ", "Good moment at 0:03:00")
+    press_until(carry_on(), "p ", "Good moment at 0:03:00")
     expect saved_index().lines().last_items(4) == [
       "0:00:00  Question  First school? [1946–1950, school]",
       "0:00:00  * Good moment",
@@ -137,9 +157,9 @@ test "after a kill, the marks are kept and the clock still matches the recorder"
 test "an index that a crash left behind the journal is mended at the next start" with scenarios {
   on_machine(() => {
     first = launch()
-    press(first, "\r", "Recording")
+    press_until(first, "\r", "Recording")
     stale = saved_index()
-    press(first, " ", "Good moment at")
+    press_until(first, " ", "Good moment at")
     whole = saved_index()
     first.signal(:kill)
     if each(true, false) {
@@ -157,13 +177,10 @@ test "whatever fails in a save, no mark that the screen confirmed is lost" with 
   set_time_limit(120s)
   on_machine(() => {
     first = launch()
-    press(first, "\r\r ", "Good moment at")
+    press_until(first, "\r\r ", "Good moment at")
     earlier = saved_index()
 
-    simulate(() => {
-      first.type_text("d")
-      wait(100ms)
-    })
+    simulate(() => press(first, "d", 100ms))
 
     last_seen = screen(first)
     is_confirmed = last_seen.contains("Won't suggest again") and not last_seen.contains("Not saved")
@@ -184,7 +201,7 @@ test "a mark that's waiting for its save to be retried is saved on the way out" 
   on_machine(() => {
     process = launch()
     main_host().edit_disk(disk => disk.free_bytes = 0)
-    press(process, "\r ", "Not saved")
+    press_until(process, "\r ", "Not saved")
     main_host().edit_disk(disk => disk.free_bytes = 1 << 20)
     expect not saved_index().contains("Good moment")
     if is_signal { process.signal(each(:term, :hup)) } else { process.type_text("\x03") }
@@ -196,17 +213,17 @@ test "a mark that's waiting for its save to be retried is saved on the way out" 
 test "next week's sitting starts from zero, and remembers what she declined" with scenarios {
   on_machine(() => {
     first = launch()
-    press(first, "\r\rd", "Won't suggest again: school")
+    press_until(first, "\r\rd", "Won't suggest again: school")
     _ = tasks.sleep(2m)
     first.type_text("qy")
     expect first.wait_for_exit(2s) == 0
     _ = tasks.sleep(168h)
 
     second = launch()
-    press(second, "", "Sitting 2")
+    press_until(second, "", "Sitting 2")
     expect screen(second).contains("60 min left")
-    press(second, "\r", "│ First job?")
-    press(second, "\r", "Nothing is left to offer")
+    press_until(second, "\r", "│ First job?")
+    press_until(second, "\r", "Nothing is left to offer")
     expect saved_index().ends_with("0:00:00  Question  First job? [1955, work]\n")
   })
 }
@@ -224,7 +241,7 @@ test "a full disk is reported, and the marks are saved once there's room" with s
   on_machine(() => {
     process = launch()
     main_host().edit_disk(disk => disk.free_bytes = 0)
-    press(process, "\r ", "Not saved")
+    press_until(process, "\r ", "Not saved")
     main_host().edit_disk(disk => disk.free_bytes = 1 << 20)
     expect becomes_true(3s, () => not screen(process).contains("Not saved"))
     expect saved_index().contains("Good moment")
@@ -252,32 +269,32 @@ test "a damaged journal is left alone" with scenarios {
 test "setting the computer's clock back doesn't move a mark" with scenarios {
   on_machine(() => {
     process = launch()
-    press(process, "\r", "Recording")
+    press_until(process, "\r", "Recording")
     main_host().move_clock(-1h)
     _ = tasks.sleep(5s)
-    press(process, " ", "Good moment at 0:00:05")
+    press_until(process, " ", "Good moment at 0:00:05")
   })
 }
 
 test "setting the computer's clock forward doesn't move a mark" with scenarios {
   on_machine(() => {
     process = launch()
-    press(process, "\r", "Recording")
+    press_until(process, "\r", "Recording")
     main_host().move_clock(1h)
     _ = tasks.sleep(5s)
-    press(process, " ", "Good moment at 0:00:05")
+    press_until(process, " ", "Good moment at 0:00:05")
   })
 }
 
 test "a clock that was set back doesn't move the marks after a kill either" with scenarios {
   on_machine(() => {
     first = launch()
-    press(first, "\r", "Recording")
+    press_until(first, "\r", "Recording")
     main_host().move_clock(-1h)
     _ = tasks.sleep(5s)
     first.signal(:kill)
     _ = tasks.sleep(3m)
-    press(carry_on(), " ", "Good moment at 0:03:05")
+    press_until(carry_on(), " ", "Good moment at 0:03:05")
   })
 }
 
@@ -293,7 +310,7 @@ test "a sitting on a computer with the wrong year doesn't misdate the next one" 
     first.type_text("\rqy")
     expect first.wait_for_exit(2s) == 0
     main_host().move_clock(-24h * 366)
-    press(launch(), "\r", "Recording")
+    press_until(launch(), "\r", "Recording")
     expect sitting_dates() == ["2028-03-01", "2027-03-01"]
   })
 }
@@ -309,7 +326,7 @@ test "each sitting has the date that the computer had at its start" (changes: Da
       move_date(edit today, before_run)
       process = launch()
       move_date(edit today, before_start)
-      press(process, "\r", "Recording")
+      press_until(process, "\r", "Recording")
       expected.push("{time.date(today)}")
       move_date(edit today, after_start)
       process.type_text("qy")
@@ -415,7 +432,7 @@ fn Tape.answer(edit self, process: HostProcess, is_same_recording: Bool) {
   expect screen(process).contains(recorder_question)
   if not is_same_recording { @abandon() }
   @last_key_at = Clock.monotonic()
-  _ = screen_after(process, if is_same_recording { "c" } else { "e" })
+  press(process, if is_same_recording { "c" } else { "e" })
 }
 
 // They all rank the same, so they're offered in this order.
@@ -528,13 +545,6 @@ fn decline_josef() {
   expect process.wait_for_exit(2s) == 0
 }
 
-// Returns the screen once the program has dealt with the keys.
-fn screen_after(process: HostProcess, keys: Str) -> Text {
-  process.type_text(keys)
-  wait(500ms)
-  screen(process)
-}
-
 test "a question that she declined waits for its old subjects, whatever its tags" with scenarios {
   on_machine(() => {
     decline_josef()
@@ -544,10 +554,11 @@ test "a question that she declined waits for its old subjects, whatever its tags
     expect screen(process).contains(josef_warning)
 
     // The subjects are Josef, Joseph, the war, war and the light question.
-    press(process, "sr", "Reopened: Josef")
-    expect screen_after(process, "s").contains("│ What made you laugh?")
-    press(process, "s\x1b[B\x1b[Br", "Reopened: the war")
-    press(process, "s", "│ How did Josef die?")
+    press_until(process, "sr", "Reopened: Josef")
+    press(process, "s")
+    expect screen(process).contains("│ What made you laugh?")
+    press_until(process, "s\x1b[B\x1b[Br", "Reopened: the war")
+    press_until(process, "s", "│ How did Josef die?")
   })
 }
 
@@ -559,7 +570,8 @@ test "other questions go by their present tags" with scenarios {
     expect screen(process).contains("│ Where did you shelter?")
     for _ in 0..6 {
       expect screen(process).contains(josef_warning)
-      expect not screen_after(process, "n").contains("How did Josef die?")
+      press(process, "n")
+      expect not screen(process).contains("How did Josef die?")
     }
   })
 }
@@ -597,11 +609,9 @@ test "in an older folder, d holds the question back, and x goes by tags alone" w
 fn begin_sitting() -> HostProcess {
   sim.set_max_delay(0s)
   process = launch()
-  for (keys, time) in [("\r", 40s + 25ms), ("\r", 5m), (" ", 100ms)] {
-    process.type_text(keys)
-    wait(time)
-  }
-
+  press(process, "\r", 40s + 25ms)
+  press(process, "\r", 5m)
+  press(process, " ", 100ms)
   expect saved_index().ends_with("0:05:40  * Good moment\n")
   process
 }
@@ -612,21 +622,24 @@ test "a new recording isn't timed as part of last week's unfinished sitting" wit
     wait(168h)
     before = saved_index()
     process = start_command("q.csv gran --minutes 30", has_terminal: true)
-    asking = screen_after(process, "\r pdx")
+    press(process, "\r pdx")
+    asking = screen(process)
     expect saved_index() == before
     expect asking.contains(recorder_question)
     expect asking.contains("Sitting 1, 2027-03-01") and asking.contains("0:05:40")
 
-    waiting = screen_after(process, "e")
+    press(process, "e")
+    waiting = screen(process)
     expect saved_index() == before + "0:05:40  End not marked\n"
     expect waiting.contains("Sitting 2") and waiting.contains("30 min left")
     expect waiting.contains("Press Enter as you start the recorder.")
 
-    press(process, "\r", "Recording")
+    press_until(process, "\r", "Recording")
     expect sitting_dates() == ["2027-03-01", "2027-03-08"]
     expect saved_index().ends_with("0:00:00  Start\n")
     for _ in 0..3 {
-      expect not screen_after(process, "n").contains("First school?")
+      press(process, "n")
+      expect not screen(process).contains("First school?")
     }
   })
 }
@@ -638,7 +651,8 @@ test "the time before he answers c counts like the time away" with scenarios {
     before = saved_index()
     process = start_command("q.csv gran --minutes 30", has_terminal: true)
     wait(10s)
-    expect screen_after(process, "c ").contains("53 min left")
+    press(process, "c ")
+    expect screen(process).contains("53 min left")
     expect saved_index() == before + "0:07:50  * Good moment\n"
   })
 }
@@ -647,13 +661,13 @@ test "after q he's asked again, and a sitting that was paused carries on paused"
   on_machine(() => {
     first = begin_sitting()
     wait(20s)
-    press(first, "p", "PAUSED at 0:06:00")
+    press_until(first, "p", "PAUSED at 0:06:00")
     first.signal(:kill)
     wait(24h)
     before = saved_index()
 
     second = start_command("q.csv gran", has_terminal: true)
-    press(second, "", recorder_question)
+    press_until(second, "", recorder_question)
     second.type_text("q")
     expect second.wait_for_exit(1s) == 0
     expect screen(carry_on()).contains("PAUSED at 0:06:00")
@@ -667,7 +681,7 @@ test "after e, the next sitting has the computer's date, though the clock was pu
     main_host().move_clock(24h * 366)
     begin_sitting().signal(:kill)
     main_host().move_clock(-24h * 366)
-    press(start_command("q.csv gran", has_terminal: true), "e\r", "Recording 0:00:00")
+    press_until(start_command("q.csv gran", has_terminal: true), "e\r", "Recording 0:00:00")
     expect sitting_dates() == ["2028-03-01", "2027-03-01"]
   })
 }
@@ -686,14 +700,14 @@ test "no other key, in any number of runs, adds to an unfinished sitting" (
 ) with scenarios {
   on_machine(() => {
     var process = launch()
-    _ = screen_after(process, if is_paused { "\r\rxp" } else { "\r\rx" })
+    press(process, if is_paused { "\r\rxp" } else { "\r\rx" })
     before = saved_marks()
     for (hours, picks) in visits {
       process.signal(:kill)
       wait(1s + 1h * Int(hours))
       process = start_command("q.csv gran", has_terminal: true)
       keys = picks.map(pick => other_keys[Int(pick) % other_keys.size]).join("")
-      _ = screen_after(process, keys)
+      press(process, keys)
       expect saved_marks() == before
     }
   })
@@ -729,9 +743,9 @@ test "an index that he edited is kept, at the opening and at a later save" with 
     expect edited_copy(1) == first and saved_index() == fresh
     expect screen(process).contains("index-edited-1.txt")
 
-    press(process, "\r", "Recording")
+    press_until(process, "\r", "Recording")
     second = add_note("And about the green door")
-    press(process, " ", "index-edited-2.txt")
+    press_until(process, " ", "index-edited-2.txt")
     expect edited_copy(2) == second and edited_copy(1) == first and edited_copy(3) is none
   })
 }
@@ -756,7 +770,7 @@ test "the copies are exactly the edited versions that were replaced, in order" (
     with scenarios {
   on_machine(() => {
     var process = launch(), expected = List<Text>()
-    press(process, "\r", "Recording")
+    press_until(process, "\r", "Recording")
     var written = saved_index()
     for number, chore in chores {
       found = read_file("gran/index.txt")
@@ -766,12 +780,12 @@ test "the copies are exactly the edited versions that were replaced, in order" (
           write_file("gran/index.txt", saved_index().trim_end().cut_last('\n').0 + "\n")
         :empty_it => write_file("gran/index.txt", "")
         :delete_it => if found is not none { remove_file("gran/index.txt") }
-        :mark => _ = screen_after(process, " ")
+        :mark => press(process, " ")
         :restart | :close_and_start => {
           process.type_text("\x03")
           expect process.wait_for_exit(1s) == 130
           process = start_command("q.csv gran", has_terminal: true)
-          press(process, if chore is :restart { "c" } else { "e\r" }, "Recording")
+          press_until(process, if chore is :restart { "c" } else { "e\r" }, "Recording")
         }
       }
 
@@ -799,12 +813,12 @@ test "what he saves at any step of the program's own save is kept, even with a k
   (operation, is_killed) = (each(1..=enough_operations), each(false, true))
   on_machine(() => {
     process = launch()
-    press(process, "\r", "Recording")
+    press_until(process, "\r", "Recording")
     _ = add_note("The blue stove")
     (_, late) = sim.pause_at_file_operation(
       operation,
       1m,
-      () => screen_after(process, " "),
+      () => press(process, " "),
       _ => {
         if is_killed { process.signal(:kill) }
         add_note("The green door")
@@ -825,12 +839,9 @@ test "whatever fails while an edited index is replaced, the edit isn't lost" wit
   set_time_limit(120s)
   on_machine(() => {
     process = launch()
-    press(process, "\r", "Recording")
+    press_until(process, "\r", "Recording")
     edited = add_note("The blue stove")
-    simulate(() => {
-      process.type_text(" ")
-      wait(100ms)
-    })
+    simulate(() => press(process, " ", 100ms))
 
     main_host().power_loss()
     main_host().start()
@@ -843,7 +854,7 @@ test "whatever fails while an edited index is replaced, the edit isn't lost" wit
 test "a copy that's made on the way out is named after the screen has gone" with scenarios {
   on_machine(() => {
     process = launch()
-    press(process, "\r", "Recording")
+    press_until(process, "\r", "Recording")
     edited = add_note("The blue stove")
     process.type_text("qy")
     expect process.wait_for_exit(2s) == 0
@@ -854,12 +865,11 @@ test "a copy that's made on the way out is named after the screen has gone" with
 test "if the copy can't be made, the index is left alone and the marks are saved" with scenarios {
   on_machine(() => {
     process = launch()
-    press(process, "\r", "Recording")
+    press_until(process, "\r", "Recording")
     edited = add_note("The blue stove. ".repeat(10_000))
     main_host().edit_disk(disk => disk.free_bytes = 50_000)
     for marks in 1..=3 {
-      process.type_text(" ")
-      wait(100ms)
+      press(process, " ", 100ms)
       expect saved_marks().count("good_moment") == marks and screen(process).contains("Not saved")
     }
 
@@ -885,20 +895,14 @@ const life_csv = """
   What made you laugh?,,,,light,3
   """
 
-// Types each piece, and then waits that long.
-fn type_slowly(process: HostProcess, pieces: [(Str, Duration)]) {
-  for (keys, time) in pieces {
-    process.type_text(keys)
-    wait(time)
-  }
-}
-
 // Takes the first question at 0:00:10, presses o at 0:04:10, and returns at 0:04:20.
 fn begin_own_story() -> HostProcess {
   sim.set_max_delay(0s)
   write_file("q.csv", life_csv)
   process = launch()
-  type_slowly(process, [("\r", 10s + 25ms), ("\r", 4m), ("o", 10s)])
+  press(process, "\r", 10s + 25ms)
+  press(process, "\r", 4m)
+  press(process, "o", 10s)
   expect screen(process).contains("│ What was school like?")
   process
 }
@@ -907,9 +911,10 @@ test "a story of her own has its own clock, stars and line" with scenarios {
   on_machine(() => {
     process = begin_own_story()
     wait(40s)
-    shown = screen_after(process, " ")
+    press(process, " ")
+    shown = screen(process)
     expect shown.contains("Now 0:00:50 ★\n") and shown.contains("1 story is still untitled.")
-    press(process, "po", "Nothing was marked. The recording is paused.")
+    press_until(process, "po", "Nothing was marked. The recording is paused.")
     expect index_lines().last_items(3)
       == ["0:04:10  Story  (untitled)", "0:05:00  * Good moment", "0:05:00  Pause"]
   })
@@ -921,7 +926,7 @@ const nothing_closed = "nothing is closed until you describe it"
 fn decline_untitled_story() -> HostProcess {
   first = begin_own_story()
   wait(10s)
-  press(first, "d", nothing_closed)
+  press_until(first, "d", nothing_closed)
   first.type_text("qy")
   expect first.wait_for_exit(2s) == 0
   launch()
@@ -941,14 +946,19 @@ const erase = "\x15"
 
 // Presses n until every question that can be offered has been.
 fn can_reach(process: HostProcess, question: Str) -> Bool {
-  List.filled_by(20, _ => screen_after(process, "n")).any(shown => shown.contains("│ {question}"))
+  screens = List.filled_by(20, _ => {
+    press(process, "n")
+    screen(process)
+  })
+
+  screens.any(shown => shown.contains("│ {question}"))
 }
 
 test "a described story fills its gap, outlasts a kill and can be described again" with scenarios {
   on_machine(() => {
     first = begin_own_story()
     wait(100s)
-    press(first, "t\rThe flood\t1945-1954\tthe river\tFather\r", "│ How did you meet Grandpa?")
+    press_until(first, "t\rThe flood\t1945-1954\tthe river\tFather\r", "│ {grandpa}")
     process = if each(true, false) {
       first
     } else {
@@ -959,8 +969,9 @@ test "a described story fills its gap, outlasts a kill and can be described agai
     expect screen(process).contains("│ How did you meet Grandpa?")
     expect screen(process).contains("Covered   the river, Father, home")
     expect saved_index().ends_with("0:04:10  Story  The flood [1945–1954, the river, Father]\n")
-    expect screen_after(process, "s").words().list().join(" ").contains("1 story the river")
-    press(process, "st\r\t{erase}1955-1959\r", "│ What was school like?")
+    press(process, "s")
+    expect screen(process).words().list().join(" ").contains("1 story the river")
+    press_until(process, "st\r\t{erase}1955-1959\r", "│ What was school like?")
     expect edited_copies().is_empty() and read_file("q.csv") == life_csv
   })
 }
@@ -968,13 +979,14 @@ test "a described story fills its gap, outlasts a kill and can be described agai
 test "a story that's labeled with a question answers it, until its title changes" with scenarios {
   on_machine(() => {
     process = begin_own_story()
-    listed = screen_after(process, "t\rMEET")
+    press(process, "t\rMEET")
+    listed = screen(process)
     expect listed.contains("How did you meet Grandpa?") and listed.count("?") == 1
-    press(process, "\x1b[B\r\r", "Described.")
+    press_until(process, "\x1b[B\r\r", "Described.")
     expect saved_index()
       .ends_with("0:04:10  Story  How did you meet Grandpa? [1958–1959, marriage, Grandpa]\n")
     expect not can_reach(process, "How did you meet Grandpa?")
-    press(process, "t\r{erase}The dance\r", "Described.")
+    press_until(process, "t\r{erase}The dance\r", "Described.")
     expect can_reach(process, "How did you meet Grandpa?")
   })
 }
@@ -982,18 +994,18 @@ test "a story that's labeled with a question answers it, until its title changes
 test "describing a declined story closes each new subject, even between sittings" with scenarios {
   on_machine(() => {
     process = decline_untitled_story()
-    press(process, "t\rThe cane\t\tschool\r", "│ How did you meet Grandpa?")
+    press_until(process, "t\rThe cane\t\tschool\r", "│ How did you meet Grandpa?")
     expect not screen(process).contains(nothing_closed)
     expect saved_index().contains("0:04:30  Declined  school\n")
 
-    press(process, "t\r\t\t{erase}teachers\r", "Won't suggest again: teachers")
+    press_until(process, "t\r\t\t{erase}teachers\r", "Won't suggest again: teachers")
     expect saved_index().contains("0:04:30  Declined  school, teachers\n")
     expect screen(process).contains("│ How did you meet Grandpa?")
 
     // Grandpa, home, Josef and marriage come first in the list.
-    press(process, "s{"\x1b[B".repeat(4)}rs", "│ What was school like?")
-    press(process, "s{"\x1b[B".repeat(5)}rs", "Reopened: teachers")
-    press(process, "t\r\r", "Described.")
+    press_until(process, "s{"\x1b[B".repeat(4)}rs", "│ What was school like?")
+    press_until(process, "s{"\x1b[B".repeat(5)}rs", "Reopened: teachers")
+    press_until(process, "t\r\r", "Described.")
     expect not screen(process).contains("Declined") and edited_copies().is_empty()
   })
 }
@@ -1001,7 +1013,7 @@ test "describing a declined story closes each new subject, even between sittings
 test "a declined subject that she raises herself stays declined" with scenarios {
   on_machine(() => {
     process = begin_own_story()
-    press(process, "xt\rThe cane\t\tschool\r", "stays declined: school")
+    press_until(process, "xt\rThe cane\t\tschool\r", "stays declined: school")
     expect saved_index().contains("0:04:10  Story  The cane [school]\n")
     expect not can_reach(process, "What was school like?")
   })
@@ -1010,9 +1022,9 @@ test "a declined subject that she raises herself stays declined" with scenarios 
 test "a difficult question doesn't follow a story that he describes as difficult" with scenarios {
   on_machine(() => {
     process = begin_own_story()
-    press(process, "t\rThe farm\t1946-1959\r", "│ How did Josef die?")
+    press_until(process, "t\rThe farm\t1946-1959\r", "│ How did Josef die?")
     expect saved_index().ends_with("0:04:10  Story  The farm [1946–1959]\n")
-    press(process, "t\r\t\t\t\t{erase}difficult\r", "│ What was school like?")
+    press_until(process, "t\r\t\t\t\t{erase}difficult\r", "│ What was school like?")
   })
 }
 
@@ -1020,14 +1032,17 @@ test "in the form only Ctrl-G and Ctrl-P mark, and a mistake saves nothing" with
   on_machine(() => {
     process = begin_own_story()
     before = saved_index()
-    type_slowly(process, [("t\rpond and old quarry box", 40s)])
+    press(process, "t\rpond and old quarry box", 40s)
     expect saved_index() == before
 
-    type_slowly(process, [("\x07", 10s), ("\x10", 2m), ("\x10", 20s), ("\x07", 1s)])
-    press(process, "\t53\r", "Nothing was saved: years must")
+    press(process, "\x07", 10s)
+    press(process, "\x10", 2m)
+    press(process, "\x10", 20s)
+    press(process, "\x07", 1s)
+    press_until(process, "\t53\r", "Nothing was saved: years must")
     expect screen(process).contains("Title   pond and old quarry box\n")
     expect screen(process).contains("Years   53\n")
-    press(process, "\x1b", "1 story is still untitled.")
+    press_until(process, "\x1b", "1 story is still untitled.")
     expect saved_index()
       == before + "0:05:00  * Good moment\n0:05:10  Pause\n0:05:30  * Good moment\n"
   })
@@ -1042,9 +1057,9 @@ test "an earlier story is reworded in a later run, and his note is kept once" wi
 
     process = launch()
     edited = add_note("Ask Mum about the flood")
-    press(process, "t\r", "Her story at 0:09:00 in sitting 1")
-    press(process, "\x1b", "Next")
-    press(process, "t\x1b[A\rThe flood\r", "Described.")
+    press_until(process, "t\r", "Her story at 0:09:00 in sitting 1")
+    press_until(process, "\x1b", "Next")
+    press_until(process, "t\x1b[A\rThe flood\r", "Described.")
     expect saved_index().contains("0:04:10  Story  The flood\n0:09:00  Story  (untitled)\n")
     expect edited_copies() == [edited]
   })
@@ -1054,12 +1069,9 @@ test "whatever fails in a save, a description that the screen confirmed isn't lo
   set_time_limit(120s)
   on_machine(() => {
     first = launch()
-    press(first, "\rot\rThe flood", "The flood")
+    press_until(first, "\rot\rThe flood", "The flood")
     earlier = saved_index()
-    simulate(() => {
-      first.type_text("\r")
-      wait(100ms)
-    })
+    simulate(() => press(first, "\r", 100ms))
 
     is_confirmed = screen(first).contains("Described.") and not screen(first).contains("Not saved")
     main_host().power_loss()
@@ -1082,18 +1094,13 @@ const school = "What was school like?"
 const grandpa = "How did you meet Grandpa?"
 const went_back = "You went back to this."
 
-// Types the keys, which takes 500 ms, and checks what's then under Next.
-fn expect_next(process: HostProcess, keys: Str, question: Str, is_waiting: Bool = false) {
-  shown = screen_after(process, keys)
-  expect shown.contains("│ {question}") and shown.contains(went_back) == is_waiting
-}
-
 // Returns at 0:00:00.5.
 fn start_passing() -> HostProcess {
   sim.set_max_delay(0s)
   write_file("q.csv", passing_csv)
   process = launch()
-  expect_next(process, "\r", home)
+  press(process, "\r")
+  expect_next(process, home)
   process
 }
 
@@ -1101,8 +1108,13 @@ test "each b goes back one more pass, and saves nothing" with scenarios {
   on_machine(() => {
     process = start_passing()
     before = saved_marks()
-    expect_next(process, "nn", grandpa)
-    for question in [school, home, home] { expect_next(process, "b", question, is_waiting: true) }
+    press(process, "nn")
+    expect_next(process, grandpa)
+    for question in [school, home, home] {
+      press(process, "b")
+      expect_next(process, question, is_waiting: true)
+    }
+
     expect screen(process).contains("Nothing to go back to.")
     expect index_lines() == ["Sitting 1", "0:00:00  Start"] and saved_marks() == before
   })
@@ -1112,8 +1124,9 @@ test "Enter takes the question that he went back to, and the passes no longer co
     with scenarios {
   on_machine(() => {
     process = start_passing()
-    type_slowly(process, [("nnbb", 1m)])
-    expect_next(process, "\r", school)
+    press(process, "nnbb", 1m)
+    press(process, "\r")
+    expect_next(process, school)
     expect saved_index().ends_with("Start\n0:01:00  Question  {home} [1940–1944, home]\n")
   })
 }
@@ -1121,11 +1134,17 @@ test "Enter takes the question that he went back to, and the passes no longer co
 test "the question waits through a good moment, a pause and a story of her own" with scenarios {
   on_machine(() => {
     process = start_passing()
-    expect_next(process, "n\r", grandpa)
-    for keys in ["b", " ", "p", "p", "o"] { expect_next(process, keys, home, is_waiting: true) }
-    wait(15m - 3s)
-    expect_next(process, "", home, is_waiting: true)
-    expect_next(process, "\r", grandpa)
+    press(process, "n\r")
+    expect_next(process, grandpa)
+    for keys in ["b", " ", "p", "p", "o"] {
+      press(process, keys)
+      expect_next(process, home, is_waiting: true)
+    }
+
+    wait(15m - 2500ms)
+    expect_next(process, home, is_waiting: true)
+    press(process, "\r")
+    expect_next(process, grandpa)
     expect saved_index().ends_with("0:15:00  Question  {home} [1940–1944, home]\n")
   })
 }
@@ -1133,10 +1152,13 @@ test "the question waits through a good moment, a pause and a story of her own" 
 test "n and x act on the question that he went back to" with scenarios {
   on_machine(() => {
     process = start_passing()
-    expect_next(process, "nbn", school)
-    expect_next(process, "b", home, is_waiting: true)
+    press(process, "nbn")
+    expect_next(process, school)
+    press(process, "b")
+    expect_next(process, home, is_waiting: true)
     wait(2m - 1s)
-    expect_next(process, "x", school)
+    press(process, "x")
+    expect_next(process, school)
     expect saved_index().ends_with("Start\n0:02:00  Declined  home\n")
   })
 }
@@ -1144,18 +1166,23 @@ test "n and x act on the question that he went back to" with scenarios {
 test "b skips a question that her own story answered, and a story can end the wait" with scenarios {
   on_machine(() => {
     process = start_passing()
-    press(process, "nnot\r{school}\r", "Described.")
-    expect_next(process, "b", home, is_waiting: true)
-    expect_next(process, "t\r{erase}{home}\r", grandpa)
+    press_until(process, "nnot\r{school}\r", "Described.")
+    press(process, "b")
+    expect_next(process, home, is_waiting: true)
+    press(process, "t\r{erase}{home}\r")
+    expect_next(process, grandpa)
   })
 }
 
 test "he can go back to the only light question, and take it" with scenarios {
   on_machine(() => {
     process = start_passing()
-    expect_next(process, "nnnnn", home)
-    expect_next(process, "b", "What made you laugh?", is_waiting: true)
-    expect_next(process, "\r", home)
+    press(process, "nnnnn")
+    expect_next(process, home)
+    press(process, "b")
+    expect_next(process, "What made you laugh?", is_waiting: true)
+    press(process, "\r")
+    expect_next(process, home)
     expect saved_index().ends_with("Question  What made you laugh?\n")
   })
 }
@@ -1165,12 +1192,14 @@ test "the question waits through the start, and a restart forgets it and the pas
   on_machine(() => {
     write_file("q.csv", passing_csv)
     first = launch()
-    expect_next(first, "nnb\r", school, is_waiting: true)
+    press(first, "nnb\r")
+    expect_next(first, school, is_waiting: true)
     first.signal(:kill)
 
     second = carry_on()
-    expect_next(second, "", home)
-    press(second, "b", "Nothing to go back to.")
+    wait(500ms)
+    expect_next(second, home)
+    press_until(second, "b", "Nothing to go back to.")
   })
 }
 
@@ -1178,14 +1207,16 @@ test "the question waits through the start, and a restart forgets it and the pas
 fn open_form() -> HostProcess {
   process = start_passing()
   wait(1m)
-  press(process, "ot\r", "Her story at 0:01:00")
+  press_until(process, "ot\r", "Her story at 0:01:00")
   process
 }
 
 test "Option-Backspace deletes a word in the form" with scenarios {
   on_machine(() => {
     process = open_form()
-    type_slowly(process, [("The flod", 1s), ("\x1b\x7f", 1s), ("flood and the next spring\r", 1s)])
+    press(process, "The flod", 1s)
+    press(process, "\x1b\x7f", 1s)
+    press(process, "flood and the next spring\r", 1s)
     expect index_lines()
       == ["Sitting 1", "0:00:00  Start", "0:01:00  Story  The flood and the next spring"]
   })
@@ -1198,13 +1229,16 @@ test "Option with a letter does nothing in the form, and is Esc and that key els
     before = saved_index()
     process.type_text("The flood")
     for key in "bfpxo ".chars {
-      expect screen_after(process, "\x1b{key}").contains("Title   The flood\n")
+      press(process, "\x1b{key}")
+      expect screen(process).contains("Title   The flood\n")
     }
 
-    expect screen_after(process, "\x1b").contains("1 story is still untitled.")
+    press(process, "\x1b")
+    expect screen(process).contains("1 story is still untitled.")
     expect saved_index() == before
-    press(process, "s", "So far")
-    expect_next(process, "\x1b ", home)
+    press_until(process, "s", "So far")
+    press(process, "\x1b ")
+    expect_next(process, home)
     expect saved_index() == before + "0:01:04  * Good moment\n"
   })
 }
@@ -1229,13 +1263,14 @@ test "with any key, Option leaves the form as it was, but for the word that Back
     before = saved_marks()
     process.type_text(if is_selected { "was school\x1b[B" } else { "was school" })
     for key in every_key().filter(key => not backspaces.has(key)) {
-      shown = screen_after(process, "\x1b" + key)
+      press(process, "\x1b" + key)
+      shown = screen(process)
       expect shown.contains("Title   was school\n") and shown.contains("› ") == is_selected
       expect saved_marks() == before
     }
 
     // The cursor goes back over "ol".
-    press(process, "\x1b[D\x1b[D\x1b{each(backspaces)}co\r", "Described.")
+    press_until(process, "\x1b[D\x1b[D\x1b{each(backspaces)}co\r", "Described.")
     expect saved_index().ends_with("0:01:00  Story  was cool\n")
   })
 }
@@ -1258,9 +1293,9 @@ test "outside the form, Esc and a key do the same together as apart" (picks: Key
 
       // Esc and O may begin an arrow key, so the program waits that long for the rest.
       lag = if key == "O" { 50ms } else { 0s }
-      type_slowly(apart, [("\x1b", 400ms)])
-      type_slowly(together, [("\x1b" + key, lag)])
-      type_slowly(apart, [(key, 300ms - lag)])
+      press(apart, "\x1b", 400ms)
+      press(together, "\x1b" + key, lag)
+      press(apart, key, 300ms - lag)
       expect together.exit_code() == apart.exit_code()
       if apart.exit_code() is not none { return }
       expect read_file("together/index.txt") == read_file("apart/index.txt")
@@ -1275,16 +1310,9 @@ test "outside the form, Esc and a key do the same together as apart" (picks: Key
 fn mark_at_five_minutes() -> HostProcess {
   process = start_passing()
   wait(5m - 400ms)
-  type_slowly(process, [(" ", 400ms)])
+  press(process, " ", 400ms)
   expect saved_index().ends_with("0:05:00  * Good moment\n")
   process
-}
-
-// Holds the program up for this long, and types the keys meanwhile.
-fn type_in_stall(process: HostProcess, keys: Str, stall: Duration) {
-  main_host().pause(stall)
-  wait(stall - 1ms)
-  type_slowly(process, [(keys, 200ms)])
 }
 
 test "after a week's sleep, Enter marks nothing, and he's asked about the recording"
@@ -1292,13 +1320,15 @@ test "after a week's sleep, Enter marks nothing, and he's asked about the record
   on_machine(() => {
     process = mark_at_five_minutes()
     before = saved_index()
-    type_in_stall(process, "\r", 168h)
+    press_in_stall(process, "\r", 168h)
     expect saved_index() == before
     asking = screen(process)
     expect asking.contains(recorder_question)
     expect asking.contains("Sitting 1, 2027-03-01") and asking.contains("0:05:00")
 
-    type_slowly(process, [("e", 1s), ("\r", 1m + 25ms), ("\r", 1s)])
+    press(process, "e", 1s)
+    press(process, "\r", 1m + 25ms)
+    press(process, "\r", 1s)
     expect sitting_dates() == ["2027-03-01", "2027-03-08"]
     expect index_lines()[3..] == [
       "0:05:00  End not marked",
@@ -1313,15 +1343,17 @@ test "he's asked after three hours without a key, and c brings the form back" wi
   on_machine(() => {
     process = mark_at_five_minutes()
     wait(2h + 59m)
-    type_slowly(process, [(" o", 1m), ("pt\rThe fl", 3h + 1m)])
+    press(process, " o", 1m)
+    press(process, "pt\rThe fl", 3h + 1m)
     expect saved_index()
       .ends_with("3:04:00  * Good moment\n3:04:00  Story  (untitled)\n3:05:00  Pause\n")
     expect screen(process).contains(recorder_question)
 
-    press(process, "c", "Title   The fl\n")
+    press_until(process, "c", "Title   The fl\n")
     main_host().move_clock(24h)
-    expect screen_after(process, "").contains("PAUSED at 3:05:00")
-    press(process, "ood", "Title   The flood\n")
+    wait(500ms)
+    expect screen(process).contains("PAUSED at 3:05:00")
+    press_until(process, "ood", "Title   The flood\n")
   })
 }
 
@@ -1347,10 +1379,10 @@ test "on any page, three hours without a key stop all marks until he answers" (l
   sim.set_max_delay(0s)
   on_machine(() => {
     process = launch()
-    type_slowly(process, [("\roo", 1s)])
+    press(process, "\roo", 1s)
     for lull in lulls {
       opening = page_openings[Int(lull.page) % page_openings.size]
-      type_slowly(process, [(if lull.is_paused { "p" + opening } else { opening }, 100ms)])
+      press(process, if lull.is_paused { "p" + opening } else { opening }, 100ms)
       (left_as, marks) = (screen(process), saved_marks())
       main_host().move_clock(1h * Int(lull.clock_set_by_hours))
 
@@ -1358,7 +1390,7 @@ test "on any page, three hours without a key stop all marks until he answers" (l
       length = 3h + 1s * Int(lull.seconds_over)
       keys = lull.keys_on_waking.map(pick => waking_keys[Int(pick) % waking_keys.size]).join("")
       if lull.is_asleep {
-        type_in_stall(process, if is_long { keys } else { "" }, length)
+        press_in_stall(process, if is_long { keys } else { "" }, length)
       } else {
         wait(length)
       }
@@ -1366,15 +1398,18 @@ test "on any page, three hours without a key stop all marks until he answers" (l
       wait(500ms)
       expect saved_marks() == marks and screen(process).contains(recorder_question) == is_long
       if is_long {
-        expect screen_after(process, "\r \x07\x10\x1b[B\t\x1b\x7f").contains(recorder_question)
-        expect not screen_after(process, "c").contains(recorder_question)
+        press(process, "\r \x07\x10\x1b[B\t\x1b\x7f")
+        expect screen(process).contains(recorder_question)
+        press(process, "c")
+        expect not screen(process).contains(recorder_question)
         expect saved_marks() == marks
         if lull.is_paused { expect screen(process) == left_as }
       }
 
-      if opening.contains("1950") { press(process, "6", "Years   19560\n") }
-      press(process, if lull.is_paused { "\x10\x07" } else { "\x07" }, "Good moment at")
-      expect screen_after(process, "\x1b").contains("Next") and saved_marks() != marks
+      if opening.contains("1950") { press_until(process, "6", "Years   19560\n") }
+      press_until(process, if lull.is_paused { "\x10\x07" } else { "\x07" }, "Good moment at")
+      press(process, "\x1b")
+      expect screen(process).contains("Next") and saved_marks() != marks
     }
   })
 }
@@ -1392,17 +1427,10 @@ fn wait_with_soldiers_next() -> HostProcess {
   sim.set_max_delay(0s)
   write_file("q.csv", soldiers_csv)
   process = start_command("q.csv gran --minutes 12", has_terminal: true)
-  press(process, "", "Next")
-  type_slowly(process, [("\r\r", 58s + 100ms)])
+  press_until(process, "", "Next")
+  press(process, "\r\r", 58s + 100ms)
   expect screen(process).contains("│ The soldiers?")
   process
-}
-
-// The terminal was held up too, so the keys arrive just after the program wakes.
-fn type_as_stall_ends(process: HostProcess, keys: Str, stall: Duration) {
-  main_host().pause(stall)
-  wait(stall + 1ms)
-  type_slowly(process, [(keys, 200ms)])
 }
 
 test "after a stall, Enter and x act on the question that he saw" with scenarios {
@@ -1412,16 +1440,11 @@ test "after a stall, Enter and x act on the question that he saw" with scenarios
     ("\r", 67s, ""),
     ("x", 67s, "0:02:05  Declined  the war\n"),
   )
-  is_key_late = each(false, true)
+  is_late = each(false, true)
   on_machine(() => {
     process = wait_with_soldiers_next()
     before = saved_index()
-    if is_key_late {
-      type_as_stall_ends(process, keys, stall)
-    } else {
-      type_in_stall(process, keys, stall)
-    }
-
+    press_in_stall(process, keys, stall, is_late)
     expect saved_index() == before + line
     expect screen(process).contains("The closing minutes have begun.") == line.is_empty()
   })
@@ -1433,7 +1456,9 @@ test "slow saves don't let a new suggestion in ahead of a key that was typed bef
     process = wait_with_soldiers_next()
     main_host().set_disk_fault(:slow(200ms))
     wait(1s + 500ms)
-    type_slowly(process, [(" ", 100ms), (" ", 100ms), ("  \r", 20s)])
+    press(process, " ", 100ms)
+    press(process, " ", 100ms)
+    press(process, "  \r", 20s)
     expect saved_index().ends_with("Question  The soldiers? [1944–1950, the war]\n")
     expect not saved_index().contains("0:00:59  Question")
   })
@@ -1442,16 +1467,17 @@ test "slow saves don't let a new suggestion in ahead of a key that was typed bef
 test "once the new suggestion has been shown, Enter takes it" with scenarios {
   on_machine(() => {
     process = wait_with_soldiers_next()
-    type_in_stall(process, "", 3s)
+    press_in_stall(process, "", 3s)
     expect screen(process).contains("│ Home?")
-    expect_next(process, "\r", "Laugh?")
+    press(process, "\r")
+    expect_next(process, "Laugh?")
     expect saved_index().ends_with("0:01:01  Question  Home? [1900, home]\n")
   })
 }
 
 test "n and Enter, typed ahead in a stall, take the second question" with scenarios {
   on_machine(() => {
-    type_in_stall(start_passing(), "n\r", 1s)
+    press_in_stall(start_passing(), "n\r", 1s)
     expect saved_index().ends_with("0:00:01  Question  {school} [1945–1954, school]\n")
   })
 }
@@ -1483,17 +1509,17 @@ test "whatever time has done since, Enter and x act on the question that he last
   on_machine(() => {
     write_expiring_questions()
     process = start_command("q.csv gran --minutes 20", has_terminal: true)
-    type_slowly(process, [("\r\r", 500ms)])
+    press(process, "\r\r")
     for stall in stalls {
       seen = screen(process).cut_text("│ ").1?.cut('?').0 else panic("nothing is under Next")
       if stall.absence is not :watching {
-        type_slowly(process, [(stall.absence.page, 1s + 1s * Int(stall.seconds_away))])
+        press(process, stall.absence.page, 1s + 1s * Int(stall.seconds_away))
       }
 
       before = index_lines().size
       keys = stall.absence.back + detours[Int(stall.detour) % detours.size]
       last_key = if stall.is_declining { "x" } else { "\r" }
-      type_in_stall(process, keys + last_key, 1s + 1s * Int(stall.seconds))
+      press_in_stall(process, keys + last_key, 1s + 1s * Int(stall.seconds))
 
       added =
         index_lines()[before..].filter(line => line.ends_with("?")).map(line => copy line[9..])
@@ -1530,7 +1556,8 @@ test "a prompter whose folder was replaced doesn't wipe out a refusal in the new
   on_machine(() => {
     first = start_passing()
     replace_folder("old", read_folder())
-    expect not screen_after(first, " ").contains("Not saved")
+    press(first, " ")
+    expect not screen(first).contains("Not saved")
     expect saved_index().ends_with("* Good moment\n")
 
     second = carry_on()
@@ -1538,12 +1565,18 @@ test "a prompter whose folder was replaced doesn't wipe out a refusal in the new
     expect second.wait_for_exit(2s) == 0 and saved_index().contains("Declined  home")
     left = read_folder()
 
-    press(first, " ", "Not saved, still trying: the folder has marks that this prompter lacks")
+    press_until(
+      first,
+      " ",
+      "Not saved, still trying: the folder has marks that this prompter lacks",
+    )
     wait(3s)
     first.type_text("qy")
     expect first.wait_for_exit(2s) == 1 and screen(first).count("* Good moment") == 2
     expect read_folder() == left and edited_copies().is_empty()
-    expect_next(launch(), "", school)
+    later = launch()
+    wait(500ms)
+    expect_next(later, school)
   })
 }
 
@@ -1555,8 +1588,8 @@ test "of two prompters that save at once, one is saved and the other says that i
     replace_folder("old", read_folder())
     second = carry_on()
     main_host().set_disk_fault(:slow(20ms))
-    type_slowly(first, [(" ", head_start)])
-    type_slowly(second, [("x", 5s)])
+    press(first, " ", head_start)
+    press(second, "x", 5s)
     for (process, event) in [(first, "good_moment"), (second, "declined_next")] {
       expect saved_marks().contains(event) == not screen(process).contains("Not saved")
     }
@@ -1590,11 +1623,12 @@ test "looking at an unfinished sitting while the clock is behind shifts nothing"
     leave(mark_at_five_minutes(), :ctrl_c)
     main_host().move_clock(-1h - 5m)
     looking = start_command("q.csv gran", has_terminal: true)
-    expect screen_after(looking, "").contains(recorder_question)
+    wait(500ms)
+    expect screen(looking).contains(recorder_question)
     leave(looking, exit)
     main_host().move_clock(1h + 5m)
     wait(2m - 3s)
-    type_slowly(carry_on(), [(" ", 1s)])
+    press(carry_on(), " ", 1s)
     expect index_lines().last() == "0:07:00  * Good moment"
   })
 }
@@ -1626,7 +1660,7 @@ test "runs in which he doesn't answer leave the journal and later times as they 
     }
 
     wait(marked_at + 2m - Clock.monotonic())
-    type_slowly(carry_on(), [(" ", 1s)])
+    press(carry_on(), " ", 1s)
     expect index_lines().last() == "0:07:00  * Good moment"
   })
 }
@@ -1643,6 +1677,6 @@ test "once he has answered c, setting the clock does no harm, even while he's as
     wait(1s)
     leave(process, :kill)
     wait(marked_at + 5h - Clock.monotonic())
-    press(carry_on(), " ", "Good moment at 5:05:00")
+    press_until(carry_on(), " ", "Good moment at 5:05:00")
   })
 }
