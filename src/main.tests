@@ -66,6 +66,32 @@ fn carry_on() -> HostProcess {
   process
 }
 
+// The machine starts again at once, without the program.
+fn cut_power() {
+  main_host().power_loss()
+  main_host().start()
+}
+
+type Exit = quit | ctrl_c | kill | sigterm | hangup | power_cut
+
+fn stop(process: HostProcess, exit: Exit) {
+  match exit {
+    :quit => process.type_text("q")
+    :ctrl_c => process.type_text("\x03")
+    :kill => process.signal(:kill)
+    :sigterm => process.signal(:term)
+    :hangup => process.signal(:hup)
+    :power_cut => cut_power()
+  }
+}
+
+// Stops the program, and checks a second later that it has gone.
+fn leave(process: HostProcess, exit: Exit) {
+  stop(process, exit)
+  wait(1s)
+  expect process.exit_code() is not none
+}
+
 test "a sitting runs from Enter to q and y" with scenarios {
   on_machine(() => {
     process = launch()
@@ -78,11 +104,11 @@ test "a sitting runs from Enter to q and y" with scenarios {
 }
 
 test "Ctrl-C and SIGTERM aren't a success, and the terminal is put back" with scenarios {
-  is_signal = each(false, true)
+  (exit, code) = each((Exit.ctrl_c, 130), (Exit.sigterm, 143))
   on_machine(() => {
     process = launch()
-    if is_signal { process.signal(:term) } else { process.type_text("\x03") }
-    expect process.wait_for_exit(1s) == if is_signal { 143 } else { 130 }
+    stop(process, exit)
+    expect process.wait_for_exit(1s) == code
     expect process.terminal_output().contains("\x1b[?1049l")
   })
 }
@@ -96,7 +122,7 @@ test "the options set the closing minutes, and a restart doesn't move them" with
     _ = tasks.sleep(2m)
     press_until(first, "", "Closing · 18 min left")
     expect not screen(first).contains("The war?")
-    first.signal(:kill)
+    stop(first, :kill)
 
     second = carry_on()
     expect screen(second).contains("Closing · 18 min left")
@@ -136,12 +162,12 @@ test "after a kill, the marks are kept and the clock still matches the recorder"
   on_machine(() => {
     first = launch()
     press_until(first, "\r\r ", "Good moment at 0:00:00")
-    first.signal(:kill)
+    stop(first, :kill)
     _ = tasks.sleep(3m)
 
     second = carry_on()
     press_until(second, "p", "PAUSED at 0:03:00")
-    second.signal(:kill)
+    stop(second, :kill)
     _ = tasks.sleep(20m)
 
     press_until(carry_on(), "p ", "Good moment at 0:03:00")
@@ -161,7 +187,7 @@ test "an index that a crash left behind the journal is mended at the next start"
     stale = saved_index()
     press_until(first, " ", "Good moment at")
     whole = saved_index()
-    first.signal(:kill)
+    stop(first, :kill)
     if each(true, false) {
       write_file("gran/index.txt", stale)
     } else {
@@ -184,8 +210,7 @@ test "whatever fails in a save, no mark that the screen confirmed is lost" with 
 
     last_seen = screen(first)
     is_confirmed = last_seen.contains("Won't suggest again") and not last_seen.contains("Not saved")
-    main_host().power_loss()
-    main_host().start()
+    cut_power()
 
     // The screen is drawn from the journal, so this also shows that the index agrees with that.
     is_declined = screen(carry_on()).contains("Declined  school")
@@ -197,14 +222,14 @@ test "whatever fails in a save, no mark that the screen confirmed is lost" with 
 }
 
 test "a mark that's waiting for its save to be retried is saved on the way out" with scenarios {
-  is_signal = each(false, true)
+  exit: Exit = each(:ctrl_c, :sigterm, :hangup)
   on_machine(() => {
     process = launch()
     main_host().edit_disk(disk => disk.free_bytes = 0)
     press_until(process, "\r ", "Not saved")
     main_host().edit_disk(disk => disk.free_bytes = 1 << 20)
     expect not saved_index().contains("Good moment")
-    if is_signal { process.signal(each(:term, :hup)) } else { process.type_text("\x03") }
+    stop(process, exit)
     expect process.wait_for_exit(1s) is not none
     expect saved_index().contains("Good moment")
   })
@@ -292,7 +317,7 @@ test "a clock that was set back doesn't move the marks after a kill either" with
     press_until(first, "\r", "Recording")
     main_host().move_clock(-1h)
     _ = tasks.sleep(5s)
-    first.signal(:kill)
+    stop(first, :kill)
     _ = tasks.sleep(3m)
     press_until(carry_on(), " ", "Good moment at 0:03:05")
   })
@@ -448,7 +473,10 @@ fn index_lines() -> List<Text> {
   lines.map(line => copy line.cut(',').0)
 }
 
-type Mishap = kill | ctrl_c | power_cut | freeze | clock_set_back | clock_set_forward
+// In an open sitting, q alone doesn't stop the program.
+type SuddenExit = Exit where it is not :quit
+type Slip = freeze | clock_set_back | clock_set_forward
+type Mishap = stop(SuddenExit) | slip(Slip)
 type Move = type_key(Keystroke) | suffer(Mishap)
 
 // The number sets the wait before the move, and how long a mishap keeps the program away.
@@ -481,20 +509,15 @@ fn compare_with_recorder(moves: [(u8, Move)]) {
           // on a second could fall on either side of it. Other waits are multiples of 50 ms.
           if tape.is_rolling and tape.counter == 0s { wait(25ms) }
         }
-        :suffer(:kill) => process.signal(:kill)
-        :suffer(:ctrl_c) => process.type_text("\x03")
-        :suffer(:power_cut) => {
-          main_host().power_loss()
-          main_host().start()
-        }
-        :suffer(:freeze) => {
+        :suffer(:stop(exit)) => stop(process, exit)
+        :suffer(:slip(:freeze)) => {
           main_host().pause(absence)
           wait(absence)
         }
-        :suffer(:clock_set_back | :clock_set_forward) => {
+        :suffer(:slip(slip)) => {
           // The program can only see this between two of its ticks.
           step = 1s + absence
-          main_host().move_clock(if move is :suffer(:clock_set_back) { -step } else { step })
+          main_host().move_clock(if slip is :clock_set_back { -step } else { step })
           wait(250ms)
         }
       }
@@ -520,8 +543,8 @@ test "the index matches the recorder over pauses, restarts and several sittings"
 test "it does so too when two freezes add up to three hours, whichever he answers" with scenarios {
   compare_with_recorder([
     (0, :type_key(:enter)),
-    (104, :suffer(:freeze)),
-    (188, :suffer(:freeze)),
+    (104, :suffer(:slip(:freeze))),
+    (188, :suffer(:slip(:freeze))),
     (each(0, 1), :type_key(:decline)),
     (0, :type_key(:enter)),
   ])
@@ -618,7 +641,7 @@ fn begin_sitting() -> HostProcess {
 
 test "a new recording isn't timed as part of last week's unfinished sitting" with scenarios {
   on_machine(() => {
-    begin_sitting().type_text("\x03")
+    stop(begin_sitting(), :ctrl_c)
     wait(168h)
     before = saved_index()
     process = start_command("q.csv gran --minutes 30", has_terminal: true)
@@ -646,7 +669,7 @@ test "a new recording isn't timed as part of last week's unfinished sitting" wit
 
 test "the time before he answers c counts like the time away" with scenarios {
   on_machine(() => {
-    begin_sitting().type_text("\x03")
+    stop(begin_sitting(), :ctrl_c)
     wait(2m)
     before = saved_index()
     process = start_command("q.csv gran --minutes 30", has_terminal: true)
@@ -662,7 +685,7 @@ test "after q he's asked again, and a sitting that was paused carries on paused"
     first = begin_sitting()
     wait(20s)
     press_until(first, "p", "PAUSED at 0:06:00")
-    first.signal(:kill)
+    stop(first, :kill)
     wait(24h)
     before = saved_index()
 
@@ -679,7 +702,7 @@ test "after e, the next sitting has the computer's date, though the clock was pu
     with scenarios {
   on_machine(() => {
     main_host().move_clock(24h * 366)
-    begin_sitting().signal(:kill)
+    stop(begin_sitting(), :kill)
     main_host().move_clock(-24h * 366)
     press_until(start_command("q.csv gran", has_terminal: true), "e\r", "Recording 0:00:00")
     expect sitting_dates() == ["2028-03-01", "2027-03-01"]
@@ -703,7 +726,7 @@ test "no other key, in any number of runs, adds to an unfinished sitting" (
     press(process, if is_paused { "\r\rxp" } else { "\r\rx" })
     before = saved_marks()
     for (hours, picks) in visits {
-      process.signal(:kill)
+      stop(process, :kill)
       wait(1s + 1h * Int(hours))
       process = start_command("q.csv gran", has_terminal: true)
       keys = picks.map(pick => other_keys[Int(pick) % other_keys.size]).join("")
@@ -782,7 +805,7 @@ test "the copies are exactly the edited versions that were replaced, in order" (
         :delete_it => if found is not none { remove_file("gran/index.txt") }
         :mark => press(process, " ")
         :restart | :close_and_start => {
-          process.type_text("\x03")
+          stop(process, :ctrl_c)
           expect process.wait_for_exit(1s) == 130
           process = start_command("q.csv gran", has_terminal: true)
           press_until(process, if chore is :restart { "c" } else { "e\r" }, "Recording")
@@ -820,14 +843,14 @@ test "what he saves at any step of the program's own save is kept, even with a k
       1m,
       () => press(process, " "),
       _ => {
-        if is_killed { process.signal(:kill) }
+        if is_killed { stop(process, :kill) }
         add_note("The green door")
       },
     )
 
     if operation == enough_operations { expect late is none }
     wait(2s)
-    process.signal(:kill)
+    stop(process, :kill)
     _ = carry_on()
     expect edited_copies().any(text => text.contains("The blue stove"))
     if late is some(text) { expect edited_copies().has(text) }
@@ -843,8 +866,7 @@ test "whatever fails while an edited index is replaced, the edit isn't lost" wit
     edited = add_note("The blue stove")
     simulate(() => press(process, " ", 100ms))
 
-    main_host().power_loss()
-    main_host().start()
+    cut_power()
     expect saved_index() == edited or edited_copy(1) == edited
     _ = carry_on()
     expect edited_copy(1) == edited and not saved_index().contains("stove")
@@ -962,7 +984,7 @@ test "a described story fills its gap, outlasts a kill and can be described agai
     process = if each(true, false) {
       first
     } else {
-      first.signal(:kill)
+      stop(first, :kill)
       carry_on()
     }
 
@@ -1074,8 +1096,7 @@ test "whatever fails in a save, a description that the screen confirmed isn't lo
     simulate(() => press(first, "\r", 100ms))
 
     is_confirmed = screen(first).contains("Described.") and not screen(first).contains("Not saved")
-    main_host().power_loss()
-    main_host().start()
+    cut_power()
 
     is_described = screen(carry_on()).contains("The flood")
     if is_confirmed { expect is_described }
@@ -1194,7 +1215,7 @@ test "the question waits through the start, and a restart forgets it and the pas
     first = launch()
     press(first, "nnb\r")
     expect_next(first, school, is_waiting: true)
-    first.signal(:kill)
+    stop(first, :kill)
 
     second = carry_on()
     wait(500ms)
@@ -1596,25 +1617,6 @@ test "of two prompters that save at once, one is saved and the other says that i
 
     expect saved_marks().contains("good_moment") or saved_marks().contains("declined_next")
   })
-}
-
-type Exit = quit | ctrl_c | kill | sigterm | hangup | power_cut
-
-fn leave(process: HostProcess, exit: Exit) {
-  match exit {
-    :quit => process.type_text("q")
-    :ctrl_c => process.type_text("\x03")
-    :kill => process.signal(:kill)
-    :sigterm => process.signal(:term)
-    :hangup => process.signal(:hup)
-    :power_cut => {
-      main_host().power_loss()
-      main_host().start()
-    }
-  }
-
-  wait(1s)
-  expect process.exit_code() is not none
 }
 
 test "looking at an unfinished sitting while the clock is behind shifts nothing" with scenarios {
