@@ -7,6 +7,10 @@ import server/scenarios {
   HostProcess, becomes_true, main_host, read_file, remove_file, run_command, start_command, wait,
   write_file,
 }
+import ./screen_helpers {
+  ctrl_g, ctrl_p, down, erase, left, nothing_closed, recorder_question, shift_tab, single_spaced,
+  up, went_back,
+}
 
 const questions_csv = """
   question,years,topics,people,weight,minutes
@@ -51,19 +55,28 @@ fn expect_next(process: HostProcess, question: Str, is_waiting: Bool = false) {
   expect shown.contains("│ {question}") and shown.contains(went_back) == is_waiting
 }
 
+fn start_program(options: Str = "") -> HostProcess {
+  start_command("q.csv gran {options}", has_terminal: true)
+}
+
+// Returns once the main page is showing.
 fn launch() -> HostProcess {
-  process = start_command("q.csv gran", has_terminal: true)
+  process = start_program()
   press_until(process, "", "Next")
   process
 }
 
-const recorder_question = "Is the recorder still on that recording?"
-
 // Opens on an unfinished sitting, and answers that it's the same recording.
 fn carry_on() -> HostProcess {
-  process = start_command("q.csv gran", has_terminal: true)
+  process = start_program()
   press_until(process, "c", "Carrying on an unfinished sitting.")
   process
+}
+
+// Types keys that end the sitting, and checks that the program exits with 0.
+fn finish(process: HostProcess, keys: Str = "qy") {
+  process.type_text(keys)
+  expect process.wait_for_exit(2s) == 0
 }
 
 // The machine starts again at once, without the program.
@@ -116,7 +129,7 @@ test "Ctrl-C and SIGTERM aren't a success, and the terminal is put back" with sc
 test "the options set the closing minutes, and a restart doesn't move them" with scenarios {
   on_machine(() => {
     write_file("q.csv", "question,years,people,weight,minutes\nThe war?,,,difficult,1")
-    first = start_command("q.csv gran --minutes 20 --closing 18", has_terminal: true)
+    first = start_program("--minutes 20 --closing 18")
     press_until(first, "\r", "Recording")
     expect screen(first).contains("│ The war?")
     _ = tasks.sleep(2m)
@@ -134,8 +147,7 @@ test "a plan or a question of any length can be shown" with scenarios {
   (minutes, closing) = each((1, 1), (Int.max_value(), 1), (Int.max_value(), Int.max_value()))
   on_machine(() => {
     write_file("q.csv", questions_csv.replace("medium,5", "light,{Int.max_value()}"))
-    process =
-      start_command("q.csv gran --minutes {minutes} --closing {closing}", has_terminal: true)
+    process = start_program("--minutes {minutes} --closing {closing}")
     press_until(process, "\r\r ", "Good moment at 0:00:00")
   })
 }
@@ -240,8 +252,7 @@ test "next week's sitting starts from zero, and remembers what she declined" wit
     first = launch()
     press_until(first, "\r\rd", "Won't suggest again: school")
     _ = tasks.sleep(2m)
-    first.type_text("qy")
-    expect first.wait_for_exit(2s) == 0
+    finish(first)
     _ = tasks.sleep(168h)
 
     second = launch()
@@ -255,7 +266,7 @@ test "next week's sitting starts from zero, and remembers what she declined" wit
 
 test "of two prompters that start together on one folder, one is turned away" with scenarios {
   on_machine(() => {
-    both = [0, 1].map(_ => start_command("q.csv gran", has_terminal: true))
+    both = [0, 1].map(_ => start_program())
     _ = tasks.sleep(2s)
     expect both.count(process => process.exit_code() is none) == 1
     expect both.count(process => screen(process).contains("another prompter is using it")) == 1
@@ -286,7 +297,7 @@ test "an index that can't be saved is printed at the end" with scenarios {
 test "a damaged journal is left alone" with scenarios {
   on_machine(() => {
     write_file("gran/journal.json", "oops")
-    expect start_command("q.csv gran", has_terminal: true).wait_for_exit(2s) == 1
+    expect start_program().wait_for_exit(2s) == 1
     expect read_file("gran/journal.json") == "oops"
   })
 }
@@ -332,8 +343,7 @@ test "a sitting on a computer with the wrong year doesn't misdate the next one" 
   on_machine(() => {
     main_host().move_clock(24h * 366)
     first = launch()
-    first.type_text("\rqy")
-    expect first.wait_for_exit(2s) == 0
+    finish(first, "\rqy")
     main_host().move_clock(-24h * 366)
     press_until(launch(), "\r", "Recording")
     expect sitting_dates() == ["2028-03-01", "2027-03-01"]
@@ -354,8 +364,7 @@ test "each sitting has the date that the computer had at its start" (changes: Da
       press_until(process, "\r", "Recording")
       expected.push("{time.date(today)}")
       move_date(edit today, after_start)
-      process.type_text("qy")
-      expect process.wait_for_exit(2s) == 0
+      finish(process)
       expect sitting_dates() == expected
     }
   })
@@ -400,7 +409,7 @@ table Keystroke | keys: Str {
   pause         | "p"
   decline       | "d"
   own_story     | "o"
-  describe      | "t\r\x15Flood\r\x1b"
+  describe      | "t\r{erase}Flood\r\x1b"
   pass_and_undo | "nb"
   finish        | "qy"
 }
@@ -526,7 +535,7 @@ fn compare_with_recorder(moves: [(u8, Move)]) {
       expect index_lines() == tape.lines
       if process.exit_code() is not none {
         wait(absence)
-        process = start_command("q.csv gran", has_terminal: true)
+        process = start_program()
         wait(1s * Int(1 + number % 7))
         if tape.is_loaded { tape.answer(process, is_same_recording) }
         expect index_lines() == tape.lines
@@ -564,8 +573,7 @@ const josef_warning = "Declined, but no question has these tags now: Josef, the 
 fn decline_josef() {
   write_file("q.csv", josef_csv)
   process = launch()
-  process.type_text(each("\r\rdqy", "\rxqy"))
-  expect process.wait_for_exit(2s) == 0
+  finish(process, each("\r\rdqy", "\rxqy"))
 }
 
 test "a question that she declined waits for its old subjects, whatever its tags" with scenarios {
@@ -580,7 +588,7 @@ test "a question that she declined waits for its old subjects, whatever its tags
     press_until(process, "sr", "Reopened: Josef")
     press(process, "s")
     expect screen(process).contains("│ What made you laugh?")
-    press_until(process, "s\x1b[B\x1b[Br", "Reopened: the war")
+    press_until(process, "s{down}{down}r", "Reopened: the war")
     press_until(process, "s", "│ How did Josef die?")
   })
 }
@@ -629,7 +637,7 @@ test "in an older folder, d holds the question back, and x goes by tags alone" w
 }
 
 // Takes a question at 0:00:40, and marks a good moment at 0:05:40.
-fn begin_sitting() -> HostProcess {
+fn ask_and_mark() -> HostProcess {
   sim.set_max_delay(0s)
   process = launch()
   press(process, "\r", 40s + 25ms)
@@ -641,10 +649,10 @@ fn begin_sitting() -> HostProcess {
 
 test "a new recording isn't timed as part of last week's unfinished sitting" with scenarios {
   on_machine(() => {
-    stop(begin_sitting(), :ctrl_c)
+    stop(ask_and_mark(), :ctrl_c)
     wait(168h)
     before = saved_index()
-    process = start_command("q.csv gran --minutes 30", has_terminal: true)
+    process = start_program("--minutes 30")
     press(process, "\r pdx")
     asking = screen(process)
     expect saved_index() == before
@@ -669,10 +677,10 @@ test "a new recording isn't timed as part of last week's unfinished sitting" wit
 
 test "the time before he answers c counts like the time away" with scenarios {
   on_machine(() => {
-    stop(begin_sitting(), :ctrl_c)
+    stop(ask_and_mark(), :ctrl_c)
     wait(2m)
     before = saved_index()
-    process = start_command("q.csv gran --minutes 30", has_terminal: true)
+    process = start_program("--minutes 30")
     wait(10s)
     press(process, "c ")
     expect screen(process).contains("53 min left")
@@ -682,14 +690,14 @@ test "the time before he answers c counts like the time away" with scenarios {
 
 test "after q he's asked again, and a sitting that was paused carries on paused" with scenarios {
   on_machine(() => {
-    first = begin_sitting()
+    first = ask_and_mark()
     wait(20s)
     press_until(first, "p", "PAUSED at 0:06:00")
     stop(first, :kill)
     wait(24h)
     before = saved_index()
 
-    second = start_command("q.csv gran", has_terminal: true)
+    second = start_program()
     press_until(second, "", recorder_question)
     second.type_text("q")
     expect second.wait_for_exit(1s) == 0
@@ -702,16 +710,31 @@ test "after e, the next sitting has the computer's date, though the clock was pu
     with scenarios {
   on_machine(() => {
     main_host().move_clock(24h * 366)
-    stop(begin_sitting(), :kill)
+    stop(ask_and_mark(), :kill)
     main_host().move_clock(-24h * 366)
-    press_until(start_command("q.csv gran", has_terminal: true), "e\r", "Recording 0:00:00")
+    press_until(start_program(), "e\r", "Recording 0:00:00")
     expect sitting_dates() == ["2028-03-01", "2027-03-01"]
   })
 }
 
 const other_keys: List<Text> = [
-  "\r", " ", "p", "d", "x", "n", "b", "s", "r", "y", "q", "o", "t", "\x1b[B", "\x03", "\x07",
-  "\x10",
+  "\r",
+  " ",
+  "p",
+  "d",
+  "x",
+  "n",
+  "b",
+  "s",
+  "r",
+  "y",
+  "q",
+  "o",
+  "t",
+  down,
+  "\x03",
+  ctrl_g,
+  ctrl_p,
 ]
 
 // For each run, the hours since the last one and the places of its keys in `other_keys`.
@@ -728,7 +751,7 @@ test "no other key, in any number of runs, adds to an unfinished sitting" (
     for (hours, picks) in visits {
       stop(process, :kill)
       wait(1s + 1h * Int(hours))
-      process = start_command("q.csv gran", has_terminal: true)
+      process = start_program()
       keys = picks.map(pick => other_keys[Int(pick) % other_keys.size]).join("")
       press(process, keys)
       expect saved_marks() == before
@@ -753,8 +776,7 @@ fn edited_copy(number: Int) -> Text? { read_file("gran/index-edited-{number}.txt
 
 fn hold_sitting() {
   process = launch()
-  process.type_text("\r\r xqy")
-  expect process.wait_for_exit(2s) == 0
+  finish(process, "\r\r xqy")
 }
 
 test "an index that he edited is kept, at the opening and at a later save" with scenarios {
@@ -807,7 +829,7 @@ test "the copies are exactly the edited versions that were replaced, in order" (
         :restart | :close_and_start => {
           stop(process, :ctrl_c)
           expect process.wait_for_exit(1s) == 130
-          process = start_command("q.csv gran", has_terminal: true)
+          process = start_program()
           press_until(process, if chore is :restart { "c" } else { "e\r" }, "Recording")
         }
       }
@@ -878,8 +900,7 @@ test "a copy that's made on the way out is named after the screen has gone" with
     process = launch()
     press_until(process, "\r", "Recording")
     edited = add_note("The blue stove")
-    process.type_text("qy")
-    expect process.wait_for_exit(2s) == 0
+    finish(process)
     expect edited_copy(1) == edited and screen(process).contains("gran/index-edited-1.txt")
   })
 }
@@ -913,14 +934,19 @@ const life_csv = """
   Where did you first live?,1940-1944,home,,medium,5
   What was school like?,1945-1954,school,,medium,5
   How did you meet Grandpa?,1958-1959,marriage,Grandpa,medium,5
-  How did Josef die?,1945,the war,Josef,difficult,5
+  What was your first job?,1960-1970,work,,medium,5
   What made you laugh?,,,,light,3
   """
+
+const life_with_war_csv = life_csv.replace(
+  "What was your first job?,1960-1970,work,,medium",
+  "How did Josef die?,1945,the war,Josef,difficult",
+)
 
 // Takes the first question at 0:00:10, presses o at 0:04:10, and returns at 0:04:20.
 fn begin_own_story() -> HostProcess {
   sim.set_max_delay(0s)
-  write_file("q.csv", life_csv)
+  write_file("q.csv", life_with_war_csv)
   process = launch()
   press(process, "\r", 10s + 25ms)
   press(process, "\r", 4m)
@@ -942,15 +968,12 @@ test "a story of her own has its own clock, stars and line" with scenarios {
   })
 }
 
-const nothing_closed = "nothing is closed until you describe it"
-
 // Declines the untitled story at 0:04:30, ends the sitting and runs again.
 fn decline_untitled_story() -> HostProcess {
   first = begin_own_story()
   wait(10s)
   press_until(first, "d", nothing_closed)
-  first.type_text("qy")
-  expect first.wait_for_exit(2s) == 0
+  finish(first)
   launch()
 }
 
@@ -962,9 +985,6 @@ test "declining an untitled story closes nothing, and later runs warn of that" w
     expect not shown.contains("Declined")
   })
 }
-
-// Ctrl-U, which empties a field whose cursor is at its end.
-const erase = "\x15"
 
 // Presses n until every question that can be offered has been.
 fn can_reach(process: HostProcess, question: Str) -> Bool {
@@ -992,9 +1012,9 @@ test "a described story fills its gap, outlasts a kill and can be described agai
     expect screen(process).contains("Covered   the river, Father, home")
     expect saved_index().ends_with("0:04:10  Story  The flood [1945–1954, the river, Father]\n")
     press(process, "s")
-    expect screen(process).words().list().join(" ").contains("1 story the river")
+    expect single_spaced(screen(process)).contains("1 story the river")
     press_until(process, "st\r\t{erase}1955-1959\r", "│ What was school like?")
-    expect edited_copies().is_empty() and read_file("q.csv") == life_csv
+    expect edited_copies().is_empty() and read_file("q.csv") == life_with_war_csv
   })
 }
 
@@ -1004,7 +1024,7 @@ test "a story that's labeled with a question answers it, until its title changes
     press(process, "t\rMEET")
     listed = screen(process)
     expect listed.contains("How did you meet Grandpa?") and listed.count("?") == 1
-    press_until(process, "\x1b[B\r\r", "Described.")
+    press_until(process, "{down}\r\r", "Described.")
     expect saved_index()
       .ends_with("0:04:10  Story  How did you meet Grandpa? [1958–1959, marriage, Grandpa]\n")
     expect not can_reach(process, "How did you meet Grandpa?")
@@ -1025,8 +1045,8 @@ test "describing a declined story closes each new subject, even between sittings
     expect screen(process).contains("│ How did you meet Grandpa?")
 
     // Grandpa, home, Josef and marriage come first in the list.
-    press_until(process, "s{"\x1b[B".repeat(4)}rs", "│ What was school like?")
-    press_until(process, "s{"\x1b[B".repeat(5)}rs", "Reopened: teachers")
+    press_until(process, "s{down.repeat(4)}rs", "│ What was school like?")
+    press_until(process, "s{down.repeat(5)}rs", "Reopened: teachers")
     press_until(process, "t\r\r", "Described.")
     expect not screen(process).contains("Declined") and edited_copies().is_empty()
   })
@@ -1057,10 +1077,10 @@ test "in the form only Ctrl-G and Ctrl-P mark, and a mistake saves nothing" with
     press(process, "t\rpond and old quarry box", 40s)
     expect saved_index() == before
 
-    press(process, "\x07", 10s)
-    press(process, "\x10", 2m)
-    press(process, "\x10", 20s)
-    press(process, "\x07", 1s)
+    press(process, ctrl_g, 10s)
+    press(process, ctrl_p, 2m)
+    press(process, ctrl_p, 20s)
+    press(process, ctrl_g, 1s)
     press_until(process, "\t53\r", "Nothing was saved: years must")
     expect screen(process).contains("Title   pond and old quarry box\n")
     expect screen(process).contains("Years   53\n")
@@ -1074,14 +1094,13 @@ test "an earlier story is reworded in a later run, and his note is kept once" wi
   on_machine(() => {
     first = begin_own_story()
     wait(4m + 40s)
-    first.type_text("oqy")
-    expect first.wait_for_exit(2s) == 0
+    finish(first, "oqy")
 
     process = launch()
     edited = add_note("Ask Mum about the flood")
     press_until(process, "t\r", "Her story at 0:09:00 in sitting 1")
     press_until(process, "\x1b", "Next")
-    press_until(process, "t\x1b[A\rThe flood\r", "Described.")
+    press_until(process, "t{up}\rThe flood\r", "Described.")
     expect saved_index().contains("0:04:10  Story  The flood\n0:09:00  Story  (untitled)\n")
     expect edited_copies() == [edited]
   })
@@ -1105,20 +1124,14 @@ test "whatever fails in a save, a description that the screen confirmed isn't lo
   })
 }
 
-const passing_csv = life_csv.replace(
-  "How did Josef die?,1945,the war,Josef,difficult",
-  "What was your first job?,1960-1970,work,,medium",
-)
-
 const home = "Where did you first live?"
 const school = "What was school like?"
 const grandpa = "How did you meet Grandpa?"
-const went_back = "You went back to this."
 
-// Returns at 0:00:00.5.
-fn start_passing() -> HostProcess {
+// Starts a sitting with `life_csv`, and returns at 0:00:00.5.
+fn start_recording() -> HostProcess {
   sim.set_max_delay(0s)
-  write_file("q.csv", passing_csv)
+  write_file("q.csv", life_csv)
   process = launch()
   press(process, "\r")
   expect_next(process, home)
@@ -1127,7 +1140,7 @@ fn start_passing() -> HostProcess {
 
 test "each b goes back one more pass, and saves nothing" with scenarios {
   on_machine(() => {
-    process = start_passing()
+    process = start_recording()
     before = saved_marks()
     press(process, "nn")
     expect_next(process, grandpa)
@@ -1144,7 +1157,7 @@ test "each b goes back one more pass, and saves nothing" with scenarios {
 test "Enter takes the question that he went back to, and the passes no longer count"
     with scenarios {
   on_machine(() => {
-    process = start_passing()
+    process = start_recording()
     press(process, "nnbb", 1m)
     press(process, "\r")
     expect_next(process, school)
@@ -1154,7 +1167,7 @@ test "Enter takes the question that he went back to, and the passes no longer co
 
 test "the question waits through a good moment, a pause and a story of her own" with scenarios {
   on_machine(() => {
-    process = start_passing()
+    process = start_recording()
     press(process, "n\r")
     expect_next(process, grandpa)
     for keys in ["b", " ", "p", "p", "o"] {
@@ -1172,7 +1185,7 @@ test "the question waits through a good moment, a pause and a story of her own" 
 
 test "n and x act on the question that he went back to" with scenarios {
   on_machine(() => {
-    process = start_passing()
+    process = start_recording()
     press(process, "nbn")
     expect_next(process, school)
     press(process, "b")
@@ -1186,7 +1199,7 @@ test "n and x act on the question that he went back to" with scenarios {
 
 test "b skips a question that her own story answered, and a story can end the wait" with scenarios {
   on_machine(() => {
-    process = start_passing()
+    process = start_recording()
     press_until(process, "nnot\r{school}\r", "Described.")
     press(process, "b")
     expect_next(process, home, is_waiting: true)
@@ -1197,7 +1210,7 @@ test "b skips a question that her own story answered, and a story can end the wa
 
 test "he can go back to the only light question, and take it" with scenarios {
   on_machine(() => {
-    process = start_passing()
+    process = start_recording()
     press(process, "nnnnn")
     expect_next(process, home)
     press(process, "b")
@@ -1211,7 +1224,7 @@ test "he can go back to the only light question, and take it" with scenarios {
 test "the question waits through the start, and a restart forgets it and the passes"
     with scenarios {
   on_machine(() => {
-    write_file("q.csv", passing_csv)
+    write_file("q.csv", life_csv)
     first = launch()
     press(first, "nnb\r")
     expect_next(first, school, is_waiting: true)
@@ -1226,7 +1239,7 @@ test "the question waits through the start, and a restart forgets it and the pas
 
 // Presses o at 0:01:00, and opens that story's form.
 fn open_form() -> HostProcess {
-  process = start_passing()
+  process = start_recording()
   wait(1m)
   press_until(process, "ot\r", "Her story at 0:01:00")
   process
@@ -1266,7 +1279,15 @@ test "Option with a letter does nothing in the form, and is Esc and that key els
 
 // What a terminal sends for each key: any ASCII character, or one of these.
 const longer_keys: List<Text> = [
-  "é", "\x1b[A", "\x1b[B", "\x1b[D", "\x1bOC", "\x1b[H", "\x1b[Z", "\x1b[3~", "\x1bOP",
+  "é",
+  up,
+  down,
+  left,
+  "\x1bOC",
+  "\x1b[H",
+  shift_tab,
+  "\x1b[3~",
+  "\x1bOP",
 ]
 
 fn every_key() -> List<Text> {
@@ -1282,7 +1303,7 @@ test "with any key, Option leaves the form as it was, but for the word that Back
   on_machine(() => {
     process = open_form()
     before = saved_marks()
-    process.type_text(if is_selected { "was school\x1b[B" } else { "was school" })
+    process.type_text(if is_selected { "was school{down}" } else { "was school" })
     for key in every_key().filter(key => not backspaces.has(key)) {
       press(process, "\x1b" + key)
       shown = screen(process)
@@ -1291,7 +1312,7 @@ test "with any key, Option leaves the form as it was, but for the word that Back
     }
 
     // The cursor goes back over "ol".
-    press_until(process, "\x1b[D\x1b[D\x1b{each(backspaces)}co\r", "Described.")
+    press_until(process, "{left}{left}\x1b{each(backspaces)}co\r", "Described.")
     expect saved_index().ends_with("0:01:00  Story  was cool\n")
   })
 }
@@ -1329,7 +1350,7 @@ test "outside the form, Esc and a key do the same together as apart" (picks: Key
 
 // Returns at 0:05:00.5.
 fn mark_at_five_minutes() -> HostProcess {
-  process = start_passing()
+  process = start_recording()
   wait(5m - 400ms)
   press(process, " ", 400ms)
   expect saved_index().ends_with("0:05:00  * Good moment\n")
@@ -1379,8 +1400,8 @@ test "he's asked after three hours without a key, and c brings the form back" wi
 }
 
 // The keys that open each page, and move its selection or its cursor from where it starts.
-const page_openings: List<Text> = ["", "s\x1b[B", "t\x1b[A", "q", "t\rThe\t1950\x1b[D"]
-const waking_keys: List<Text> = ["\r", " ", "c", "e", "q", "y", "\x07", "\x10", "\x1b", "\x1be"]
+const page_openings: List<Text> = ["", "s{down}", "t{up}", "q", "t\rThe\t1950{left}"]
+const waking_keys: List<Text> = ["\r", " ", "c", "e", "q", "y", ctrl_g, ctrl_p, "\x1b", "\x1be"]
 
 // A time with no key, which is about three hours and `seconds_over`.
 type Lull {
@@ -1419,7 +1440,7 @@ test "on any page, three hours without a key stop all marks until he answers" (l
       wait(500ms)
       expect saved_marks() == marks and screen(process).contains(recorder_question) == is_long
       if is_long {
-        press(process, "\r \x07\x10\x1b[B\t\x1b\x7f")
+        press(process, "\r {ctrl_g}{ctrl_p}{down}\t\x1b\x7f")
         expect screen(process).contains(recorder_question)
         press(process, "c")
         expect not screen(process).contains(recorder_question)
@@ -1428,7 +1449,11 @@ test "on any page, three hours without a key stop all marks until he answers" (l
       }
 
       if opening.contains("1950") { press_until(process, "6", "Years   19560\n") }
-      press_until(process, if lull.is_paused { "\x10\x07" } else { "\x07" }, "Good moment at")
+      press_until(
+        process,
+        if lull.is_paused { "{ctrl_p}{ctrl_g}" } else { ctrl_g },
+        "Good moment at",
+      )
       press(process, "\x1b")
       expect screen(process).contains("Next") and saved_marks() != marks
     }
@@ -1447,7 +1472,7 @@ const soldiers_csv = """
 fn wait_with_soldiers_next() -> HostProcess {
   sim.set_max_delay(0s)
   write_file("q.csv", soldiers_csv)
-  process = start_command("q.csv gran --minutes 12", has_terminal: true)
+  process = start_program("--minutes 12")
   press_until(process, "", "Next")
   press(process, "\r\r", 58s + 100ms)
   expect screen(process).contains("│ The soldiers?")
@@ -1498,7 +1523,7 @@ test "once the new suggestion has been shown, Enter takes it" with scenarios {
 
 test "n and Enter, typed ahead in a stall, take the second question" with scenarios {
   on_machine(() => {
-    press_in_stall(start_passing(), "n\r", 1s)
+    press_in_stall(start_recording(), "n\r", 1s)
     expect saved_index().ends_with("0:00:01  Question  {school} [1945–1954, school]\n")
   })
 }
@@ -1511,7 +1536,7 @@ fn write_expiring_questions() {
 }
 
 // None of these has any bearing on the suggestion, and each ends on the main page.
-const detours: List<Text> = ["", " ", "pp", "ss", "qn", "t\x1b\x1b[A"]
+const detours: List<Text> = ["", " ", "pp", "ss", "qn", "t\x1b{up}"]
 
 // `page` is open for `seconds_away` before the stall, and `back` closes it.
 table Absence | page: Str | back: Str {
@@ -1529,7 +1554,7 @@ test "whatever time has done since, Enter and x act on the question that he last
   sim.set_max_delay(0s)
   on_machine(() => {
     write_expiring_questions()
-    process = start_command("q.csv gran --minutes 20", has_terminal: true)
+    process = start_program("--minutes 20")
     press(process, "\r\r")
     for stall in stalls {
       seen = screen(process).cut_text("│ ").1?.cut('?').0 else panic("nothing is under Next")
@@ -1575,7 +1600,7 @@ fn replace_folder(old_name: Str, contents: [Text?]) {
 test "a prompter whose folder was replaced doesn't wipe out a refusal in the new one"
     with scenarios {
   on_machine(() => {
-    first = start_passing()
+    first = start_recording()
     replace_folder("old", read_folder())
     press(first, " ")
     expect not screen(first).contains("Not saved")
@@ -1584,7 +1609,7 @@ test "a prompter whose folder was replaced doesn't wipe out a refusal in the new
     second = carry_on()
     second.type_text("xqy")
     expect second.wait_for_exit(2s) == 0 and saved_index().contains("Declined  home")
-    left = read_folder()
+    as_second_left_it = read_folder()
 
     press_until(
       first,
@@ -1594,7 +1619,7 @@ test "a prompter whose folder was replaced doesn't wipe out a refusal in the new
     wait(3s)
     first.type_text("qy")
     expect first.wait_for_exit(2s) == 1 and screen(first).count("* Good moment") == 2
-    expect read_folder() == left and edited_copies().is_empty()
+    expect read_folder() == as_second_left_it and edited_copies().is_empty()
     later = launch()
     wait(500ms)
     expect_next(later, school)
@@ -1605,7 +1630,7 @@ test "of two prompters that save at once, one is saved and the other says that i
     with scenarios {
   head_start = 20ms * each(0..16)
   on_machine(() => {
-    first = start_passing()
+    first = start_recording()
     replace_folder("old", read_folder())
     second = carry_on()
     main_host().set_disk_fault(:slow(20ms))
@@ -1624,7 +1649,7 @@ test "looking at an unfinished sitting while the clock is behind shifts nothing"
   on_machine(() => {
     leave(mark_at_five_minutes(), :ctrl_c)
     main_host().move_clock(-1h - 5m)
-    looking = start_command("q.csv gran", has_terminal: true)
+    looking = start_program()
     wait(500ms)
     expect screen(looking).contains(recorder_question)
     leave(looking, exit)
@@ -1652,7 +1677,7 @@ test "runs in which he doesn't answer leave the journal and later times as they 
     before = read_file("gran/journal.json")
     for look in looks {
       main_host().move_clock(1m * Int(look.minutes_out))
-      process = start_command("q.csv gran", has_terminal: true)
+      process = start_program()
       wait(1s)
       main_host().move_clock(1m * Int(look.minutes_set))
       wait(1s)

@@ -5,14 +5,11 @@ import ./helpers { at, dated, family_questions, hour, journal_of, story_on }
 import ./interview { Interview }
 import ./journal { Journal }
 import ./question { Question }
+import ./screen_helpers {
+  ctrl_g, ctrl_p, down, left, nothing_closed, recorder_question, shift_tab, single_spaced, up,
+  went_back,
+}
 import ./subject { Subject }
-
-const down = "\x1b[B"
-const up = "\x1b[A"
-const left = "\x1b[D"
-const shift_tab = "\x1b[Z"
-const ctrl_g = "\x07"
-const ctrl_p = "\x10"
 
 type Desk { state: App, session: ui.Session, time: Duration = 0s }
 
@@ -114,7 +111,7 @@ test "the list of subjects reopens the one that he chooses" {
   var desk = first_story()
   _ = desk.press("\rd")
   expect offers(desk.wait(50m), "songs?")
-  listed = desk.press("s").words().list().join(" ")
+  listed = single_spaced(desk.press("s"))
   expect listed.contains("declined Josef not yet play 1 story school not yet songs declined war")
   expect not desk.press("d\r").contains("Reopened")
   expect desk.press("r").contains("Reopened: Josef")
@@ -306,10 +303,8 @@ test "o marks a story only on the main page, and only while recording" {
 
 test "long questions don't push the warning about a declined, untitled story off the screen" {
   var desk = desk_with_long_questions((80, each(12..30)), each(0, 300))
-  expect desk.press("\rod\r").contains("nothing is closed until you describe it.")
+  expect desk.press("\rod\r").contains(nothing_closed)
 }
-
-fn single_spaced(text: Str) -> Text { text.words().list().join(" ") }
 
 test "t lists her own stories from every sitting, with the latest selected" {
   var desk = Desk(log: journal_of([
@@ -407,8 +402,6 @@ test "the clock and a mistake stay in sight in the form, even on a short screen"
   expect screen.contains("Recording 0:00:05") and screen.contains("1952-1960, or be blank.")
 }
 
-const went_back = "You went back to this."
-
 test "b goes back before the start, while recording and in a pause, with or without Caps Lock" {
   var desk = Desk()
   expect offers(desk.press(each("", "\r", "\rp") + "n"), "work?")
@@ -444,8 +437,6 @@ test "the main page's keys fit on two lines of 80 columns" {
   expect lines[0].ends_with("n another b go back d she declines this x she declines next")
   expect lines[1].starts_with("Space") and lines[1].ends_with("q finish")
 }
-
-const recorder_question = "Is the recorder still on that recording?"
 
 test "after a sleep of three hours, no key does anything until he has been asked" {
   var desk = first_story()
