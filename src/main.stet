@@ -149,7 +149,7 @@ fn run(options: Options) -> ui.Ending {
   ending
 }
 
-fn main() -> u8 {
+pub fn main() -> u8 {
   options = cli.read<Options>("prompter") catch e { return cli.report(e) }
   ending = run(options) catch failure { return io.report(1, "prompter: {failure.message}") }
   match ending {

@@ -1,108 +1,21 @@
-// These tests run the real main on a simulated machine, where waiting takes no time.
+// Starting and ending the whole program. The other scenes are in scenes/, by subject.
+import io
 import sim
 import tasks
 import time
-import extra/tui
 import server/scenarios {
   HostProcess, becomes_true, main_host, read_file, remove_file, run_command, start_command, wait,
   write_file,
 }
+import ./scenes/machine {
+  Exit, add_note, carry_on, cut_power, edited_copies, edited_copy, expect_next, finish, grandpa,
+  home, index_lines, launch, leave, life_csv, mark_at_five_minutes, on_machine, other_keys, press,
+  press_in_stall, press_until, questions_csv, saved_index, saved_marks, school, screen,
+  sitting_dates, start_program, start_recording, stop,
+}
 import ./screen_helpers {
   ctrl_g, ctrl_p, down, erase, left, nothing_closed, recorder_question, shift_tab, single_spaced,
-  up, went_back,
-}
-
-const questions_csv = """
-  question,years,topics,people,weight,minutes
-  First school?,1946-1950,school,,medium,5
-  Last school?,1970-1975,School,,medium,5
-  First job?,1955,work,,medium,5
-  """
-
-fn on_machine(scene: fn()) {
-  scenarios.run(main, autostart: false, files: [("q.csv", questions_csv)], scene)
-}
-
-fn screen(process: HostProcess) -> Text {
-  var pane = tui.Pane.new(80, 24, 0)
-  _ = pane.push(process.terminal_output().bytes)
-  pane.frame(0).text()
-}
-
-// Types the keys, and then lets this much time pass.
-fn press(process: HostProcess, keys: Str, time: Duration = 500ms) {
-  process.type_text(keys)
-  wait(time)
-}
-
-// Types the keys, and returns as soon as the screen shows the text.
-fn press_until(process: HostProcess, keys: Str, expected: Str) {
-  process.type_text(keys)
-  _ = becomes_true(2s, () => screen(process).contains(expected))
-  expect screen(process).contains(expected)
-}
-
-// Holds the program up for this long, and types the keys just before it wakes. If the terminal was
-// held up too, they're late, and arrive just after.
-fn press_in_stall(process: HostProcess, keys: Str, stall: Duration, is_late: Bool = false) {
-  main_host().pause(stall)
-  wait(if is_late { stall + 1ms } else { stall - 1ms })
-  press(process, keys, 200ms)
-}
-
-fn expect_next(process: HostProcess, question: Str, is_waiting: Bool = false) {
-  shown = screen(process)
-  expect shown.contains("│ {question}") and shown.contains(went_back) == is_waiting
-}
-
-fn start_program(options: Str = "") -> HostProcess {
-  start_command("q.csv gran {options}", has_terminal: true)
-}
-
-// Returns once the main page is showing.
-fn launch() -> HostProcess {
-  process = start_program()
-  press_until(process, "", "Next")
-  process
-}
-
-// Opens on an unfinished sitting, and answers that it's the same recording.
-fn carry_on() -> HostProcess {
-  process = start_program()
-  press_until(process, "c", "Carrying on an unfinished sitting.")
-  process
-}
-
-// Types keys that end the sitting, and checks that the program exits with 0.
-fn finish(process: HostProcess, keys: Str = "qy") {
-  process.type_text(keys)
-  expect process.wait_for_exit(2s) == 0
-}
-
-// The machine starts again at once, without the program.
-fn cut_power() {
-  main_host().power_loss()
-  main_host().start()
-}
-
-type Exit = quit | ctrl_c | kill | sigterm | hangup | power_cut
-
-fn stop(process: HostProcess, exit: Exit) {
-  match exit {
-    :quit => process.type_text("q")
-    :ctrl_c => process.type_text("\x03")
-    :kill => process.signal(:kill)
-    :sigterm => process.signal(:term)
-    :hangup => process.signal(:hup)
-    :power_cut => cut_power()
-  }
-}
-
-// Stops the program, and checks a second later that it has gone.
-fn leave(process: HostProcess, exit: Exit) {
-  stop(process, exit)
-  wait(1s)
-  expect process.exit_code() is not none
+  up,
 }
 
 test "a sitting runs from Enter to q and y" with scenarios {
@@ -167,8 +80,6 @@ test "it says why it can't start" with scenarios {
     }
   })
 }
-
-fn saved_index() -> Text { read_file("gran/index.txt") else "" }
 
 test "after a kill, the marks are kept and the clock still matches the recorder" with scenarios {
   on_machine(() => {
@@ -334,11 +245,6 @@ test "a clock that was set back doesn't move the marks after a kill either" with
   })
 }
 
-fn sitting_dates() -> List<Text> {
-  headings = saved_index().lines().filter(line => line.starts_with("Sitting"))
-  headings.filter_map(line => line.words().get(2).map(date => copy date))
-}
-
 test "a sitting on a computer with the wrong year doesn't misdate the next one" with scenarios {
   on_machine(() => {
     main_host().move_clock(24h * 366)
@@ -473,13 +379,6 @@ fn Tape.answer(edit self, process: HostProcess, is_same_recording: Bool) {
 fn write_numbered_questions() {
   rows = List.filled_by(25, number => "Story {number}?,,,medium,5\n")
   write_file("q.csv", "question,years,people,weight,minutes\n" + rows.join(""))
-}
-
-// Leaves out the title, the blank lines and the dates.
-fn index_lines() -> List<Text> {
-  lines =
-    saved_index().lines().filter(line => not line.is_empty() and not line.starts_with("Interview"))
-  lines.map(line => copy line.cut(',').0)
 }
 
 // In an open sitting, q alone doesn't stop the program.
@@ -717,26 +616,6 @@ test "after e, the next sitting has the computer's date, though the clock was pu
   })
 }
 
-const other_keys: List<Text> = [
-  "\r",
-  " ",
-  "p",
-  "d",
-  "x",
-  "n",
-  "b",
-  "s",
-  "r",
-  "y",
-  "q",
-  "o",
-  "t",
-  down,
-  "\x03",
-  ctrl_g,
-  ctrl_p,
-]
-
 // For each run, the hours since the last one and the places of its keys in `other_keys`.
 type Visits = List<(u8, List<u8>)> where it.size <= 3
 
@@ -758,21 +637,6 @@ test "no other key, in any number of runs, adds to an unfinished sitting" (
     }
   })
 }
-
-// Leaves out the clock's lead, which comes after them.
-fn saved_marks() -> Text {
-  journal = read_file("gran/journal.json") else panic("there's no journal")
-  journal.cut_text("clock_lead").0
-}
-
-// Adds a line to the index, and returns what he saved.
-fn add_note(note: Str) -> Text {
-  edited = saved_index() + "{note}\n"
-  write_file("gran/index.txt", edited)
-  edited
-}
-
-fn edited_copy(number: Int) -> Text? { read_file("gran/index-edited-{number}.txt") }
 
 fn hold_sitting() {
   process = launch()
@@ -800,12 +664,6 @@ test "an index that nobody touched makes no copy" with scenarios {
     for _ in 0..3 { hold_sitting() }
     expect sitting_dates().size == 3 and edited_copy(1) is none
   })
-}
-
-fn edited_copies() -> List<Text> {
-  var copies = List<Text>()
-  while edited_copy(copies.size + 1) is some(text) { copies.push(text) }
-  copies
 }
 
 type Chore = add_line | drop_last_line | empty_it | delete_it | mark | restart | close_and_start
@@ -928,15 +786,6 @@ test "if the copy can't be made, the index is left alone and the marks are saved
     }
   })
 }
-
-const life_csv = """
-  question,years,topics,people,weight,minutes
-  Where did you first live?,1940-1944,home,,medium,5
-  What was school like?,1945-1954,school,,medium,5
-  How did you meet Grandpa?,1958-1959,marriage,Grandpa,medium,5
-  What was your first job?,1960-1970,work,,medium,5
-  What made you laugh?,,,,light,3
-  """
 
 const life_with_war_csv = life_csv.replace(
   "What was your first job?,1960-1970,work,,medium",
@@ -1122,20 +971,6 @@ test "whatever fails in a save, a description that the screen confirmed isn't lo
     expect saved_index()
       == if is_described { earlier.replace("(untitled)", "The flood") } else { earlier }
   })
-}
-
-const home = "Where did you first live?"
-const school = "What was school like?"
-const grandpa = "How did you meet Grandpa?"
-
-// Starts a sitting with `life_csv`, and returns at 0:00:00.5.
-fn start_recording() -> HostProcess {
-  sim.set_max_delay(0s)
-  write_file("q.csv", life_csv)
-  process = launch()
-  press(process, "\r")
-  expect_next(process, home)
-  process
 }
 
 test "each b goes back one more pass, and saves nothing" with scenarios {
@@ -1346,15 +1181,6 @@ test "outside the form, Esc and a key do the same together as apart" (picks: Key
       wait(300ms)
     }
   })
-}
-
-// Returns at 0:05:00.5.
-fn mark_at_five_minutes() -> HostProcess {
-  process = start_recording()
-  wait(5m - 400ms)
-  press(process, " ", 400ms)
-  expect saved_index().ends_with("0:05:00  * Good moment\n")
-  process
 }
 
 test "after a week's sleep, Enter marks nothing, and he's asked about the recording"
