@@ -71,6 +71,7 @@ pub fn expect_next(process: HostProcess, question: Str, is_waiting: Bool = false
   expect shown.contains("│ {question}") and shown.contains(went_back) == is_waiting
 }
 
+// Each key that does something on some page, other than c and e.
 pub const other_keys: List<Text> = [
   "\r",
   " ",
