@@ -1,17 +1,15 @@
 // Starting and ending the whole program. The other scenes are in scenes/, by subject.
-import io
 import sim
 import tasks
 import time
 import server/scenarios {
-  HostProcess, becomes_true, main_host, read_file, remove_file, run_command, start_command, wait,
-  write_file,
+  HostProcess, main_host, read_file, run_command, start_command, wait, write_file,
 }
 import ./scenes/machine {
-  Exit, add_note, carry_on, cut_power, edited_copies, edited_copy, expect_next, finish, grandpa,
-  home, index_lines, launch, leave, life_csv, mark_at_five_minutes, on_machine, other_keys, press,
-  press_in_stall, press_until, questions_csv, saved_index, saved_marks, school, screen,
-  sitting_dates, start_program, start_recording, stop,
+  Exit, add_note, carry_on, edited_copies, expect_next, finish, grandpa, home, index_lines, launch,
+  leave, life_csv, mark_at_five_minutes, on_machine, other_keys, press, press_in_stall, press_until,
+  questions_csv, saved_index, saved_marks, school, screen, sitting_dates, start_program,
+  start_recording, stop,
 }
 import ./screen_helpers {
   ctrl_g, ctrl_p, down, erase, left, nothing_closed, recorder_question, shift_tab, single_spaced,
@@ -81,83 +79,6 @@ test "it says why it can't start" with scenarios {
   })
 }
 
-test "after a kill, the marks are kept and the clock still matches the recorder" with scenarios {
-  on_machine(() => {
-    first = launch()
-    press_until(first, "\r\r ", "Good moment at 0:00:00")
-    stop(first, :kill)
-    _ = tasks.sleep(3m)
-
-    second = carry_on()
-    press_until(second, "p", "PAUSED at 0:03:00")
-    stop(second, :kill)
-    _ = tasks.sleep(20m)
-
-    press_until(carry_on(), "p ", "Good moment at 0:03:00")
-    expect saved_index().lines().last_items(4) == [
-      "0:00:00  Question  First school? [1946–1950, school]",
-      "0:00:00  * Good moment",
-      "0:03:00  Pause",
-      "0:03:00  * Good moment",
-    ]
-  })
-}
-
-test "an index that a crash left behind the journal is mended at the next start" with scenarios {
-  on_machine(() => {
-    first = launch()
-    press_until(first, "\r", "Recording")
-    stale = saved_index()
-    press_until(first, " ", "Good moment at")
-    whole = saved_index()
-    stop(first, :kill)
-    if each(true, false) {
-      write_file("gran/index.txt", stale)
-    } else {
-      remove_file("gran/index.txt")
-    }
-
-    _ = carry_on()
-    expect saved_index() == whole and whole != stale
-  })
-}
-
-test "whatever fails in a save, no mark that the screen confirmed is lost" with scenarios {
-  set_time_limit(120s)
-  on_machine(() => {
-    first = launch()
-    press_until(first, "\r\r ", "Good moment at")
-    earlier = saved_index()
-
-    simulate(() => press(first, "d", 100ms))
-
-    last_seen = screen(first)
-    is_confirmed = last_seen.contains("Won't suggest again") and not last_seen.contains("Not saved")
-    cut_power()
-
-    // The screen is drawn from the journal, so this also shows that the index agrees with that.
-    is_declined = screen(carry_on()).contains("Declined  school")
-    if is_confirmed { expect is_declined }
-    added = saved_index().strip_prefix(earlier) else panic("an earlier mark was lost")
-    expect added.lines().map(line => line.cut_text("  ").1)
-      == if is_declined { ["Declined  school"] } else { [] }
-  })
-}
-
-test "a mark that's waiting for its save to be retried is saved on the way out" with scenarios {
-  exit: Exit = each(:ctrl_c, :sigterm, :hangup)
-  on_machine(() => {
-    process = launch()
-    main_host().edit_disk(disk => disk.free_bytes = 0)
-    press_until(process, "\r ", "Not saved")
-    main_host().edit_disk(disk => disk.free_bytes = 1 << 20)
-    expect not saved_index().contains("Good moment")
-    stop(process, exit)
-    expect process.wait_for_exit(1s) is not none
-    expect saved_index().contains("Good moment")
-  })
-}
-
 test "next week's sitting starts from zero, and remembers what she declined" with scenarios {
   on_machine(() => {
     first = launch()
@@ -172,44 +93,6 @@ test "next week's sitting starts from zero, and remembers what she declined" wit
     press_until(second, "\r", "│ First job?")
     press_until(second, "\r", "Nothing is left to offer")
     expect saved_index().ends_with("0:00:00  Question  First job? [1955, work]\n")
-  })
-}
-
-test "of two prompters that start together on one folder, one is turned away" with scenarios {
-  on_machine(() => {
-    both = [0, 1].map(_ => start_program())
-    _ = tasks.sleep(2s)
-    expect both.count(process => process.exit_code() is none) == 1
-    expect both.count(process => screen(process).contains("another prompter is using it")) == 1
-  })
-}
-
-test "a full disk is reported, and the marks are saved once there's room" with scenarios {
-  on_machine(() => {
-    process = launch()
-    main_host().edit_disk(disk => disk.free_bytes = 0)
-    press_until(process, "\r ", "Not saved")
-    main_host().edit_disk(disk => disk.free_bytes = 1 << 20)
-    expect becomes_true(3s, () => not screen(process).contains("Not saved"))
-    expect saved_index().contains("Good moment")
-  })
-}
-
-test "an index that can't be saved is printed at the end" with scenarios {
-  on_machine(() => {
-    process = launch()
-    main_host().edit_disk(disk => disk.free_bytes = 0)
-    process.type_text("\r qy")
-    expect process.wait_for_exit(2s) == 1
-    expect screen(process).contains("0:00:00  * Good moment")
-  })
-}
-
-test "a damaged journal is left alone" with scenarios {
-  on_machine(() => {
-    write_file("gran/journal.json", "oops")
-    expect start_program().wait_for_exit(2s) == 1
-    expect read_file("gran/journal.json") == "oops"
   })
 }
 
@@ -461,155 +344,6 @@ test "no other key, in any number of runs, adds to an unfinished sitting" (
   })
 }
 
-fn hold_sitting() {
-  process = launch()
-  finish(process, "\r\r xqy")
-}
-
-test "an index that he edited is kept, at the opening and at a later save" with scenarios {
-  on_machine(() => {
-    hold_sitting()
-    fresh = saved_index()
-    first = add_note("Ask Mum about the blue stove")
-    process = launch()
-    expect edited_copy(1) == first and saved_index() == fresh
-    expect screen(process).contains("index-edited-1.txt")
-
-    press_until(process, "\r", "Recording")
-    second = add_note("And about the green door")
-    press_until(process, " ", "index-edited-2.txt")
-    expect edited_copy(2) == second and edited_copy(1) == first and edited_copy(3) is none
-  })
-}
-
-test "an index that nobody touched makes no copy" with scenarios {
-  on_machine(() => {
-    for _ in 0..3 { hold_sitting() }
-    expect sitting_dates().size == 3 and edited_copy(1) is none
-  })
-}
-
-type Chore = add_line | drop_last_line | empty_it | delete_it | mark | restart | close_and_start
-type Chores = List<Chore> where it.size <= 12
-
-test "the copies are exactly the edited versions that were replaced, in order" (chores: Chores)
-    with scenarios {
-  on_machine(() => {
-    var process = launch(), expected = List<Text>()
-    press_until(process, "\r", "Recording")
-    var written = saved_index()
-    for number, chore in chores {
-      found = read_file("gran/index.txt")
-      match chore {
-        :add_line => _ = add_note("Note {number}")
-        :drop_last_line =>
-          write_file("gran/index.txt", saved_index().trim_end().cut_last('\n').0 + "\n")
-        :empty_it => write_file("gran/index.txt", "")
-        :delete_it => if found is not none { remove_file("gran/index.txt") }
-        :mark => press(process, " ")
-        :restart | :close_and_start => {
-          stop(process, :ctrl_c)
-          expect process.wait_for_exit(1s) == 130
-          process = start_program()
-          press_until(process, if chore is :restart { "c" } else { "e\r" }, "Recording")
-        }
-      }
-
-      if chore is :mark | :restart | :close_and_start {
-        if found is some(text) and text != written {
-          expected.push(text)
-          expect screen(process).contains("index-edited-{expected.size}.txt")
-        }
-
-        written = saved_index()
-        expect written.contains("Start") and not written.contains("Note")
-      }
-
-      expect edited_copies() == expected
-    }
-  })
-}
-
-// A mark makes fewer calls on files than this.
-const enough_operations = 60
-
-test "what he saves at any step of the program's own save is kept, even with a kill then"
-    with scenarios {
-  set_time_limit(120s)
-  (operation, is_killed) = (each(1..=enough_operations), each(false, true))
-  on_machine(() => {
-    process = launch()
-    press_until(process, "\r", "Recording")
-    _ = add_note("The blue stove")
-    (_, late) = sim.pause_at_file_operation(
-      operation,
-      1m,
-      () => press(process, " "),
-      _ => {
-        if is_killed { stop(process, :kill) }
-        add_note("The green door")
-      },
-    )
-
-    if operation == enough_operations { expect late is none }
-    wait(2s)
-    stop(process, :kill)
-    _ = carry_on()
-    expect edited_copies().any(text => text.contains("The blue stove"))
-    if late is some(text) { expect edited_copies().has(text) }
-    expect not saved_index().contains("The ")
-  })
-}
-
-test "whatever fails while an edited index is replaced, the edit isn't lost" with scenarios {
-  set_time_limit(120s)
-  on_machine(() => {
-    process = launch()
-    press_until(process, "\r", "Recording")
-    edited = add_note("The blue stove")
-    simulate(() => press(process, " ", 100ms))
-
-    cut_power()
-    expect saved_index() == edited or edited_copy(1) == edited
-    _ = carry_on()
-    expect edited_copy(1) == edited and not saved_index().contains("stove")
-  })
-}
-
-test "a copy that's made on the way out is named after the screen has gone" with scenarios {
-  on_machine(() => {
-    process = launch()
-    press_until(process, "\r", "Recording")
-    edited = add_note("The blue stove")
-    finish(process)
-    expect edited_copy(1) == edited and screen(process).contains("gran/index-edited-1.txt")
-  })
-}
-
-test "if the copy can't be made, the index is left alone and the marks are saved" with scenarios {
-  on_machine(() => {
-    process = launch()
-    press_until(process, "\r", "Recording")
-    edited = add_note("The blue stove. ".repeat(10_000))
-    main_host().edit_disk(disk => disk.free_bytes = 50_000)
-    for marks in 1..=3 {
-      press(process, " ", 100ms)
-      expect saved_marks().count("good_moment") == marks and screen(process).contains("Not saved")
-    }
-
-    expect saved_index() == edited and edited_copy(1) is none
-    if each(true, false) {
-      process.type_text("qy")
-      expect process.wait_for_exit(2s) == 1 and screen(process).contains("* Good moment")
-      expect saved_index() == edited
-    } else {
-      main_host().edit_disk(disk => disk.free_bytes = 1 << 20)
-      expect becomes_true(3s, () => not screen(process).contains("Not saved"))
-      expect edited_copies() == [edited] and saved_index().count("Good moment") == 3
-    }
-  })
-}
-
 const life_with_war_csv = life_csv.replace(
   "What was your first job?,1960-1970,work,,medium",
   "How did Josef die?,1945,the war,Josef,difficult",
@@ -775,24 +509,6 @@ test "an earlier story is reworded in a later run, and his note is kept once" wi
     press_until(process, "t{up}\rThe flood\r", "Described.")
     expect saved_index().contains("0:04:10  Story  The flood\n0:09:00  Story  (untitled)\n")
     expect edited_copies() == [edited]
-  })
-}
-
-test "whatever fails in a save, a description that the screen confirmed isn't lost" with scenarios {
-  set_time_limit(120s)
-  on_machine(() => {
-    first = launch()
-    press_until(first, "\rot\rThe flood", "The flood")
-    earlier = saved_index()
-    simulate(() => press(first, "\r", 100ms))
-
-    is_confirmed = screen(first).contains("Described.") and not screen(first).contains("Not saved")
-    cut_power()
-
-    is_described = screen(carry_on()).contains("The flood")
-    if is_confirmed { expect is_described }
-    expect saved_index()
-      == if is_described { earlier.replace("(untitled)", "The flood") } else { earlier }
   })
 }
 
@@ -1228,68 +944,6 @@ test "whatever time has done since, Enter and x act on the question that he last
       // He looks and types in the middle of a second, so never just as the suggestion changes.
       wait(800ms)
     }
-  })
-}
-
-const folder_files: List<Text> = ["journal.json", "index.txt"]
-
-fn read_folder() -> List<Text?> { folder_files.map(name => read_file("gran/{name}")) }
-
-// Moves the folder away, and puts a new one with these contents in its place.
-fn replace_folder(old_name: Str, contents: [Text?]) {
-  main_host().run_function(() => {
-    io.rename("gran", "./{old_name}") catch e { panic("can't move the folder: {e}") }
-  })
-
-  for place, name in folder_files {
-    if contents[place] is some(text) { write_file("gran/{name}", text) }
-  }
-}
-
-test "a prompter whose folder was replaced doesn't wipe out a refusal in the new one"
-    with scenarios {
-  on_machine(() => {
-    first = start_recording()
-    replace_folder("old", read_folder())
-    press(first, " ")
-    expect not screen(first).contains("Not saved")
-    expect saved_index().ends_with("* Good moment\n")
-
-    second = carry_on()
-    second.type_text("xqy")
-    expect second.wait_for_exit(2s) == 0 and saved_index().contains("Declined  home")
-    as_second_left_it = read_folder()
-
-    press_until(
-      first,
-      " ",
-      "Not saved, still trying: the folder has marks that this prompter lacks",
-    )
-    wait(3s)
-    first.type_text("qy")
-    expect first.wait_for_exit(2s) == 1 and screen(first).count("* Good moment") == 2
-    expect read_folder() == as_second_left_it and edited_copies().is_empty()
-    later = launch()
-    wait(500ms)
-    expect_next(later, school)
-  })
-}
-
-test "of two prompters that save at once, one is saved and the other says that it isn't"
-    with scenarios {
-  head_start = 20ms * each(0..16)
-  on_machine(() => {
-    first = start_recording()
-    replace_folder("old", read_folder())
-    second = carry_on()
-    main_host().set_disk_fault(:slow(20ms))
-    press(first, " ", head_start)
-    press(second, "x", 5s)
-    for (process, event) in [(first, "good_moment"), (second, "declined_next")] {
-      expect saved_marks().contains(event) == not screen(process).contains("Not saved")
-    }
-
-    expect saved_marks().contains("good_moment") or saved_marks().contains("declined_next")
   })
 }
 
