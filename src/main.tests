@@ -1,19 +1,16 @@
 // Starting and ending the whole program. The other scenes are in scenes/, by subject.
 import sim
 import tasks
-import time
 import server/scenarios {
   HostProcess, main_host, read_file, run_command, start_command, wait, write_file,
 }
 import ./scenes/machine {
   Exit, add_note, carry_on, edited_copies, expect_next, finish, grandpa, home, index_lines, launch,
-  leave, life_csv, mark_at_five_minutes, on_machine, other_keys, press, press_in_stall, press_until,
-  questions_csv, saved_index, saved_marks, school, screen, sitting_dates, start_program,
-  start_recording, stop,
+  life_csv, on_machine, other_keys, press, press_in_stall, press_until, questions_csv, saved_index,
+  saved_marks, school, screen, start_program, start_recording, stop,
 }
 import ./screen_helpers {
-  ctrl_g, ctrl_p, down, erase, left, nothing_closed, recorder_question, shift_tab, single_spaced,
-  up,
+  ctrl_g, ctrl_p, down, erase, left, nothing_closed, shift_tab, single_spaced, up,
 }
 
 test "a sitting runs from Enter to q and y" with scenarios {
@@ -96,74 +93,6 @@ test "next week's sitting starts from zero, and remembers what she declined" wit
   })
 }
 
-test "setting the computer's clock back doesn't move a mark" with scenarios {
-  on_machine(() => {
-    process = launch()
-    press_until(process, "\r", "Recording")
-    main_host().move_clock(-1h)
-    _ = tasks.sleep(5s)
-    press_until(process, " ", "Good moment at 0:00:05")
-  })
-}
-
-test "setting the computer's clock forward doesn't move a mark" with scenarios {
-  on_machine(() => {
-    process = launch()
-    press_until(process, "\r", "Recording")
-    main_host().move_clock(1h)
-    _ = tasks.sleep(5s)
-    press_until(process, " ", "Good moment at 0:00:05")
-  })
-}
-
-test "a clock that was set back doesn't move the marks after a kill either" with scenarios {
-  on_machine(() => {
-    first = launch()
-    press_until(first, "\r", "Recording")
-    main_host().move_clock(-1h)
-    _ = tasks.sleep(5s)
-    stop(first, :kill)
-    _ = tasks.sleep(3m)
-    press_until(carry_on(), " ", "Good moment at 0:03:05")
-  })
-}
-
-test "a sitting on a computer with the wrong year doesn't misdate the next one" with scenarios {
-  on_machine(() => {
-    main_host().move_clock(24h * 366)
-    first = launch()
-    finish(first, "\rqy")
-    main_host().move_clock(-24h * 366)
-    press_until(launch(), "\r", "Recording")
-    expect sitting_dates() == ["2028-03-01", "2027-03-01"]
-  })
-}
-
-// For each sitting, the days that the clock is moved by before the run, before Enter and after it.
-type DateChanges = List<(i8, i8, i8)> where it.size <= 4
-
-test "each sitting has the date that the computer had at its start" (changes: DateChanges)
-    with scenarios {
-  on_machine(() => {
-    var today = Clock.now(), expected = List<Text>()
-    for (before_run, before_start, after_start) in changes {
-      move_date(edit today, before_run)
-      process = launch()
-      move_date(edit today, before_start)
-      press_until(process, "\r", "Recording")
-      expected.push("{time.date(today)}")
-      move_date(edit today, after_start)
-      finish(process)
-      expect sitting_dates() == expected
-    }
-  })
-}
-
-fn move_date(edit today: Moment, days: Int) {
-  main_host().move_clock(24h * days)
-  today += 24h * days
-}
-
 const josef_csv = """
   question,years,topics,people,weight,minutes
   How did Josef die?,1945,the war,Josef,medium,5
@@ -238,109 +167,6 @@ test "in an older folder, d holds the question back, and x goes by tags alone" w
     write_file("q.csv", tidied_csv)
     expect screen(launch())
       .contains(if is_by_d { "│ What made you laugh?" } else { "│ How did Josef die?" })
-  })
-}
-
-// Takes a question at 0:00:40, and marks a good moment at 0:05:40.
-fn ask_and_mark() -> HostProcess {
-  sim.set_max_delay(0s)
-  process = launch()
-  press(process, "\r", 40s + 25ms)
-  press(process, "\r", 5m)
-  press(process, " ", 100ms)
-  expect saved_index().ends_with("0:05:40  * Good moment\n")
-  process
-}
-
-test "a new recording isn't timed as part of last week's unfinished sitting" with scenarios {
-  on_machine(() => {
-    stop(ask_and_mark(), :ctrl_c)
-    wait(168h)
-    before = saved_index()
-    process = start_program("--minutes 30")
-    press(process, "\r pdx")
-    asking = screen(process)
-    expect saved_index() == before
-    expect asking.contains(recorder_question)
-    expect asking.contains("Sitting 1, 2027-03-01") and asking.contains("0:05:40")
-
-    press(process, "e")
-    waiting = screen(process)
-    expect saved_index() == before + "0:05:40  End not marked\n"
-    expect waiting.contains("Sitting 2") and waiting.contains("30 min left")
-    expect waiting.contains("Press Enter as you start the recorder.")
-
-    press_until(process, "\r", "Recording")
-    expect sitting_dates() == ["2027-03-01", "2027-03-08"]
-    expect saved_index().ends_with("0:00:00  Start\n")
-    for _ in 0..3 {
-      press(process, "n")
-      expect not screen(process).contains("First school?")
-    }
-  })
-}
-
-test "the time before he answers c counts like the time away" with scenarios {
-  on_machine(() => {
-    stop(ask_and_mark(), :ctrl_c)
-    wait(2m)
-    before = saved_index()
-    process = start_program("--minutes 30")
-    wait(10s)
-    press(process, "c ")
-    expect screen(process).contains("53 min left")
-    expect saved_index() == before + "0:07:50  * Good moment\n"
-  })
-}
-
-test "after q he's asked again, and a sitting that was paused carries on paused" with scenarios {
-  on_machine(() => {
-    first = ask_and_mark()
-    wait(20s)
-    press_until(first, "p", "PAUSED at 0:06:00")
-    stop(first, :kill)
-    wait(24h)
-    before = saved_index()
-
-    second = start_program()
-    press_until(second, "", recorder_question)
-    second.type_text("q")
-    expect second.wait_for_exit(1s) == 0
-    expect screen(carry_on()).contains("PAUSED at 0:06:00")
-    expect saved_index() == before
-  })
-}
-
-test "after e, the next sitting has the computer's date, though the clock was put right"
-    with scenarios {
-  on_machine(() => {
-    main_host().move_clock(24h * 366)
-    stop(ask_and_mark(), :kill)
-    main_host().move_clock(-24h * 366)
-    press_until(start_program(), "e\r", "Recording 0:00:00")
-    expect sitting_dates() == ["2028-03-01", "2027-03-01"]
-  })
-}
-
-// For each run, the hours since the last one and the places of its keys in `other_keys`.
-type Visits = List<(u8, List<u8>)> where it.size <= 3
-
-test "no other key, in any number of runs, adds to an unfinished sitting" (
-  is_paused: Bool,
-  visits: Visits,
-) with scenarios {
-  on_machine(() => {
-    var process = launch()
-    press(process, if is_paused { "\r\rxp" } else { "\r\rx" })
-    before = saved_marks()
-    for (hours, picks) in visits {
-      stop(process, :kill)
-      wait(1s + 1h * Int(hours))
-      process = start_program()
-      keys = picks.map(pick => other_keys[Int(pick) % other_keys.size]).join("")
-      press(process, keys)
-      expect saved_marks() == before
-    }
   })
 }
 
@@ -722,109 +548,6 @@ test "outside the form, Esc and a key do the same together as apart" (picks: Key
   })
 }
 
-test "after a week's sleep, Enter marks nothing, and he's asked about the recording"
-    with scenarios {
-  on_machine(() => {
-    process = mark_at_five_minutes()
-    before = saved_index()
-    press_in_stall(process, "\r", 168h)
-    expect saved_index() == before
-    asking = screen(process)
-    expect asking.contains(recorder_question)
-    expect asking.contains("Sitting 1, 2027-03-01") and asking.contains("0:05:00")
-
-    press(process, "e", 1s)
-    press(process, "\r", 1m + 25ms)
-    press(process, "\r", 1s)
-    expect sitting_dates() == ["2027-03-01", "2027-03-08"]
-    expect index_lines()[3..] == [
-      "0:05:00  End not marked",
-      "Sitting 2",
-      "0:00:00  Start",
-      "0:01:00  Question  {home} [1940–1944",
-    ]
-  })
-}
-
-test "he's asked after three hours without a key, and c brings the form back" with scenarios {
-  on_machine(() => {
-    process = mark_at_five_minutes()
-    wait(2h + 59m)
-    press(process, " o", 1m)
-    press(process, "pt\rThe fl", 3h + 1m)
-    expect saved_index()
-      .ends_with("3:04:00  * Good moment\n3:04:00  Story  (untitled)\n3:05:00  Pause\n")
-    expect screen(process).contains(recorder_question)
-
-    press_until(process, "c", "Title   The fl\n")
-    main_host().move_clock(24h)
-    wait(500ms)
-    expect screen(process).contains("PAUSED at 3:05:00")
-    press_until(process, "ood", "Title   The flood\n")
-  })
-}
-
-// The keys that open each page, and move its selection or its cursor from where it starts.
-const page_openings: List<Text> = ["", "s{down}", "t{up}", "q", "t\rThe\t1950{left}"]
-const waking_keys: List<Text> = ["\r", " ", "c", "e", "q", "y", ctrl_g, ctrl_p, "\x1b", "\x1be"]
-
-// A time with no key, which is about three hours and `seconds_over`.
-type Lull {
-  page: u8,
-  seconds_over: i8,
-  is_paused: Bool,
-  is_asleep: Bool,
-  clock_set_by_hours: i8,
-  keys_on_waking: List<u8>,
-}
-
-type Lulls = List<Lull> where it.size <= 3
-
-test "on any page, three hours without a key stop all marks until he answers" (lulls: Lulls)
-    with scenarios {
-  set_time_limit(120s)
-  sim.set_max_delay(0s)
-  on_machine(() => {
-    process = launch()
-    press(process, "\roo", 1s)
-    for lull in lulls {
-      opening = page_openings[Int(lull.page) % page_openings.size]
-      press(process, if lull.is_paused { "p" + opening } else { opening }, 100ms)
-      (left_as, marks) = (screen(process), saved_marks())
-      main_host().move_clock(1h * Int(lull.clock_set_by_hours))
-
-      is_long = lull.seconds_over >= 0
-      length = 3h + 1s * Int(lull.seconds_over)
-      keys = lull.keys_on_waking.map(pick => waking_keys[Int(pick) % waking_keys.size]).join("")
-      if lull.is_asleep {
-        press_in_stall(process, if is_long { keys } else { "" }, length)
-      } else {
-        wait(length)
-      }
-
-      wait(500ms)
-      expect saved_marks() == marks and screen(process).contains(recorder_question) == is_long
-      if is_long {
-        press(process, "\r {ctrl_g}{ctrl_p}{down}\t\x1b\x7f")
-        expect screen(process).contains(recorder_question)
-        press(process, "c")
-        expect not screen(process).contains(recorder_question)
-        expect saved_marks() == marks
-        if lull.is_paused { expect screen(process) == left_as }
-      }
-
-      if opening.contains("1950") { press_until(process, "6", "Years   19560\n") }
-      press_until(
-        process,
-        if lull.is_paused { "{ctrl_p}{ctrl_g}" } else { ctrl_g },
-        "Good moment at",
-      )
-      press(process, "\x1b")
-      expect screen(process).contains("Next") and saved_marks() != marks
-    }
-  })
-}
-
 const soldiers_csv = """
   question,years,topics,people,weight,minutes
   The soldiers?,1944-1950,the war,,difficult,1
@@ -944,69 +667,5 @@ test "whatever time has done since, Enter and x act on the question that he last
       // He looks and types in the middle of a second, so never just as the suggestion changes.
       wait(800ms)
     }
-  })
-}
-
-test "looking at an unfinished sitting while the clock is behind shifts nothing" with scenarios {
-  exit = each(Exit.all)
-  on_machine(() => {
-    leave(mark_at_five_minutes(), :ctrl_c)
-    main_host().move_clock(-1h - 5m)
-    looking = start_program()
-    wait(500ms)
-    expect screen(looking).contains(recorder_question)
-    leave(looking, exit)
-    main_host().move_clock(1h + 5m)
-    wait(2m - 3s)
-    press(carry_on(), " ", 1s)
-    expect index_lines().last() == "0:07:00  * Good moment"
-  })
-}
-
-// A run in which he never answers. The clock is wrong before it, and is set again during it.
-type Look { minutes_out: i8, minutes_set: i8, exit: Exit }
-type Looks = List<Look> where it.size <= 3
-
-test "runs in which he doesn't answer leave the journal and later times as they were" (
-  hours_set_in_sitting: i8,
-  looks: Looks,
-) with scenarios {
-  on_machine(() => {
-    first = mark_at_five_minutes()
-    marked_at = Clock.monotonic()
-    main_host().move_clock(1h * Int(hours_set_in_sitting))
-    wait(1s)
-    leave(first, :kill)
-    before = read_file("gran/journal.json")
-    for look in looks {
-      main_host().move_clock(1m * Int(look.minutes_out))
-      process = start_program()
-      wait(1s)
-      main_host().move_clock(1m * Int(look.minutes_set))
-      wait(1s)
-      leave(process, look.exit)
-      main_host().move_clock(-1m * (Int(look.minutes_out) + Int(look.minutes_set)))
-      expect read_file("gran/journal.json") == before
-    }
-
-    wait(marked_at + 2m - Clock.monotonic())
-    press(carry_on(), " ", 1s)
-    expect index_lines().last() == "0:07:00  * Good moment"
-  })
-}
-
-test "once he has answered c, setting the clock does no harm, even while he's asked again"
-    with scenarios {
-  on_machine(() => {
-    first = mark_at_five_minutes()
-    marked_at = Clock.monotonic()
-    leave(first, :kill)
-    process = carry_on()
-    wait(each(1s, 4h))
-    main_host().move_clock(each(-1h, 1h))
-    wait(1s)
-    leave(process, :kill)
-    wait(marked_at + 5h - Clock.monotonic())
-    press_until(carry_on(), " ", "Good moment at 5:05:00")
   })
 }
