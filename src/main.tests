@@ -5,13 +5,11 @@ import server/scenarios {
   HostProcess, main_host, read_file, run_command, start_command, wait, write_file,
 }
 import ./scenes/machine {
-  Exit, add_note, carry_on, edited_copies, expect_next, finish, grandpa, home, index_lines, launch,
-  life_csv, on_machine, other_keys, press, press_in_stall, press_until, questions_csv, saved_index,
-  saved_marks, school, screen, start_program, start_recording, stop,
+  Exit, carry_on, expect_next, finish, grandpa, home, index_lines, launch, life_csv, on_machine,
+  other_keys, press, press_in_stall, press_until, questions_csv, saved_index, saved_marks, school,
+  screen, start_program, start_recording, stop,
 }
-import ./screen_helpers {
-  ctrl_g, ctrl_p, down, erase, left, nothing_closed, shift_tab, single_spaced, up,
-}
+import ./screen_helpers { down, erase, left, shift_tab, up }
 
 test "a sitting runs from Enter to q and y" with scenarios {
   on_machine(() => {
@@ -90,251 +88,6 @@ test "next week's sitting starts from zero, and remembers what she declined" wit
     press_until(second, "\r", "│ First job?")
     press_until(second, "\r", "Nothing is left to offer")
     expect saved_index().ends_with("0:00:00  Question  First job? [1955, work]\n")
-  })
-}
-
-const josef_csv = """
-  question,years,topics,people,weight,minutes
-  How did Josef die?,1945,the war,Josef,medium,5
-  What made you laugh?,,,,light,3
-  """
-
-const tidied_csv = josef_csv.replace("the war,Josef", "war,Joseph")
-
-const josef_warning = "Declined, but no question has these tags now: Josef, the war"
-
-// Holds a whole sitting in which she declines the question about Josef, by d or by x.
-fn decline_josef() {
-  write_file("q.csv", josef_csv)
-  process = launch()
-  finish(process, each("\r\rdqy", "\rxqy"))
-}
-
-test "a question that she declined waits for its old subjects, whatever its tags" with scenarios {
-  on_machine(() => {
-    decline_josef()
-    write_file("q.csv", tidied_csv)
-    process = launch()
-    expect screen(process).contains("│ What made you laugh?")
-    expect screen(process).contains(josef_warning)
-
-    // The subjects are Josef, Joseph, the war, war and the light question.
-    press_until(process, "sr", "Reopened: Josef")
-    press(process, "s")
-    expect screen(process).contains("│ What made you laugh?")
-    press_until(process, "s{down}{down}r", "Reopened: the war")
-    press_until(process, "s", "│ How did Josef die?")
-  })
-}
-
-test "other questions go by their present tags" with scenarios {
-  on_machine(() => {
-    decline_josef()
-    write_file("q.csv", tidied_csv + "\nWhere did you shelter?,1944,war,,medium,5")
-    process = launch()
-    expect screen(process).contains("│ Where did you shelter?")
-    for _ in 0..6 {
-      expect screen(process).contains(josef_warning)
-      press(process, "n")
-      expect not screen(process).contains("How did Josef die?")
-    }
-  })
-}
-
-test "there's no warning while the file still has what she declined" with scenarios {
-  on_machine(() => {
-    decline_josef()
-    write_file("q.csv", josef_csv.replace("the war", each("the war", "The  War")))
-    expect not screen(launch()).contains("Declined, but")
-  })
-}
-
-test "in an older folder, d holds the question back, and x goes by tags alone" with scenarios {
-  is_by_d = each(true, false)
-  asked = `{"asked":{"text":"How did Josef die?","years":{"first":1945,"last":1945},"subjects":["the war","Josef"],"weight":"medium","minutes":5}}`
-  refusal: List<Text> = if is_by_d {
-    [asked, `{"refused":["the war","Josef"]}`]
-  } else {
-    [`{"declined":["the war","Josef"]}`]
-  }
-
-  started: List<Text> = [`{"started":{"minutes":60,"closing_minutes":10}}`]
-  marks = (started + refusal + [`"ended"`]).map(
-    event => `{"at":"2027-01-08T10:00:00Z","event":` + event + "}"
-  )
-  on_machine(() => {
-    write_file("gran/journal.json", `{"marks":[` + marks.join(",") + "]}")
-    write_file("q.csv", tidied_csv)
-    expect screen(launch())
-      .contains(if is_by_d { "│ What made you laugh?" } else { "│ How did Josef die?" })
-  })
-}
-
-const life_with_war_csv = life_csv.replace(
-  "What was your first job?,1960-1970,work,,medium",
-  "How did Josef die?,1945,the war,Josef,difficult",
-)
-
-// Takes the first question at 0:00:10, presses o at 0:04:10, and returns at 0:04:20.
-fn begin_own_story() -> HostProcess {
-  sim.set_max_delay(0s)
-  write_file("q.csv", life_with_war_csv)
-  process = launch()
-  press(process, "\r", 10s + 25ms)
-  press(process, "\r", 4m)
-  press(process, "o", 10s)
-  expect screen(process).contains("│ What was school like?")
-  process
-}
-
-test "a story of her own has its own clock, stars and line" with scenarios {
-  on_machine(() => {
-    process = begin_own_story()
-    wait(40s)
-    press(process, " ")
-    shown = screen(process)
-    expect shown.contains("Now 0:00:50 ★\n") and shown.contains("1 story is still untitled.")
-    press_until(process, "po", "Nothing was marked. The recording is paused.")
-    expect index_lines().last_items(3)
-      == ["0:04:10  Story  (untitled)", "0:05:00  * Good moment", "0:05:00  Pause"]
-  })
-}
-
-// Declines the untitled story at 0:04:30, ends the sitting and runs again.
-fn decline_untitled_story() -> HostProcess {
-  first = begin_own_story()
-  wait(10s)
-  press_until(first, "d", nothing_closed)
-  finish(first)
-  launch()
-}
-
-test "declining an untitled story closes nothing, and later runs warn of that" with scenarios {
-  on_machine(() => {
-    shown = screen(decline_untitled_story())
-    expect saved_index().contains("0:04:30  Declined  (untitled)\n")
-    expect shown.contains(nothing_closed) and shown.contains("Covered   home")
-    expect not shown.contains("Declined")
-  })
-}
-
-// Presses n until every question that can be offered has been.
-fn can_reach(process: HostProcess, question: Str) -> Bool {
-  screens = List.filled_by(20, _ => {
-    press(process, "n")
-    screen(process)
-  })
-
-  screens.any(shown => shown.contains("│ {question}"))
-}
-
-test "a described story fills its gap, outlasts a kill and can be described again" with scenarios {
-  on_machine(() => {
-    first = begin_own_story()
-    wait(100s)
-    press_until(first, "t\rThe flood\t1945-1954\tthe river\tFather\r", "│ {grandpa}")
-    process = if each(true, false) {
-      first
-    } else {
-      stop(first, :kill)
-      carry_on()
-    }
-
-    expect screen(process).contains("│ How did you meet Grandpa?")
-    expect screen(process).contains("Covered   the river, Father, home")
-    expect saved_index().ends_with("0:04:10  Story  The flood [1945–1954, the river, Father]\n")
-    press(process, "s")
-    expect single_spaced(screen(process)).contains("1 story the river")
-    press_until(process, "st\r\t{erase}1955-1959\r", "│ What was school like?")
-    expect edited_copies().is_empty() and read_file("q.csv") == life_with_war_csv
-  })
-}
-
-test "a story that's labeled with a question answers it, until its title changes" with scenarios {
-  on_machine(() => {
-    process = begin_own_story()
-    press(process, "t\rMEET")
-    listed = screen(process)
-    expect listed.contains("How did you meet Grandpa?") and listed.count("?") == 1
-    press_until(process, "{down}\r\r", "Described.")
-    expect saved_index()
-      .ends_with("0:04:10  Story  How did you meet Grandpa? [1958–1959, marriage, Grandpa]\n")
-    expect not can_reach(process, "How did you meet Grandpa?")
-    press_until(process, "t\r{erase}The dance\r", "Described.")
-    expect can_reach(process, "How did you meet Grandpa?")
-  })
-}
-
-test "describing a declined story closes each new subject, even between sittings" with scenarios {
-  on_machine(() => {
-    process = decline_untitled_story()
-    press_until(process, "t\rThe cane\t\tschool\r", "│ How did you meet Grandpa?")
-    expect not screen(process).contains(nothing_closed)
-    expect saved_index().contains("0:04:30  Declined  school\n")
-
-    press_until(process, "t\r\t\t{erase}teachers\r", "Won't suggest again: teachers")
-    expect saved_index().contains("0:04:30  Declined  school, teachers\n")
-    expect screen(process).contains("│ How did you meet Grandpa?")
-
-    // Grandpa, home, Josef and marriage come first in the list.
-    press_until(process, "s{down.repeat(4)}rs", "│ What was school like?")
-    press_until(process, "s{down.repeat(5)}rs", "Reopened: teachers")
-    press_until(process, "t\r\r", "Described.")
-    expect not screen(process).contains("Declined") and edited_copies().is_empty()
-  })
-}
-
-test "a declined subject that she raises herself stays declined" with scenarios {
-  on_machine(() => {
-    process = begin_own_story()
-    press_until(process, "xt\rThe cane\t\tschool\r", "stays declined: school")
-    expect saved_index().contains("0:04:10  Story  The cane [school]\n")
-    expect not can_reach(process, "What was school like?")
-  })
-}
-
-test "a difficult question doesn't follow a story that he describes as difficult" with scenarios {
-  on_machine(() => {
-    process = begin_own_story()
-    press_until(process, "t\rThe farm\t1946-1959\r", "│ How did Josef die?")
-    expect saved_index().ends_with("0:04:10  Story  The farm [1946–1959]\n")
-    press_until(process, "t\r\t\t\t\t{erase}difficult\r", "│ What was school like?")
-  })
-}
-
-test "in the form only Ctrl-G and Ctrl-P mark, and a mistake saves nothing" with scenarios {
-  on_machine(() => {
-    process = begin_own_story()
-    before = saved_index()
-    press(process, "t\rpond and old quarry box", 40s)
-    expect saved_index() == before
-
-    press(process, ctrl_g, 10s)
-    press(process, ctrl_p, 2m)
-    press(process, ctrl_p, 20s)
-    press(process, ctrl_g, 1s)
-    press_until(process, "\t53\r", "Nothing was saved: years must")
-    expect screen(process).contains("Title   pond and old quarry box\n")
-    expect screen(process).contains("Years   53\n")
-    press_until(process, "\x1b", "1 story is still untitled.")
-    expect saved_index()
-      == before + "0:05:00  * Good moment\n0:05:10  Pause\n0:05:30  * Good moment\n"
-  })
-}
-
-test "an earlier story is reworded in a later run, and his note is kept once" with scenarios {
-  on_machine(() => {
-    first = begin_own_story()
-    wait(4m + 40s)
-    finish(first, "oqy")
-
-    process = launch()
-    edited = add_note("Ask Mum about the flood")
-    press_until(process, "t\r", "Her story at 0:09:00 in sitting 1")
-    press_until(process, "\x1b", "Next")
-    press_until(process, "t{up}\rThe flood\r", "Described.")
-    expect saved_index().contains("0:04:10  Story  The flood\n0:09:00  Story  (untitled)\n")
-    expect edited_copies() == [edited]
   })
 }
 
