@@ -1,9 +1,11 @@
 // Nothing that he writes in index.txt is lost when the program replaces it.
 import sim
 import server/scenarios { becomes_true, main_host, read_file, remove_file, wait, write_file }
+import ../screen_helpers { recorder_question }
 import ./machine {
-  add_note, carry_on, cut_power, edited_copies, edited_copy, finish, launch, on_machine, press,
-  press_until, saved_index, saved_marks, screen, sitting_dates, start_program, stop,
+  add_note, carry_on, cut_power, edited_copies, edited_copy, finish, launch, leave, on_machine,
+  press, press_until, saved_index, saved_marks, screen, sitting_dates, start_program,
+  start_recording, stop,
 }
 
 fn hold_sitting() {
@@ -152,5 +154,21 @@ test "whatever fails while an edited index is replaced, the edit isn't lost" wit
     expect saved_index() == edited or edited_copy(1) == edited
     _ = carry_on()
     expect edited_copy(1) == edited and not saved_index().contains("stove")
+  })
+}
+
+test "a copy is made and named even in a run that he leaves without answering" with scenarios {
+  on_machine(() => {
+    leave(start_recording(), :ctrl_c)
+    fresh = saved_index()
+    edited = add_note("The blue stove")
+    process = start_program()
+    press_until(process, "", "Edited index kept as index-edited-1.txt")
+    expect screen(process).contains(recorder_question)
+
+    finish(process, "q")
+    expect screen(process)
+      .contains("Edited index kept as gran/index-edited-1.txt\nThe index is in gran/index.txt")
+    expect edited_copies() == [edited] and saved_index() == fresh
   })
 }

@@ -3,8 +3,8 @@ import sim
 import server/scenarios { main_host, wait }
 import ../screen_helpers { ctrl_g, ctrl_p, down, left, recorder_question, up }
 import ./machine {
-  home, index_lines, launch, mark_at_five_minutes, on_machine, press, press_in_stall, press_until,
-  saved_index, saved_marks, screen, sitting_dates,
+  finish, home, index_lines, launch, mark_at_five_minutes, on_machine, press, press_in_stall,
+  press_until, saved_index, saved_marks, screen, sitting_dates, start_program, start_recording,
 }
 
 test "after a week's sleep, Enter marks nothing, and he's asked about the recording"
@@ -107,5 +107,34 @@ test "on any page, three hours without a key stop all marks until he answers" (l
       press(process, "\x1b")
       expect screen(process).contains("Next") and saved_marks() != marks
     }
+  })
+}
+
+test "after three hours, q drops the form, and the next run asks again" with scenarios {
+  on_machine(() => {
+    first = start_recording()
+    wait(1m)
+    press(first, "ot\rThe fl", 3h + 1m)
+    expect screen(first).contains(recorder_question)
+    finish(first, "q")
+    expect saved_index().ends_with("0:01:00  Story  (untitled)\n")
+
+    second = start_program()
+    press_until(second, "", recorder_question)
+    expect screen(second).contains("Its last mark is at 0:01:00")
+    press_until(second, "c", "Carrying on an unfinished sitting.")
+    press_until(second, "t\r", "Her story at 0:01:00")
+    expect screen(second).lines().any(line => line.trim() == "Title")
+  })
+}
+
+test "after three hours, c leaves the last notice as it was" with scenarios {
+  on_machine(() => {
+    process = start_recording()
+    wait(1m)
+    press(process, " ", 3h + 1m)
+    expect screen(process).contains(recorder_question)
+    press_until(process, "c", "★ Good moment at 0:01:00")
+    expect not screen(process).contains("Carrying on")
   })
 }

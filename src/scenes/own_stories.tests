@@ -4,7 +4,7 @@ import server/scenarios { HostProcess, read_file, wait, write_file }
 import ../screen_helpers { ctrl_g, ctrl_p, down, erase, nothing_closed, single_spaced, up }
 import ./machine {
   add_note, carry_on, edited_copies, finish, grandpa, index_lines, launch, life_csv, on_machine,
-  press, press_until, saved_index, screen, stop,
+  press, press_until, saved_index, screen, start_recording, stop,
 }
 
 const life_with_war_csv = life_csv.replace(
@@ -172,5 +172,19 @@ test "an earlier story is reworded in a later run, and his note is kept once" wi
     press_until(process, "t{up}\rThe flood\r", "Described.")
     expect saved_index().contains("0:04:10  Story  The flood\n0:09:00  Story  (untitled)\n")
     expect edited_copies() == [edited]
+  })
+}
+
+test "describing a declined story again says which subjects stay closed, and which are new"
+    with scenarios {
+  on_machine(() => {
+    process = start_recording()
+    wait(1m)
+    press(process, "ot\rThe cane\t\tschool\r", 1m)
+    press(process, "dt\r\t\t, cane\r")
+    expect screen(process)
+      .contains("Described. Tagged, but stays declined: school. Won't suggest again: cane\n")
+    expect saved_index()
+      .ends_with("0:01:00  Story  The cane [school, cane]\n0:02:00  Declined  school, cane\n")
   })
 }
