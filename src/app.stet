@@ -14,10 +14,12 @@ const longest_lull = 3h
 
 pub type Page =
   | prompts
-  | subjects(selected: Size)
+  // Nothing that he can do on this page changes the list, so it's sorted just once.
+  | subjects(listed: Frozen<List<Subject>>, selected: Size)
   | stories(selected: Size)
   | form(story: StoryId, typed: Form)
   | confirm_end
+  | unfinished  // It asks whether the recorder is still on a sitting that was left open.
 
 // The answer to his last key. It stays until the next, since he may not look down for a while.
 pub data Notice { text: Text, is_warning: Bool = false }
@@ -25,7 +27,7 @@ pub data Notice { text: Text, is_warning: Bool = false }
 pub data App {
   talk: Interview,
   local: Zone,
-  // This is hidden while he's asked about an unfinished sitting.
+  // The page that he last opened, which `shown_page` may hide.
   page: Page = :prompts,
   last_key_at: Moment,
   // True until he answers about a sitting that an earlier run left open.
@@ -44,6 +46,11 @@ pub fn App.new(take talk: Interview, local: Zone) -> App {
   (last_key_at, is_restarting) = (talk.now, talk.awaits_answer)
   missing_subjects = talk.declined_but_missing()
   App { talk, local, last_key_at, is_restarting, missing_subjects }
+}
+
+// The question about an unfinished sitting covers his page until he has answered.
+pub fn App.shown_page(self) -> Page {
+  if @talk.awaits_answer { :unfinished } else { @page }
 }
 
 // True if he has left an open sitting for too long, and has yet to be asked about it.
@@ -88,13 +95,42 @@ pub fn App.act(edit self, action: Action, now: Moment) {
   @notice = confirmation(added, @talk.log).map(text => Notice { text })
 }
 
-pub fn App.open_form(edit self, story: StoryId) {
+pub fn App.pause_or_resume(edit self, now: Moment) {
+  @act(if @talk.log.recorder is :paused { :resume } else { :pause }, now)
+}
+
+// Goes back to the main page. A form is discarded, along with any notice of a mistake in it.
+pub fn App.leave_page(edit self) {
+  if @page is :form(_, _) { @notice = none }
+  @page = :prompts
+}
+
+pub fn App.open_subjects(edit self) { @page = :subjects(Frozen.of(@talk.subjects()), 0) }
+
+// The latest story is selected.
+pub fn App.open_stories(edit self) {
+  @page = :stories(max(Progress.of(@talk.log).own_stories().size - 1, 0))
+}
+
+// `row` is a place in the list of her stories. It does nothing if the list is empty.
+pub fn App.open_form(edit self, row: Size) {
   so_far = Progress.of(@talk.log)
+  story = so_far.own_stories().get(row) else return
   form = so_far.story(story).description.map(present => Form.of(present, @talk.questions))
   @page = :form(story, form else Form {})
 }
 
-pub fn App.save_description(edit self, story: StoryId, form: Form, now: Moment) {
+pub fn App.form(self) -> edit Form {
+  if edit @page is :form(_, typed) { typed } else { panic("the form isn't open") }
+}
+
+// Fills in the form from the selected question, or saves it if none is selected.
+pub fn App.submit_form(edit self, story: StoryId, form: Form, now: Moment) {
+  if form.selected is some(place) {
+    @page = :form(story, Form.of_question(form.matches[place], @talk.questions))
+    return
+  }
+
   description = form.read() catch mistake {
     @notice = Notice { text: "Nothing was saved: {mistake.message}.", is_warning: true }
     return
