@@ -84,9 +84,9 @@ pub fn App.close_unfinished(edit self) {
 
 pub fn App.act(edit self, action: Action, now: Moment) {
   entries_before = @talk.log.entries.size
-  @talk.act(action, now) catch refusal {
+  @talk.act(action, now) catch obstacle {
     preface = if action is :go_back { "" } else { "Nothing was marked. " }
-    @notice = Notice { text: preface + refusal.message, is_warning: true }
+    @notice = Notice { text: preface + obstacle.message, is_warning: true }
     return
   }
 

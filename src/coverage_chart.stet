@@ -19,13 +19,13 @@ const columns_per_label = 6
 pub fn show(talk: Interview, so_far: Progress) {
   told = so_far.told()
   life = Timeline(talk.questions, told)
-  next = talk.next_question()
+  next = talk.question_on_screen()
   ui.canvas(height: :fixed(strip_rows), (edit frame) => draw_years(edit frame, life, next?.years))
 
   // The latest come first, since a long line is cut off.
   covered = told.reversed().flat_map(story => story.subjects())
   subject_line("Covered ", subject.distinct(covered))
-  subject_line("Declined", talk.declined())
+  subject_line("Declined", talk.declined_subjects())
 }
 
 fn subject_line(title: Str, subjects: [Subject]) {

@@ -35,14 +35,15 @@ pub fn available(
   told = Set.of(stories.map(story => story.key()))
 
   // These go by the tags that they had when she declined them, as the file's may have changed.
-  still_declined = so_far.declined.filter(earlier => any_declined(earlier.subjects(), log))
+  still_declined =
+    so_far.declined_questions.filter(earlier => any_declined(earlier.subjects(), log))
   closed = Set.of(still_declined.map(earlier => earlier.key()))
 
   places: List<Size> = List.filled_by(questions.size, index => index)
   places.filter(index => {
     next = questions[index]
     key = next.key()
-    not told.has(key) and not closed.has(key) and may_offer(next, log, plan, position)
+    not told.has(key) and not closed.has(key) and tags_allow(next, log, plan, position)
   })
 }
 
@@ -50,7 +51,7 @@ fn any_declined(subjects: [Subject], log: Journal) -> Bool {
   subjects.any(each => log.is_declined(each))
 }
 
-fn may_offer(next: Question, log: Journal, plan: Plan, position: Duration) -> Bool {
+fn tags_allow(next: Question, log: Journal, plan: Plan, position: Duration) -> Bool {
   require position >= 0s
 
   claim if result { has_safe_tags(next, log, plan, position) }

@@ -21,7 +21,7 @@ pub fn render(log: Journal, local: Zone) -> Text {
     if so_far.stories.get(place) is some(story) { latest_story = story }
 
     // What was declined or reopened between sittings isn't on any recording.
-    if is_in_sitting and describe(entry, latest_story) is some(line) {
+    if is_in_sitting and line_for(entry, latest_story) is some(line) {
       text.add("{timestamp(entry.position)}  {line}\n")
     }
 
@@ -35,7 +35,7 @@ pub fn heading(sitting: Int, start: Moment, local: Zone) -> Text {
   "Sitting {sitting}, {local.format("%Y-%m-%d %H:%M %Z", start)}"
 }
 
-fn describe(entry: Entry, latest_story: Story?) -> Text? {
+fn line_for(entry: Entry, latest_story: Story?) -> Text? {
   match entry.event {
     :started(_) => "Start"
     :asked(asked) => "Question  {title_and_tags(Description.of(asked))}"

@@ -26,16 +26,17 @@ pub type Action =
   | resume
   | end
 
-pub table Refusal | message: Str {
-  not_started     | "The sitting hasn't started yet."
-  is_paused       | "The recording is paused."
-  is_running      | "The recording is already running."
-  no_story        | "No story is under way."
-  not_her_own     | "That isn't a story of her own."
-  no_question     | "There's no question to offer."
-  no_pass         | "Nothing to go back to."
-  too_late        | "The closing minutes have begun."
-  awaits_answer   | "This may not be the same recording."
+// Why an action can't be done.
+pub table Obstacle | message: Str {
+  not_started      | "The sitting hasn't started yet."
+  is_paused        | "The recording is paused."
+  is_running       | "The recording is already running."
+  no_story         | "No story is under way."
+  not_her_own      | "That isn't a story of her own."
+  no_question      | "There's no question to offer."
+  no_pass          | "Nothing to go back to."
+  too_late         | "The closing minutes have begun."
+  awaits_answer    | "This may not be the same recording."
 }
 
 pub type Interview {
@@ -43,10 +44,11 @@ pub type Interview {
   pub readonly plan: Plan,
   pub readonly log: Journal,
   pub readonly now: Moment,
-  pub readonly offer: Offer?,
-  // The place in the file of the question that Enter, x and n act on. That's the offer, unless time
-  // has changed the offer and the new one has yet to be shown.
-  pub readonly target: Size?,
+  // The offer, which is the question that the screen shows under Next.
+  pub readonly on_screen: Offer?,
+  // The place in the file of the question that Enter, x and n act on. That's the one on the
+  // screen, unless time has just changed it and he has yet to see the new one.
+  pub readonly for_keys: Size?,
   // True until he says whether the recorder is still on a sitting that was left open.
   pub readonly awaits_answer: Bool,
   new_plan: Plan,
@@ -71,21 +73,21 @@ pub type Interview {
   claim if plan_under_way(@log.entries) is some(started_with) { @plan == started_with }
 
   // **The offer** is never on a declined subject, and is never difficult in the closing minutes.
-  claim if @offer is some(offer) {
+  claim if @on_screen is some(offer) {
     position = if @log.recorder is :off { 0s } else { @log.position(@now) }
     offer.index < @questions.size and is_safe(@questions[offer.index], @log, @plan, position)
   }
 
   // The offer is never out of date. Unless he went back to it, all that `suggest` claims is true
   // of it.
-  claim if @offer is some(offer) and offer.went_back {
+  claim if @on_screen is some(offer) and offer.went_back {
     is_available(@questions[offer.index], @log, @plan, position_in_sitting(@log, @now))
   } else {
-    @offer == suggest(@questions, @log, @plan, position_in_sitting(@log, @now), @passed)
+    @on_screen == suggest(@questions, @log, @plan, position_in_sitting(@log, @now), @passed)
   }
 
-  // Only time can have ruled out the target. She hasn't declined or answered it.
-  claim if @target is some(index) {
+  // Only time can have ruled out the keys' question. She hasn't declined or answered it.
+  claim if @for_keys is some(index) {
     index < @questions.size and is_available(@questions[index], @log, @plan, 0s)
   }
 
@@ -102,7 +104,7 @@ pub fn Interview.new(
   claim result.questions[..] == old questions
   claim if (old log).recorder is :off { result.plan == new_plan }
   claim result.new_plan == new_plan
-  claim result.passed.is_empty() and waiting(result) is none and result.is_on_offer()
+  claim result.passed.is_empty() and waiting(result) is none and result.keys_match_screen()
   claim result.awaits_answer == ((old log).recorder is not :off)
 
   plan = Progress.of(log).plan else new_plan
@@ -113,8 +115,8 @@ pub fn Interview.new(
     plan,
     log,
     now,
-    offer,
-    target: offer?.index,
+    on_screen: offer,
+    for_keys: offer?.index,
     awaits_answer,
     new_plan,
   }
@@ -141,7 +143,7 @@ pub fn Interview.close_unfinished(edit self) {
   require @awaits_answer
 
   claim @log.recorder is :off and not @awaits_answer and @plan == @new_plan
-  claim @passed.is_empty() and waiting(self) is none and @is_on_offer()
+  claim @passed.is_empty() and waiting(self) is none and @keys_match_screen()
   claim (old @log).entries.last() is some(last)
     and @log.entries == (old @log).entries + [Entry { ..last, event: :end_not_marked }]
 
@@ -158,8 +160,8 @@ pub fn Interview.close_unfinished(edit self) {
   last = @log.entries.last() else panic("an open sitting has a start")
   if not @log.add(:end_not_marked, last.at) { panic("an open sitting can always be closed") }
   (@awaits_answer, @plan, @passed) = (false, @new_plan, [])
-  @offer = suggest(@questions, @log, @plan, position_in_sitting(@log, @now), @passed)
-  @target = @offer?.index
+  @on_screen = suggest(@questions, @log, @plan, position_in_sitting(@log, @now), @passed)
+  @for_keys = @on_screen?.index
 }
 
 pub fn Interview.position(self) -> Duration { position_in_sitting(@log, @now) }
@@ -173,26 +175,25 @@ fn position_in_sitting(log: Journal, now: Moment) -> Duration {
   if log.recorder is :off { 0s } else { log.position(now) }
 }
 
-pub fn Interview.next_question(self) -> Question? {
-  claim result == if @offer is some(offer) { @questions.get(offer.index) } else { none }
+pub fn Interview.question_on_screen(self) -> Question? {
+  claim result == if @on_screen is some(offer) { @questions.get(offer.index) } else { none }
 
-  @questions[(try @offer).index]
+  @questions[(try @on_screen).index]
 }
 
-fn Interview.target_question(self) -> Question? {
-  claim result == if @target is some(index) { @questions.get(index) } else { none }
+fn Interview.question_for_keys(self) -> Question? {
+  claim result == if @for_keys is some(index) { @questions.get(index) } else { none }
 
-  @questions[try @target]
+  @questions[try @for_keys]
 }
 
-// True if Enter, x and n would act on the offer.
-pub fn Interview.is_on_offer(self) -> Bool { @target == @offer?.index }
+pub fn Interview.keys_match_screen(self) -> Bool { @for_keys == @on_screen?.index }
 
 // The offer has been on the screen, so any later key is meant for it.
 pub fn Interview.note_shown(edit self) {
-  claim identical(self, Interview { ..old self, target: @offer?.index })
+  claim identical(self, Interview { ..old self, for_keys: @on_screen?.index })
 
-  @target = @offer?.index
+  @for_keys = @on_screen?.index
 }
 
 // Lists every subject in alphabetical order, including those of her own stories, and those that she
@@ -203,14 +204,14 @@ pub fn Interview.subjects(self) -> List<Subject> {
   subject.alphabetical(@questions.flat_map(each => each.subjects) + her_own + @ever_declined())
 }
 
-pub fn Interview.declined(self) -> List<Subject> {
+pub fn Interview.declined_subjects(self) -> List<Subject> {
   subject.alphabetical(@ever_declined().filter(each => @log.is_declined(each)))
 }
 
 // Lists the subjects that stand declined and that no question in the file has, as after a renaming.
 pub fn Interview.declined_but_missing(self) -> List<Subject> {
   in_file = Set.of(@questions.flat_map(each => each.subjects).map(each => each.key()))
-  @declined().filter(each => not in_file.has(each.key()))
+  @declined_subjects().filter(each => not in_file.has(each.key()))
 }
 
 fn Interview.ever_declined(self) -> List<Subject> {
@@ -234,10 +235,10 @@ pub fn Interview.advance(edit self, now: Moment) {
   claim @passed == old @passed and keeps_waiting(old self, self)
 
   // **Time alone never changes the question that Enter, x and n act on.**
-  claim @target_question() == (old self).target_question()
+  claim @question_for_keys() == (old self).question_for_keys()
 
   @now = now
-  @offer = renew(@offer, @questions, @log, @plan, position_in_sitting(@log, now), @passed)
+  @on_screen = renew(@on_screen, @questions, @log, @plan, position_in_sitting(@log, now), @passed)
 }
 
 // A question that he went back to comes ahead of the preferences, but only while it may be offered.
@@ -305,7 +306,7 @@ pub fn Interview.act(edit self, action: Action, now: Moment) {
       and @passed == (old @passed)[..place] + (old @passed)[place + 1..]
   }
 
-  claim if succeeds and action is :pass and old @target is some(index) {
+  claim if succeeds and action is :pass and old @for_keys is some(index) {
     @passed == old @passed + [Pass { index, position: (old self).position() }]
   }
 
@@ -319,13 +320,13 @@ pub fn Interview.act(edit self, action: Action, now: Moment) {
 
   // **The keys move on to a new offer only if the action brought it,** or ruled out their question.
   // One that time alone brought has to be shown first.
-  claim if action is :mark_good_moment | :pause | :resume { @target == old @target }
-  claim if succeeds and action is :ask | :pass | :decline_next | :go_back { @is_on_offer() }
+  claim if action is :mark_good_moment | :pause | :resume { @for_keys == old @for_keys }
+  claim if succeeds and action is :ask | :pass | :decline_next | :go_back { @keys_match_screen() }
   claim if succeeds and action is not :ask | :pass | :decline_next | :go_back {
-    if @offer?.index == (old self).offer_at(now)?.index and is_open(self, old @target) {
-      @target == old @target
+    if @on_screen?.index == (old self).offer_at(now)?.index and is_open(self, old @for_keys) {
+      @for_keys == old @for_keys
     } else {
-      @is_on_offer() or action is :mark_good_moment | :pause | :resume
+      @keys_match_screen() or action is :mark_good_moment | :pause | :resume
     }
   }
 
@@ -333,7 +334,7 @@ pub fn Interview.act(edit self, action: Action, now: Moment) {
   claim if succeeds { @now == now }
 
   // **The question that he takes is safe at that moment,** however old the offer has become.
-  claim if succeeds and action is :ask and (old self).target_question() is some(shown) {
+  claim if succeeds and action is :ask and (old self).question_for_keys() is some(shown) {
     is_safe(shown, old @log, old @plan, (old @log).position(now))
   }
 
@@ -345,7 +346,7 @@ pub fn Interview.act(edit self, action: Action, now: Moment) {
   }
 
   claim if succeeds and action is :decline(topic) { stands_declined(@log.entries, topic.key()) }
-  claim if succeeds and action is :decline_next and (old self).target_question() is some(shown) {
+  claim if succeeds and action is :decline_next and (old self).question_for_keys() is some(shown) {
     every each in shown.subjects { stands_declined(@log.entries, each.key()) }
   }
 
@@ -362,7 +363,7 @@ pub fn Interview.act(edit self, action: Action, now: Moment) {
     questions_declined(@log.entries) == questions_declined((old @log).entries) + [story]
   }
 
-  claim if succeeds and action is :decline_next and (old self).target_question() is some(shown) {
+  claim if succeeds and action is :decline_next and (old self).question_for_keys() is some(shown) {
     questions_declined(@log.entries)
       == questions_declined((old @log).entries) + [Description.of(shown)]
   }
@@ -387,25 +388,25 @@ pub fn Interview.act(edit self, action: Action, now: Moment) {
         == questions_declined((old @log).entries) + if is_declined { [description] } else { [] }
   }
 
-  if @awaits_answer { fail Refusal.awaits_answer }
+  if @awaits_answer { fail Obstacle.awaits_answer }
 
   before = copy self
   var at = now
   event: Event? = match action {
     :start => :started(@plan)
     :ask => {
-      next = @target_question() else fail Refusal.no_question
+      next = @question_for_keys() else fail Obstacle.no_question
 
       // After a stall or a sleep, the question that he saw can be much older than the key.
       if next.weight is :difficult and @plan.is_closing(position_in_sitting(@log, now)) {
-        fail Refusal.too_late
+        fail Obstacle.too_late
       }
 
       :asked(next)
     }
     :mark_own_story => :own_story
     :describe(id, description) => {
-      if not @log.has_own_story(id) { fail Refusal.not_her_own }
+      if not @log.has_own_story(id) { fail Obstacle.not_her_own }
 
       // With a time of its own, it would move the end of a sitting that's closed at its last mark.
       at = @log.entries[@log.entries.size - 1].at
@@ -414,42 +415,42 @@ pub fn Interview.act(edit self, action: Action, now: Moment) {
     :mark_good_moment => :good_moment
     :decline_current => {
       so_far = Progress.of(@log)
-      story = so_far.current() else fail Refusal.no_story
+      story = so_far.current() else fail Obstacle.no_story
       :refused(story.subjects())
     }
-    :decline_next => :declined_next(@target_question() else fail Refusal.no_question)
+    :decline_next => :declined_next(@question_for_keys() else fail Obstacle.no_question)
     :decline(topic) => :declined([topic])
     :reopen(topic) => :reopened(topic)
     :pause => :paused
     :resume => :resumed
     :end => :ended
     :pass => {
-      index = @target else fail Refusal.no_question
+      index = @for_keys else fail Obstacle.no_question
       @passed.push(Pass { index, position: @position() })
       none
     }
     :go_back => {
-      latest = @pass_to_take_back(now) else fail Refusal.no_pass
-      @offer = Offer { index: @passed.remove(latest).index, went_back: true }
+      latest = @pass_to_take_back(now) else fail Obstacle.no_pass
+      @on_screen = Offer { index: @passed.remove(latest).index, went_back: true }
       none
     }
   }
 
-  if event is some(mark) and not @log.add(mark, at) { fail refusal_while(@log.recorder) }
+  if event is some(mark) and not @log.add(mark, at) { fail obstacle_while(@log.recorder) }
 
-  if action is :ask | :pass | :decline_next { @offer = none }
+  if action is :ask | :pass | :decline_next { @on_screen = none }
   @now = now
-  @offer = renew(@offer, @questions, @log, @plan, position_in_sitting(@log, now), @passed)
+  @on_screen = renew(@on_screen, @questions, @log, @plan, position_in_sitting(@log, now), @passed)
 
   moves_on = match effect_on_offer(action) {
     :replaces => true
-    :may_change => @target != @offer?.index
-      and (@offer?.index != before.offer_at(now)?.index
-        or not may_still_take(@target, @questions, @log, @plan))
+    :may_change => @for_keys != @on_screen?.index
+      and (@on_screen?.index != before.offer_at(now)?.index
+        or not may_still_take(@for_keys, @questions, @log, @plan))
     :leaves => false
   }
 
-  if moves_on { @target = @offer?.index }
+  if moves_on { @for_keys = @on_screen?.index }
 }
 
 type Effect = replaces | may_change | leaves
@@ -465,30 +466,30 @@ table effect_on_offer(action: Action) -> Effect {
 fn Interview.offer_at(self, now: Moment) -> Offer? {
   require @log.is_in_order(now)
 
-  renew(@offer, @questions, @log, @plan, position_in_sitting(@log, now), @passed)
+  renew(@on_screen, @questions, @log, @plan, position_in_sitting(@log, now), @passed)
 }
 
 // True unless she has declined or answered the question. How late it is doesn't matter.
-fn may_still_take(target: Size?, questions: [Question], log: Journal, plan: Plan) -> Bool {
-  target is some(index) and available(questions, log, plan, 0s).has(index)
+fn may_still_take(for_keys: Size?, questions: [Question], log: Journal, plan: Plan) -> Bool {
+  for_keys is some(index) and available(questions, log, plan, 0s).has(index)
 }
 
 // Returns the place in `passed` of the latest pass whose question may be offered.
 fn Interview.pass_to_take_back(self, now: Moment) -> Size? {
   require @log.is_in_order(now)
 
-  claim (result is not none) == any pass in @passed { may_offer(self, pass.index, now) }
+  claim (result is not none) == any pass in @passed { is_available_at(self, pass.index, now) }
   claim if result is some(place) {
     place < @passed.size
-      and may_offer(self, @passed[place].index, now)
-      and every later in @passed[place + 1..] { not may_offer(self, later.index, now) }
+      and is_available_at(self, @passed[place].index, now)
+      and every later in @passed[place + 1..] { not is_available_at(self, later.index, now) }
   }
 
   places = available(@questions, @log, @plan, position_in_sitting(@log, now))
   @passed.find_last_where(pass => places.has(pass.index))
 }
 
-table refusal_while(recorder: journal.Recorder) -> Refusal {
+table obstacle_while(recorder: journal.Recorder) -> Obstacle {
   :off     => :not_started
   :paused  => :is_paused
   :running => :is_running
@@ -502,37 +503,37 @@ spec fn is_possible(talk: Interview, action: Action, now: Moment) -> Bool {
   match action {
     :start => recorder is :off
     :ask => recorder is :running
-      and talk.target_question() is some(shown)
+      and talk.question_for_keys() is some(shown)
       and not (shown.weight is :difficult and talk.plan.is_closing(talk.log.position(now)))
     :mark_own_story | :mark_good_moment | :pause => recorder is :running
     :resume => recorder is :paused
     :end => recorder is not :off
-    :pass | :decline_next => talk.target is not none
-    :go_back => any pass in talk.passed { may_offer(talk, pass.index, now) }
+    :pass | :decline_next => talk.for_keys is not none
+    :go_back => any pass in talk.passed { is_available_at(talk, pass.index, now) }
     :decline_current => story_under_way(talk.log.entries) is not none
     :describe(id, _) => talk.log.entries.get(id) is some(Entry { event: :own_story, .. })
     :decline(_) | :reopen(_) => true
   }
 }
 
-spec fn may_offer(talk: Interview, index: Size, now: Moment) -> Bool {
+spec fn is_available_at(talk: Interview, index: Size, now: Moment) -> Bool {
   talk.questions.get(index) is some(next)
     and is_available(next, talk.log, talk.plan, position_in_sitting(talk.log, now))
 }
 
-spec fn is_open(talk: Interview, target: Size?) -> Bool {
-  target is some(index)
+spec fn is_open(talk: Interview, for_keys: Size?) -> Bool {
+  for_keys is some(index)
     and talk.questions.get(index) is some(next)
     and is_available(next, talk.log, talk.plan, 0s)
 }
 
 // The place in the file of the question that he went back to, while it's the offer.
 spec fn waiting(talk: Interview) -> Size? {
-  if talk.offer is some(offer) and offer.went_back { offer.index } else { none }
+  if talk.on_screen is some(offer) and offer.went_back { offer.index } else { none }
 }
 
 spec fn keeps_waiting(earlier: Interview, later: Interview) -> Bool {
-  if waiting(earlier) is some(index) and may_offer(later, index, later.now) {
+  if waiting(earlier) is some(index) and is_available_at(later, index, later.now) {
     waiting(later) == index
   } else {
     waiting(later) is none
@@ -545,7 +546,7 @@ spec fn has_subject(description: Description?, key: Text) -> Bool {
 
 // `talk` is the interview as he saw it, before the action.
 spec fn is_mark_for(event: Event, action: Action, talk: Interview) -> Bool {
-  shown = if talk.target is some(index) { talk.questions.get(index) } else { none }
+  shown = if talk.for_keys is some(index) { talk.questions.get(index) } else { none }
   match (action, event) {
     (:start, :started(plan)) => plan == talk.plan
     (:ask, :asked(asked)) => shown == asked

@@ -8,7 +8,7 @@ fn after(actions: [Action]) -> Interview {
   talk
 }
 
-fn Interview.next_text(self) -> Text { @next_question()?.text else "nothing" }
+fn Interview.next_text(self) -> Text { @question_on_screen()?.text else "nothing" }
 
 test "declining a story closes its topic and its people, until he reopens them" {
   var talk = after([:start, :ask, :ask, :decline_current])
@@ -79,7 +79,7 @@ test "an open sitting keeps its plan, and its clock has kept running" {
   short = Plan { minutes: 20, closing_minutes: 5 }
   log = journal_of([(0s, :started(short))])
   talk = Interview([about("war", :difficult)], log, hour, at(16m))
-  expect talk.plan == short and talk.position() == 16m and talk.offer is none
+  expect talk.plan == short and talk.position() == 16m and talk.on_screen is none
 }
 
 test "a sitting that hasn't started isn't in the last one's closing minutes" {
@@ -181,7 +181,7 @@ test "d closes the subjects that her story has then, and it covers nothing" {
     :describe(1, story_on("The cane", ["school", "Josef", "SCHOOL"])),
     :decline_current,
   ])
-  expect subject.names(talk.declined()) == "Josef, school"
+  expect subject.names(talk.declined_subjects()) == "Josef, school"
   expect talk.declined_line() == "school, Josef" and Progress.of(talk.log).told().is_empty()
 }
 
@@ -194,7 +194,7 @@ test "a reopened subject is declined again only if it's taken off the story and 
     ("SCHOOL", "school, work"),
   ] {
     talk.act(:describe(1, story_on("The cane", [topic])), at(0s))
-    expect subject.names(talk.declined()) == declined
+    expect subject.names(talk.declined_subjects()) == declined
     talk.act(:reopen(Subject("school")), at(0s))
   }
 
@@ -204,7 +204,7 @@ test "a reopened subject is declined again only if it's taken off the story and 
 test "a declined story with no topic closes each title that it's given" {
   var talk = after(declined_untitled)
   for title in ["The cane", "The ruler"] { talk.act(:describe(1, story_on(title)), at(0s)) }
-  expect subject.names(talk.declined()) == "The cane, The ruler"
+  expect subject.names(talk.declined_subjects()) == "The cane, The ruler"
 }
 
 test "a question waits for a declined story that once had its words" {
@@ -216,7 +216,7 @@ test "a question waits for a declined story that once had its words" {
   expect talk.next_text() == "school?"
 }
 
-fn Interview.went_back(self) -> Bool { @offer?.went_back == true }
+fn Interview.went_back(self) -> Bool { @on_screen?.went_back == true }
 
 test "going back takes back one pass at a time, latest first, and marks nothing" {
   var talk = after([:start, :pass, :pass])

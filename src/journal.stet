@@ -32,7 +32,8 @@ pub type Event =
   | paused
   | resumed
   | ended
-  | end_not_marked  // He closed it in a later run. This has the time of the mark before it.
+  // He closed an unfinished sitting with e. This has the time of the mark before it.
+  | end_not_marked
   // He described a story of her own, which closes subjects if she had declined it. This too has the
   // time of the mark before it.
   | described(story: StoryId, description: Description, closes: List<Subject>)

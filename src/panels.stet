@@ -58,7 +58,7 @@ pub fn current_story(talk: Interview, so_far: Progress) {
 
 pub fn next_question(talk: Interview) {
   ui.panel("Next", padding: (1, 0), border_style: accent, () => {
-    next = talk.next_question() else return ui.text("Nothing is left to offer. Let her lead.")
+    next = talk.question_on_screen() else return ui.text("Nothing is left to offer. Let her lead.")
     ui.text(next.text, style: Style { bold: true })
     ui.styled_text(
       [
@@ -79,12 +79,12 @@ table weight_color(weight: Weight) -> tui.Color {
 }
 
 fn reason(talk: Interview, next: Question) -> Text {
-  if talk.offer?.went_back == true { return "You went back to this." }
+  if talk.on_screen?.went_back == true { return "You went back to this." }
   if next.weight is :light and talk.plan.is_closing(talk.position()) {
     return "Something light to end on."
   }
 
-  if talk.offer?.stretch is some(gap) and gap.stories == 0 {
+  if talk.on_screen?.stretch is some(gap) and gap.stories == 0 {
     "No story yet from {gap.years.label()}."
   } else {
     ""

@@ -320,13 +320,14 @@ fn compare_with_model(seed: u64, usual: [Step]) {
     // Passing on a copy shows the runners-up too.
     var browsing = copy pair
     for _ in 0..4 {
-      expect browsing.talk.offer?.index == browsing.model.suggestion()
-      expect (browsing.talk.offer?.went_back == true) == (browsing.model.waiting is not none)
+      expect browsing.talk.on_screen?.index == browsing.model.suggestion()
+      expect (browsing.talk.on_screen?.went_back == true) == (browsing.model.waiting is not none)
       browsing.take_step(:pass, edit rng)
     }
 
     pair.take_step(draw_step(edit rng, usual), edit rng)
-    expect Set.of(pair.talk.declined().map(each => each.name)) == Set.of(pair.model.declined)
+    expect Set.of(pair.talk.declined_subjects().map(each => each.name))
+      == Set.of(pair.model.declined)
   }
 }
 

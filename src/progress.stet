@@ -47,12 +47,12 @@ pub data Progress {
   stories: Map<StoryId, Story> = Map(),
   under_way: StoryId? = none,
   // The questions that she has ever declined, each with the tags that it had then.
-  declined: List<Description> = [],
+  declined_questions: List<Description> = [],
 }
 
 pub fn Progress.of(log: Journal) -> Progress {
   claim result.plan == plan_under_way(log.entries)
-  claim result.declined == questions_declined(log.entries)
+  claim result.declined_questions == questions_declined(log.entries)
   claim result.under_way == story_under_way(log.entries)
   claim if result.under_way is some(id) { result.stories.has(id) }
   claim every id: StoryId {
@@ -63,7 +63,7 @@ pub fn Progress.of(log: Journal) -> Progress {
   var progress = Progress {}
   for done, entry in log.entries {
     invariant progress.plan == plan_under_way(log.entries[..done])
-    invariant progress.declined == questions_declined(log.entries[..done])
+    invariant progress.declined_questions == questions_declined(log.entries[..done])
     invariant progress.under_way == story_under_way(log.entries[..done])
     invariant if progress.under_way is some(id) { progress.stories.has(id) }
     invariant every id: StoryId {
@@ -133,15 +133,15 @@ fn Progress.follow(edit self, place: Size, entry: journal.Entry) {
       edit story = @story(id)
       story.description = description
       story.closed.extend(closes)
-      if story.is_declined { @declined.push(description) }
+      if story.is_declined { @declined_questions.push(description) }
     }
     :good_moment => if @under_way is some(id) { @story(id).good_moments += 1 }
     :refused(subjects) => if @under_way.take() is some(id) {
       edit story = @story(id)
       (story.is_declined, story.closed) = (true, subjects)
-      if story.description is some(described) { @declined.push(described) }
+      if story.description is some(described) { @declined_questions.push(described) }
     }
-    :declined_next(shown) => @declined.push(Description.of(shown))
+    :declined_next(shown) => @declined_questions.push(Description.of(shown))
     :ended | :end_not_marked => (@plan, @under_way) = (none, none)
     :declined(_) | :reopened(_) | :paused | :resumed => {}
   }

@@ -31,8 +31,12 @@ test "a question that she declined hasn't been told" {
   ])
   progress = Progress.of(log)
   expect progress.told() == answers([about("school")])
-  expect progress
-    == Progress { sittings: 1, plan: hour, stories: progress.stories, declined: answers([war]) }
+  expect progress == Progress {
+    sittings: 1,
+    plan: hour,
+    stories: progress.stories,
+    declined_questions: answers([war]),
+  }
 }
 
 test "only what was told outlasts a sitting" {

@@ -1,5 +1,5 @@
 // Chooses the best of the questions that may be offered.
-import ./eligibility { available, is_available, is_safe }
+import ./eligibility { available, is_available }
 import ./journal { Journal, Plan }
 import ./progress { Progress }
 import ./question { Question, Weight }
@@ -37,14 +37,13 @@ pub fn suggest(
 ) -> Offer? {
   require position >= 0s
 
-  claim if result is some(offer) {
-    offer.index < questions.size and is_safe(questions[offer.index], log, plan, position)
-  }
-
   claim if result is some(offer) { not offer.went_back }
 
-  // **There's an offer whenever there can be,** and it's never a story that she has told.
-  claim if result is some(offer) { is_available(questions[offer.index], log, plan, position) }
+  // **There's an offer whenever there can be,** and it's safe and not a story that she has told.
+  claim if result is some(offer) {
+    offer.index < questions.size and is_available(questions[offer.index], log, plan, position)
+  }
+
   claim if result is none {
     every next in questions { not is_available(next, log, plan, position) }
   }

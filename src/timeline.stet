@@ -5,7 +5,8 @@ import ./question { Question, Year, Years }
 // A run of years that all come up in the same number of stories. With none, it's a gap.
 pub data Stretch { years: Years, stories: Int }
 
-// The stretches are in order, from the first year that any question names to the last.
+// The stretches are in order, from the first year that any question or told story names to the
+// last.
 pub data Timeline { stretches: List<Stretch> }
 
 pub fn Timeline.new(questions: [Question], told: [Description]) -> Timeline {

@@ -56,8 +56,8 @@ pub fn show(edit state: App, now: Moment) {
 // Enter, x and n turn to an offer that time brought once it has been drawn, and the keys that he
 // typed before then have had their turn.
 fn watch_for_offer(edit state: App) {
-  if state.talk.is_on_offer() or state.shown_page() is not :prompts { return }
-  name = if state.talk.offer is some(offer) { "offer {offer.index}" } else { "no offer" }
+  if state.talk.keys_match_screen() or state.shown_page() is not :prompts { return }
+  name = if state.talk.on_screen is some(offer) { "offer {offer.index}" } else { "no offer" }
   if catch_up.is_done(name) { state.talk.note_shown() }
 }
 
