@@ -388,78 +388,112 @@ pub fn Interview.act(edit self, action: Action, now: Moment) {
         == questions_declined((old @log).entries) + if is_declined { [description] } else { [] }
   }
 
-  if @awaits_answer { fail Obstacle.awaits_answer }
+  change = @change_for(action, now)
 
+  // The keys' question depends on what time alone would have offered. That takes a second ranking
+  // of all the questions, so this copy is kept to work it out later, and only if it's needed.
   before = copy self
-  var at = now
-  event: Event? = match action {
-    :start => :started(@plan)
-    :ask => {
-      next = @question_for_keys() else fail Obstacle.no_question
 
-      // After a stall or a sleep, the question that he saw can be much older than the key.
-      if next.weight is :difficult and @plan.is_closing(position_in_sitting(@log, now)) {
-        fail Obstacle.too_late
-      }
+  match change {
+    :add_mark(event, at) => if not @log.add(event, at) { fail obstacle_while(@log.recorder) }
+    :add_pass(pass) => @passed.push(pass)
+    :take_back(place) => @on_screen = Offer { index: @passed.remove(place).index, went_back: true }
+  }
 
-      :asked(next)
+  effect = effect_on_offer(action)
+  kept = if effect is :uses_up { none } else { @on_screen }
+  @now = now
+  @on_screen = renew(kept, @questions, @log, @plan, position_in_sitting(@log, now), @passed)
+  @for_keys = before.for_keys_after(effect, now, @log, @on_screen?.index)
+}
+
+// What an action does to the journal or to the passes.
+type Change = add_mark(Event, at: Moment) | add_pass(Pass) | take_back(place: Size)
+
+// Fails if the action can't be done. Whether the recorder's state allows a mark is left to the
+// journal.
+fn Interview.change_for(self, action: Action, now: Moment) -> Change {
+  require @log.is_in_order(now)
+
+  if @awaits_answer { fail Obstacle.awaits_answer }
+  match action {
+    :start => :add_mark(:started(@plan), now)
+    :ask => :add_mark(:asked(@question_to_ask(now)), now)
+    :pass => {
+      index = @for_keys else fail Obstacle.no_question
+      :add_pass(Pass { index, position: @position() })
     }
-    :mark_own_story => :own_story
-    :describe(id, description) => {
-      if not @log.has_own_story(id) { fail Obstacle.not_her_own }
-
-      // With a time of its own, it would move the end of a sitting that's closed at its last mark.
-      at = @log.entries[@log.entries.size - 1].at
-      :described(id, description, Progress.of(@log).story(id).would_close(description))
-    }
-    :mark_good_moment => :good_moment
+    :go_back => :take_back(@pass_to_take_back(now) else fail Obstacle.no_pass)
+    :mark_own_story => :add_mark(:own_story, now)
+    :describe(id, description) => @description_mark(id, description)
+    :mark_good_moment => :add_mark(:good_moment, now)
     :decline_current => {
       so_far = Progress.of(@log)
       story = so_far.current() else fail Obstacle.no_story
-      :refused(story.subjects())
+      :add_mark(:refused(story.subjects()), now)
     }
-    :decline_next => :declined_next(@question_for_keys() else fail Obstacle.no_question)
-    :decline(topic) => :declined([topic])
-    :reopen(topic) => :reopened(topic)
-    :pause => :paused
-    :resume => :resumed
-    :end => :ended
-    :pass => {
-      index = @for_keys else fail Obstacle.no_question
-      @passed.push(Pass { index, position: @position() })
-      none
+    :decline_next => {
+      next = @question_for_keys() else fail Obstacle.no_question
+      :add_mark(:declined_next(next), now)
     }
-    :go_back => {
-      latest = @pass_to_take_back(now) else fail Obstacle.no_pass
-      @on_screen = Offer { index: @passed.remove(latest).index, went_back: true }
-      none
-    }
+    :decline(topic) => :add_mark(:declined([topic]), now)
+    :reopen(topic) => :add_mark(:reopened(topic), now)
+    :pause => :add_mark(:paused, now)
+    :resume => :add_mark(:resumed, now)
+    :end => :add_mark(:ended, now)
   }
-
-  if event is some(mark) and not @log.add(mark, at) { fail obstacle_while(@log.recorder) }
-
-  if action is :ask | :pass | :decline_next { @on_screen = none }
-  @now = now
-  @on_screen = renew(@on_screen, @questions, @log, @plan, position_in_sitting(@log, now), @passed)
-
-  moves_on = match effect_on_offer(action) {
-    :replaces => true
-    :may_change => @for_keys != @on_screen?.index
-      and (@on_screen?.index != before.offer_at(now)?.index
-        or not may_still_take(@for_keys, @questions, @log, @plan))
-    :leaves => false
-  }
-
-  if moves_on { @for_keys = @on_screen?.index }
 }
 
-type Effect = replaces | may_change | leaves
+fn Interview.question_to_ask(self, now: Moment) -> Question {
+  require @log.is_in_order(now)
+
+  next = @question_for_keys() else fail Obstacle.no_question
+
+  // After a stall or a sleep, the question that he saw can be much older than the key.
+  if next.weight is :difficult and @plan.is_closing(position_in_sitting(@log, now)) {
+    fail Obstacle.too_late
+  }
+
+  next
+}
+
+fn Interview.description_mark(self, id: StoryId, description: Description) -> Change {
+  if not @log.has_own_story(id) { fail Obstacle.not_her_own }
+  closes = Progress.of(@log).story(id).would_close(description)
+
+  // With a time of its own, it would move the end of a sitting that's closed at its last mark.
+  :add_mark(:described(id, description, closes), @log.entries[@log.entries.size - 1].at)
+}
+
+type Effect = uses_up | replaces | may_change | leaves
 
 table effect_on_offer(action: Action) -> Effect {
-  :ask or :pass or :decline_next         => :replaces
+  :ask or :pass or :decline_next         => :uses_up
   :go_back                               => :replaces
   :mark_good_moment or :pause or :resume => :leaves
   _                                      => :may_change
+}
+
+// Returns the keys' question after an action, given the journal and the offer that it leaves. They
+// move on to that offer only if the action brought it, or ruled out the question that they had.
+fn Interview.for_keys_after(
+  self,
+  effect: Effect,
+  now: Moment,
+  log: Journal,
+  offered: Size?,
+) -> Size? {
+  require @log.is_in_order(now)
+
+  moves_on = match effect {
+    :uses_up | :replaces => true
+    :may_change => offered != @for_keys
+      and (offered != @offer_at(now)?.index
+        or not may_still_take(@for_keys, @questions, log, @plan))
+    :leaves => false
+  }
+
+  if moves_on { offered } else { @for_keys }
 }
 
 // Returns the offer that time alone would bring.
