@@ -5,7 +5,6 @@ import ./index { timestamp }
 import ./interview { Action, Interview }
 import ./journal { Entry, Journal, StoryId }
 import ./progress { Progress }
-import ./question { Question }
 import ./story_form { Form }
 import ./subject { Subject }
 
@@ -142,14 +141,13 @@ pub fn App.submit_form(edit self, story: StoryId, form: Form, now: Moment) {
 
 fn confirmation(added: Entry?, log: Journal) -> Text? {
   entry = try added
+  closed = entry.event.closed_subjects()
   match entry.event {
     :good_moment => "★ Good moment at {timestamp(entry.position)}"
-    :refused([]) => none  // The story is untitled, and the page warns that nothing is closed.
-    :refused(subjects) | :declined(subjects) | :declined_next(Question { subjects, .. }) =>
-      "Won't suggest again: {subject.names(subjects)}"
-    :described(_, description, closes) => confirm_description(description, closes, log)
+    :described(_, description, _) => confirm_description(description, closed, log)
     :reopened(topic) => "Reopened: {topic.name}"
-    :started(_) | :asked(_) | :own_story | :paused | :resumed | :ended | :end_not_marked => none
+    // Declining an untitled story closes nothing, and the main page warns of that.
+    else => if closed.is_empty() { none } else { "Won't suggest again: {subject.names(closed)}" }
   }
 }
 

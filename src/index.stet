@@ -3,7 +3,6 @@ import zone { Zone }
 import ./description { Description }
 import ./journal { Entry, Journal }
 import ./progress { Progress, Story, untitled }
-import ./question { Question }
 import ./subject
 
 pub fn render(log: Journal, local: Zone) -> Text {
@@ -46,8 +45,8 @@ fn line_for(entry: Entry, latest_story: Story?) -> Text? {
       names = if closed.is_empty() { untitled } else { subject.names(subject.distinct(closed)) }
       "Declined  {names}"
     }
-    :refused(subjects) | :declined(subjects) | :declined_next(Question { subjects, .. }) =>
-      "Declined  {subject.names(subjects)}"
+    :refused(_) | :declined(_) | :declined_next(_) =>
+      "Declined  {subject.names(entry.event.closed_subjects())}"
     :reopened(topic) => "Reopened  {topic.name}"
     :paused => "Pause"
     :resumed => none  // It's at the same place on the recording as its pause.

@@ -215,17 +215,7 @@ pub fn Interview.declined_but_missing(self) -> List<Subject> {
 }
 
 fn Interview.ever_declined(self) -> List<Subject> {
-  var named = List<Subject>()
-  for entry in @log.entries {
-    if entry.event is :refused(subjects)
-        | :declined(subjects)
-        | :declined_next(Question { subjects, .. })
-        | :described(_, _, subjects) {
-      named.extend(subjects)
-    }
-  }
-
-  named
+  @log.entries.flat_map(entry => entry.event.closed_subjects())
 }
 
 pub fn Interview.advance(edit self, now: Moment) {

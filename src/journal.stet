@@ -38,6 +38,16 @@ pub type Event =
   // time of the mark before it.
   | described(story: StoryId, description: Description, closes: List<Subject>)
 
+// Returns the subjects that stand declined because of this event.
+pub fn Event.closed_subjects(self) -> List<Subject> {
+  match self {
+    :refused(subjects) | :declined(subjects) | :described(_, _, subjects) => subjects
+    :declined_next(shown) => shown.subjects
+    :started(_) | :asked(_) | :own_story | :good_moment | :reopened(_) => []
+    :paused | :resumed | :ended | :end_not_marked => []
+  }
+}
+
 // `at` is the time of day, and `position` is the time on the recording.
 pub data Entry { at: Moment, position: Duration, event: Event }
 
@@ -130,21 +140,15 @@ pub fn Journal.add(edit self, event: Event, now: Moment) -> Bool {
   position = if event is :started(_) { 0s } else { @position(now) }
   @entries.push(Entry { at: now, position, event })
   @recorder = recorder
-  match event {
-    :refused(subjects)
-      | :declined(subjects)
-      | :declined_next(Question { subjects, .. })
-      | :described(_, _, subjects) => @declined_keys.extend(subjects.map(each => each.key()))
-    :reopened(topic) => _ = @declined_keys.swap_remove(topic.key())
-    else => {}
-  }
-
+  @declined_keys.extend(event.closed_subjects().map(each => each.key()))
+  if event is :reopened(topic) { _ = @declined_keys.swap_remove(topic.key()) }
   true
 }
 
 // The terms that the claims use. They read only each entry's event and its time of day.
 
-// True if she has declined the subject, and he hasn't reopened it since.
+// True if she has declined the subject, and he hasn't reopened it since. This doesn't call
+// `closed_subjects`, which it's there to check.
 pub spec fn stands_declined(entries: [Entry], key: Text) -> Bool {
   last = entries.last() else return false
   match last.event {
