@@ -2,6 +2,7 @@ import system { FakeDisk }
 import ./description { Description }
 import ./helpers { about, family_questions, hour, journal_of, story_on }
 import ./question { Question }
+import ./question_file
 import ./subject { Subject, one_line }
 
 with Fs, Disk, FileInfo, FileControl = FakeDisk.new()
@@ -39,6 +40,46 @@ test "a journal is the same after it's saved and loaded, to the microsecond" {
   save_over(every_kind_of_event())
   expect load("gran").log.entries == every_kind_of_event().entries
   expect load("gran").log.is_declined(Subject("war"))
+}
+
+fn saved_question(fields: Str) -> Text {
+  asked = `{"text":"Why?",` + fields + `,"weight":"light","minutes":1}`
+  `{"marks":[{"at":"1970-01-01T00:00:00.000Z","event":{"declined_next":`
+    + asked
+    + `}}],"clock_lead":0}`
+}
+
+test "a question is saved with its topics and its people in one list" {
+  (cells, fields) = each(
+    (
+      "1950,war;home,Al",
+      `"years":{"first":1950,"last":1950},"subjects":["war","home","Al"],"people_count":1`,
+    ),
+    (",,", `"subjects":["Why?"],"people_count":0`),
+    (",,Al;Bo", `"subjects":["Why?","Al","Bo"],"people_count":2`),
+    (",Why?,Al", `"subjects":["Why?","Al"],"people_count":1`),
+    (",Why?;home,", `"subjects":["Why?","home"],"people_count":0`),
+  )
+  asked = question_file.parse("question,years,topics,people,weight,minutes\nWhy?,{cells},light,1")
+  log = journal_of([(0s, :declined_next(asked[0]))])
+  _lock = lock("gran")
+  save_over(log)
+  expect io.read_text("gran/journal.json") == saved_question(fields)
+  expect load("gran").log.entries == log.entries
+}
+
+test "a question that an older build saved with no count of people keeps its subjects" {
+  subjects = each(`"subjects":["Why?"]`, `"subjects":["Why?","Al"]`, `"subjects":["war","Al"]`)
+  io.make_folders("gran")
+  io.save("gran/journal.json", saved_question(subjects))
+  save_over(load("gran").log)
+  expect io.read_text("gran/journal.json") == saved_question(subjects + `,"people_count":0`)
+}
+
+test "a question that counts more people than it has subjects is damaged" {
+  io.make_folders("gran")
+  io.save("gran/journal.json", saved_question(`"subjects":["Why?"],"people_count":2`))
+  expect load("gran") fails json.Error { .. }
 }
 
 // Characters that are dropped, replaced or combined on the way to a subject's key.

@@ -11,3 +11,8 @@ test "with no topic, the whole title is the topic, and isn't shown as a tag" {
   expect flood.subjects() == [Subject("Rain, then the flood"), Subject("Father")]
   expect flood.tags() == ["Father"]
 }
+
+test "a topic or a person that only repeats the title isn't shown as a tag" {
+  names: List<Subject> = [Subject("Josef"), Subject("JOSEF")]
+  expect Description { title: "Josef", topics: names, people: names }.tags() == ["JOSEF", "JOSEF"]
+}

@@ -46,6 +46,10 @@ test "a question fills every field as the file has it" {
     }
 }
 
+test "a topic that only repeats the question leaves its field blank, as no topic does" {
+  expect Form.of_question(from_file("Who?,,Who?,Anna,light,8"), []).topics == ""
+}
+
 test "a description that's opened and saved again is the same" (
   title: Text,
   topics: Text,
