@@ -23,7 +23,7 @@ fn every_kind_of_event() -> Journal {
     (9s, :started(hour)),
     (9s, :own_story),
     (9s, :end_not_marked),
-    (9s, :described(12, Description.of(Question { ..family_questions()[1], people_count: 1 }), [])),
+    (9s, :described(12, Description.of(family_questions()[1]), [])),
     (9s, :described(12, story_on("The flood"), [Subject("The flood")])),
   ])
 }
@@ -110,9 +110,13 @@ test "however a subject was typed, it's still declined after a save and a load" 
 
 test "however a question was typed, the next run knows its index as untouched" (picks: List<u8>) {
   typed = one_line(picks.map(pick => awkward[Int(pick) % awkward.size]).join(""))
-  asked = Question { ..about(typed), text: typed }
+  asked = Question(typed, none, [Subject(typed)], [], :medium, 5)
   _lock = lock("gran")
-  save_over(journal_of([(0s, :started(hour)), (1s, :asked(asked)), (2s, :refused(asked.subjects))]))
+  save_over(journal_of([
+    (0s, :started(hour)),
+    (1s, :asked(asked)),
+    (2s, :refused(asked.subjects())),
+  ]))
   save_over(load("gran").log)
   expect io.list_names("gran") == ["index.txt", "journal.json"]
 }

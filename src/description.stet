@@ -13,17 +13,13 @@ pub data Description {
 pub fn Description.of(asked: Question) -> Description {
   claim result.key() == asked.key() and result.years == asked.years
   claim result.weight == asked.weight
+  claim result.subjects() == asked.subjects()
 
-  // The file gives every question a topic.
-  claim if asked.people_count < asked.subjects.size { result.subjects() == asked.subjects }
-  claim every each in asked.subjects { result.subjects().has(each) }
-
-  first_person = asked.subjects.size - asked.people_count
   Description {
     title: asked.text,
     years: asked.years,
-    topics: asked.subjects[..first_person],
-    people: asked.subjects[first_person..],
+    topics: asked.topics,
+    people: asked.people,
     weight: asked.weight,
   }
 }
@@ -31,21 +27,9 @@ pub fn Description.of(asked: Question) -> Description {
 // This is also the key of a question that has the title's words.
 pub fn Description.key(self) -> Text { Subject(@title).key() }
 
-// With no topic, the title is its topic, so that there's always something to decline.
-pub fn Description.subjects(self) -> List<Subject> {
-  // The claims about refusals call this too, so they wouldn't notice a subject that it left out.
-  claim if not @topics.is_empty() { result == @topics + @people }
-  claim every each: Subject {
-    result.has(each)
-      == (@topics.has(each)
-        or @people.has(each)
-        or (@topics.is_empty() and each == Subject(@title)))
-  }
+pub fn Description.subjects(self) -> List<Subject> { subject.all_of(@title, @topics, @people) }
 
-  if @topics.is_empty() { [Subject(@title)] + @people } else { @topics + @people }
-}
-
-// Returns its years and subjects, to show beside its title.
+// Returns its years, topics and people, to show beside its title. None of them repeats the title.
 pub fn Description.tags(self) -> List<Text> {
   var tags = (@topics + @people).map(each => each.name).filter(name => name != @title)
   if @years is some(years) { tags.insert(0, years.label()) }

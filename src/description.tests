@@ -1,7 +1,7 @@
 import ./helpers { family_questions }
 
 test "a question's description keeps its topics apart from its people" {
-  war = Description.of(Question { ..family_questions()[1], people_count: 1 })
+  war = Description.of(family_questions()[1])
   expect war.topics == [Subject("war")] and war.people == [Subject("Josef")]
   expect war.tags() == ["1944–1945", "war", "Josef"]
 }

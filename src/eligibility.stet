@@ -59,10 +59,9 @@ fn tags_allow(next: Question, log: Journal, plan: Plan, position: Duration) -> B
   // Only a refusal rules out a question that isn't difficult.
   claim if next.weight is not :difficult { result == has_safe_tags(next, log, plan, position) }
 
-  if any_declined(next.subjects, log) { return false }
-
-  // It may have been its own topic when she declined it, and have been given another since.
+  // Its own words count whatever its topics are, since it may have had none when she declined it.
   if log.is_declined(Subject(next.text)) { return false }
+  if any_declined(next.topics, log) or any_declined(next.people, log) { return false }
 
   // A difficult answer should be over by the time that the closing minutes begin.
   next.weight is not :difficult or next.length() <= plan.closing_start() - position
@@ -78,7 +77,7 @@ spec fn has_safe_tags(next: Question, log: Journal, plan: Plan, position: Durati
   is_closing = position.micros() >= (plan.minutes - plan.closing_minutes) * 60_000_000
   not (is_closing and next.weight is :difficult)
     and not stands_declined(log.entries, next.key())
-    and every each in next.subjects { not stands_declined(log.entries, each.key()) }
+    and every each in next.subjects() { not stands_declined(log.entries, each.key()) }
 }
 
 // True if she declined a question with these words, and a subject that it had then stands declined.

@@ -13,7 +13,7 @@ test "a sitting that's all closing has no difficult question" {
 }
 
 test "one declined subject rules out a question" {
-  games = Question { ..about("play", :light), subjects: [Subject("play"), Subject("Josef")] }
+  games = Question { ..about("play", :light), people: [Subject("Josef")] }
   log = journal_of([(0s, :declined([Subject("josef")]))])
   expect not tags_allow(games, log, hour, 0s)
   expect tags_allow(about("play"), log, hour, 0s)

@@ -18,7 +18,7 @@ pub fn journal_of(events: [(Duration, Event)]) -> Journal {
 }
 
 pub fn about(topic: Str, weight: Weight = :medium, minutes: Minutes = 5) -> Question {
-  Question { text: "{topic}?", subjects: [Subject(topic)], weight, minutes }
+  Question { text: "{topic}?", topics: [Subject(topic)], weight, minutes }
 }
 
 pub fn dated(first: Year, last: Year, weight: Weight = :medium) -> Question {
@@ -38,10 +38,10 @@ pub fn family_questions() -> List<Question> {
     Question {
       ..about("war", :difficult),
       years: Years { first: 1944, last: 1945 },
-      subjects: [Subject("war"), Subject("Josef")],
+      people: [Subject("Josef")],
     },
     Question { ..about("work"), years: Years { first: 1950, last: 1959 } },
-    Question { ..about("play", :light), subjects: [Subject("play"), Subject("Josef")] },
+    Question { ..about("play", :light), people: [Subject("Josef")] },
     about("songs", :light),
   ]
 }

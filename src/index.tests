@@ -10,13 +10,13 @@ test "each sitting has its own section, timed by its own recording" {
     (11m, :asked(war)),
     (12m + 5s, :good_moment),
     (13m, :paused),
-    (20m, :refused(war.subjects)),
+    (20m, :refused(war.subjects())),
     (30m, :resumed),
     (90m, :ended),
     (24h, :reopened(Subject("money"))),
     (25h, :started(hour)),
     (25h + 7s, :reopened(Subject("Josef"))),
-    (25h + 9s, :asked(Question { ..about("Why"), subjects: [Subject("Why?")] })),
+    (25h + 9s, :asked(Question { ..about("Why"), topics: [] })),
   ])
   expect render(log, Zone.new_utc()) == """
     Interview index. Times are on the recording, with pauses left out.

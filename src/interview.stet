@@ -201,7 +201,7 @@ pub fn Interview.note_shown(edit self) {
 pub fn Interview.subjects(self) -> List<Subject> {
   so_far = Progress.of(@log)
   her_own = so_far.own_stories().flat_map(id => so_far.story(id).subjects())
-  subject.alphabetical(@questions.flat_map(each => each.subjects) + her_own + @ever_declined())
+  subject.alphabetical(@questions.flat_map(each => each.subjects()) + her_own + @ever_declined())
 }
 
 pub fn Interview.declined_subjects(self) -> List<Subject> {
@@ -210,7 +210,7 @@ pub fn Interview.declined_subjects(self) -> List<Subject> {
 
 // Lists the subjects that stand declined and that no question in the file has, as after a renaming.
 pub fn Interview.declined_but_missing(self) -> List<Subject> {
-  in_file = Set.of(@questions.flat_map(each => each.subjects).map(each => each.key()))
+  in_file = Set.of(@questions.flat_map(each => each.subjects()).map(each => each.key()))
   @declined_subjects().filter(each => not in_file.has(each.key()))
 }
 
@@ -337,7 +337,7 @@ pub fn Interview.act(edit self, action: Action, now: Moment) {
 
   claim if succeeds and action is :decline(topic) { stands_declined(@log.entries, topic.key()) }
   claim if succeeds and action is :decline_next and (old self).question_for_keys() is some(shown) {
-    every each in shown.subjects { stands_declined(@log.entries, each.key()) }
+    every each in shown.subjects() { stands_declined(@log.entries, each.key()) }
   }
 
   // **She can always decline the story under way,** even in a pause, and that closes its subjects.

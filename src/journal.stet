@@ -42,7 +42,7 @@ pub type Event =
 pub fn Event.closed_subjects(self) -> List<Subject> {
   match self {
     :refused(subjects) | :declined(subjects) | :described(_, _, subjects) => subjects
-    :declined_next(shown) => shown.subjects
+    :declined_next(shown) => shown.subjects()
     :started(_) | :asked(_) | :own_story | :good_moment | :reopened(_) => []
     :paused | :resumed | :ended | :end_not_marked => []
   }
@@ -152,10 +152,9 @@ pub fn Journal.add(edit self, event: Event, now: Moment) -> Bool {
 pub spec fn stands_declined(entries: [Entry], key: Text) -> Bool {
   last = entries.last() else return false
   match last.event {
-    :refused(subjects)
-        | :declined(subjects)
-        | :declined_next(Question { subjects, .. })
-        | :described(_, _, subjects) if subjects.any(each => each.key() == key) => true
+    :refused(subjects) | :declined(subjects) | :described(_, _, subjects)
+      if subjects.any(each => each.key() == key) => true
+    :declined_next(shown) if shown.subjects().any(each => each.key() == key) => true
     :reopened(topic) if topic.key() == key => false
     else => stands_declined(entries[..entries.size - 1], key)
   }

@@ -41,7 +41,7 @@ type Model {
 fn Model.is_closing(self) -> Bool { @minute >= short.minutes - short.closing_minutes }
 
 fn Model.names(self, index: Size) -> List<Text> {
-  @questions[index].subjects.map(each => each.name)
+  (@questions[index].topics + @questions[index].people).map(each => each.name)
 }
 
 fn Model.may_offer(self, index: Size) -> Bool {
@@ -177,6 +177,7 @@ fn Model.go_back(edit self) -> Bool {
   false
 }
 
+// Returns a topic, and sometimes a person after it.
 fn draw_subjects(edit rng: random.Rng) -> List<Subject> {
   var subjects: List<Subject> = [Subject(topics[rng.below(topics.size)])]
   if rng.below(3) == 0 { subjects.push(Subject(people[rng.below(people.size)])) }
@@ -190,7 +191,8 @@ fn draw_questions(edit rng: random.Rng) -> List<Question> {
     Question {
       text: "Question {number}?",
       years: if rng.below(6) == 0 { none } else { Years { first, last: first + rng.below(6) } },
-      subjects,
+      topics: subjects[..1],
+      people: subjects[1..],
       weight: Weight.all[rng.below(3)],
       minutes: 1 + rng.below(7),
     }
@@ -291,7 +293,10 @@ fn Pair.take_step(edit self, step: Step, edit rng: random.Rng) {
     :restart => @restart()
     :change_tags => {
       for edit question in @model.questions {
-        if rng.below(2) == 0 { question.subjects = draw_subjects(edit rng) }
+        if rng.below(2) == 0 {
+          subjects = draw_subjects(edit rng)
+          (question.topics, question.people) = (subjects[..1], subjects[1..])
+        }
       }
 
       @restart()

@@ -7,7 +7,7 @@ test "a story runs from its question, and counts its good moments" {
     (3m, :good_moment),
     (4m, :asked(about("work"))),
     (5m, :good_moment),
-    (6m, :declined(about("money").subjects)),
+    (6m, :declined(about("money").subjects())),
   ])
   progress = Progress.of(log)
   expect progress.current() == Story {
@@ -27,7 +27,7 @@ test "a question that she declined hasn't been told" {
     (0s, :started(hour)),
     (1m, :asked(about("school"))),
     (2m, :asked(war)),
-    (3m, :refused(war.subjects)),
+    (3m, :refused(war.subjects())),
   ])
   progress = Progress.of(log)
   expect progress.told() == answers([about("school")])

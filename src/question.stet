@@ -13,14 +13,28 @@ pub type Minutes = Int where it >= 1
 pub data Question {
   text: Text,
   years: Years? = none,
-  // Its topics, and then its people.
-  subjects: List<Subject> = [],
-  // How many of those are people. Older builds didn't save this.
-  people_count: Size = 0,
+  topics: List<Subject> = [],
+  people: List<Subject> = [],
   weight: Weight,
   // How long the answer is likely to take.
   minutes: Minutes,
-} where people_count <= subjects.size
+}
+
+// A lone topic that repeats the question is the same as none, and journal.json can't tell them
+// apart. So the questions file and the journal are both read through this.
+pub fn Question.new(
+  take text: Text,
+  years: Years?,
+  take topics: List<Subject>,
+  take people: List<Subject>,
+  weight: Weight,
+  minutes: Minutes,
+) -> Question {
+  if topics is [only] and only.name == text { topics.clear() }
+  Question { text, years, topics, people, weight, minutes }
+}
+
+pub fn Question.subjects(self) -> List<Subject> { subject.all_of(@text, @topics, @people) }
 
 // A question is known by its words, so that the file can be reordered between sittings.
 pub fn Question.key(self) -> Text { Subject(@text).key() }
@@ -37,4 +51,35 @@ pub fn Years.count_shared(self, other: Years) -> Int {
 
 pub fn Years.label(self) -> Text {
   if @first == @last { "{@first}" } else { "{@first}–{@last}" }
+}
+
+// A question as journal.json has it. Older builds saved no `people_count`, so their people are read
+// as topics.
+pub data SavedQuestion {
+  text: Text,
+  years: Years? = none,
+  // Its topics, and then its people.
+  subjects: List<Subject> = [],
+  people_count: Size = 0,
+  weight: Weight,
+  minutes: Minutes,
+} where people_count <= subjects.size
+
+pub Question is StandIn {
+  fn stand_in(self) -> SavedQuestion {
+    SavedQuestion {
+      text: @text,
+      years: @years,
+      subjects: @subjects(),
+      people_count: @people.size,
+      weight: @weight,
+      minutes: @minutes,
+    }
+  }
+
+  fn from_stand_in(take saved: SavedQuestion) -> Question? {
+    SavedQuestion { text, years, subjects, people_count, weight, minutes } = take saved
+    first_person = subjects.size - people_count
+    Question(text, years, subjects[..first_person], subjects[first_person..], weight, minutes)
+  }
 }

@@ -74,11 +74,9 @@ fn read_row(reader: csv.Reader) -> Question {
   minutes = parse_minutes(cell(reader, "minutes"))
     else fail mistake(reader, "minutes must be a whole number, 1 or more")
 
-  // Every question needs a subject, so that it can be declined.
-  var topics = parse_subjects(cell(reader, "topics"))
-  if topics.is_empty() { topics.push(Subject(text)) }
+  topics = parse_subjects(cell(reader, "topics"))
   people = parse_subjects(cell(reader, "people"))
-  Question { text, years, subjects: topics + people, people_count: people.size, weight, minutes }
+  Question(text, years, topics, people, weight, minutes)
 }
 
 // An optional column that the file doesn't have is blank.

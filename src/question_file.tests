@@ -11,8 +11,8 @@ test "a row gives a question and its tags" {
     Question {
       text: "Well, who?",
       years: Years { first: 1944, last: 1946 },
-      subjects: [Subject("the war"), Subject("Josef"), Subject("Anna"), Subject("Mother")],
-      people_count: 3,
+      topics: [Subject("the war")],
+      people: [Subject("Josef"), Subject("Anna"), Subject("Mother")],
       weight: :difficult,
       minutes: 8,
     },
@@ -20,8 +20,9 @@ test "a row gives a question and its tags" {
 }
 
 test "a question may have no years, and with no topic it's its own" {
-  expect parse("question,years,people,weight,minutes\nWhy?,,,light,1")
-    == [Question { text: "Why?", subjects: [Subject("Why?")], weight: :light, minutes: 1 }]
+  questions = parse("question,years,people,weight,minutes\nWhy?,,,light,1")
+  expect questions == [Question { text: "Why?", weight: :light, minutes: 1 }]
+  expect questions[0].subjects() == [Subject("Why?")]
 }
 
 test "a spreadsheet's export is read" {
@@ -29,7 +30,7 @@ test "a spreadsheet's export is read" {
     "\u{feff}Minutes;Weight;People;Years;Question;Notes\r\n2;light;\"Al\nBo\";1950;Why?;x\r\n;;;;;\r\n"
   )
   expect questions.size == 1 and questions[0].years == Years { first: 1950, last: 1950 }
-  expect subject.names(questions[0].subjects) == "Why?, Al, Bo"
+  expect subject.names(questions[0].subjects()) == "Why?, Al, Bo"
 }
 
 test "years that can't be meant are refused" {
@@ -67,7 +68,7 @@ test "whatever the headings are, a file is refused or keeps every name that's in
     each("", " ", "\u{a0}", "\u{200b}", "topic", "Topics", "people")
   spare = each("", "Anna")
   questions = parse("{headings.join(",")}\nWhy?,1950,war,Josef,light,1,{spare}") catch _ { return }
-  names = questions[0].subjects.map(each => each.name)
+  names = questions[0].subjects().map(each => each.name)
   expect names.has("war") and names.has("Josef") and (spare.is_empty() or names.has(spare))
 }
 
@@ -81,5 +82,5 @@ test "a damaged file is refused, or gives questions that can be declined" (at: u
   var damaged = copy sample
   damaged[Int(at) % damaged.size] = byte
   questions = parse(damaged.utf8_lossy()) catch _ { return }
-  expect questions.all(next => not next.subjects.is_empty())
+  expect questions.all(next => not next.subjects().is_empty())
 }

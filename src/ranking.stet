@@ -102,7 +102,7 @@ pub fn suggest(
       spoils_mood: not suits_mood(next.weight, is_closing, current_weight),
       overruns: next.length() > plan.length() - position,
       coverage: coverage(next, offer.stretch),
-      has_no_new_subject: next.subjects.all(each => covered.has(each.key())),
+      has_no_new_subject: next.subjects().all(each => covered.has(each.key())),
     }
   })
 

@@ -56,7 +56,7 @@ test "a difficult question waits for a gentler one to go before it" {
 
 test "a refusal isn't followed by a difficult question" {
   food = about("food", :light)
-  log = journal_of([(0s, :started(hour)), (0s, :asked(food)), (0s, :refused(food.subjects))])
+  log = journal_of([(0s, :started(hour)), (0s, :asked(food)), (0s, :refused(food.subjects()))])
   expect suggest([dated(1944, 1945, :difficult), about("work")], log, hour, 0s)?.index == 1
 }
 

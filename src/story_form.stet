@@ -57,11 +57,7 @@ pub fn Form.select_previous(edit self) {
 }
 
 pub fn Form.of_question(chosen: Question, questions: [Question]) -> Form {
-  var story = Description.of(chosen)
-
-  // If it has no topic in the file, the field is blank too, so that the topic follows the title.
-  if story.topics == [Subject(chosen.text)] { story.topics.clear() }
-  Form.of(story, questions)
+  Form.of(Description.of(chosen), questions)
 }
 
 pub fn Form.read(self) -> Description {
