@@ -29,8 +29,6 @@ pub data App {
   // The page that he last opened, which `shown_page` may hide.
   page: Page = :prompts,
   last_key_at: Moment,
-  // True until he answers about a sitting that an earlier run left open.
-  is_restarting: Bool,
   notice: Notice? = none,
   // Declined subjects that the file no longer has. He's warned of them until his first mark.
   missing_subjects: List<Subject>,
@@ -42,19 +40,19 @@ pub data App {
 }
 
 pub fn App.new(take talk: Interview, local: Zone) -> App {
-  (last_key_at, is_restarting) = (talk.now, talk.awaits_answer)
-  missing_subjects = talk.declined_but_missing()
-  App { talk, local, last_key_at, is_restarting, missing_subjects }
+  App { last_key_at: talk.now, missing_subjects: talk.declined_but_missing(), talk, local }
 }
 
 // The question about an unfinished sitting covers his page until he has answered.
 pub fn App.shown_page(self) -> Page {
-  if @talk.awaits_answer { :unfinished } else { @page }
+  if @talk.awaits_answer() { :unfinished } else { @page }
 }
 
 // True if he has left an open sitting for too long, and has yet to be asked about it.
 pub fn App.must_ask(self, now: Moment) -> Bool {
-  @talk.log.recorder is not :off and not @talk.awaits_answer and now - @last_key_at >= longest_lull
+  @talk.log.recorder is not :off
+    and not @talk.awaits_answer()
+    and now - @last_key_at >= longest_lull
 }
 
 // Returns the open sitting's heading, and the time of its last mark.
@@ -66,18 +64,17 @@ pub fn App.unfinished_sitting(self) -> (Text, Duration) {
 }
 
 pub fn App.carry_on(edit self) {
-  @talk.carry_on()
-  if @is_restarting {
+  if @talk.interruption == :restart {
     @notice = Notice { text: "Carrying on an unfinished sitting." }
   }
 
-  @is_restarting = false
+  @talk.carry_on()
 }
 
 // The next sitting opens as it would in a new run.
 pub fn App.close_unfinished(edit self) {
   @talk.close_unfinished()
-  (@page, @notice, @is_restarting) = (:prompts, none, false)
+  (@page, @notice) = (:prompts, none)
   @missing_subjects = @talk.declined_but_missing()
 }
 

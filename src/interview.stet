@@ -39,6 +39,10 @@ pub table Obstacle | message: Str {
   awaits_answer    | "This may not be the same recording."
 }
 
+// Why the recorder may have moved on from the open sitting: an earlier run left it open, or he has
+// pressed no key for hours.
+pub type Interruption = restart | lull
+
 pub type Interview {
   pub readonly questions: Frozen<List<Question>>,
   pub readonly plan: Plan,
@@ -49,17 +53,17 @@ pub type Interview {
   // The place in the file of the question that Enter, x and n act on. That's the one on the
   // screen, unless time has just changed it and he has yet to see the new one.
   pub readonly for_keys: Size?,
-  // True until he says whether the recorder is still on a sitting that was left open.
-  pub readonly awaits_answer: Bool,
+  // This is none unless he has yet to say whether the recorder is still on the open sitting.
+  pub readonly interruption: Interruption?,
   new_plan: Plan,
   passed: List<Pass> = [],
 }
   claim @log.is_in_order(@now)
 
   // **Nothing is added to an unfinished sitting** while he has yet to answer.
-  claim if @awaits_answer { @log.recorder is not :off }
+  claim if @awaits_answer() { @log.recorder is not :off }
   claim every method {
-    if @awaits_answer { identical(@log, old @log) }
+    if @awaits_answer() { identical(@log, old @log) }
   }
   claim every method { @new_plan == old @new_plan }
 
@@ -105,11 +109,12 @@ pub fn Interview.new(
   claim if (old log).recorder is :off { result.plan == new_plan }
   claim result.new_plan == new_plan
   claim result.passed.is_empty() and waiting(result) is none and result.keys_match_screen()
-  claim result.awaits_answer == ((old log).recorder is not :off)
+  claim result.interruption
+    == if (old log).recorder is :off { none } else { some(Interruption.restart) }
 
   plan = Progress.of(log).plan else new_plan
   offer = suggest(questions, log, plan, position_in_sitting(log, now))
-  awaits_answer = log.recorder is not :off
+  interruption: Interruption? = if log.recorder is :off { none } else { :restart }
   Interview {
     questions: Frozen.of(questions),
     plan,
@@ -117,32 +122,34 @@ pub fn Interview.new(
     now,
     on_screen: offer,
     for_keys: offer?.index,
-    awaits_answer,
+    interruption,
     new_plan,
   }
 }
+
+pub fn Interview.awaits_answer(self) -> Bool { @interruption is not none }
 
 // He has been away for so long that the recorder may no longer be on this sitting.
 pub fn Interview.await_answer(edit self) {
   require @log.recorder is not :off
 
-  claim identical(self, Interview { ..old self, awaits_answer: true })
+  claim identical(self, Interview { ..old self, interruption: :lull })
 
-  @awaits_answer = true
+  @interruption = :lull
 }
 
 // His answer if the recorder is still on the unfinished sitting.
 pub fn Interview.carry_on(edit self) {
-  claim identical(self, Interview { ..old self, awaits_answer: false })
+  claim identical(self, Interview { ..old self, interruption: none })
 
-  @awaits_answer = false
+  @interruption = none
 }
 
 // His answer if it isn't. Nobody knows when it stopped, so the sitting ends at its last mark.
 pub fn Interview.close_unfinished(edit self) {
-  require @awaits_answer
+  require @awaits_answer()
 
-  claim @log.recorder is :off and not @awaits_answer and @plan == @new_plan
+  claim @log.recorder is :off and not @awaits_answer() and @plan == @new_plan
   claim @passed.is_empty() and waiting(self) is none and @keys_match_screen()
   claim (old @log).entries.last() is some(last)
     and @log.entries == (old @log).entries + [Entry { ..last, event: :end_not_marked }]
@@ -159,7 +166,7 @@ pub fn Interview.close_unfinished(edit self) {
 
   last = @log.entries.last() else panic("an open sitting has a start")
   if not @log.add(:end_not_marked, last.at) { panic("an open sitting can always be closed") }
-  (@awaits_answer, @plan, @passed) = (false, @new_plan, [])
+  (@interruption, @plan, @passed) = (none, @new_plan, [])
   @on_screen = suggest(@questions, @log, @plan, position_in_sitting(@log, @now), @passed)
   @for_keys = @on_screen?.index
 }
@@ -221,7 +228,7 @@ fn Interview.ever_declined(self) -> List<Subject> {
 pub fn Interview.advance(edit self, now: Moment) {
   require now >= @now or @log.recorder is :off
 
-  claim @now == now and identical(@log, old @log) and @awaits_answer == old @awaits_answer
+  claim @now == now and identical(@log, old @log) and @interruption == old @interruption
   claim @passed == old @passed and keeps_waiting(old self, self)
 
   // **Time alone never changes the question that Enter, x and n act on.**
@@ -262,7 +269,7 @@ pub fn Interview.act(edit self, action: Action, now: Moment) {
 
   claim succeeds == is_possible(old self, action, now)
   claim if fails { identical(self, old self) }
-  claim @awaits_answer == old @awaits_answer
+  claim @interruption == old @interruption
 
   // **Passing and going back mark nothing. Each other action adds one mark:** the one that he asked
   // for, at the moment given.
@@ -342,7 +349,7 @@ pub fn Interview.act(edit self, action: Action, now: Moment) {
 
   // **She can always decline the story under way,** even in a pause, and that closes its subjects.
   claim if action is :decline_current and description_under_way((old @log).entries) is some(story) {
-    @awaits_answer
+    @awaits_answer()
       or (succeeds and every each in story.subjects() { stands_declined(@log.entries, each.key()) })
   }
 
@@ -405,7 +412,7 @@ type Change = add_mark(Event, at: Moment) | add_pass(Pass) | take_back(place: Si
 fn Interview.change_for(self, action: Action, now: Moment) -> Change {
   require @log.is_in_order(now)
 
-  if @awaits_answer { fail Obstacle.awaits_answer }
+  if @awaits_answer() { fail Obstacle.awaits_answer }
   match action {
     :start => :add_mark(:started(@plan), now)
     :ask => :add_mark(:asked(@question_to_ask(now)), now)
@@ -522,7 +529,7 @@ table obstacle_while(recorder: journal.Recorder) -> Obstacle {
 // The terms that the claims use.
 
 spec fn is_possible(talk: Interview, action: Action, now: Moment) -> Bool {
-  if talk.awaits_answer { return false }
+  if talk.awaits_answer() { return false }
   recorder = talk.log.recorder
   match action {
     :start => recorder is :off

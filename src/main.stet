@@ -59,7 +59,7 @@ fn save_changes(edit state: State, folder: Path) {
   entries = state.app.talk.log.entries.size
 
   // The computer's clock may be wrong, so a run leaves the sitting's lead alone until he answers.
-  keeps_lead = state.app.is_restarting
+  keeps_lead = state.app.talk.interruption == :restart
   is_lead_saved = keeps_lead or state.clock.still_leads_by(state.saved_lead)
   if state.saved_entries == entries and is_lead_saved { return }
 
