@@ -32,9 +32,6 @@ pub data App {
   notice: Notice? = none,
   // Declined subjects that the file no longer has. He's warned of them until his first mark.
   missing_subjects: List<Subject>,
-  save_problem: Text? = none,
-  // The names of the copies that this run has made of an index that he had edited.
-  index_copies: List<Text> = [],
   // True if the view quit for a Ctrl-C that came straight after Esc, and so looked like Option.
   is_interrupted: Bool = false,
 }

@@ -12,12 +12,12 @@ import extra/term_ui as ui
 import ./app { App }
 import ./archive
 import ./index
-import ./index_file { IndexFile }
 import ./interview { Interview }
 import ./journal { Journal, Plan }
 import ./option_keys { OptionKeys }
 import ./question { Minutes, Question }
 import ./question_file
+import ./saver { SaveStatus, Saver }
 import ./steady_clock { SteadyClock }
 import ./view
 
@@ -37,14 +37,7 @@ const retry_interval = 1s
 
 const screen_options = ui.Options { uses_mouse: false }
 
-// `saved_entries` starts as none, so that a folder that can't be written shows up at once.
-type State {
-  app: App,
-  clock: SteadyClock,
-  index_file: IndexFile,
-  saved_entries: Size? = none,
-  saved_lead: Duration,
-}
+type State { app: App, clock: SteadyClock, saver: Saver }
 
 type Failure { message: LogLine }
 
@@ -55,26 +48,11 @@ fn read_questions(path: Path) -> List<Question> {
   }
 }
 
-fn save_changes(edit state: State, folder: Path) {
-  entries = state.app.talk.log.entries.size
-
-  // The computer's clock may be wrong, so a run leaves the sitting's lead alone until he answers.
-  keeps_lead = state.app.talk.interruption == :restart
-  is_lead_saved = keeps_lead or state.clock.still_leads_by(state.saved_lead)
-  if state.saved_entries == entries and is_lead_saved { return }
-
-  lead = if keeps_lead { state.saved_lead } else { state.clock.lead() }
-  archive.save(folder, edit state.index_file, state.app.talk.log, state.app.local, lead)
-  (state.saved_entries, state.saved_lead) = (entries, lead)
-  state.app.save_problem = none
-}
-
-// She won't wait for a full disk, so the interview goes on after a failure, and the save is
-// retried. A new mark doesn't wait for that, since it may be only the index that can't be saved.
-fn autosave(edit state: State, folder: Path, has_new_mark: Bool) {
-  if state.app.save_problem is none or ui.every("retry", retry_interval) or has_new_mark {
-    save_changes(edit state, folder) catch e { state.app.save_problem = "{e}" }
-    state.app.index_copies = state.index_file.copies
+// A save that failed is retried each second. A new mark doesn't wait for that, since it may be only
+// the index that can't be saved.
+fn autosave(edit state: State, has_new_mark: Bool) {
+  if state.saver.problem is none or ui.every("retry", retry_interval) or has_new_mark {
+    state.saver.try_save(state.app.talk, state.clock, state.app.local)
   }
 }
 
@@ -85,18 +63,19 @@ fn read_clock(edit state: State) -> Moment {
   state.clock.read()
 }
 
-fn run_view(edit state: State, folder: Path) -> ui.Ending {
+fn run_view(edit state: State) -> ui.Ending {
   ui.run(edit state, screen_options, (edit draft, edit provider) => with ui.View = edit provider {
     marks = draft.app.talk.log.entries.size
-    view.show(edit draft.app, read_clock(edit draft))
-    autosave(edit draft, folder, has_new_mark: draft.app.talk.log.entries.size > marks)
+    now = read_clock(edit draft)
+    view.show(edit draft.app, draft.saver.status(), now)
+    autosave(edit draft, has_new_mark: draft.app.talk.log.entries.size > marks)
   })
 }
 
 // Takes over the terminal, runs the view until it ends, and then puts the terminal back.
-fn run_on_screen(edit state: State, folder: Path) -> ui.Ending {
+fn run_on_screen(edit state: State) -> ui.Ending {
   (ending, received) = terminal.full_screen(time_to_stop, screen => with ScreenIo = screen.io() {
-    with ScreenIo = OptionKeys {} { run_view(edit state, folder) }
+    with ScreenIo = OptionKeys {} { run_view(edit state) }
   }) catch e {
     fail Failure { message: "can't use the terminal: {e}" }
   }
@@ -107,8 +86,8 @@ fn run_on_screen(edit state: State, folder: Path) -> ui.Ending {
 }
 
 // A copy that the last save made was never on the screen.
-fn print_copies(index_file: IndexFile, folder: Path) {
-  for name in index_file.copies {
+fn print_copies(saves: SaveStatus, folder: Path) {
+  for name in saves.copies {
     Console.print("Edited index kept as {folder.display()}/{name}")
   }
 }
@@ -117,31 +96,27 @@ fn run(options: Options) -> ui.Ending {
   questions = read_questions(options.questions.path())
   folder = options.folder.path()
   _lock = archive.lock(folder) catch e { fail Failure { message: "can't use the folder: {e}" } }
-  archive.Contents { log, clock_lead } = archive.load(folder) catch e {
-    fail Failure { message: "can't load the folder: {e}" }
-  }
+  loaded = archive.load(folder) catch e { fail Failure { message: "can't load the folder: {e}" } }
 
   // The zone only dates the index's headings, which name it.
   local = zone.local(system.time_zone()) catch _ { Zone.new_utc() }
-  clock = SteadyClock(log.entries.last()?.at, clock_lead)
+  clock = SteadyClock(loaded.log.entries.last()?.at, loaded.clock_lead)
   plan = Plan { minutes: options.minutes, closing_minutes: options.closing }
-  index_file = IndexFile(index.render(log, local))
   var state = State {
-    app: App(Interview(questions, log, plan, clock.now), local),
+    saver: Saver(folder, loaded, local),
+    app: App(Interview(questions, take loaded.log, plan, clock.now), local),
     clock,
-    index_file,
-    saved_lead: clock_lead,
   }
 
-  ending = run_on_screen(edit state, folder)
+  ending = run_on_screen(edit state)
 
-  save_changes(edit state, folder) catch e {
+  state.saver.save(state.app.talk, state.clock, local) catch e {
     Console.print(index.render(state.app.talk.log, local))
-    print_copies(state.index_file, folder)
+    print_copies(state.saver.status(), folder)
     fail Failure { message: "can't save, so copy the index from above: {e}" }
   }
 
-  print_copies(state.index_file, folder)
+  print_copies(state.saver.status(), folder)
   if ending is :quit {
     Console.print("The index is in {folder.display()}/index.txt")
   }

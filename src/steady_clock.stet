@@ -19,9 +19,7 @@ pub fn SteadyClock.new(earliest: Moment?, lead: Duration = 0s) -> SteadyClock {
 // been set forward. A run that carries on a sitting needs the same lead, or its times would shift.
 pub fn SteadyClock.lead(self) -> Duration { @now - @wall }
 
-pub fn SteadyClock.still_leads_by(self, lead: Duration) -> Bool {
-  (@lead() - lead).abs() < smallest_change
-}
+pub fn is_same_lead(a: Duration, b: Duration) -> Bool { (a - b).abs() < smallest_change }
 
 pub fn SteadyClock.read(edit self) -> Moment {
   (wall, uptime) = (Clock.now(), read_uptime())

@@ -10,6 +10,7 @@ import ./keys
 import ./panels { accent, quiet }
 import ./progress { Progress, Story }
 import ./question { Question }
+import ./saver { SaveStatus }
 import ./story_form { Form }
 import ./subject { Subject }
 
@@ -28,7 +29,7 @@ const story_columns = [
 ]
 
 // This runs several times for each key or tick, so the state changes only inside a handler.
-pub fn show(edit state: App, now: Moment) {
+pub fn show(edit state: App, saves: SaveStatus, now: Moment) {
   if ui.every("clock", tick) { state.talk.advance(now) }
 
   // The question waits for the keys that he typed on waking, so that none of them can answer it.
@@ -39,14 +40,14 @@ pub fn show(edit state: App, now: Moment) {
   so_far = Progress.of(state.talk.log)
   ui.column(height: :fill, padding: (1, 0), () => {
     if state.shown_page() is :unfinished {
-      save_warnings(state)
+      save_warnings(saves)
       draw_page(edit state, :unfinished, so_far)
 
       // His own page is drawn with no height, or its widgets would lose their focus and cursors.
       ui.column(height: :fixed(0), () => draw_page(edit state, state.page, so_far))
     } else {
       panels.clock(state.talk, so_far)
-      save_warnings(state)
+      save_warnings(saves)
       missing_subjects_warning(state)
       draw_page(edit state, state.page, so_far)
     }
@@ -228,14 +229,14 @@ fn confirm_end_page(state: App) {
   help([("y", "end"), ("Esc", "carry on"), ("Space", "good moment"), pause_help(state)])
 }
 
-fn save_warnings(state: App) {
-  if state.save_problem is some(problem) {
+fn save_warnings(saves: SaveStatus) {
+  if saves.problem is some(problem) {
     ui.label("Not saved, still trying: {problem}", style: Style { color: :red, bold: true })
   }
 
   // The latest come first, since a long line is cut off.
-  if not state.index_copies.is_empty() {
-    names = state.index_copies.reversed().join(", ")
+  if not saves.copies.is_empty() {
+    names = saves.copies.reversed().join(", ")
     ui.label("Edited index kept as {names}", style: Style { color: :yellow })
   }
 }

@@ -11,7 +11,12 @@ import ./screen_helpers {
 }
 import ./subject { Subject }
 
-type Desk { state: App, session: ui.Session, time: Duration = 0s }
+type Desk {
+  state: App,
+  session: ui.Session,
+  saves: SaveStatus = SaveStatus {},
+  time: Duration = 0s,
+}
 
 fn Desk.new(size: (Int, Int) = (80, 24), take log: Journal = Journal.new()) -> Desk {
   talk = Interview(family_questions(), log, hour, at(0s))
@@ -19,7 +24,9 @@ fn Desk.new(size: (Int, Int) = (80, 24), take log: Journal = Journal.new()) -> D
 }
 
 fn Desk.render(edit self) -> tui.Frame {
-  @session.render((edit provider) => with ui.View = edit provider { show(edit @state, at(@time)) })
+  @session.render((edit provider) => with ui.View = edit provider {
+    show(edit @state, @saves, at(@time))
+  })
 }
 
 // Types the keys, and returns the text on the screen.
@@ -239,7 +246,7 @@ test "at any size, the chart is drawn only beside two whole questions" {
 
 test "long questions don't push a confirmation or a warning off the screen" {
   var desk = desk_with_long_questions((each(40, 80), each(12..30)), each(0, 45, 300))
-  desk.state.save_problem = "the disk is full"
+  desk.saves.problem = "the disk is full"
   screen = desk.press("\r\r ")
   expect screen.contains("Good moment at") and screen.contains("Not saved")
 }
