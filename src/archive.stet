@@ -10,10 +10,17 @@ import ./journal { Event, Journal }
 
 // Nothing that follows from the marks is saved. Loading adds each again, so a file that was edited
 // by hand can't break the journal's rules.
+//
+// The order of these fields matters. `up_to_last_mark` needs `marks` to come first, and
+// `clock_lead` straight after.
 data Saved { marks: List<Mark>, clock_lead: time.Milliseconds = 0s }
 data Mark { at: Moment, event: Event }
 
 Saved is Json { is_saved = true }
+
+// Cuts the text of a Saved just before its list of marks closes, if it gets that far. What's left
+// is the start of every later save, since marks are only ever added at the end.
+fn up_to_last_mark(encoded: [u8]) -> [u8] { encoded.cut_bytes(`],"clock_lead"`).0 }
 
 // `clock_lead` is how far the times of the open sitting's marks are ahead of the computer's clock.
 pub data Contents { log: Journal, clock_lead: Duration = 0s }
@@ -77,7 +84,7 @@ pub fn save(
 // Fails unless each mark in the file that was found is among `marks`, in the same order.
 fn check_all_kept(found: [u8], marks: [Mark], encoded: [u8]) {
   // Usually it's this run's last save, and needn't be parsed. One that was cut short passes too.
-  if encoded.starts_with(found.cut_bytes(`],"clock_lead"`).0) { return }
+  if encoded.starts_with(up_to_last_mark(found)) { return }
 
   saved = json.decode_saved<Saved>(found) catch _ { fail Problem.unknown_marks }
   var kept = 0

@@ -252,6 +252,16 @@ test "a save keeps every mark that it finds, and is refused only if it can't" (
   }
 }
 
+test "a journal is cut after all of its marks, even if a subject looks like the place to cut" {
+  marks = [`],"clock_lead"`, "home"].map(name => Mark {
+    at: Moment.epoch(),
+    event: :declined([Subject(name)]),
+  })
+
+  encoded = json.encode(Saved { marks, clock_lead: each(0s, 1h) })
+  expect up_to_last_mark(encoded).ends_with(`{"declined":["home"]}}`)
+}
+
 test "a save replaces a journal that's missing, cut short or respaced, if no mark is lost by that" {
   _lock = lock("gran")
   save_over(first_marks(9))
