@@ -43,7 +43,10 @@ pub fn available(
   places.filter(index => {
     next = questions[index]
     key = next.key()
-    not told.has(key) and not closed.has(key) and tags_allow(next, log, plan, position)
+
+    // Its own words count whatever its topics are, since it may have had none when she declined it.
+    is_closed = closed.has(key) or log.is_key_declined(key)
+    not told.has(key) and not is_closed and tags_allow(next, log, plan, position)
   })
 }
 
@@ -59,8 +62,6 @@ fn tags_allow(next: Question, log: Journal, plan: Plan, position: Duration) -> B
   // Only a refusal rules out a question that isn't difficult.
   claim if next.weight is not :difficult { result == has_safe_tags(next, log, plan, position) }
 
-  // Its own words count whatever its topics are, since it may have had none when she declined it.
-  if log.is_declined(Subject(next.text)) { return false }
   if any_declined(next.topics, log) or any_declined(next.people, log) { return false }
 
   // A difficult answer should be over by the time that the closing minutes begin.
@@ -70,14 +71,16 @@ fn tags_allow(next: Question, log: Journal, plan: Plan, position: Duration) -> B
 // What the interview promises her: no declined subject or question, and nothing difficult at the
 // close.
 pub spec fn is_safe(next: Question, log: Journal, plan: Plan, position: Duration) -> Bool {
-  has_safe_tags(next, log, plan, position) and not is_still_declined(next, log)
+  has_safe_tags(next, log, plan, position)
+    and not stands_declined(log.entries, next.key())
+    and not is_still_declined(next, log)
 }
 
 spec fn has_safe_tags(next: Question, log: Journal, plan: Plan, position: Duration) -> Bool {
   is_closing = position.micros() >= (plan.minutes - plan.closing_minutes) * 60_000_000
   not (is_closing and next.weight is :difficult)
-    and not stands_declined(log.entries, next.key())
-    and every each in next.subjects() { not stands_declined(log.entries, each.key()) }
+    and (every topic in next.topics { not stands_declined(log.entries, topic.key()) })
+    and every person in next.people { not stands_declined(log.entries, person.key()) }
 }
 
 // True if she declined a question with these words, and a subject that it had then stands declined.

@@ -21,5 +21,5 @@ test "one declined subject rules out a question" {
 
 test "giving a declined question its first topic doesn't bring it back" {
   log = journal_of([(0s, :declined([Subject("Any regrets?")]))])
-  expect not tags_allow(Question { ..about("life"), text: "Any regrets?" }, log, hour, 0s)
+  expect available([Question { ..about("life"), text: "Any regrets?" }], log, hour, 0s).is_empty()
 }

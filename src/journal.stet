@@ -93,7 +93,13 @@ pub fn Journal.position(self, now: Moment) -> Duration {
 pub fn Journal.is_declined(self, topic: Subject) -> Bool {
   claim result == stands_declined(@entries, topic.key())
 
-  @declined_keys.has(topic.key())
+  @is_key_declined(topic.key())
+}
+
+pub fn Journal.is_key_declined(self, key: Text) -> Bool {
+  claim result == stands_declined(@entries, key)
+
+  @declined_keys.has(key)
 }
 
 // Time can't go back within a sitting. Between sittings it can, when a wrong clock is put right.
