@@ -401,6 +401,15 @@ pub fn Interview.act(edit self, action: Action, now: Moment) {
   kept = if effect is :uses_up { none } else { @on_screen }
   @now = now
   @on_screen = renew(kept, @questions, @log, @plan, position_in_sitting(@log, now), @passed)
+
+  // A good moment, a pause or a resumption rules out no question.
+  prove if effect is :leaves and @for_keys is some(index) {
+    is_available(@questions[index], @log, @plan, 0s)
+  }
+
+  // What may be offered now could have been at the start.
+  prove if @on_screen is some(offer) { is_available(@questions[offer.index], @log, @plan, 0s) }
+
   @for_keys = before.for_keys_after(effect, now, @log, @on_screen?.index)
 }
 
@@ -455,6 +464,15 @@ fn Interview.question_to_ask(self, now: Moment) -> Question {
 }
 
 fn Interview.description_mark(self, id: StoryId, description: Description) -> Change {
+  claim if succeeds {
+    result is :add_mark(:described(_, _, closes), _) and every key: Text {
+      closes.any(each => each.key() == key)
+        == (was_refused(@log.entries, id)
+          and has_subject(description, key)
+          and not has_subject(description_of(@log.entries, id), key))
+    }
+  }
+
   if not @log.has_own_story(id) { fail Obstacle.not_her_own }
   closes = Progress.of(@log).story(id).would_close(description)
 

@@ -33,6 +33,13 @@ pub fn Story.subjects(self) -> List<Subject> {
 
 // Returns the subjects that would be declined if he described the story this way.
 pub fn Story.would_close(self, description: Description) -> List<Subject> {
+  claim every key: Text {
+    result.any(each => each.key() == key)
+      == (@is_declined
+        and description.subjects().any(each => each.key() == key)
+        and not @subjects().any(each => each.key() == key))
+  }
+
   if not @is_declined { return [] }
   had = Set.of(@subjects().map(each => each.key()))
   description.subjects().filter(each => not had.has(each.key()))
