@@ -13,7 +13,6 @@
 ## Other rules
 
 ### Subjects and refusals
-- Each topic and each person that a question names is a subject. A question with no topic is its own topic.
 - Questions and subjects are known by their words, ignoring capitals, spaces, invisible characters and the style of quotation marks and dashes, apart from the styles in README.md's limits. Accents count, and a reworded question is a new one.
 - A question whose own words are a declined subject isn't offered, whatever its topics are.
 - A question covers all its years and subjects once it's taken. If she declines it with d, it covers nothing, its years stay open, and it can come back when its subjects are reopened.
