@@ -27,7 +27,18 @@ pub fn Description.of(asked: Question) -> Description {
 // This is also the key of a question that has the title's words.
 pub fn Description.key(self) -> Text { Subject(@title).key() }
 
-pub fn Description.subjects(self) -> List<Subject> { subject.all_of(@title, @topics, @people) }
+pub fn Description.subjects(self) -> List<Subject> {
+  // The claims about refusals call this too, so they wouldn't notice a subject that it left out.
+  claim if not @topics.is_empty() { result == @topics + @people }
+  claim every each: Subject {
+    result.has(each)
+      == (@topics.has(each)
+        or @people.has(each)
+        or (@topics.is_empty() and each == Subject(@title)))
+  }
+
+  subject.all_of(@title, @topics, @people)
+}
 
 // Returns its years, topics and people, to show beside its title. None of them repeats the title.
 pub fn Description.tags(self) -> List<Text> {

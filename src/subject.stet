@@ -50,13 +50,6 @@ pub fn one_line(typed: Str) -> Text { printf.replace_control_chars(unicode.words
 // Returns the subjects of a question or a story. With no topic, its own words are its topic, so
 // that there's always something to decline.
 pub fn all_of(words: Str, topics: [Subject], people: [Subject]) -> List<Subject> {
-  // The claims about refusals call this too, so they wouldn't notice a subject that it left out.
-  claim if not topics.is_empty() { result == topics + people }
-  claim every each: Subject {
-    result.has(each)
-      == (topics.has(each) or people.has(each) or (topics.is_empty() and each == Subject(words)))
-  }
-
   if topics.is_empty() { [Subject(words)] + people } else { topics + people }
 }
 
