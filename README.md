@@ -78,7 +78,7 @@ The compiler proves these rules, for any questions and any series of actions:
 - No difficult question is suggested in the closing minutes.
 - Each mark's time is the time since its sitting started, less exactly the periods that you marked as paused.
 
-The proofs cover what happens between an action, such as "decline this story", and its result in memory, which is the suggestion and the list of marks. The keys, the screen, the clock and the files are only tested, and so is the order in which questions are preferred. [What's proved](#whats-proved) and [What's only tested](#whats-only-tested) have the full lists, and [Limits](#limits) has the known bugs.
+The proofs cover what happens between an action, such as "decline this story", and its result in memory, which is the suggestion and the list of marks. The keys, the screen, the clock and the files are only tested, and so are the order in which questions are preferred and the rule for when two spellings are one subject. [What's proved](#whats-proved) and [What's only tested](#whats-only-tested) have the full lists, and [Limits](#limits) has the known bugs.
 
 ## The fine points
 
